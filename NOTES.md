@@ -1,0 +1,27 @@
+# Notes
+
+## Open questions for the owner
+SPEC.md is silent on each of these. The answer given is what the program does today.
+
+- **Does a changed declaration reach back?** Yes. Every step is judged by what its process is
+  declared to invalidate now, so a correction also reaches delivered pieces, in both directions. If
+  the process itself changes, declare it under a new name.
+- **Who gets a picture taken exactly where the steel is later cut?** Both pieces, since it shows the
+  end of each. A report on a length that only touches a piece's end doesn't apply to that piece.
+- **May a customer have a report that also covers someone else's steel?** Yes, the whole file, with
+  its name. So the lab shouldn't name customers in either.
+- **Which lengths need a test?** All of them, for each kind of test that's marked as required. Files
+  aren't read, so a report of a failed test counts as a test. An untested length doesn't stop a
+  delivery.
+- **Is steel ever welded, slit lengthwise or stretched unevenly?** No. A piece comes from one piece,
+  a cut goes across it, and rolling stretches all of it by the same factor.
+
+## Rules that must always hold
+1. A file stays on the steel that was tested, however that's rolled, rewound or cut. No position is
+   ever rounded.
+2. Cutting neither loses nor duplicates any length, and no piece is used twice.
+3. A report stops applying after a process that's declared to invalidate its kind of test.
+4. A customer gets every file that applies to their own pieces, and no other.
+5. A length is shown as needing a test exactly when no report that still applies covers it.
+6. A step or a file that the service has accepted survives a crash, and a retry doesn't record it
+   twice.

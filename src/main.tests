@@ -1,0 +1,45 @@
+// These tests run the real server on a simulated network, disk and clock.
+import server/scenarios { anonymous }
+import ./mill { add_account, admin_settings, log_in, try_password }
+
+with scenarios
+
+fn with_server(scene: fn()) { scenarios.run(main, settings: admin_settings, scene) }
+
+test "only an admin makes accounts, and each name only once" {
+  with_server(() => {
+    admin = log_in("admin")
+    ann = add_account(admin, "ann", "metallurgist")
+    account = `{"name":"bo","password":"a long pass phrase","role":"lab"}`
+    expect anonymous().post("/accounts", account).status() == 401
+    expect ann.post("/accounts", account).status() == 403
+    expect admin.post("/accounts", account).status() == 201
+    expect admin.post("/accounts", account).status() == 409
+  })
+}
+
+test "a disabled account is shut out until it's enabled" {
+  name = each("ann", "ann@example.com")
+  with_server(() => {
+    admin = log_in("admin")
+    ann = add_account(admin, name, "customer")
+    expect admin.post("/accounts/{name}/disable", "").status() == 204
+    expect ann.post("/logout", "").status() == 401
+    expect try_password(name, "{name} pass phrase").status() == 403
+    expect admin.post("/accounts/{name}/enable", "").status() == 204
+    expect try_password(name, "{name} pass phrase").status() == 200
+  })
+}
+
+test "a password can be changed by its owner, or reset by an admin" {
+  with_server(() => {
+    admin = log_in("admin")
+    ann = add_account(admin, "ann", "customer")
+    change = `{"old_password":"ann pass phrase","password":"a second phrase"}`
+    expect not ann.put("/me/password", change).text_at("token").is_empty()
+    expect try_password("ann", "a second phrase").status() == 200
+    expect admin.put("/accounts/ann/password", `{"password":"a third phrase"}`).status() == 204
+    expect try_password("ann", "a second phrase").status() == 401
+    expect try_password("ann", "a third phrase").status() == 200
+  })
+}

@@ -1,0 +1,19 @@
+// Helpers for tests that run the real server on a simulated network, disk and clock.
+import json
+import server/scenarios { Reply, TestClient, anonymous, as_user }
+
+pub const admin_settings: List<Text> = ["ADMIN_NAME=admin", "ADMIN_PASSWORD=admin pass phrase"]
+
+pub fn try_password(name: Str, password: Str) -> Reply {
+  anonymous().post("/login", json.object().put("name", name).put("password", password).finish())
+}
+
+pub fn log_in(name: Str) -> TestClient {
+  as_user(name).with_login(try_password(name, "{name} pass phrase"))
+}
+
+pub fn add_account(admin: TestClient, name: Str, role: Str) -> TestClient {
+  account = json.object().put("name", name).put("password", "{name} pass phrase").put("role", role)
+  expect admin.post("/accounts", account.finish()).status() == 201
+  log_in(name)
+}

@@ -1,5 +1,6 @@
 // Exact fractions of any size.
 import big { Integer, Nat }
+import ./ratio { Ratio }
 
 // The most digits that a number in a request may have. It bounds the work of reading one.
 const max_input_digits = 1_100
@@ -10,27 +11,8 @@ pub type Fraction { numerator: Integer, denominator: Integer }
 
 Fraction is Equal
 
-// What a Fraction means, for claims: the textbook's arithmetic, with nothing reduced.
-pub spec data Ratio { top: Int, bottom: Int } where bottom > 0
-
 pub spec fn Fraction.value(self) -> Ratio {
   Ratio { top: @numerator.value(), bottom: @denominator.value() }
-}
-
-pub spec fn Ratio.equals(self, other: Ratio) -> Bool { @top * other.bottom == other.top * @bottom }
-
-pub spec fn Ratio.is_below(self, other: Ratio) -> Bool { @top * other.bottom < other.top * @bottom }
-
-pub spec fn Ratio.plus(self, other: Ratio) -> Ratio {
-  Ratio { top: @top * other.bottom + other.top * @bottom, bottom: @bottom * other.bottom }
-}
-
-pub spec fn Ratio.minus(self, other: Ratio) -> Ratio {
-  Ratio { top: @top * other.bottom - other.top * @bottom, bottom: @bottom * other.bottom }
-}
-
-pub spec fn Ratio.times(self, other: Ratio) -> Ratio {
-  Ratio { top: @top * other.top, bottom: @bottom * other.bottom }
 }
 
 pub fn Fraction.new(whole: Int) -> Fraction {
@@ -88,6 +70,14 @@ pub fn Fraction.divided_by(self, divisor: Fraction) -> Fraction {
   claim result.value().times(divisor.value()).equals(@value())
 
   reduced(@numerator.mul(divisor.denominator), @denominator.mul(divisor.numerator))
+}
+
+// Returns the number that's the same share of `new_whole` as this is of `whole`.
+pub fn Fraction.rescaled(self, whole: Fraction, new_whole: Fraction) -> Fraction {
+  require whole.sign() != 0
+  claim ratio.in_proportion(result.value(), new_whole.value(), @value(), whole.value())
+
+  @times(new_whole).divided_by(whole)
 }
 
 pub fn Fraction.sign(self) -> Int {

@@ -1,0 +1,13 @@
+fn span(from: Int, to: Int) -> Span { Span.between(Fraction(from), Fraction(to)) }
+
+test "a length is clipped to the bounds, and is lost if it only touches them" {
+  expect span(2, 8).clipped_to(span(5, 10)) == span(5, 8)
+  expect span(0, 20).clipped_to(span(5, 10)) == span(5, 10)
+  expect span(2, 5).clipped_to(span(5, 10)) is none
+  expect span(10, 12).clipped_to(span(5, 10)) is none
+}
+
+test "a spot is kept even on the edge of the bounds" {
+  at = each(0..15)
+  expect (span(at, at).clipped_to(span(5, 10)) == span(at, at)) == (5 <= at <= 10)
+}

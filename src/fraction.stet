@@ -2,7 +2,9 @@
 import big { Integer, Nat }
 import ./ratio { Ratio }
 
-// The most digits that a number in a request may have. It bounds the work of reading one.
+// These bound the work of a request. A position that's sent out is worked out from five stored
+// fractions, so it's always short enough to be sent back.
+const max_stored_bits = 664  // just under 200 digits
 const max_input_digits = 1_100
 
 // Always in lowest terms, so `==` compares values.
@@ -90,6 +92,10 @@ pub fn Fraction.is_below(self, other: Fraction) -> Bool {
   claim result == @value().is_below(other.value())
 
   @numerator.mul(other.denominator).compare(other.numerator.mul(@denominator)) < 0
+}
+
+pub fn Fraction.is_storable(self) -> Bool {
+  max(@numerator.magnitude.bit_length(), @denominator.magnitude.bit_length()) <= max_stored_bits
 }
 
 pub Fraction is Shown {

@@ -16,6 +16,7 @@ pub data Placement { head: Fraction, tail: Fraction, length: Length }
 
 // Two positions are the same steel if they're the same share of the way from head to tail.
 pub spec fn Placement.is_same_steel(self, on_piece: Ratio, on_slab: Ratio) -> Bool {
+  opaque
   ratio.in_proportion(@past_head(on_slab), @past_head(@tail.value()), on_piece, @length.value())
 }
 
@@ -97,4 +98,111 @@ pub fn Placement.rewound(self) -> Placement {
   }
 
   Placement { head: @tail, tail: @head, length: @length }
+}
+
+// How many of these pieces have the steel that's at this position on their slab.
+pub spec fn copies(pieces: [Placement], steel: Ratio) -> Int {
+  pieces.count(piece => piece.holds(steel))
+}
+
+pub spec fn Placement.holds(self, steel: Ratio) -> Bool {
+  opaque
+  steel.is_below(@head.value()) != steel.is_below(@tail.value())
+}
+
+// What a position becomes once these lengths have been cut off in front of it.
+spec fn after_removing(position: Ratio, lengths: [Length]) -> Ratio {
+  last = lengths.last() else return position
+  after_removing(position, lengths[..lengths.size - 1]).minus(last.value())
+}
+
+// Says that `part` has the whole's positions, less the lengths that were cut off in front of it.
+spec fn keeps_positions(whole: Placement, part: Placement, in_front: [Length]) -> Bool {
+  every before: Ratio, steel: Ratio {
+    if whole.is_same_steel(before, steel) {
+      part.is_same_steel(after_removing(before, in_front), steel)
+    }
+  }
+}
+
+pub type CutError = wrong_total | too_precise
+
+// Cuts the piece into these lengths, starting from its head. They have to add up to its own.
+pub fn Placement.cut(self, lengths: [Length]) -> List<Placement> {
+  claim if succeeds { after_removing(@length.value(), lengths).top == 0 }
+  claim if succeeds {
+    every steel: Ratio {
+      copies(result, steel) == if @holds(steel) { 1 } else { 0 }
+    }
+  }
+
+  claim if succeeds {
+    result.size == lengths.size and every i in 0..result.size {
+      result[i].length == lengths[i] and keeps_positions(self, result[i], lengths[..i])
+    }
+  }
+
+  last = lengths.last() else fail CutError.wrong_total
+  var parts = List<Placement>(), rest = copy self
+  for done in 0..lengths.size - 1 {
+    invariant parts.size == done and keeps_positions(self, rest, lengths[..done])
+    invariant rest.length.value().equals(after_removing(@length.value(), lengths[..done]))
+    invariant every i in 0..done {
+      parts[i].length == lengths[i] and keeps_positions(self, parts[i], lengths[..i])
+    }
+
+    invariant every steel: Ratio {
+      copies(parts, steel) + (if rest.holds(steel) { 1 } else { 0 })
+        == if @holds(steel) { 1 } else { 0 }
+    }
+
+    if not lengths[done].is_below(rest.length) { fail CutError.wrong_total }
+    (front, back) = rest.split(lengths[done])
+    proof one_more_part(self, rest, front, back, lengths, done)
+
+    // Fractions can grow with each part, so this can't wait until the end.
+    if not (front.is_storable() and back.is_storable()) { fail CutError.too_precise }
+    proof one_more_copy(parts, front)
+    parts.push(front)
+    rest = back
+  }
+
+  if rest.length != last { fail CutError.wrong_total }
+  proof one_more_copy(parts, rest)
+  parts.push(rest)
+  parts
+}
+
+fn Placement.split(self, at: Length) -> (Placement, Placement) {
+  require at.is_below(@length)
+  claim result.0.length == at and result.1.length.value().equals(@length.value().minus(at.value()))
+  claim every steel: Ratio {
+    @holds(steel) == (result.0.holds(steel) or result.1.holds(steel))
+      and not (result.0.holds(steel) and result.1.holds(steel))
+  }
+
+  claim every before: Ratio, steel: Ratio {
+    if @is_same_steel(before, steel) {
+      result.0.is_same_steel(before, steel)
+        and result.1.is_same_steel(before.minus(at.value()), steel)
+    }
+  }
+
+  middle = @to_slab(at)
+  proof cut_is_between_the_ends(self, at.value(), middle.value())
+  front = Placement { head: @head, tail: middle, length: at }
+  back = Placement { head: middle, tail: @tail, length: @length.minus(at) }
+  prove every before: Ratio, steel: Ratio {
+    if @is_same_steel(before, steel) {
+      front.is_same_steel(before, steel) and back.is_same_steel(before.minus(at.value()), steel)
+    }
+  } by {
+    splitting(self, front, back, before, steel)
+  }
+
+  (front, back)
+}
+
+pub fn Placement.is_storable(self) -> Bool {
+  @head.is_storable() and @tail.is_storable() and @length.is_storable()
 }

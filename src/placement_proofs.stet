@@ -72,3 +72,93 @@ proof fn reversing(piece: Placement, before: Ratio, steel: Ratio) {
   share_that_is_left(piece, before, steel)
   ratio.reverse_both_differences(steel, head, tail, length.minus(before), length)
 }
+
+proof fn cut_is_between_the_ends(piece: Placement, at: Ratio, middle: Ratio) {
+  spec head = piece.head.value()
+  spec tail = piece.tail.value()
+
+  require piece.is_same_steel(at, middle), at.top > 0, at.is_below(piece.length.value())
+
+  claim (head.is_below(middle) and middle.is_below(tail))
+    or (tail.is_below(middle) and middle.is_below(head))
+
+  (whole, length) = (tail.minus(head), piece.length.value())
+  share_that_is_left(piece, at, middle)
+  ratio.sign_of_difference(length, at)
+  ratio.sign_of_share(middle.minus(head), whole, at, length)
+  ratio.sign_of_share(tail.minus(middle), whole, length.minus(at), length)
+  ratio.sign_of_difference(tail, head)
+  ratio.sign_of_difference(middle, head)
+  ratio.sign_of_difference(tail, middle)
+}
+
+proof fn splitting(
+  piece: Placement,
+  front: Placement,
+  back: Placement,
+  before: Ratio,
+  steel: Ratio,
+) {
+  spec at = front.length.value()
+  spec middle = front.tail.value()
+
+  require front.head == piece.head, back.head == front.tail, back.tail == piece.tail
+  require back.length.value().equals(piece.length.value().minus(at))
+  require piece.is_same_steel(at, middle), piece.is_same_steel(before, steel)
+
+  claim front.is_same_steel(before, steel) and back.is_same_steel(before.minus(at), steel)
+
+  (tail, length) = (piece.tail.value(), piece.length.value())
+  (to_steel, to_cut, whole) =
+    (piece.past_head(steel), piece.past_head(middle), piece.past_head(tail))
+  ratio.shares_are_in_proportion(to_steel, before, to_cut, at, whole, length)
+
+  (past_cut, after) = (steel.minus(middle), before.minus(at))
+  ratio.subtract_shares(to_steel, before, to_cut, at, whole, length)
+  ratio.difference_ignores_origin(steel, middle, piece.head.value())
+  ratio.replace_in_proportion(to_steel.minus(to_cut), whole, after, length, past_cut, whole)
+
+  (back_steel, back_length) = (tail.minus(middle), length.minus(at))
+  share_that_is_left(piece, at, middle)
+  ratio.shares_are_in_proportion(past_cut, after, back_steel, back_length, whole, length)
+  ratio.replace_in_proportion(after, back_length, past_cut, back_steel, after, back.length.value())
+}
+
+proof fn one_more_part(
+  whole: Placement,
+  rest: Placement,
+  front: Placement,
+  back: Placement,
+  lengths: [Length],
+  done: Int,
+) {
+  require 0 <= done < lengths.size, keeps_positions(whole, rest, lengths[..done])
+
+  spec at = lengths[done].value()
+  spec left = after_removing(whole.length.value(), lengths[..done])
+
+  require rest.length.value().equals(left),
+    back.length.value().equals(rest.length.value().minus(at))
+  require every before: Ratio, steel: Ratio {
+    if rest.is_same_steel(before, steel) {
+      front.is_same_steel(before, steel) and back.is_same_steel(before.minus(at), steel)
+    }
+  }
+
+  claim keeps_positions(whole, front, lengths[..done])
+  claim keeps_positions(whole, back, lengths[..done + 1])
+  claim back.length.value().equals(after_removing(whole.length.value(), lengths[..done + 1]))
+
+  prove every before: Ratio {
+    after_removing(before, lengths[..done + 1]) == after_removing(before, lengths[..done]).minus(at)
+  }
+
+  ratio.subtract_equals(rest.length.value(), left, at, at)
+  ratio.equality_is_transitive(back.length.value(), rest.length.value().minus(at), left.minus(at))
+}
+
+proof fn one_more_copy(parts: [Placement], part: Placement) {
+  claim every steel: Ratio {
+    copies(parts + [part], steel) == copies(parts, steel) + if part.holds(steel) { 1 } else { 0 }
+  }
+}

@@ -136,3 +136,66 @@ pub proof fn reverse_both_differences(a: Ratio, b: Ratio, end: Ratio, c: Ratio, 
   require in_proportion(end.minus(a), end.minus(b), c, d)
   claim in_proportion(a.minus(end), b.minus(end), c, d)
 }
+
+pub proof fn sign_of_share(a: Ratio, b: Ratio, c: Ratio, d: Ratio) {
+  require in_proportion(a, b, c, d), c.top > 0, d.top > 0
+  claim (a.top > 0) == (b.top > 0) and (a.top < 0) == (b.top < 0)
+}
+
+proof fn swap_means(a: Ratio, b: Ratio, c: Ratio, d: Ratio) {
+  require in_proportion(a, b, c, d)
+  claim in_proportion(a, c, b, d)
+}
+
+// In the next two, each of `a` and `b` is the same share of `whole` as its twin is of `twin_whole`.
+pub proof fn shares_are_in_proportion(
+  a: Ratio,
+  twin_a: Ratio,
+  b: Ratio,
+  twin_b: Ratio,
+  whole: Ratio,
+  twin_whole: Ratio,
+) {
+  require in_proportion(a, whole, twin_a, twin_whole), in_proportion(b, whole, twin_b, twin_whole)
+  require twin_whole.top != 0
+  claim in_proportion(a, b, twin_a, twin_b)
+
+  swap_means(a, whole, twin_a, twin_whole)
+  swap_means(b, whole, twin_b, twin_whole)
+  proportion_is_transitive(a, twin_a, whole, twin_whole, b, twin_b)
+  swap_means(a, twin_a, b, twin_b)
+}
+
+pub proof fn subtract_shares(
+  a: Ratio,
+  twin_a: Ratio,
+  b: Ratio,
+  twin_b: Ratio,
+  whole: Ratio,
+  twin_whole: Ratio,
+) {
+  require in_proportion(a, whole, twin_a, twin_whole), in_proportion(b, whole, twin_b, twin_whole)
+  claim in_proportion(a.minus(b), whole, twin_a.minus(twin_b), twin_whole)
+
+  left = a.times(twin_whole).minus(b.times(twin_whole))
+  right = twin_a.times(whole).minus(twin_b.times(whole))
+  subtract_equals(
+    a.times(twin_whole),
+    twin_a.times(whole),
+    b.times(twin_whole),
+    twin_b.times(whole),
+  )
+  distribute(a, b, twin_whole)
+  distribute(twin_a, twin_b, whole)
+  equality_is_transitive(a.minus(b).times(twin_whole), left, right)
+  equality_is_transitive(a.minus(b).times(twin_whole), right, twin_a.minus(twin_b).times(whole))
+}
+
+pub proof fn subtract_equals(a: Ratio, same_a: Ratio, b: Ratio, same_b: Ratio) {
+  require a.equals(same_a), b.equals(same_b)
+  claim a.minus(b).equals(same_a.minus(same_b))
+}
+
+proof fn distribute(a: Ratio, b: Ratio, factor: Ratio) {
+  claim a.minus(b).times(factor).equals(a.times(factor).minus(b.times(factor)))
+}

@@ -10,10 +10,12 @@ import server/http
 import server/members
 import server/saved_state
 import ./accounts
+import ./catalog
 import ./state { admin_rank, database }
 
 fn add_routes(edit router: http.Router<Text>) {
   accounts.add_routes(edit router)
+  catalog.add_routes(edit router)
   router.health("/healthz", () => true)
 }
 

@@ -1,6 +1,6 @@
 // These tests run the real server on a simulated network, disk and clock.
 import server/scenarios { anonymous }
-import ./mill { add_account, admin_settings, log_in, try_password }
+import ./mill { add_account, admin_settings, log_in, open_mill, refusal, try_password }
 
 with scenarios
 
@@ -41,5 +41,19 @@ test "a password can be changed by its owner, or reset by an admin" {
     expect admin.put("/accounts/ann/password", `{"password":"a third phrase"}`).status() == 204
     expect try_password("ann", "a second phrase").status() == 401
     expect try_password("ann", "a third phrase").status() == 200
+  })
+}
+
+test "a metallurgist declares what each process invalidates" {
+  with_server(() => {
+    mill = open_mill()
+    expect mill.lab.get("/catalog").json_at("processes.0")
+      == `{"name":"anneal","invalidates":["tensile","micrograph"]}`
+    expect refusal(mill.operator.put("/processes/anneal", `{"invalidates":[]}`))
+      == "403 not_allowed"
+    expect refusal(mill.metallurgist.put("/processes/anneal", `{"invalidates":["tensil"]}`))
+      == "422 unknown_kind"
+    expect mill.metallurgist.put("/processes/anneal", `{}`).status() == 400
+    expect add_account(mill.admin, "acme", "customer").get("/catalog").status() == 403
   })
 }

@@ -17,3 +17,27 @@ pub fn add_account(admin: TestClient, name: Str, role: Str) -> TestClient {
   expect admin.post("/accounts", account.finish()).status() == 201
   log_in(name)
 }
+
+pub data Mill { admin: TestClient, operator: TestClient, lab: TestClient, metallurgist: TestClient }
+
+// Makes the staff's accounts, and declares the kinds of test and the processes.
+pub fn open_mill() -> Mill {
+  admin = log_in("admin")
+  metallurgist = add_account(admin, "metallurgist", "metallurgist")
+  declarations = [
+    ("/kinds/chemistry", `{"required":true}`),
+    ("/kinds/tensile", `{"required":true}`),
+    ("/kinds/micrograph", `{"required":false}`),
+    ("/processes/anneal", `{"invalidates":["tensile","micrograph"]}`),
+    ("/processes/skin-pass", `{"invalidates":[]}`),
+    ("/processes/recoil", `{"invalidates":[]}`),
+    ("/processes/shear", `{"invalidates":[]}`),
+  ]
+  for (path, body) in declarations { expect metallurgist.put(path, body).status() == 200 }
+
+  operator = add_account(admin, "operator", "operator")
+  lab = add_account(admin, "lab", "lab")
+  Mill { admin, operator, lab, metallurgist }
+}
+
+pub fn refusal(reply: Reply) -> Text { "{reply.status()} {reply.text_at("error")}" }

@@ -14,3 +14,22 @@ test "only an admin gives roles" {
   expect broken_rule(State {}, "ann", state => state.roles.put("ann", :lab))
     == "only an admin gives roles"
 }
+
+// Each member's id is the name of their role.
+fn staffed() -> State {
+  var state = State {}
+  for role in Role.all { state.roles.put(role.name, role) }
+  state.kinds.put("tensile", Kind { is_required: true })
+  state.processes.put("anneal", MillProcess { invalidates: ["tensile"] })
+  state
+}
+
+test "only a metallurgist declares, and nothing declared is removed" {
+  relaxed = MillProcess { invalidates: [] }
+  expect broken_rule(staffed(), "metallurgist", state => state.processes.put("anneal", relaxed))
+    is none
+  expect broken_rule(staffed(), "operator", state => state.processes.put("anneal", relaxed))
+    == "only a metallurgist declares kinds and processes"
+  expect broken_rule(staffed(), "metallurgist", state => state.processes.remove("anneal"))
+    == "a kind or a process is never removed"
+}

@@ -2,12 +2,13 @@
 import error
 import ./state { Role, State }
 
-pub type Action = see_mill | declare
+pub type Action = see_mill | declare | process
 
 table may(role: Role, action: Action) -> Bool {
   :customer     | _         => false
   _             | :see_mill => true
   :metallurgist | :declare  => true
+  :operator     | :process  => true
   _             | _         => false
 }
 

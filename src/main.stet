@@ -12,10 +12,12 @@ import server/saved_state
 import ./accounts
 import ./catalog
 import ./state { admin_rank, database }
+import ./steps
 
 fn add_routes(edit router: http.Router<Text>) {
   accounts.add_routes(edit router)
   catalog.add_routes(edit router)
+  steps.add_routes(edit router)
   router.health("/healthz", () => true)
 }
 

@@ -1,4 +1,5 @@
 // These tests run the real server on a simulated network, disk and clock.
+import tasks
 import server/scenarios { anonymous }
 import ./mill { add_account, admin_settings, log_in, open_mill, refusal, try_password }
 
@@ -55,5 +56,42 @@ test "a metallurgist declares what each process invalidates" {
       == "422 unknown_kind"
     expect mill.metallurgist.put("/processes/anneal", `{}`).status() == 400
     expect add_account(mill.admin, "acme", "customer").get("/catalog").status() == 403
+  })
+}
+
+test "a step that can't be right is refused, and changes nothing" {
+  with_server(() => {
+    mill = open_mill()
+    mill.add_slab("S", "10")
+    expect mill.operator.post("/slabs", `{"id":"T","length":0}`).status() == 400
+    expect mill.operator.post("/slabs", `{"id":"T/1","length":1}`).status() == 400
+    expect refusal(mill.operator.post("/slabs", `{"id":"S","length":1}`)) == "409 id_taken"
+    expect refusal(mill.lab.post("/slabs", `{"id":"T","length":1}`)) == "403 not_allowed"
+    expect refusal(mill.operator.post("/pieces/S/treat", `{"process":"aneal","into":"A"}`))
+      == "422 unknown_process"
+    expect refusal(
+      mill.operator.post("/pieces/S/roll", `{"process":"anneal","into":"A","length":10}`)
+    ) == "422 not_longer"
+    expect refusal(mill.try_cut("S", [("A", "4"), ("B", "5.999")])) == "422 wrong_total"
+    expect refusal(mill.try_cut("S", [("A", "4"), ("A", "6")])) == "409 id_taken"
+    expect refusal(mill.try_cut("S", [("A", "4"), ("S", "6")])) == "409 id_taken"
+    expect mill.try_cut("S", [("A", "-1"), ("B", "11")]).status() == 400
+    expect mill.try_cut("T", [("A", "4"), ("B", "6")]).status() == 404
+
+    expect mill.try_cut("S", [("A", "10/3"), ("B", "20/3")]).json_at("pieces")
+      == `[{"id":"A","length":"10/3"},{"id":"B","length":"20/3"}]`
+    expect refusal(mill.try_cut("S", [("C", "4"), ("D", "6")])) == "409 not_in_stock"
+  })
+}
+
+test "when several requests cut the same piece at once, only one succeeds" {
+  with_server(() => {
+    mill = open_mill()
+    mill.add_slab("S", "10")
+    statuses = simulate(only: [], () => {
+      tasks.map_index(3, i => mill.try_cut("S", [("A{i}", "4"), ("B{i}", "6")]).status())
+    })
+
+    expect statuses.sorted() == [201, 409, 409]
   })
 }

@@ -41,3 +41,36 @@ pub fn open_mill() -> Mill {
 }
 
 pub fn refusal(reply: Reply) -> Text { "{reply.status()} {reply.text_at("error")}" }
+
+pub fn Mill.add_slab(self, id: Str, length: Str) {
+  slab = json.object().put("id", id).put("length", length)
+  expect @operator.post("/slabs", slab.finish()).status() == 201
+}
+
+pub fn Mill.roll(self, id: Str, into: Str, length: Str, process: Str = "skin-pass") {
+  step = json.object().put("process", process).put("into", into).put("length", length)
+  expect @operator.post("/pieces/{id}/roll", step.finish()).status() == 201
+}
+
+pub fn Mill.rewind(self, id: Str, into: Str) {
+  step = json.object().put("process", "recoil").put("into", into)
+  expect @operator.post("/pieces/{id}/rewind", step.finish()).status() == 201
+}
+
+pub fn Mill.anneal(self, id: Str, into: Str) {
+  step = json.object().put("process", "anneal").put("into", into)
+  expect @operator.post("/pieces/{id}/treat", step.finish()).status() == 201
+}
+
+data Part is json.Json { id: Text, length: Text }
+
+// Each part is an id and a length.
+pub fn Mill.try_cut(self, id: Str, parts: [(Str, Str)]) -> Reply {
+  into = parts.map(part => Part { id: part.0, length: part.1 })
+  @operator.post(
+    "/pieces/{id}/cut",
+    json.object().put("process", "shear").put("into", into).finish(),
+  )
+}
+
+pub fn Mill.cut(self, id: Str, parts: [(Str, Str)]) { expect @try_cut(id, parts).status() == 201 }

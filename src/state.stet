@@ -2,6 +2,7 @@
 import json { Json }
 import server/saved_state { Tx }
 import server/store
+import ./placement { Placement }
 
 pub type Role = operator | lab | metallurgist | customer
 pub Role is Json
@@ -22,22 +23,45 @@ pub data Kind { is_required: Bool }
 
 pub data MillProcess { invalidates: List<Name> }
 
+// Who recorded something, by member id, and when.
+pub data Stamp { by: Text, at: Moment }
+
+pub fn Stamp.new(tx: Tx) -> Stamp { Stamp { by: tx.user_id, at: tx.now } }
+
+pub data Step { parent: Text, process: Text }
+
+// A processed piece lists the pieces that it became.
+pub type Status = in_stock | processed(List<Name>)
+
+// A slab wasn't made by any step, and is its own `slab`.
+pub data Piece {
+  slab: Text,
+  placement: Placement,
+  made_by: Step?,
+  recorded: Stamp,
+  status: Status = :in_stock,
+}
+
 pub type State {
   pub roles: store.Table<Text, Role> = store.Table(),  // by member id
   pub kinds: store.Table<Text, Kind> = store.Table(),
   pub processes: store.Table<Text, MillProcess> = store.Table(),
+  pub pieces: store.Table<Text, Piece> = store.Table(),
 }
 
 pub State is store.Tables
 
 pub const database = saved_state.Database<State>.new()
 
+// This is for an id that's known to exist, such as one from another row.
+pub fn State.piece(self, id: Str) -> Piece { @pieces.get(id) else panic("a piece is missing") }
+
 pub State is saved_state.Stored {
   keeps_members = true
 
   // Routes give their own refusals. These rules are for the day that one of them has a bug.
   fn rules(before: State, after: State, edit tx: Tx) {
-    State { roles, kinds, processes } = after
+    State { roles, kinds, processes, pieces } = after
     role = before.roles.get(tx.user_id)
 
     by_admin = roles.all_changes(before.roles, (_, _, _) => tx.role >= admin_rank)
@@ -50,5 +74,40 @@ pub State is saved_state.Stored {
     still_declared = kinds.all_changes(before.kinds, (_, _, kind) => kind is not none)
       and processes.all_changes(before.processes, (_, _, process) => process is not none)
     tx.guard_rule("a kind or a process is never removed", still_declared)
+
+    by_operator = pieces.all_changes(before.pieces, (_, _, _) => role == :operator)
+    tx.guard_rule("only an operator changes pieces", by_operator)
+
+    same_steel = pieces.all_changes(
+      before.pieces,
+      (_, old_row, new_row) => match (old_row, new_row) {
+        (some(was), some(now)) => now == Piece { ..was, status: now.status }
+        else => true
+      },
+    )
+    tx.guard_rule("only a piece's status changes", same_steel)
+
+    used_once = pieces.all_changes(before.pieces, (id, old_row, new_row) => {
+      after.is_linked(id, old_row, new_row)
+    })
+
+    tx.guard_rule("a processed piece lists just the pieces that came from it", used_once)
   }
+}
+
+// Tests the links between one changed piece, its parent and its children.
+fn State.is_linked(self, id: Str, old_row: Piece?, new_row: Piece?) -> Bool {
+  step = (new_row else old_row)?.made_by
+  is_listed =
+    step is some(made_by) and children_of(@pieces.get(made_by.parent)).any(child => child == id)
+  if step is not none and is_listed != (new_row is not none) { return false }
+
+  children = children_of(new_row)
+  (children_of(old_row) + children).all(child => {
+    children.has(child) == (@pieces.get(child)?.made_by?.parent == id)
+  })
+}
+
+fn children_of(row: Piece?) -> List<Name> {
+  if row?.status is some(:processed(children)) { children } else { [] }
 }

@@ -1,4 +1,6 @@
 // These tests break each rule in `State.rules` on purpose, which the routes never do.
+import ./fraction { Fraction }
+import ./processing
 
 // Returns the name of the rule that's broken when `user_id` makes this edit, if any is.
 fn broken_rule(before: State, user_id: Str, make_edit: fn(edit State)) -> Text? {
@@ -32,4 +34,35 @@ test "only a metallurgist declares, and nothing declared is removed" {
     == "only a metallurgist declares kinds and processes"
   expect broken_rule(staffed(), "metallurgist", state => state.processes.remove("anneal"))
     == "a kind or a process is never removed"
+}
+
+// The slab S has been annealed, and is now the piece A.
+fn with_steel() -> State {
+  var state = staffed()
+  tx = saved_state.fake_tx("operator", Moment.epoch())
+  processing.add_slab(edit state, tx, "S", Fraction(10))
+  processing.record_step(edit state, tx, "S", "anneal", :treat, ["A"])
+  state
+}
+
+test "only an operator changes a piece, and only its status" {
+  before = with_steel()
+  slab = Piece { ..before.piece("S"), slab: "T", status: :in_stock }
+  expect broken_rule(before, "operator", state => state.pieces.put("T", slab)) is none
+  expect broken_rule(before, "lab", state => state.pieces.put("T", slab))
+    == "only an operator changes pieces"
+
+  turned = Piece { ..before.piece("A"), placement: slab.placement.rewound() }
+  expect broken_rule(before, "operator", state => state.pieces.put("A", turned))
+    == "only a piece's status changes"
+}
+
+test "steel can't be used twice, or vanish" {
+  before = with_steel()
+  rule = "a processed piece lists just the pieces that came from it"
+  restocked = Piece { ..before.piece("S"), status: :in_stock }
+  expect broken_rule(before, "operator", state => state.pieces.put("S", restocked)) == rule
+  expect broken_rule(before, "operator", state => state.pieces.put("B", before.piece("A"))) == rule
+  expect broken_rule(before, "operator", state => state.pieces.remove("A")) == rule
+  expect broken_rule(before, "operator", state => state.pieces.remove("S")) == rule
 }

@@ -1,0 +1,75 @@
+// What operators do to steel. Each step uses up one piece and makes new ones, so a piece's length
+// and direction never change, and a position on it always means the same steel.
+import error
+import server/saved_state { Tx }
+import ./placement { CutError, Length, Placement }
+import ./state { Name, Piece, Stamp, State, Step }
+
+pub fn add_slab(edit state: State, tx: Tx, id: Name, length: Length) {
+  placement = Placement.of_slab(length)
+  add_piece(edit state, id, Piece { slab: id, placement, made_by: none, recorded: Stamp(tx) })
+}
+
+pub type Work = roll(Length) | rewind | cut(List<Length>) | treat
+
+// Records that `process` turned the piece `id` into the pieces called `new_ids`, from head to tail.
+pub fn record_step(edit state: State, tx: Tx, id: Str, process: Name, work: Work, new_ids: [Name]) {
+  claim if succeeds { (old state).pieces.row(id)?.status is some(:in_stock) }
+
+  piece = in_stock(state, id)
+  if not state.processes.has(process) {
+    fail error.new(422, "that process hasn't been declared", code: "unknown_process")
+  }
+
+  placements = reshape(piece.placement, work)
+  if placements.size != new_ids.size { panic("each new piece needs one id") }
+  state.pieces.put(id, Piece { ..piece, status: :processed(copy new_ids) })
+  made_by = Step { parent: id, process }
+  for at, placement in placements {
+    add_piece(edit state, new_ids[at], Piece {
+      slab: piece.slab,
+      placement,
+      made_by,
+      recorded: Stamp(tx),
+    })
+  }
+}
+
+fn reshape(before: Placement, work: Work) -> List<Placement> {
+  match work {
+    :roll(length) if before.length.is_below(length) => [before.rolled_to(length)]
+    :roll(_) => fail error.new(422, "rolling has to make the piece longer", code: "not_longer")
+    :rewind => [before.rewound()]
+    :treat => [before]
+    :cut(lengths) => before.cut(lengths) catch reason { fail refusal(reason) }
+  }
+}
+
+fn refusal(reason: CutError) -> error.Error {
+  match reason {
+    :wrong_total => error.new(422, "the lengths have to add up to the piece's", code: "wrong_total")
+    :too_precise => too_precise()
+  }
+}
+
+pub fn too_precise() -> error.Error {
+  error.new(422, "that would take a fraction of 200 digits or more", code: "too_precise")
+}
+
+fn in_stock(state: State, id: Str) -> Piece {
+  piece = error.found(state.pieces.get(id))
+  if piece.status is not :in_stock {
+    fail error.conflict("that piece is no longer in stock", code: "not_in_stock")
+  }
+
+  piece
+}
+
+fn add_piece(edit state: State, id: Name, take piece: Piece) {
+  if state.pieces.has(id) {
+    fail error.conflict("another piece has that id", code: "id_taken")
+  }
+
+  if not piece.placement.is_storable() { fail too_precise() }
+  state.pieces.insert(id, piece)
+}

@@ -21,6 +21,11 @@ pub fn add_routes(edit router: http.Router<Text>) {
   })
 }
 
+// Accounts are never removed, so a stored id always has a name.
+pub fn name_of(id: Str) -> Text {
+  database.members().get(id)?.name else panic("an account is missing")
+}
+
 // server/members limits guesses itself.
 fn log_in(_: Anyone<NoLimit>, request: Request) -> Response {
   members.log_in_by_name(request, database)

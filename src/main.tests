@@ -95,3 +95,42 @@ test "when several requests cut the same piece at once, only one succeeds" {
     expect statuses.sorted() == [201, 409, 409]
   })
 }
+
+test "a piece goes to one customer, who sees only its id and length" {
+  with_server(() => {
+    mill = open_mill()
+    acme = add_account(mill.admin, "acme", "customer")
+    bolt = add_account(mill.admin, "bolt", "customer")
+    mill.add_slab("S", "10")
+    mill.cut("S", [("A", "9"), ("crop", "1")])
+    expect refusal(mill.try_deliver("A", each("nobody", "lab"))) == "422 unknown_customer"
+    mill.deliver("A", "acme")
+    expect mill.operator.post("/pieces/crop/scrap", "").status() == 204
+    for id in ["S", "A", "crop"] {
+      expect refusal(mill.try_deliver(id, "bolt")) == "409 not_in_stock"
+    }
+
+    expect acme.get("/me/pieces").body == `{"pieces":[{"id":"A","length":"9"}]}`
+    expect bolt.get("/me/pieces").body == `{"pieces":[]}`
+    expect acme.get("/pieces").status() == 403 and acme.get("/pieces/A").status() == 403
+    expect mill.lab.get("/pieces/A").text_at("customer") == "acme"
+  })
+}
+
+test "staff can trace a piece to its slab, and page through all pieces" {
+  with_server(() => {
+    mill = open_mill()
+    mill.add_slab("S", "10")
+    mill.roll("S", "H", "300")
+    mill.rewind("H", "C")
+    mill.cut("C", [("A", "100"), ("B", "200")])
+    piece = mill.metallurgist.get("/pieces/A")
+    expect piece.text_at("slab") == "S" and piece.json_at("reversed") == "true"
+    expect piece.json_at("on_slab") == `{"from":"20/3","to":"10"}`
+    expect piece.json_at("made_by") == `{"parent":"C","process":"shear"}`
+    expect mill.metallurgist.get("/pieces/C").json_at("into") == `["A","B"]`
+
+    cursor = mill.operator.get("/pieces?limit=4").text_at("next")
+    expect mill.operator.get("/pieces?cursor={cursor}").text_at("pieces.0.id") == "S"
+  })
+}

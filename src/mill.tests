@@ -74,3 +74,11 @@ pub fn Mill.try_cut(self, id: Str, parts: [(Str, Str)]) -> Reply {
 }
 
 pub fn Mill.cut(self, id: Str, parts: [(Str, Str)]) { expect @try_cut(id, parts).status() == 201 }
+
+pub fn Mill.try_deliver(self, id: Str, customer: Str) -> Reply {
+  @operator.post("/pieces/{id}/deliver", json.object().put("customer", customer).finish())
+}
+
+pub fn Mill.deliver(self, id: Str, customer: Str) {
+  expect @try_deliver(id, customer).status() == 204
+}

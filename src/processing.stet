@@ -56,6 +56,21 @@ pub fn too_precise() -> error.Error {
   error.new(422, "that would take a fraction of 200 digits or more", code: "too_precise")
 }
 
+pub fn deliver(edit state: State, tx: Tx, id: Str, customer_name: Str) {
+  piece = in_stock(state, id)
+  customer = tx.members.by_name(customer_name) else fail unknown_customer()
+  if state.roles.get(customer.id) != :customer { fail unknown_customer() }
+  state.pieces.put(id, Piece { ..piece, status: :delivered(customer.id) })
+}
+
+fn unknown_customer() -> error.Error {
+  error.new(422, "no customer has that name", code: "unknown_customer")
+}
+
+pub fn scrap(edit state: State, id: Str) {
+  state.pieces.put(id, Piece { ..in_stock(state, id), status: :scrapped })
+}
+
 fn in_stock(state: State, id: Str) -> Piece {
   piece = error.found(state.pieces.get(id))
   if piece.status is not :in_stock {

@@ -30,8 +30,15 @@ pub fn Stamp.new(tx: Tx) -> Stamp { Stamp { by: tx.user_id, at: tx.now } }
 
 pub data Step { parent: Text, process: Text }
 
-// A processed piece lists the pieces that it became.
-pub type Status = in_stock | processed(List<Name>)
+// A processed piece lists the pieces that it became, and a delivered one has its customer's id.
+pub type Status = in_stock | processed(List<Name>) | delivered(Text) | scrapped
+
+pub table status_name(status: Status) -> Text {
+  :in_stock     => "in_stock"
+  :processed(_) => "processed"
+  :delivered(_) => "delivered"
+  :scrapped     => "scrapped"
+}
 
 // A slab wasn't made by any step, and is its own `slab`.
 pub data Piece {
@@ -42,11 +49,23 @@ pub data Piece {
   status: Status = :in_stock,
 }
 
+pub fn Piece.customer(self) -> Text? {
+  if @status is :delivered(customer) { customer } else { none }
+}
+
+pub data PieceIndexes { customer: store.Index<Text> }
+
+pub PieceIndexes is store.Indexes<Text, Piece> {
+  fn add_keys(edit self, _id: Text, piece: Piece) {
+    if piece.status is :delivered(customer) { @customer.add(customer) }
+  }
+}
+
 pub type State {
   pub roles: store.Table<Text, Role> = store.Table(),  // by member id
   pub kinds: store.Table<Text, Kind> = store.Table(),
   pub processes: store.Table<Text, MillProcess> = store.Table(),
-  pub pieces: store.Table<Text, Piece> = store.Table(),
+  pub pieces: store.Table<Text, Piece, store.InMemory, PieceIndexes> = store.Table(),
 }
 
 pub State is store.Tables

@@ -13,6 +13,8 @@ pub fn add_routes(edit router: http.Router<Text>) {
   router.write("POST /pieces/:id/rewind", rewind)
   router.write("POST /pieces/:id/treat", treat)
   router.write("POST /pieces/:id/cut", cut)
+  router.write("POST /pieces/:id/deliver", deliver)
+  router.write("POST /pieces/:id/scrap", scrap)
 }
 
 data NewPiece is Json { id: Name, length: Length }
@@ -65,5 +67,23 @@ fn record(
     pieces =
       new_ids.map(new_id => NewPiece { id: new_id, length: state.piece(new_id).placement.length })
     http.json_of(201, Made { pieces })
+  })
+}
+
+data Delivery is Json { customer: Text }
+
+fn deliver(caller: SignedIn<Text>, request: Request, id: Str, delivery: Delivery) -> Response {
+  database.write(request, caller, (state, tx) => {
+    access.permit(state, tx.user_id, :process)
+    processing.deliver(edit state, tx, id, delivery.customer)
+    http.empty(204)
+  })
+}
+
+fn scrap(caller: SignedIn<Text>, request: Request, id: Str) -> Response {
+  database.write(request, caller, (state, tx) => {
+    access.permit(state, tx.user_id, :process)
+    processing.scrap(edit state, id)
+    http.empty(204)
   })
 }

@@ -18,17 +18,22 @@ pub fn Span.between(one: Fraction, other: Fraction) -> Span {
 
 pub fn Span.is_spot(self) -> Bool { not @from.is_below(@to) }
 
-// Returns the part that's inside `bounds`. A length that only touches them has none, but a spot on
-// their edge is kept.
+// A length has to share some length with `bounds`, but a spot may be right on their edge.
+pub spec fn Span.meets(self, bounds: Span) -> Bool {
+  (from, to) = (@from.value(), @to.value())
+  (low, high) = (bounds.from.value(), bounds.to.value())
+  if from.equals(to) { return not (from.is_below(low) or high.is_below(from)) }
+  from.is_below(high) and low.is_below(to) and low.is_below(high)
+}
+
+// Returns the part that's inside `bounds`.
 pub fn Span.clipped_to(self, bounds: Span) -> Span? {
   claim every position: Ratio {
     (result is some(part) and part.holds(position)) == (@holds(position) and bounds.holds(position))
   }
 
   claim if result is some(part) { part.is_spot() == @is_spot() }
-  claim if @is_spot() {
-    (result is none) == (@from.is_below(bounds.from) or bounds.to.is_below(@from))
-  }
+  claim (result is not none) == @meets(bounds)
 
   from = if @from.is_below(bounds.from) { bounds.from } else { @from }
   to = if bounds.to.is_below(@to) { bounds.to } else { @to }

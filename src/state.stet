@@ -3,6 +3,7 @@ import json { Json }
 import server/saved_state { Tx }
 import server/store
 import ./placement { Placement }
+import ./span { Span }
 
 pub type Role = operator | lab | metallurgist | customer
 pub Role is Json
@@ -60,6 +61,9 @@ pub PieceIndexes is store.Indexes<Text, Piece> {
     if piece.status is :delivered(customer) { @customer.add(customer) }
   }
 }
+
+// The steel that was tested, the piece that it was part of at the time, and the kind of test.
+pub data Sample { piece: Text, kind: Name, on_slab: Span }
 
 pub type State {
   pub roles: store.Table<Text, Role> = store.Table(),  // by member id

@@ -1,0 +1,93 @@
+// Which tests apply to a piece.
+import ./placement { Placement }
+import ./ratio { Ratio }
+import ./span { Span }
+import ./state { Name, Sample, State }
+
+// One of the pieces that some steel has been, and the kinds of test that making it invalidated.
+pub data Stage { piece: Text, invalidated: List<Name> }
+
+// `stages` goes from the piece itself back to its slab.
+pub data History { slab: Text, placement: Placement, stages: List<Stage> }
+
+// Says that the records have `stage` made from `parent`, by a process that invalidates what it
+// lists.
+spec fn is_recorded(state: State, stage: Stage, parent: Text) -> Bool {
+  state.pieces.row(stage.piece)?.made_by is some(step)
+    and step.parent == parent
+    and state.processes.row(step.process)?.invalidates == stage.invalidated
+}
+
+pub spec fn History.is_of(self, state: State, id: Text) -> Bool {
+  state.pieces.row(id) is some(piece)
+    and @slab == piece.slab
+    and @placement == piece.placement
+    and @stages.size > 0
+    and @stages[0].piece == id
+    and state.pieces.row(@stages[@stages.size - 1].piece)?.made_by is none
+    and every i in 1..@stages.size { is_recorded(state, @stages[i - 1], @stages[i].piece) }
+}
+
+// This isn't stored with the piece, so that a corrected declaration reaches earlier steps too.
+pub fn history_of(state: State, id: Str) -> History {
+  claim result.is_of(state, id)
+
+  piece = state.piece(id)
+  var stages = List<Stage>(), current = copy id
+  while state.piece(current).made_by is some(step) {
+    invariant (stages.first()?.piece else current) == id
+    invariant every i in 1..stages.size { is_recorded(state, stages[i - 1], stages[i].piece) }
+    invariant if stages.last() is some(stage) { is_recorded(state, stage, current) }
+
+    process = state.processes.get(step.process) else panic("a step's process is missing")
+    stages.push(Stage { piece: current, invalidated: process.invalidates })
+    current = step.parent
+  }
+
+  stages.push(Stage { piece: current, invalidated: [] })
+  History { slab: piece.slab, placement: piece.placement, stages }
+}
+
+// Returns true if the sample was taken from this piece or one that it came from, and no process
+// since then has invalidated its kind of test.
+pub fn History.carries(self, sample: Sample) -> Bool {
+  claim result == any i in 0..@stages.size {
+    @stages[i].piece == sample.piece
+      and every later in 0..i { not @stages[later].invalidated.has(sample.kind) }
+  }
+
+  for stage in @stages {
+    if stage.piece == sample.piece { return true }
+    if stage.invalidated.has(sample.kind) { return false }
+  }
+
+  false
+}
+
+// Returns the steel in this piece that a sample speaks for, as positions on the slab, or none if
+// the sample doesn't apply to the piece.
+pub fn History.covered_by(self, sample: Sample) -> Span? {
+  claim (result is not none) == (@carries(sample) and sample.on_slab.meets(@placement.on_slab()))
+  claim if result is some(covered) {
+    every steel: Ratio {
+      covered.holds(steel) == (sample.on_slab.holds(steel) and @placement.holds(steel))
+    }
+  }
+
+  covered = try sample.on_slab.clipped_to(@placement.on_slab())
+  if @carries(sample) { covered } else { none }
+}
+
+// The harm that invalidation prevents: an earlier test being passed off as one of the new piece.
+pub proof fn no_test_outlives_its_invalidation(
+  state: State,
+  id: Text,
+  history: History,
+  sample: Sample,
+) {
+  require history.is_of(state, id), sample.piece != id
+  require state.pieces.row(id)?.made_by is some(step)
+    and state.processes.row(step.process) is some(process)
+    and process.invalidates.has(sample.kind)
+  claim not history.carries(sample)
+}

@@ -4,6 +4,7 @@
 import cores
 import settings
 import system
+import server/attachments
 import server/auth
 import server/config
 import server/http
@@ -12,14 +13,23 @@ import server/saved_state
 import ./accounts
 import ./catalog
 import ./pieces
+import ./reports
 import ./state { admin_rank, database }
 import ./steps
+
+// Only the lab uploads, so only the disk limits how much it may keep.
+const store_options = saved_state.Options {
+  files: attachments.Options { max_bytes_per_owner: system.no_limit },
+}
+
+claim never uses attachments.send except [reports.download]
 
 fn add_routes(edit router: http.Router<Text>) {
   accounts.add_routes(edit router)
   catalog.add_routes(edit router)
-  steps.add_routes(edit router)
   pieces.add_routes(edit router)
+  reports.add_routes(edit router)
+  steps.add_routes(edit router)
   router.health("/healthz", () => true)
 }
 
@@ -35,7 +45,7 @@ fn main() {
 
   // Check the settings first, since opening the data may upgrade it, and that can't be undone.
   http_config.validate(host)
-  with saved_state.Store = database.open() {
+  with saved_state.Store = database.open(store_options) {
     members.add_admin_from_env("ADMIN_NAME", "ADMIN_PASSWORD", database, role: admin_rank)
     cores.each(config.core_count(port), _ => {
       http.serve(

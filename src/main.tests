@@ -1,7 +1,7 @@
 // These tests run the real server on a simulated network, disk and clock.
 import tasks
 import server/scenarios { anonymous }
-import ./mill { add_account, admin_settings, log_in, open_mill, refusal, try_password }
+import ./mill { add_account, admin_settings, files_of, log_in, open_mill, refusal, try_password }
 
 with scenarios
 
@@ -132,5 +132,101 @@ test "staff can trace a piece to its slab, and page through all pieces" {
 
     cursor = mill.operator.get("/pieces?limit=4").text_at("next")
     expect mill.operator.get("/pieces?cursor={cursor}").text_at("pieces.0.id") == "S"
+  })
+}
+
+test "files follow the steel to each customer, who can download no others" {
+  with_server(() => {
+    mill = open_mill()
+    acme = add_account(mill.admin, "acme", "customer")
+    bolt = add_account(mill.admin, "bolt", "customer")
+    mill.add_slab("S", "9")
+    heat = mill.upload("S", "heat", "chemistry", "0", "9")
+    as_cast = mill.upload("S", "as-cast", "tensile", "0", "9")
+    mill.roll("S", "H", "1000", process: "anneal")
+    mill.rewind("H", "C")
+    mill.cut("C", [("A", "400"), ("B", "600")])
+    mill.deliver("A", "acme")
+    mill.deliver("B", "bolt")
+
+    // These come in after the pieces that they were taken from are gone.
+    head = mill.upload("S", "head", "chemistry", "0", "3")
+    _ = mill.upload("H", "pull", "tensile", "550", "650")
+    _ = mill.upload("H", "grain", "micrograph", "990.5", "990.5")
+
+    expect files_of(acme, "A") == ["heat 0..400", "pull 350..400", "grain 19/2..19/2"]
+    expect files_of(bolt, "B") == ["heat 0..600", "head 800/3..600", "pull 0..50"]
+    expect bolt.get("/pieces/B/files/{head}").body == "results of head"
+    expect mill.metallurgist.get("/pieces/S/files/{as_cast}").body == "results of as-cast"
+
+    mill.add_slab("T", "9")
+    other_slab = mill.upload("T", "other", "chemistry", "0", "9")
+    missing = acme.get("/pieces/nothing/files")
+    hidden = [
+      "A/files/{head}",
+      "A/files/{as_cast}",
+      "A/files/{other_slab}",
+      "B/files",
+      "B/files/{heat}",
+      "S/files/{heat}",
+    ]
+    for path in hidden {
+      reply = acme.get("/pieces/{path}")
+      expect reply.status() == 404 and reply.body == missing.body
+    }
+  })
+}
+
+test "an upload has to name a kind of test and a place on the piece" {
+  with_server(() => {
+    mill = open_mill()
+    mill.add_slab("S", "9")
+    for (from, to) in [("-1", "2"), ("3", "2"), ("0", "9.0001")] {
+      expect refusal(mill.try_upload("S", "a", "tensile", from, to)) == "422 off_piece"
+    }
+
+    expect refusal(mill.try_upload("S", "a", "tensile", "0", "1/1{"0".repeat(200)}"))
+      == "422 too_precise"
+    expect refusal(mill.try_upload("S", "a", "Tensile", "0", "1")) == "422 unknown_kind"
+    expect mill.try_upload("S", "a", "tensile", "0", "1/0").status() == 400
+    expect mill.try_upload("T", "a", "tensile", "0", "1").status() == 404
+    path = "/pieces/S/files?name=a&kind=tensile&from=0&to=1"
+    expect refusal(mill.lab.post(path, "", :text)) == "400 empty_file"
+    expect refusal(mill.operator.post(path, "forged", :text)) == "403 not_allowed"
+    expect files_of(mill.lab, "S").is_empty()
+  })
+}
+
+test "a corrected declaration reaches earlier steps, and a withdrawn file is gone everywhere" {
+  with_server(() => {
+    mill = open_mill()
+    mill.add_slab("S", "9")
+    file = mill.upload("S", "pull", "tensile", "0", "9")
+    mill.roll("S", "H", "10")
+    expect mill.metallurgist.put("/processes/skin-pass", `{"invalidates":["tensile"]}`).status()
+      == 200
+    expect files_of(mill.lab, "H").is_empty()
+    expect mill.metallurgist.put("/processes/skin-pass", `{"invalidates":[]}`).status() == 200
+    expect files_of(mill.lab, "H") == ["pull 0..10"]
+
+    expect mill.operator.delete("/pieces/H/files/{file}").status() == 403
+    expect mill.lab.delete("/pieces/H/files/{file}").status() == 204
+    expect mill.lab.get("/pieces/S/files/{file}").status() == 404
+  })
+}
+
+test "a piece's files come in pages" {
+  with_server(() => {
+    mill = open_mill()
+    mill.add_slab("S", "9")
+    for i, at in ["1", "8", "2", "8", "3", "8"] {
+      _ = mill.upload("S", "{i}", "micrograph", at, at)
+    }
+
+    mill.cut("S", [("A", "5"), ("B", "4")])
+    first = mill.lab.get("/pieces/A/files?limit=2")
+    expect first.text_at("files.0.name") == "0" and first.text_at("files.1.name") == "2"
+    second = mill.lab.get("/pieces/A/files?limit=1&cursor={first.text_at("next")}")
+    expect second.text_at("files.0.name") == "4" and not second.contains("next")
   })
 }

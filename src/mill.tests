@@ -82,3 +82,25 @@ pub fn Mill.try_deliver(self, id: Str, customer: Str) -> Reply {
 pub fn Mill.deliver(self, id: Str, customer: Str) {
   expect @try_deliver(id, customer).status() == 204
 }
+
+pub fn Mill.try_upload(self, id: Str, name: Str, kind: Str, from: Str, to: Str) -> Reply {
+  @lab.post(
+    "/pieces/{id}/files?name={name}&kind={kind}&from={from}&to={to}",
+    "results of {name}",
+    :text,
+  )
+}
+
+// Returns the file's id.
+pub fn Mill.upload(self, id: Str, name: Str, kind: Str, from: Str, to: Str) -> Text {
+  @try_upload(id, name, kind, from, to).text_at("id")
+}
+
+// Returns a line such as "bend.pdf 0..25/2" for each of a piece's files.
+pub fn files_of(client: TestClient, id: Str) -> List<Text> {
+  reply = client.get("/pieces/{id}/files?limit=200")
+  List.filled_by(reply.int_at("files.size"), i => {
+    file = "files.{i}"
+    "{reply.text_at("{file}.name")} {reply.text_at("{file}.from")}..{reply.text_at("{file}.to")}"
+  })
+}

@@ -1,5 +1,6 @@
 // The stored data, and the rules that every change to it has to pass.
 import json { Json }
+import server/attachments
 import server/saved_state { Tx }
 import server/store
 import ./placement { Placement }
@@ -65,11 +66,29 @@ pub PieceIndexes is store.Indexes<Text, Piece> {
 // The steel that was tested, the piece that it was part of at the time, and the kind of test.
 pub data Sample { piece: Text, kind: Name, on_slab: Span }
 
+pub type Label = Text where 1 <= it.size <= 255
+
+pub data Report {
+  sample: Sample,
+  name: Label,
+  media_type: Label,
+  file: attachments.File,
+  uploaded: Stamp,
+}
+
+pub data ReportIndexes { piece: store.Index<Text> }
+
+pub ReportIndexes is store.Indexes<(Text, Text), Report> {
+  fn add_keys(edit self, _key: (Text, Text), report: Report) { @piece.add(report.sample.piece) }
+}
+
 pub type State {
   pub roles: store.Table<Text, Role> = store.Table(),  // by member id
   pub kinds: store.Table<Text, Kind> = store.Table(),
   pub processes: store.Table<Text, MillProcess> = store.Table(),
   pub pieces: store.Table<Text, Piece, store.InMemory, PieceIndexes> = store.Table(),
+  // A report's key is its slab and its id.
+  pub reports: store.Table<(Text, Text), Report, store.InMemory, ReportIndexes> = store.Table(),
 }
 
 pub State is store.Tables
@@ -81,10 +100,11 @@ pub fn State.piece(self, id: Str) -> Piece { @pieces.get(id) else panic("a piece
 
 pub State is saved_state.Stored {
   keeps_members = true
+  keeps_files = true
 
   // Routes give their own refusals. These rules are for the day that one of them has a bug.
   fn rules(before: State, after: State, edit tx: Tx) {
-    State { roles, kinds, processes, pieces } = after
+    State { roles, kinds, processes, pieces, reports } = after
     role = before.roles.get(tx.user_id)
 
     by_admin = roles.all_changes(before.roles, (_, _, _) => tx.role >= admin_rank)
@@ -115,6 +135,25 @@ pub State is saved_state.Stored {
     })
 
     tx.guard_rule("a processed piece lists just the pieces that came from it", used_once)
+
+    by_lab = reports.all_changes(before.reports, (_, old_row, new_row) => {
+      role == :lab and (old_row is none or new_row is none)
+    })
+
+    tx.guard_rule("only the lab adds or withdraws a report, and nobody edits one", by_lab)
+
+    on_its_piece = reports.all_changes(before.reports, ((slab, _), _, row) => {
+      sample = row?.sample else return true
+      pieces.get(sample.piece) is some(piece)
+        and piece.slab == slab
+        and sample.on_slab.clipped_to(piece.placement.on_slab()) == sample.on_slab
+    })
+
+    piece_is_kept = pieces.all_changes(before.pieces, (id, _, piece) => {
+      piece is not none or reports.count_by(it => it.piece, id) == 0
+    })
+
+    tx.guard_rule("a report lies on the piece that it names", on_its_piece and piece_is_kept)
   }
 }
 

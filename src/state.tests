@@ -66,3 +66,37 @@ test "steel can't be used twice, or vanish" {
   expect broken_rule(before, "operator", state => state.pieces.remove("A")) == rule
   expect broken_rule(before, "operator", state => state.pieces.remove("S")) == rule
 }
+
+fn report_on(piece: Str, to: Int) -> Report {
+  Report {
+    sample: Sample {
+      piece,
+      kind: "tensile",
+      on_slab: Span { from: Fraction(0), to: Fraction(to) },
+    },
+    name: "pull.pdf",
+    media_type: "application/pdf",
+    file: attachments.fake_file(),
+    uploaded: Stamp { by: "lab", at: Moment.epoch() },
+  }
+}
+
+test "only the lab adds a report, which lies on its piece and is never edited" {
+  var before = with_steel()
+  before.reports.put(("S", "1"), report_on("A", 10))
+  expect broken_rule(before, "lab", state => state.reports.put(("S", "2"), report_on("A", 10)))
+    is none
+
+  by_lab = "only the lab adds or withdraws a report, and nobody edits one"
+  expect broken_rule(before, "operator", state => state.reports.remove(("S", "1"))) == by_lab
+  expect broken_rule(before, "lab", state => state.reports.put(("S", "1"), report_on("A", 5)))
+    == by_lab
+
+  on_piece = "a report lies on the piece that it names"
+  for (slab, piece, to) in [("S", "A", 11), ("S", "B", 10), ("T", "A", 10)] {
+    expect broken_rule(before, "lab", state => state.reports.put((slab, "2"), report_on(piece, to)))
+      == on_piece
+  }
+
+  expect broken_rule(before, "operator", state => state.pieces.clear()) == on_piece
+}

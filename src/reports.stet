@@ -1,0 +1,149 @@
+// The routes for the lab's files. A picture is stored as a report like any other.
+import error
+import json { Json }
+import server/attachments
+import server/http { Request, Response, SignedIn }
+import server/rules
+import server/verbs { Verbs }
+import ./access
+import ./catalog
+import ./fraction { Fraction }
+import ./paging { Paging }
+import ./processing
+import ./span { Span }
+import ./state { database, Label, Name, Report, Sample, Stamp, State }
+
+const max_file_bytes = 1 << 30
+
+pub fn add_routes(edit router: http.Router<Text>) {
+  router.read("GET /pieces/:id/files", list)
+  router.stream("GET /pieces/:id/files/:file_id", download)
+  router.write("DELETE /pieces/:id/files/:file_id", withdraw)
+  router.with(http.Options { max_body: max_file_bytes, stream_body: true }, group => {
+    group.write_stream("POST /pieces/:id/files", upload)
+  })
+}
+
+// `from` and `to` are on the piece that was asked about. Customers see this, so it names no other.
+data FileView is Json {
+  id: Text,
+  name: Text,
+  kind: Text,
+  from: Fraction,
+  to: Fraction,
+  size: Int,
+  sha256: Text,
+  uploaded_at: Moment,
+}
+
+fn view(id: Str, report: Report, on_piece: Span) -> FileView {
+  FileView {
+    id,
+    name: report.name,
+    kind: report.sample.kind,
+    from: on_piece.from,
+    to: on_piece.to,
+    size: report.file.blob.size,
+    sha256: report.file.sha256,
+    uploaded_at: report.uploaded.at,
+  }
+}
+
+data NewFile is http.Query { name: Label, kind: Name, from: Fraction, to: Fraction }
+data FileHeaders is http.Header { content_type: Label = "application/octet-stream" }
+
+// Results often come in after the steel has moved on, so the piece needn't be in stock.
+fn sample_for(state: State, id: Str, new: NewFile) -> Sample {
+  placement = error.found(state.pieces.get(id)).placement
+  catalog.check_kind(state, new.kind)
+  if new.from.sign() < 0 or new.to.is_below(new.from) or placement.length.is_below(new.to) {
+    fail error.new(422, "from and to have to be on the piece, in that order", code: "off_piece")
+  }
+
+  on_slab = placement.span_to_slab(Span { from: new.from, to: new.to })
+  if not (on_slab.from.is_storable() and on_slab.to.is_storable()) { fail processing.too_precise() }
+  Sample { piece: id, kind: new.kind, on_slab }
+}
+
+fn upload(
+  caller: SignedIn<Text>,
+  edit out: http.Stream,
+  request: Request,
+  id: Str,
+  new: NewFile,
+  headers: FileHeaders,
+) {
+  attachments.receive(
+    request,
+    rules.caller(caller),
+    database.upload_folder(),
+    max_file_bytes,
+    edit out,
+    database,
+    // This refuses a bad request before its body is read. Files are counted by slab.
+    (state, tx) => {
+      access.permit(state, tx.user_id, :report)
+      _ = sample_for(state, id, new)
+      state.piece(id).slab
+    },
+    (state, tx, file) => {
+      error.check(file.blob.size > 0, "the file is empty", code: "empty_file")
+      sample = sample_for(state, id, new)
+      report = Report {
+        sample,
+        name: new.name,
+        media_type: headers.content_type,
+        file,
+        uploaded: Stamp(tx),
+      }
+
+      file_id = tx.new_id()
+      state.reports.insert((state.piece(id).slab, file_id), report)
+      http.json_of(201, view(file_id, report, Span { from: new.from, to: new.to }))
+    },
+  )
+}
+
+data FileList is Json { files: List<FileView>, next: Text? }
+
+fn list(caller: SignedIn<Text>, request: Request, id: Str, wanted: Paging) -> FileList {
+  database.read(request, state => {
+    history = access.history(state, caller.id, id)
+    rows = state.reports.all().under(history.slab).after((history.slab, wanted.cursor))
+    page = rows.page("", wanted.limit, ((_, file_id), report) => {
+      covered = try history.covered_by(report.sample)
+      view(file_id, report, history.placement.span_from_slab(covered))
+    })
+
+    // The store's own cursor would show a customer the slab's id.
+    next = if page.next is none { none } else { page.items.last()?.id }
+    FileList { files: page.items, next }
+  })
+}
+
+pub fn download(
+  caller: SignedIn<Text>,
+  edit out: http.Stream,
+  request: Request,
+  id: Str,
+  file_id: Str,
+) {
+  report = database.read(request, state => access.report(state, caller.id, id, file_id))
+  attachments.send(
+    request,
+    database.upload_folder(),
+    report.file,
+    report.media_type,
+    report.name,
+    edit out,
+  )
+}
+
+fn withdraw(caller: SignedIn<Text>, request: Request, id: Str, file_id: Str) -> Response {
+  database.write(request, caller, (state, tx) => {
+    access.permit(state, tx.user_id, :report)
+    _ = access.report(state, tx.user_id, id, file_id)
+    state.reports.remove((state.piece(id).slab, file_id))
+    http.empty(204)
+  })
+}

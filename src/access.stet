@@ -48,7 +48,7 @@ pub fn report(state: State, user_id: Str, piece_id: Str, report_id: Str) -> Repo
     any piece: History {
       piece.is_of(state, piece_id)
         and state.reports.row((piece.slab, report_id)) == result
-        and piece.carries(result.sample)
+        and piece.is_unbroken_since(result.sample)
         and result.sample.on_slab.meets(piece.placement.on_slab())
     }
   }

@@ -48,13 +48,17 @@ pub fn history_of(state: State, id: Str) -> History {
   History { slab: piece.slab, placement: piece.placement, stages }
 }
 
-// Returns true if the sample was taken from this piece or one that it came from, and no process
+// Says that the sample was taken from this piece or one that it came from, and that no process
 // since then has invalidated its kind of test.
-pub fn History.carries(self, sample: Sample) -> Bool {
-  claim result == any i in 0..@stages.size {
+pub spec fn History.is_unbroken_since(self, sample: Sample) -> Bool {
+  any i in 0..@stages.size {
     @stages[i].piece == sample.piece
       and every later in 0..i { not @stages[later].invalidated.has(sample.kind) }
   }
+}
+
+fn History.carries(self, sample: Sample) -> Bool {
+  claim result == @is_unbroken_since(sample)
 
   for stage in @stages {
     if stage.piece == sample.piece { return true }
@@ -67,7 +71,8 @@ pub fn History.carries(self, sample: Sample) -> Bool {
 // Returns the steel in this piece that a sample speaks for, as positions on the slab, or none if
 // the sample doesn't apply to the piece.
 pub fn History.covered_by(self, sample: Sample) -> Span? {
-  claim (result is not none) == (@carries(sample) and sample.on_slab.meets(@placement.on_slab()))
+  claim (result is not none)
+    == (@is_unbroken_since(sample) and sample.on_slab.meets(@placement.on_slab()))
   claim if result is some(covered) {
     every steel: Ratio {
       covered.holds(steel) == (sample.on_slab.holds(steel) and @placement.holds(steel))
@@ -89,5 +94,31 @@ pub proof fn no_test_outlives_its_invalidation(
   require state.pieces.row(id)?.made_by is some(step)
     and state.processes.row(step.process) is some(process)
     and process.invalidates.has(sample.kind)
-  claim not history.carries(sample)
+  claim not history.is_unbroken_since(sample)
+}
+
+// Returns the steel in this piece that no sample of that kind speaks for, as positions on the slab.
+pub fn History.untested(self, samples: [Sample], kind: Str) -> List<Span> {
+  claim every steel: Ratio {
+    span.any_holds(result, steel)
+      == (@placement.holds(steel) and not @is_tested(samples, kind, steel))
+  }
+
+  var covered = List<Span>()
+  for done, sample in samples {
+    invariant every steel: Ratio {
+      span.any_holds(covered, steel)
+        == (@placement.holds(steel) and @is_tested(samples[..done], kind, steel))
+    }
+
+    if sample.kind == kind and @covered_by(sample) is some(part) { covered.push(part) }
+  }
+
+  @placement.on_slab().without(covered)
+}
+
+spec fn History.is_tested(self, samples: [Sample], kind: Text, steel: Ratio) -> Bool {
+  any sample in samples {
+    sample.kind == kind and @is_unbroken_since(sample) and sample.on_slab.holds(steel)
+  }
 }

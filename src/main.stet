@@ -16,6 +16,7 @@ import ./pieces
 import ./reports
 import ./state { admin_rank, database }
 import ./steps
+import ./untested
 
 // Only the lab uploads, so only the disk limits how much it may keep.
 const store_options = saved_state.Options {
@@ -30,6 +31,7 @@ fn add_routes(edit router: http.Router<Text>) {
   pieces.add_routes(edit router)
   reports.add_routes(edit router)
   steps.add_routes(edit router)
+  untested.add_routes(edit router)
   router.health("/healthz", () => true)
 }
 

@@ -230,3 +230,44 @@ test "a piece's files come in pages" {
     expect second.text_at("files.0.name") == "4" and not second.contains("next")
   })
 }
+
+test "a metallurgist sees which lengths still need a test" {
+  with_server(() => {
+    mill = open_mill()
+    mill.add_slab("S", "9")
+    _ = mill.upload("S", "heat", "chemistry", "0", "9")
+    _ = mill.upload("S", "pull", "tensile", "1", "3")
+    _ = mill.upload("S", "spot", "tensile", "5", "5")
+    mill.roll("S", "H", "90")
+    mill.rewind("H", "C")
+    expect mill.untested("C") == ["tensile 0..60", "tensile 80..90"]
+
+    mill.anneal("C", "D")
+    expect mill.untested("D") == ["tensile 0..90"]
+    _ = mill.upload("D", "again", "tensile", "0", "90")
+    expect mill.untested("D").is_empty()
+    expect mill.metallurgist.get("/pieces/D/untested?kind=micrograph").json_at("untested")
+      == `[{"kind":"micrograph","from":"0","to":"90"}]`
+    expect refusal(mill.metallurgist.get("/pieces/D/untested?kind=x")) == "422 unknown_kind"
+  })
+}
+
+test "the worklist leaves out pieces that are tested, used up or scrapped" {
+  with_server(() => {
+    mill = open_mill()
+    acme = add_account(mill.admin, "acme", "customer")
+    mill.add_slab("S", "10")
+    _ = mill.upload("S", "heat", "chemistry", "0", "10")
+    _ = mill.upload("S", "pull", "tensile", "0", "4")
+    mill.cut("S", [("tested", "3"), ("partly", "3"), ("sent", "3"), ("crop", "1")])
+    mill.deliver("sent", "acme")
+    expect mill.operator.post("/pieces/crop/scrap", "").status() == 204
+
+    expect mill.metallurgist.get("/untested").json_at("pieces")
+      == `[{"id":"partly","untested":[{"kind":"tensile","from":"1","to":"3"}]}]`
+    expect mill.metallurgist.get("/untested?status=delivered").json_at("pieces")
+      == `[{"id":"sent","untested":[{"kind":"tensile","from":"0","to":"3"}]}]`
+    expect acme.get("/untested").status() == 403
+      and acme.get("/pieces/sent/untested").status() == 403
+  })
+}

@@ -98,9 +98,17 @@ pub fn Mill.upload(self, id: Str, name: Str, kind: Str, from: Str, to: Str) -> T
 
 // Returns a line such as "bend.pdf 0..25/2" for each of a piece's files.
 pub fn files_of(client: TestClient, id: Str) -> List<Text> {
-  reply = client.get("/pieces/{id}/files?limit=200")
-  List.filled_by(reply.int_at("files.size"), i => {
-    file = "files.{i}"
-    "{reply.text_at("{file}.name")} {reply.text_at("{file}.from")}..{reply.text_at("{file}.to")}"
+  spans_in(client.get("/pieces/{id}/files?limit=200"), "files", "name")
+}
+
+// Returns a line such as "tensile 0..25/2" for each length of a piece that needs a test.
+pub fn Mill.untested(self, id: Str) -> List<Text> {
+  spans_in(@metallurgist.get("/pieces/{id}/untested"), "untested", "kind")
+}
+
+fn spans_in(reply: Reply, list: Str, label: Str) -> List<Text> {
+  List.filled_by(reply.int_at("{list}.size"), i => {
+    item = "{list}.{i}"
+    "{reply.text_at("{item}.{label}")} {reply.text_at("{item}.from")}..{reply.text_at("{item}.to")}"
   })
 }

@@ -28,7 +28,11 @@ pub fn Placement.of_slab(length: Length) -> Placement {
   Placement { head: Fraction(0), tail: length, length }
 }
 
-pub fn Placement.on_slab(self) -> Span { Span.between(@head, @tail) }
+pub fn Placement.on_slab(self) -> Span {
+  claim every steel: Ratio { result.holds(steel) == @holds(steel) }
+
+  Span.between(@head, @tail)
+}
 
 pub fn Placement.is_reversed(self) -> Bool { @tail.is_below(@head) }
 

@@ -40,3 +40,74 @@ pub fn Span.clipped_to(self, bounds: Span) -> Span? {
   is_inside = if @is_spot() { not to.is_below(from) } else { from.is_below(to) }
   if is_inside { Span { from, to } } else { none }
 }
+
+pub spec fn any_holds(spans: [Span], position: Ratio) -> Bool {
+  any span in spans { span.holds(position) }
+}
+
+// Returns the lengths of this span that are in none of `covered`, in order.
+pub fn Span.without(self, covered: [Span]) -> List<Span> {
+  claim every position: Ratio {
+    any_holds(result, position) == (@holds(position) and not any_holds(covered, position))
+  }
+
+  lengths = in_order(lengths_among(covered))
+  var gaps = List<Span>(), reached = copy @from
+  for done, span in lengths {
+    invariant not reached.value().is_below(@from.value())
+    invariant every i in 0..done { not reached.value().is_below(lengths[i].to.value()) }
+    invariant every position: Ratio {
+      any_holds(gaps, position)
+        == (position.is_below(reached.value())
+          and @holds(position)
+          and not any_holds(lengths, position))
+    }
+
+    if not span.from.is_below(@to) { break }
+    if reached.is_below(span.from) { gaps.push(Span { from: reached, to: span.from }) }
+    if reached.is_below(span.to) { reached = span.to }
+  }
+
+  if reached.is_below(@to) { gaps.push(Span { from: reached, to: @to }) }
+  gaps
+}
+
+// A spot covers no length, so it mustn't split a gap in two.
+fn lengths_among(spans: [Span]) -> List<Span> {
+  claim every position: Ratio { any_holds(result, position) == any_holds(spans, position) }
+
+  var lengths = List<Span>()
+  for done, span in spans {
+    invariant every position: Ratio {
+      any_holds(lengths, position) == any_holds(spans[..done], position)
+    }
+
+    if not span.is_spot() { lengths.push(span) }
+  }
+
+  lengths
+}
+
+spec fn is_in_order(spans: [Span], count: Int) -> Bool {
+  every j in 0..min(count, spans.size) {
+    every i in 0..j { not spans[j].from.value().is_below(spans[i].from.value()) }
+  }
+}
+
+fn in_order(take spans: List<Span>) -> List<Span> {
+  claim is_in_order(result, result.size)
+  claim every position: Ratio {
+    any_holds(result, position) == any_holds(old spans, position)
+  }
+
+  spans.sort_with((a, b) => a.from.is_below(b.from))
+
+  // A sort's order is only known if its comparison can't run out of memory, and this one allocates.
+  for at in 1..spans.size {
+    invariant is_in_order(spans, at)
+
+    if spans[at].from.is_below(spans[at - 1].from) { panic("the spans aren't sorted") }
+  }
+
+  spans
+}

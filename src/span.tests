@@ -11,3 +11,10 @@ test "a spot is kept even on the edge of the bounds" {
   at = each(0..15)
   expect (span(at, at).clipped_to(span(5, 10)) == span(at, at)) == (5 <= at <= 10)
 }
+
+test "gaps are whole and in order, however the covered spans overlap" {
+  covered = [span(12, 20), span(3, 4), span(8, 8), span(2, 5), span(5, 6), span(2, 5)]
+  expect span(0, 10).without(covered) == [span(0, 2), span(6, 10)]
+  expect span(2, 6).without(covered).is_empty()
+  expect span(0, 10).without([]) == [span(0, 10)]
+}

@@ -55,10 +55,11 @@ pub fn Piece.customer(self) -> Text? {
   if @status is :delivered(customer) { customer } else { none }
 }
 
-pub data PieceIndexes { customer: store.Index<Text> }
+pub data PieceIndexes { status: store.Index<Text>, customer: store.Index<Text> }
 
 pub PieceIndexes is store.Indexes<Text, Piece> {
   fn add_keys(edit self, _id: Text, piece: Piece) {
+    @status.add(status_name(piece.status))
     if piece.status is :delivered(customer) { @customer.add(customer) }
   }
 }

@@ -43,7 +43,11 @@ fn main() {
   system.private_file_modes()  // so that this machine's other users can't read what it saves
   host = settings.host("HOST") else "127.0.0.1"
   port = settings.port("PORT") else 8080
-  http_config = http.Config { max_body: 262_144, staff_role: admin_rank }
+  http_config = http.Config {
+    max_body: 262_144,
+    staff_role: admin_rank,
+    logged_params: ["id", "file_id", "name"],  // so that the log shows who undid or withdrew what
+  }
 
   // Check the settings first, since opening the data may upgrade it, and that can't be undone.
   http_config.validate(host)

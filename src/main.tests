@@ -271,3 +271,45 @@ test "the worklist leaves out pieces that are tested, used up or scrapped" {
       and acme.get("/pieces/sent/untested").status() == 403
   })
 }
+
+test "mistakes are undone from the last step back, and never take a file with them" {
+  with_server(() => {
+    mill = open_mill()
+    acme = add_account(mill.admin, "acme", "customer")
+    mill.add_slab("S", "10")
+    mill.cut("S", [("A", "4"), ("B", "6")])
+    file = mill.upload("B", "pull", "tensile", "0", "6")
+    mill.deliver("B", "acme")
+    expect refusal(mill.operator.post("/pieces/S/undo", "")) == "409 has_later_steps"
+    expect refusal(mill.operator.delete("/slabs/S")) == "409 has_later_steps"
+    expect mill.operator.delete("/slabs/A").status() == 404
+
+    expect acme.get("/pieces/B/files/{file}").status() == 200
+    expect mill.operator.post("/pieces/B/undo", "").status() == 204
+    expect acme.get("/pieces/B/files/{file}").status() == 404
+    expect refusal(mill.operator.post("/pieces/B/undo", "")) == "409 nothing_to_undo"
+
+    expect refusal(mill.operator.post("/pieces/S/undo", "")) == "409 has_files"
+    expect mill.lab.delete("/pieces/B/files/{file}").status() == 204
+    expect mill.operator.post("/pieces/S/undo", "").status() == 204
+    expect mill.operator.delete("/slabs/S").status() == 204
+    expect mill.operator.get("/pieces").int_at("pieces.size") == 0
+  })
+}
+
+test "when an upload races with the undoing of its piece, just one of them happens" {
+  with_server(() => {
+    mill = open_mill()
+    mill.add_slab("S", "10")
+    mill.rewind("S", "C")
+    statuses = simulate(only: [], () => tasks.map_index(2, i => {
+      if i == 0 {
+        return mill.try_upload("C", "pull", "tensile", "0", "6").status()
+      }
+
+      mill.operator.post("/pieces/S/undo", "").status()
+    }))
+
+    expect statuses == [201, 409] or statuses == [404, 204]
+  })
+}

@@ -71,6 +71,39 @@ pub fn scrap(edit state: State, id: Str) {
   state.pieces.put(id, Piece { ..in_stock(state, id), status: :scrapped })
 }
 
+// Takes back the step, delivery or scrapping that took a piece out of stock.
+pub fn undo(edit state: State, id: Str) {
+  piece = error.found(state.pieces.get(id))
+  match piece.status {
+    :in_stock => fail error.conflict("that piece is still in stock", code: "nothing_to_undo")
+    :processed(children) => for child in children { remove_unused(edit state, child) }
+    :delivered(_) | :scrapped => {}
+  }
+
+  state.pieces.put(id, Piece { ..piece, status: :in_stock })
+}
+
+pub fn remove_slab(edit state: State, id: Str) {
+  if state.pieces.get(id)?.slab != id { fail error.not_found() }
+  remove_unused(edit state, id)
+}
+
+// A file's positions were measured on its piece, and would mean nothing without it.
+fn remove_unused(edit state: State, id: Str) {
+  if state.piece(id).status is not :in_stock {
+    fail error.conflict("undo the later steps first", code: "has_later_steps")
+  }
+
+  if state.reports.count_by(it => it.piece, id) > 0 {
+    fail error.conflict(
+      "files were uploaded against a piece that this would remove",
+      code: "has_files",
+    )
+  }
+
+  state.pieces.remove(id)
+}
+
 fn in_stock(state: State, id: Str) -> Piece {
   piece = error.found(state.pieces.get(id))
   if piece.status is not :in_stock {

@@ -15,6 +15,8 @@ pub fn add_routes(edit router: http.Router<Text>) {
   router.write("POST /pieces/:id/cut", cut)
   router.write("POST /pieces/:id/deliver", deliver)
   router.write("POST /pieces/:id/scrap", scrap)
+  router.write("POST /pieces/:id/undo", undo)
+  router.write("DELETE /slabs/:id", remove_slab)
 }
 
 data NewPiece is Json { id: Name, length: Length }
@@ -84,6 +86,22 @@ fn scrap(caller: SignedIn<Text>, request: Request, id: Str) -> Response {
   database.write(request, caller, (state, tx) => {
     access.permit(state, tx.user_id, :process)
     processing.scrap(edit state, id)
+    http.empty(204)
+  })
+}
+
+fn undo(caller: SignedIn<Text>, request: Request, id: Str) -> Response {
+  database.write(request, caller, (state, tx) => {
+    access.permit(state, tx.user_id, :process)
+    processing.undo(edit state, id)
+    http.empty(204)
+  })
+}
+
+fn remove_slab(caller: SignedIn<Text>, request: Request, id: Str) -> Response {
+  database.write(request, caller, (state, tx) => {
+    access.permit(state, tx.user_id, :process)
+    processing.remove_slab(edit state, id)
     http.empty(204)
   })
 }

@@ -1,7 +1,11 @@
 // These tests run the real server on a simulated network, disk and clock.
 import tasks
-import server/scenarios { anonymous }
-import ./mill { add_account, admin_settings, files_of, log_in, open_mill, refusal, try_password }
+import server/access_test { Customer }
+import server/request_search
+import server/scenarios { Reply, anonymous }
+import ./mill {
+  Mill, add_account, admin_settings, files_of, log_in, open_mill, refusal, try_password,
+}
 
 with scenarios
 
@@ -312,4 +316,119 @@ test "when an upload races with the undoing of its piece, just one of them happe
 
     expect statuses == [201, 409] or statuses == [404, 204]
   })
+}
+
+fn upload_or_cut(mill: Mill, number: Int) -> Reply {
+  keyed = Mill {
+    ..mill,
+    lab: mill.lab.with_header("idempotency-key", "upload"),
+    operator: mill.operator.with_header("idempotency-key", "cut"),
+  }
+
+  if number == 0 { return keyed.try_upload("S", "pull", "tensile", "2", "6") }
+  keyed.try_cut("S", [("A", "4"), ("B", "6")])
+}
+
+// Each run has a different fault: a crash, a power loss, a full disk or a failed sync.
+test "whatever fails, what was accepted is kept and a retry doesn't record it twice" {
+  set_time_limit(5m)
+  with_server(() => {
+    mill = open_mill()
+    mill.add_slab("S", "10")
+    replies = simulate(() => tasks.map_index(2, i => upload_or_cut(mill, i)))
+    if replies[0].end is :status(201) { expect files_of(mill.lab, "S") == ["pull 2..6"] }
+    if replies[1].end is :status(201) { expect mill.lab.get("/pieces").int_at("pieces.size") == 3 }
+
+    retries = tasks.map_index(2, i => upload_or_cut(mill, i))
+    expect retries.all(reply => reply.status() == 201)
+    expect files_of(mill.lab, "A") == ["pull 2..4"] and files_of(mill.lab, "B") == ["pull 0..2"]
+    expect mill.lab.get("/pieces/B/files/{retries[0].text_at("id")}").body == "results of pull"
+  })
+}
+
+test "nobody but an operator records what happens to steel" {
+  role = each("lab", "metallurgist", "customer")
+  with_server(() => {
+    mill = open_mill()
+    other = add_account(mill.admin, "other", role)
+    mill.add_slab("S", "10")
+    steps = [
+      ("roll", `{"process":"shear","into":"A","length":20}`),
+      ("rewind", `{"process":"shear","into":"A"}`),
+      ("treat", `{"process":"shear","into":"A"}`),
+      ("cut", `{"process":"shear","into":[{"id":"A","length":4},{"id":"B","length":6}]}`),
+      ("deliver", `{"customer":"other"}`),
+      ("scrap", ""),
+      ("undo", ""),
+    ]
+    for (step, body) in steps {
+      expect refusal(other.post("/pieces/S/{step}", body)) == "403 not_allowed"
+      expect refusal(mill.admin.post("/pieces/S/{step}", body)) == "403 not_allowed"
+    }
+  })
+}
+
+fn with_open_mill(scene: fn()) {
+  with_server(() => {
+    _ = open_mill()
+    scene()
+  })
+}
+
+// The next two tests find each route by themselves, and copy the requests that are sent here.
+fn set_up_customer(name: Str) -> Customer {
+  mill = Mill {
+    admin: log_in("admin"),
+    operator: log_in("operator"),
+    lab: log_in("lab"),
+    metallurgist: log_in("metallurgist"),
+  }
+
+  (customer, spare) = (add_account(mill.admin, name, "customer"), log_in(name))
+  mill.add_slab("{name}-typo", "1")
+  expect mill.operator.delete("/slabs/{name}-typo").status() == 204
+  mill.add_slab("{name}-slab", "10")
+  mill.roll("{name}-slab", "{name}-strip", "100")
+  mill.rewind("{name}-strip", "{name}-coil")
+  mill.anneal("{name}-coil", "{name}-soft")
+  mill.cut("{name}-soft", [("{name}-sent", "40"), ("{name}-kept", "60")])
+  file = mill.upload("{name}-sent", "{name}-heat", "chemistry", "0", "10")
+  mill.deliver("{name}-sent", name)
+  expect customer.get("/pieces/{name}-sent/files/{file}").status() == 200
+
+  Customer {
+    people: [customer],
+    leavers: [(spare, spare.new_request("POST", "/logout", ""))],
+    staff: [mill.admin, mill.operator, mill.lab, mill.metallurgist],
+    staff_only: [
+      "/accounts/*",
+      "/catalog",
+      "/kinds/*",
+      "/processes/*",
+      "/slabs/*",
+      "/untested",
+      "GET /pieces",
+      "GET /pieces/:id",
+      "GET /pieces/:id/untested",
+      "POST DELETE /pieces/*",
+    ],
+    refused: [
+      (mill.operator, "PUT /kinds/*"),
+      (mill.lab, "PUT /processes/*"),
+      (mill.lab, "POST /pieces/* except /pieces/:id/files"),
+      (mill.metallurgist, "POST DELETE /pieces/*"),
+      (mill.metallurgist, "/slabs/*"),
+      (mill.metallurgist, "/accounts/*"),
+    ],
+  }
+}
+
+test "each route keeps customers apart" {
+  set_time_limit(5m)
+  access_test.run(with_open_mill, set_up_customer)
+}
+
+test "no sequence of requests breaks a rule" (seed: request_search.Seed) {
+  set_time_limit(5m)
+  request_search.run(with_open_mill, seed, set_up_customer)
 }

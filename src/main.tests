@@ -1,4 +1,5 @@
 // These tests run the real server on a simulated network, disk and clock.
+import random
 import tasks
 import server/access_test { Customer }
 import server/request_search
@@ -6,6 +7,7 @@ import server/scenarios { Reply, anonymous }
 import ./mill {
   Mill, add_account, admin_settings, files_of, log_in, open_mill, refusal, try_password,
 }
+import ./model { Mark, Strip }
 
 with scenarios
 
@@ -431,4 +433,53 @@ test "each route keeps customers apart" {
 test "no sequence of requests breaks a rule" (seed: request_search.Seed) {
   set_time_limit(5m)
   request_search.run(with_open_mill, seed, set_up_customer)
+}
+
+// Does one random thing to a piece, on the server and in the model, and returns what it became.
+fn random_step(mill: Mill, edit rng: random.Rng, strip: Strip, id: Str) -> List<Strip> {
+  length = strip.length()
+  match rng.below(7) {
+    0 | 1 if length < 200 => {
+      factor = 2 + rng.below(6)
+      mill.roll(strip.id, id, "{length * factor}")
+      [strip.stretched(id, factor)]
+    }
+    2 | 3 if length > 1 => {
+      at = 1 + rng.below(length - 1)
+      mill.cut(strip.id, [("{id}a", "{at}"), ("{id}b", "{length - at}")])
+      [strip.part("{id}a", 0, at), strip.part("{id}b", at, length)]
+    }
+    4 => {
+      mill.anneal(strip.id, id)
+      [strip.annealed(id)]
+    }
+    else => {
+      mill.rewind(strip.id, id)
+      [strip.rewound(id)]
+    }
+  }
+}
+
+test "files and untested lengths match a model that paints them on the steel" {
+  var rng = random.new(u64(each(0..30)))
+  rounds = 25
+  with_server(() => {
+    mill = open_mill()
+    mill.add_slab("S", "7")
+    var stock: List<Strip> = [Strip("S", 7)]
+    for number in 0..rounds {
+      var strip = stock.remove(rng.below(stock.size))
+      kind = ["chemistry", "tensile"][rng.below(2)]
+      from = rng.below(strip.length() + 1)
+      to = from + rng.below(strip.length() + 1 - from)
+      _ = mill.upload(strip.id, "{number}", kind, "{from}", "{to}")
+      strip.paint(Mark { number, kind }, from, to)
+
+      for made in random_step(mill, edit rng, strip, "P{number}") {
+        expect files_of(mill.lab, made.id) == made.files(rounds)
+        expect mill.untested(made.id) == made.untested("chemistry") + made.untested("tensile")
+        stock.push(made)
+      }
+    }
+  })
 }

@@ -1,0 +1,103 @@
+#!/usr/bin/env python3
+"""Runs the built server on real sockets and files, with the largest requests that it allows."""
+import hashlib
+import json
+import os
+import subprocess
+import urllib.request
+from fractions import Fraction
+
+PASSWORD = "a long pass phrase"
+
+
+def start():
+    settings = dict(os.environ, ADMIN_NAME="admin", ADMIN_PASSWORD=PASSWORD)
+    server = subprocess.Popen([os.environ["PROGRAM"]], env=settings, stdout=subprocess.PIPE)
+    assert server.stdout.readline(), "the server didn't start"
+    return server
+
+
+def send(token, method, path, body=None, media_type="application/json"):
+    headers = {"Content-Type": media_type}
+    if token:
+        headers["Authorization"] = f"Bearer {token}"
+    request = urllib.request.Request(os.environ["URL"] + path, body, headers, method=method)
+    with urllib.request.build_opener(urllib.request.ProxyHandler({})).open(request, timeout=60) as reply:
+        return reply.read()
+
+
+def call(token, method, path, **fields):
+    return json.loads(send(token, method, path, json.dumps(fields).encode() if fields else None) or "null")
+
+
+def log_in(name):
+    return call(None, "POST", "/login", name=name, password=PASSWORD)["token"]
+
+
+def upload(lab, piece, start_at, end_at, contents):
+    path = f"/pieces/{piece}/files?name=pull.pdf&kind=tensile&from={start_at}&to={end_at}"
+    return json.loads(send(lab, "POST", path, contents, "application/pdf"))
+
+
+def open_mill():
+    admin = log_in("admin")
+    roles = ["operator", "lab", "metallurgist", "customer"]
+    for role in roles:
+        call(admin, "POST", "/accounts", name=role, password=PASSWORD, role=role)
+    operator, lab, metallurgist, customer = map(log_in, roles)
+    call(metallurgist, "PUT", "/kinds/tensile", required=True)
+    call(metallurgist, "PUT", "/processes/cold", invalidates=[])
+    return operator, lab, customer
+
+
+def check_longest_fractions(operator, lab):
+    """The ends of a gap can be sent back to close it, however long they are."""
+    length = Fraction(3**415, 7**234)
+    call(operator, "POST", "/slabs", id="fine", length=1)
+    upload(lab, "fine", Fraction(5**283, 11**191), Fraction(13**178, 2**660), b"middle")
+    call(operator, "POST", "/pieces/fine/roll", process="cold", into="finer", length=str(length))
+    gaps = call(lab, "GET", "/pieces/finer/untested")["untested"]
+    assert Fraction(gaps[0]["to"]) == Fraction(5**283, 11**191) * length
+    for gap in gaps:
+        upload(lab, "finer", gap["from"], gap["to"], b"rest")
+    assert call(lab, "GET", "/pieces/finer/untested")["untested"] == []
+
+
+def deliver_one_of_a_thousand_sheets(operator, lab, picture):
+    call(operator, "POST", "/slabs", id="slab", length=9)
+    upload(lab, "slab", 0, 3, picture)
+    call(operator, "POST", "/pieces/slab/roll", process="cold", into="strip", length=1000)
+    call(operator, "POST", "/pieces/strip/rewind", process="cold", into="coil")
+    sheets = [{"id": f"{number:064}", "length": 1} for number in range(1000)]
+    call(operator, "POST", "/pieces/coil/cut", process="cold", into=sheets)
+    call(operator, "POST", "/pieces/coil/undo")
+    call(operator, "POST", "/pieces/coil/cut", process="cold", into=sheets)
+    sheet = sheets[666]["id"]
+    call(operator, "POST", f"/pieces/{sheet}/deliver", customer="customer")
+    return sheet
+
+
+def main():
+    server = start()
+    try:
+        operator, lab, customer = open_mill()
+        check_longest_fractions(operator, lab)
+        picture = os.urandom(64 << 20)
+        sheet = deliver_one_of_a_thousand_sheets(operator, lab, picture)
+
+        server.kill()
+        server.wait()
+        server = start()
+        [file] = call(customer, "GET", f"/pieces/{sheet}/files")["files"]
+        assert (file["from"], file["to"]) == ("2/3", "1")
+        assert file["sha256"] == hashlib.sha256(picture).hexdigest()
+        assert send(customer, "GET", f"/pieces/{sheet}/files/{file['id']}") == picture
+        assert call(lab, "GET", "/pieces/finer/untested")["untested"] == []
+
+        server.terminate()
+        assert server.wait(30) == 0
+    finally:
+        server.kill()
+
+
+main()

@@ -45,6 +45,7 @@ fn main() {
   port = settings.port("PORT") else 8080
   http_config = http.Config {
     max_body: 262_144,
+    max_path_bytes: 8_192,  // An upload's query has two positions, which may both be long.
     staff_role: admin_rank,
     logged_params: ["id", "file_id", "name"],  // so that the log shows who undid or withdrew what
   }

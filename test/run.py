@@ -61,6 +61,8 @@ def check_longest_fractions(operator, lab):
     for gap in gaps:
         upload(lab, "finer", gap["from"], gap["to"], b"rest")
     assert call(lab, "GET", "/pieces/finer/untested")["untested"] == []
+    longest = "9" * 1100
+    assert upload(lab, "finer", f"{'3' * 1100}/{longest}", f"{longest}/{longest}", b"long")["from"] == "1/3"
 
 
 def deliver_one_of_a_thousand_sheets(operator, lab, picture):

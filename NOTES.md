@@ -25,3 +25,14 @@ SPEC.md is silent on each of these. The answer given is what the program does to
 5. A length is shown as needing a test exactly when no report that still applies covers it.
 6. A step or a file that the service has accepted survives a crash, and a retry doesn't record it
    twice.
+
+## Other rules
+- A file applies only from the piece that it was uploaded against onward, never to an earlier piece.
+- A kind of test that's declared later is invalidated by no process until one is declared to.
+- A process only says what a step invalidates, so any process can be named for any step.
+- Ids and the names of kinds and processes are case-sensitive. Names of accounts aren't.
+- Undoing a step or removing a slab frees its pieces' ids.
+- Withdrawing a file deletes it, from every piece that it applied to.
+- An empty file is refused.
+- A customer is one account. Accounts are disabled and never removed, and keep their role.
+- A customer gets the same 404 for someone else's piece or file as for one that doesn't exist.

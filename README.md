@@ -1,4 +1,121 @@
 # Lab files that follow steel
 
-An HTTP service that carries test evidence along as steel is cut, stretched and rewound. SPEC.md
-describes it, and NOTES.md lists its rules.
+An HTTP service that stores a steel mill's lab files, and carries them along as the steel is rolled,
+rewound and cut. Each customer downloads the evidence for their own pieces, and metallurgists see
+which lengths still need a test. NOTES.md has its rules, and the choices that SPEC.md left open.
+
+Each step uses up one piece and makes new ones, with new ids. A position is a distance from a
+piece's head, in whatever unit the mill uses throughout. Send one as `12`, `12.5` or `"25/2"`. It
+comes back as an exact fraction in a string.
+
+## Running it
+
+    stet build
+    ADMIN_NAME=admin ADMIN_PASSWORD='a long pass phrase' tmp/main
+
+It listens on `HOST` (127.0.0.1) and `PORT` (8080), and keeps its data in the folder `DATA` (data).
+With curl and Python, this follows two reports from a slab to a customer:
+
+```sh
+url=http://127.0.0.1:8080
+field() { python3 -c "import json, sys; print(json.load(sys.stdin)['$1'])"; }
+log_in() { curl -s $url/login --json '{"name":"'$1'","password":"a long pass phrase"}' | field token; }
+by() { token=$1 route=$2; shift 2; curl -s -w '\n' -H "Authorization: Bearer $token" "$url$route" "$@"; }
+
+admin=$(log_in admin)
+for role in operator lab metallurgist customer; do
+  by $admin /accounts --json '{"name":"'$role'","password":"a long pass phrase","role":"'$role'"}'
+done
+operator=$(log_in operator) lab=$(log_in lab)
+metallurgist=$(log_in metallurgist) customer=$(log_in customer)
+
+by $metallurgist /kinds/chemistry -X PUT --json '{"required":true}'
+by $metallurgist /kinds/tensile -X PUT --json '{"required":true}'
+by $metallurgist /processes/hot-roll -X PUT --json '{"invalidates":["tensile"]}'
+by $metallurgist /processes/finishing -X PUT --json '{"invalidates":[]}'
+
+by $operator /slabs --json '{"id":"S1","length":9}'
+file=$(by $lab '/pieces/S1/files?name=heat.txt&kind=chemistry&from=0&to=3' \
+  -H 'Content-Type: text/plain' --data-binary 'C 0.08%' | field id)
+by $lab '/pieces/S1/files?name=pull.txt&kind=tensile&from=0&to=9' \
+  -H 'Content-Type: text/plain' --data-binary '410 MPa'
+
+by $operator /pieces/S1/roll --json '{"process":"hot-roll","into":"H1","length":1000}'
+by $operator /pieces/H1/rewind --json '{"process":"finishing","into":"C1"}'
+by $operator /pieces/C1/cut \
+  --json '{"process":"finishing","into":[{"id":"A","length":400},{"id":"B","length":600}]}'
+by $operator /pieces/B/deliver --json '{"customer":"customer"}'
+
+by $customer /pieces/B/files         # only heat.txt, from 800/3 to 600
+by $customer /pieces/B/files/$file   # C 0.08%
+by $metallurgist /pieces/B/untested  # chemistry from 0 to 800/3, and tensile from 0 to 600
+```
+
+## Routes
+
+"Staff" are operators, the lab and metallurgists. An admin only manages accounts, but can reset any
+of their passwords, so has to be trusted with everything.
+
+| Who | Route | Takes | Does |
+|-|-|-|-|
+| anyone | `POST /login` | `name`, `password` | Returns a bearer `token` |
+| anyone | `GET /healthz` | | Says that the server is up |
+| signed in | `POST /logout` | | Ends the session |
+| signed in | `PUT /me/password` | `old_password`, `password` | Returns a new `token` |
+| admin | `POST /accounts` | `name`, `password`, `role` | Adds an `operator`, `lab`, `metallurgist` or `customer` |
+| admin | `PUT /accounts/:name/password` | `password` | Resets a password |
+| admin | `POST /accounts/:name/disable`, `…/enable` | | Shuts someone out, or lets them back in |
+| metallurgist | `PUT /kinds/:name` | `required` | Declares a kind of test |
+| metallurgist | `PUT /processes/:name` | `invalidates` | Declares a process, and the kinds that it invalidates |
+| operator | `POST /slabs` | `id`, `length` | Adds a slab |
+| operator | `POST /pieces/:id/roll` | `process`, `into`, `length` | Stretches a piece |
+| operator | `POST /pieces/:id/rewind` | `process`, `into` | Swaps its ends |
+| operator | `POST /pieces/:id/treat` | `process`, `into` | Records a process that moves nothing, such as annealing |
+| operator | `POST /pieces/:id/cut` | `process`, `into: [{id, length}]` | Cuts it from the head. The lengths must add up exactly, so list offcuts too |
+| operator | `POST /pieces/:id/deliver` | `customer` | Gives it to a customer |
+| operator | `POST /pieces/:id/scrap` | | Takes it out of stock |
+| operator | `POST /pieces/:id/undo` | | Puts it back in stock, if the pieces that it became have no files or later steps |
+| operator | `DELETE /slabs/:id` | | Removes a slab that has no files or steps |
+| lab | `POST /pieces/:id/files` | `?name&kind&from&to`, and the file as the body | Uploads a file, even if the piece is used up. If `from` is `to`, it's of a spot, and covers no length |
+| lab | `DELETE /pieces/:id/files/:file_id` | | Withdraws a file |
+| staff | `GET /catalog` | | Lists the kinds and processes |
+| staff | `GET /pieces`, `GET /pieces/:id` | | Shows where pieces came from and went |
+| staff | `GET /pieces/:id/untested` | `?kind` | Lists the lengths that lack a required test, or that kind |
+| staff | `GET /untested` | `?kind`, `?status=delivered` | The same for all pieces in stock, or delivered |
+| customer | `GET /me/pieces` | | Lists their pieces |
+| its customer, staff | `GET /pieces/:id/files` | | Lists the files that apply, and where on this piece |
+| its customer, staff | `GET /pieces/:id/files/:file_id` | | Downloads one |
+
+Lists of pieces and files take `?limit` (50, up to 200). If a reply has `next`, pass it as `?cursor`.
+A page of `GET /untested` may be empty and still have a `next`. To retry a write safely, send an
+`Idempotency-Key` header. A refusal has an `error` code and a `message`.
+
+A file may be 1 GiB, a slab may have 100,000 files, and one cut may make 1,000 pieces. An id has up
+to 64 letters, digits, `-`, `_` and `.`. A request that would store a fraction of about 200 digits
+or more is refused, and never rounded.
+
+## What's proved, and what's only tested
+
+Proved, for calls that return, and taking the store's library on trust:
+- Arithmetic on fractions is exact. Rolling scales each position, rewinding measures it from the
+  other end, and mapping a position to the slab and back gives the same number.
+- When a cut is accepted, its lengths add up, each position on the piece is in exactly one part,
+  and each part keeps its positions, less what was cut off in front of it.
+- The function that decides whether a file applies says yes exactly when the file was uploaded
+  against the piece or one that it came from, lies on its steel, and no process since then
+  invalidates its kind.
+- The lookup behind a download gives a customer a file only through a piece that's delivered to
+  them, and only if the file applies to that piece.
+- Given a piece's reports, the steel that's found to be untested is exactly what no applicable
+  report of that kind covers.
+
+Checked on every call: that reducing a fraction leaves no remainder, and that reports are in order
+before gaps are sought. Checked on every change, before it's saved: that it's made by the right
+role, that no piece is reshaped, used twice or lost from its parent, and that a report lies on its
+piece and is never edited.
+
+Only tested: that the routes use those functions rightly. That includes reading and printing numbers,
+accepting every cut that adds up, finding a piece's reports, turning lengths on the slab into
+lengths on the piece, and sending the right bytes. The tests compare the running service with a
+model that has no fractions, try the routes as other customers and roles, race requests, and crash
+the server and its disk during an upload and a cut.

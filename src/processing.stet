@@ -53,7 +53,7 @@ fn refusal(reason: CutError) -> error.Error {
 }
 
 pub fn too_precise() -> error.Error {
-  error.new(422, "that would take a fraction of 200 digits or more", code: "too_precise")
+  error.new(422, "that would take a fraction of about 200 digits", code: "too_precise")
 }
 
 pub fn deliver(edit state: State, tx: Tx, id: Str, customer_name: Str) {

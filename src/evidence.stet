@@ -36,7 +36,6 @@ pub fn history_of(state: State, id: Str) -> History {
   var stages = List<Stage>(), current = copy id
   while state.piece(current).made_by is some(step) {
     invariant (stages.first()?.piece else current) == id
-    invariant every i in 1..stages.size { is_recorded(state, stages[i - 1], stages[i].piece) }
     invariant if stages.last() is some(stage) { is_recorded(state, stage, current) }
 
     process = state.processes.get(step.process) else panic("a step's process is missing")

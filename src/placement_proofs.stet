@@ -22,7 +22,6 @@ proof fn steel_is_in_one_place(piece: Placement, one: Ratio, other: Ratio, steel
   claim one.equals(other)
 
   whole = piece.past_head(piece.tail.value())
-  ratio.sign_of_difference(piece.tail.value(), piece.head.value())
   ratio.proportion_has_one_answer(piece.past_head(steel), whole, one, other, piece.length.value())
 }
 
@@ -87,7 +86,6 @@ proof fn cut_is_between_the_ends(piece: Placement, at: Ratio, middle: Ratio) {
   ratio.sign_of_difference(length, at)
   ratio.sign_of_share(middle.minus(head), whole, at, length)
   ratio.sign_of_share(tail.minus(middle), whole, length.minus(at), length)
-  ratio.sign_of_difference(tail, head)
   ratio.sign_of_difference(middle, head)
   ratio.sign_of_difference(tail, middle)
 }
@@ -115,7 +113,6 @@ proof fn splitting(
 
   (past_cut, after) = (steel.minus(middle), before.minus(at))
   ratio.subtract_shares(to_steel, before, to_cut, at, whole, length)
-  ratio.difference_ignores_origin(steel, middle, piece.head.value())
   ratio.replace_in_proportion(to_steel.minus(to_cut), whole, after, length, past_cut, whole)
 
   (back_steel, back_length) = (tail.minus(middle), length.minus(at))
@@ -149,12 +146,7 @@ proof fn one_more_part(
   claim keeps_positions(whole, back, lengths[..done + 1])
   claim back.length.value().equals(after_removing(whole.length.value(), lengths[..done + 1]))
 
-  prove every before: Ratio {
-    after_removing(before, lengths[..done + 1]) == after_removing(before, lengths[..done]).minus(at)
-  }
-
   ratio.subtract_equals(rest.length.value(), left, at, at)
-  ratio.equality_is_transitive(back.length.value(), rest.length.value().minus(at), left.minus(at))
 }
 
 proof fn one_more_copy(parts: [Placement], part: Placement) {

@@ -80,10 +80,7 @@ pub proof fn replace_in_proportion(
   require in_proportion(a, b, c, d), a.equals(new_a), b.equals(new_b)
   claim in_proportion(new_a, new_b, c, d)
 
-  multiply_both_sides(a, new_a, d)
   multiply_both_sides(b, new_b, c)
-  equality_is_transitive(new_a.times(d), a.times(d), c.times(b))
-  equality_is_transitive(new_a.times(d), c.times(b), c.times(new_b))
 }
 
 proof fn cancel(a: Ratio, b: Ratio, factor: Ratio) {
@@ -108,10 +105,7 @@ pub proof fn proportion_is_transitive(a: Ratio, b: Ratio, c: Ratio, d: Ratio, e:
 
   multiply_both_sides(a.times(d), c.times(b), f)
   multiply_both_sides(c.times(f), e.times(d), b)
-  swap_factors(a, d, f)
   swap_factors(c, b, f)
-  swap_factors(e, d, b)
-  equality_is_transitive(a.times(f).times(d), c.times(f).times(b), e.times(b).times(d))
   cancel(a.times(f), e.times(b), d)
 }
 
@@ -119,7 +113,6 @@ pub proof fn proportion_has_one_answer(a: Ratio, b: Ratio, c: Ratio, other_c: Ra
   require in_proportion(a, b, c, d), in_proportion(a, b, other_c, d), b.top != 0
   claim c.equals(other_c)
 
-  equality_is_transitive(c.times(b), a.times(d), other_c.times(b))
   cancel(c, other_c, b)
 }
 
@@ -142,11 +135,6 @@ pub proof fn sign_of_share(a: Ratio, b: Ratio, c: Ratio, d: Ratio) {
   claim (a.top > 0) == (b.top > 0) and (a.top < 0) == (b.top < 0)
 }
 
-proof fn swap_means(a: Ratio, b: Ratio, c: Ratio, d: Ratio) {
-  require in_proportion(a, b, c, d)
-  claim in_proportion(a, c, b, d)
-}
-
 // In the next two, each of `a` and `b` is the same share of `whole` as its twin is of `twin_whole`.
 pub proof fn shares_are_in_proportion(
   a: Ratio,
@@ -160,10 +148,7 @@ pub proof fn shares_are_in_proportion(
   require twin_whole.top != 0
   claim in_proportion(a, b, twin_a, twin_b)
 
-  swap_means(a, whole, twin_a, twin_whole)
-  swap_means(b, whole, twin_b, twin_whole)
   proportion_is_transitive(a, twin_a, whole, twin_whole, b, twin_b)
-  swap_means(a, twin_a, b, twin_b)
 }
 
 pub proof fn subtract_shares(
@@ -177,18 +162,8 @@ pub proof fn subtract_shares(
   require in_proportion(a, whole, twin_a, twin_whole), in_proportion(b, whole, twin_b, twin_whole)
   claim in_proportion(a.minus(b), whole, twin_a.minus(twin_b), twin_whole)
 
-  left = a.times(twin_whole).minus(b.times(twin_whole))
-  right = twin_a.times(whole).minus(twin_b.times(whole))
-  subtract_equals(
-    a.times(twin_whole),
-    twin_a.times(whole),
-    b.times(twin_whole),
-    twin_b.times(whole),
-  )
   distribute(a, b, twin_whole)
   distribute(twin_a, twin_b, whole)
-  equality_is_transitive(a.minus(b).times(twin_whole), left, right)
-  equality_is_transitive(a.minus(b).times(twin_whole), right, twin_a.minus(twin_b).times(whole))
 }
 
 pub proof fn subtract_equals(a: Ratio, same_a: Ratio, b: Ratio, same_b: Ratio) {

@@ -77,11 +77,7 @@ fn lengths_among(spans: [Span]) -> List<Span> {
   claim every position: Ratio { any_holds(result, position) == any_holds(spans, position) }
 
   var lengths = List<Span>()
-  for done, span in spans {
-    invariant every position: Ratio {
-      any_holds(lengths, position) == any_holds(spans[..done], position)
-    }
-
+  for span in spans {
     if not span.is_spot() { lengths.push(span) }
   }
 
@@ -104,8 +100,6 @@ fn in_order(take spans: List<Span>) -> List<Span> {
 
   // A sort's order is only known if its comparison can't run out of memory, and this one allocates.
   for at in 1..spans.size {
-    invariant is_in_order(spans, at)
-
     if spans[at].from.is_below(spans[at - 1].from) { panic("the spans aren't sorted") }
   }
 

@@ -75,8 +75,11 @@ pub fn History.covered_by(self, sample: Sample) -> Span? {
   claim if result is some(covered) {
     every steel: Ratio {
       covered.holds(steel) == (sample.on_slab.holds(steel) and @placement.holds(steel))
+        and covered.reaches(steel) == (sample.on_slab.reaches(steel) and @placement.reaches(steel))
     }
   }
+
+  claim if result is some(covered) { covered.is_spot() == sample.on_slab.is_spot() }
 
   covered = try sample.on_slab.clipped_to(@placement.on_slab())
   if @carries(sample) { covered } else { none }

@@ -30,11 +30,35 @@ pub fn Placement.of_slab(length: Length) -> Placement {
 
 pub fn Placement.on_slab(self) -> Span {
   claim every steel: Ratio { result.holds(steel) == @holds(steel) }
+  claim every steel: Ratio { result.reaches(steel) == @reaches(steel) }
 
   Span.between(@head, @tail)
 }
 
-pub fn Placement.is_reversed(self) -> Bool { @tail.is_below(@head) }
+// Says that this steel is in the piece, or right at one of its ends.
+pub spec fn Placement.reaches(self, steel: Ratio) -> Bool {
+  (low, high) = if @runs_back() { (@tail, @head) } else { (@head, @tail) }
+  not steel.is_below(low.value()) and not high.value().is_below(steel)
+}
+
+pub spec fn Placement.runs_back(self) -> Bool { @tail.value().is_below(@head.value()) }
+
+pub fn Placement.is_reversed(self) -> Bool {
+  claim result == @runs_back()
+
+  @tail.is_below(@head)
+}
+
+// The steel that a piece has is just what lies from its position 0 to its length.
+pub proof fn steel_is_between_the_ends(piece: Placement, position: Ratio, steel: Ratio) {
+  require piece.is_same_steel(position, steel)
+  claim piece.reaches(steel) == (position.top >= 0 and not piece.length.value().is_below(position))
+
+  zero = Ratio { top: 0, bottom: 1 }
+  ends_are_same_steel(piece)
+  order_is_kept(piece, position, steel, zero, piece.head.value())
+  order_is_kept(piece, position, steel, piece.length.value(), piece.tail.value())
+}
 
 pub fn Placement.to_slab(self, on_piece: Fraction) -> Fraction {
   claim @is_same_steel(on_piece.value(), result.value())
@@ -69,12 +93,38 @@ pub proof fn mapping_back_is_exact(
   steel_is_in_one_place(piece, back.value(), position.value(), steel.value())
 }
 
+// `Span.holds` for a span on this piece. It leaves out the end that's further along the slab.
+pub spec fn Placement.span_holds(self, span: Span, position: Ratio) -> Bool {
+  if not @runs_back() { return span.holds(position) }
+  span.from.value().is_below(position) and not span.to.value().is_below(position)
+}
+
+// Says that a span on the piece and one on the slab are exactly the same steel.
+pub spec fn Placement.is_same_span(self, on_piece: Span, on_slab: Span) -> Bool {
+  every position: Ratio, steel: Ratio {
+    if @is_same_steel(position, steel) {
+      on_piece.reaches(position) == on_slab.reaches(steel)
+        and @span_holds(on_piece, position) == on_slab.holds(steel)
+    }
+  }
+}
+
 pub fn Placement.span_to_slab(self, span: Span) -> Span {
-  Span.between(@to_slab(span.from), @to_slab(span.to))
+  claim @is_same_span(span, result) and result.is_spot() == span.is_spot()
+
+  (from, to) = (@to_slab(span.from), @to_slab(span.to))
+  proof all_order_is_kept(self, span.from.value(), from.value())
+  proof all_order_is_kept(self, span.to.value(), to.value())
+  Span.between(from, to)
 }
 
 pub fn Placement.span_from_slab(self, span: Span) -> Span {
-  Span.between(@from_slab(span.from), @from_slab(span.to))
+  claim @is_same_span(result, span) and result.is_spot() == span.is_spot()
+
+  (from, to) = (@from_slab(span.from), @from_slab(span.to))
+  proof all_order_is_kept(self, from.value(), span.from.value())
+  proof all_order_is_kept(self, to.value(), span.to.value())
+  Span.between(from, to)
 }
 
 pub fn Placement.rolled_to(self, length: Length) -> Placement {

@@ -25,6 +25,51 @@ proof fn steel_is_in_one_place(piece: Placement, one: Ratio, other: Ratio, steel
   ratio.proportion_has_one_answer(piece.past_head(steel), whole, one, other, piece.length.value())
 }
 
+proof fn ends_are_same_steel(piece: Placement) {
+  claim piece.is_same_steel(Ratio { top: 0, bottom: 1 }, piece.head.value())
+  claim piece.is_same_steel(piece.length.value(), piece.tail.value())
+}
+
+// Says that one position comes before another just when its steel does, going from head to tail.
+spec fn in_same_order(
+  piece: Placement,
+  a: Ratio,
+  steel_a: Ratio,
+  b: Ratio,
+  steel_b: Ratio,
+) -> Bool {
+  if piece.runs_back() {
+    a.is_below(b) == steel_b.is_below(steel_a) and b.is_below(a) == steel_a.is_below(steel_b)
+  } else {
+    a.is_below(b) == steel_a.is_below(steel_b) and b.is_below(a) == steel_b.is_below(steel_a)
+  }
+}
+
+proof fn order_is_kept(piece: Placement, a: Ratio, steel_a: Ratio, b: Ratio, steel_b: Ratio) {
+  require piece.is_same_steel(a, steel_a), piece.is_same_steel(b, steel_b)
+  claim in_same_order(piece, a, steel_a, b, steel_b)
+
+  (head, tail, length) = (piece.head.value(), piece.tail.value(), piece.length.value())
+  (to_a, to_b, whole) = (steel_a.minus(head), steel_b.minus(head), tail.minus(head))
+  apart = steel_a.minus(steel_b)
+  ratio.subtract_shares(to_a, a, to_b, b, whole, length)
+  ratio.difference_ignores_origin(steel_a, steel_b, head)
+  ratio.replace_in_proportion(to_a.minus(to_b), whole, a.minus(b), length, apart, whole)
+  ratio.sign_of_difference(tail, head)
+  ratio.sign_of_difference(a, b)
+  ratio.sign_of_difference(steel_a, steel_b)
+  ratio.signs_in_proportion(apart, whole, a.minus(b), length)
+}
+
+proof fn all_order_is_kept(piece: Placement, a: Ratio, steel_a: Ratio) {
+  require piece.is_same_steel(a, steel_a)
+  claim every b: Ratio, steel_b: Ratio {
+    if piece.is_same_steel(b, steel_b) { in_same_order(piece, a, steel_a, b, steel_b) }
+  } by {
+    order_is_kept(piece, a, steel_a, b, steel_b)
+  }
+}
+
 proof fn stretching(piece: Placement, length: Length, before: Ratio, after: Ratio, steel: Ratio) {
   spec is_stretched = ratio.in_proportion(before, piece.length.value(), after, length.value())
   claim if piece.is_same_steel(before, steel) and is_stretched {

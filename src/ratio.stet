@@ -135,6 +135,12 @@ pub proof fn sign_of_share(a: Ratio, b: Ratio, c: Ratio, d: Ratio) {
   claim (a.top > 0) == (b.top > 0) and (a.top < 0) == (b.top < 0)
 }
 
+pub proof fn signs_in_proportion(a: Ratio, b: Ratio, c: Ratio, d: Ratio) {
+  require in_proportion(a, b, c, d), d.top > 0
+  claim if b.top > 0 { (a.top > 0) == (c.top > 0) and (a.top < 0) == (c.top < 0) }
+  claim if b.top < 0 { (a.top > 0) == (c.top < 0) and (a.top < 0) == (c.top > 0) }
+}
+
 // In the next two, each of `a` and `b` is the same share of `whole` as its twin is of `twin_whole`.
 pub proof fn shares_are_in_proportion(
   a: Ratio,

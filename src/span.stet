@@ -12,6 +12,11 @@ pub spec fn Span.holds(self, position: Ratio) -> Bool {
   not position.is_below(@from.value()) and position.is_below(@to.value())
 }
 
+// Unlike `holds`, this takes in both ends, so it also says where a spot is.
+pub spec fn Span.reaches(self, position: Ratio) -> Bool {
+  not position.is_below(@from.value()) and not @to.value().is_below(position)
+}
+
 pub fn Span.between(one: Fraction, other: Fraction) -> Span {
   if other.is_below(one) { Span { from: other, to: one } } else { Span { from: one, to: other } }
 }
@@ -30,6 +35,12 @@ pub spec fn Span.meets(self, bounds: Span) -> Bool {
 pub fn Span.clipped_to(self, bounds: Span) -> Span? {
   claim every position: Ratio {
     (result is some(part) and part.holds(position)) == (@holds(position) and bounds.holds(position))
+  }
+
+  claim if result is some(part) {
+    every position: Ratio {
+      part.reaches(position) == (@reaches(position) and bounds.reaches(position))
+    }
   }
 
   claim if result is some(part) { part.is_spot() == @is_spot() }

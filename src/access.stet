@@ -15,14 +15,20 @@ table may(role: Role, action: Action) -> Bool {
 }
 
 pub fn permit(state: State, user_id: Str, action: Action) {
-  claim if state.roles.row(user_id) is none | some(:customer) { fails }
+  spec given = state.roles.row(user_id)
+  claim succeeds == match action {
+    :see_mill => given is some(:operator | :lab | :metallurgist)
+    :declare => given is some(:metallurgist)
+    :process => given is some(:operator)
+    :report => given is some(:lab)
+  }
 
   if not (state.roles.get(user_id) is some(role) and may(role, action)) {
     fail error.forbidden("your role doesn't allow that", code: "not_allowed")
   }
 }
 
-spec fn is_staff_or_owner(state: State, user_id: Text, piece_id: Text) -> Bool {
+pub spec fn is_staff_or_owner(state: State, user_id: Text, piece_id: Text) -> Bool {
   state.pieces.row(piece_id) is some(piece) and match state.roles.row(user_id) {
     none => false
     some(:customer) => piece.status == :delivered(user_id)
@@ -41,19 +47,14 @@ pub fn history(state: State, user_id: Str, piece_id: Str) -> History {
   evidence.history_of(state, piece_id)
 }
 
-// A report can only be reached through a piece that it applies to.
+// A report can be reached through each piece that it applies to, and in no other way.
 pub fn report(state: State, user_id: Str, piece_id: Str, report_id: Str) -> Report {
-  claim if succeeds { is_staff_or_owner(state, user_id, piece_id) }
-  claim if succeeds {
-    any piece: History {
-      piece.is_of(state, piece_id)
-        and state.reports.row((piece.slab, report_id)) == result
-        and piece.is_unbroken_since(result.sample)
-        and result.sample.on_slab.meets(piece.placement.on_slab())
-    }
-  }
+  spec file = evidence.file_of(state, piece_id, report_id)
+  claim succeeds == (is_staff_or_owner(state, user_id, piece_id) and file is not none)
+  claim if succeeds { file == result }
 
   piece = history(state, user_id, piece_id)
+  proof evidence.history_decides(state, piece_id, piece)
   found = error.found(state.reports.get((piece.slab, report_id)))
   if piece.covered_by(found.sample) is none { fail error.not_found() }
   found

@@ -2,7 +2,9 @@
 import ./placement { Placement }
 import ./ratio { Ratio }
 import ./span { Span }
-import ./state { Name, Sample, State }
+import ./state { Name, Report, Sample, State }
+
+part evidence_proofs
 
 // One of the pieces that some steel has been, and the kinds of test that making it invalidated.
 pub data Stage { piece: Text, invalidated: List<Name> }
@@ -67,11 +69,27 @@ fn History.carries(self, sample: Sample) -> Bool {
   false
 }
 
+pub spec fn History.accepts(self, sample: Sample) -> Bool {
+  @is_unbroken_since(sample) and @placement.meets(sample.on_slab)
+}
+
+// What it means for a test to apply to a piece, going by the stored records alone.
+pub spec fn applies(state: State, sample: Sample, piece_id: Text) -> Bool {
+  opaque
+  any history: History { history.is_of(state, piece_id) and history.accepts(sample) }
+}
+
+// The file that has this id, if it applies to the piece.
+pub spec fn file_of(state: State, piece_id: Text, file_id: Text) -> Report? {
+  piece = state.pieces.row(piece_id) else return none
+  report = state.reports.row((piece.slab, file_id)) else return none
+  if applies(state, report.sample, piece_id) { report } else { none }
+}
+
 // Returns the steel in this piece that a sample speaks for, as positions on the slab, or none if
 // the sample doesn't apply to the piece.
 pub fn History.covered_by(self, sample: Sample) -> Span? {
-  claim (result is not none)
-    == (@is_unbroken_since(sample) and sample.on_slab.meets(@placement.on_slab()))
+  claim (result is not none) == @accepts(sample)
   claim if result is some(covered) {
     every steel: Ratio {
       covered.holds(steel) == (sample.on_slab.holds(steel) and @placement.holds(steel))

@@ -35,10 +35,21 @@ pub fn Placement.on_slab(self) -> Span {
   Span.between(@head, @tail)
 }
 
+// The piece's ends, in their order on the slab.
+spec fn Placement.ends(self) -> (Ratio, Ratio) {
+  if @runs_back() { (@tail.value(), @head.value()) } else { (@head.value(), @tail.value()) }
+}
+
 // Says that this steel is in the piece, or right at one of its ends.
 pub spec fn Placement.reaches(self, steel: Ratio) -> Bool {
-  (low, high) = if @runs_back() { (@tail, @head) } else { (@head, @tail) }
-  not steel.is_below(low.value()) and not high.value().is_below(steel)
+  (low, high) = @ends()
+  not steel.is_below(low) and not high.is_below(steel)
+}
+
+// A length has to share some length with the piece, but a spot may be right at its end.
+pub spec fn Placement.meets(self, on_slab: Span) -> Bool {
+  ((low, high), from, to) = (@ends(), on_slab.from.value(), on_slab.to.value())
+  if from.equals(to) { @reaches(from) } else { from.is_below(high) and low.is_below(to) }
 }
 
 pub spec fn Placement.runs_back(self) -> Bool { @tail.value().is_below(@head.value()) }

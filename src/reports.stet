@@ -1,6 +1,5 @@
 // The routes for the lab's files. A picture is stored as a report like any other.
 import error
-import json { Json }
 import server/attachments
 import server/http { Request, Response, SignedIn }
 import server/rules
@@ -8,6 +7,7 @@ import server/verbs { Verbs }
 import ./access
 import ./catalog
 import ./fraction { Fraction }
+import ./listing { FileList }
 import ./paging { Paging }
 import ./processing
 import ./span { Span }
@@ -22,31 +22,6 @@ pub fn add_routes(edit router: http.Router<Text>) {
   router.with(http.Options { max_body: max_file_bytes, stream_body: true }, group => {
     group.write_stream("POST /pieces/:id/files", upload)
   })
-}
-
-// `from` and `to` are on the piece that was asked about. Customers see this, so it names no other.
-data FileView is Json {
-  id: Text,
-  name: Text,
-  kind: Text,
-  from: Fraction,
-  to: Fraction,
-  size: Int,
-  sha256: Text,
-  uploaded_at: Moment,
-}
-
-fn view(id: Str, report: Report, on_piece: Span) -> FileView {
-  FileView {
-    id,
-    name: report.name,
-    kind: report.sample.kind,
-    from: on_piece.from,
-    to: on_piece.to,
-    size: report.file.blob.size,
-    sha256: report.file.sha256,
-    uploaded_at: report.uploaded.at,
-  }
 }
 
 data NewFile is http.Query { name: Label, kind: Name, from: Fraction, to: Fraction }
@@ -99,26 +74,13 @@ fn upload(
 
       file_id = tx.new_id()
       state.reports.insert((state.piece(id).slab, file_id), report)
-      http.json_of(201, view(file_id, report, Span { from: new.from, to: new.to }))
+      http.json_of(201, listing.view(file_id, report, Span { from: new.from, to: new.to }))
     },
   )
 }
 
-data FileList is Json { files: List<FileView>, next: Text? }
-
 fn list(caller: SignedIn<Text>, request: Request, id: Str, wanted: Paging) -> FileList {
-  database.read(request, state => {
-    history = access.history(state, caller.id, id)
-    rows = state.reports.all().under(history.slab).after((history.slab, wanted.cursor))
-    page = rows.page("", wanted.limit, ((_, file_id), report) => {
-      covered = try history.covered_by(report.sample)
-      view(file_id, report, history.placement.span_from_slab(covered))
-    })
-
-    // The store's own cursor would show a customer the slab's id.
-    next = if page.next is none { none } else { page.items.last()?.id }
-    FileList { files: page.items, next }
-  })
+  database.read(request, state => listing.files(state, caller.id, id, wanted))
 }
 
 pub fn download(

@@ -1,4 +1,5 @@
 // The list of a piece's files. Customers see it, so it names no other piece.
+import error
 import json { Json }
 import ./access
 import ./evidence { file_of, History }
@@ -8,6 +9,8 @@ import ./placement { Placement }
 import ./ratio { Ratio }
 import ./span { Span }
 import ./state { Report, State }
+
+part listing_proofs
 
 // `from` and `to` are on the piece that was asked about.
 pub data FileView is Json {
@@ -47,12 +50,13 @@ spec fn FileView.shows(self, report: Report, piece: Placement) -> Bool {
     }
 }
 
-fn view_if_applies(history: History, id: Str, report: Report) -> FileView? {
-  claim (result is not none) == history.accepts(report.sample)
-  claim if result is some(file) { file.id == id and file.shows(report, history.placement) }
+// Returns none if the piece has none of the tested steel.
+fn view_on(piece: Placement, id: Str, report: Report) -> FileView? {
+  claim (result is not none) == piece.meets(report.sample.on_slab)
+  claim if result is some(file) { file.id == id and file.shows(report, piece) }
 
-  covered = try history.covered_by(report.sample)
-  view(id, report, history.placement.span_from_slab(covered))
+  covered = try report.sample.on_slab.clipped_to(piece.on_slab())
+  view(id, report, piece.span_from_slab(covered))
 }
 
 pub data FileList is Json { files: List<FileView>, next: Text? }
@@ -61,6 +65,7 @@ spec fn is_file_of(state: State, piece_id: Text, file: FileView) -> Bool {
   state.pieces.row(piece_id) is some(piece)
     and file_of(state, piece_id, file.id) is some(report)
     and file.shows(report, piece.placement)
+    and view_on(piece.placement, file.id, report) == file
 }
 
 spec fn in_order_after(files: [FileView], cursor: Text) -> Bool {
@@ -69,34 +74,35 @@ spec fn in_order_after(files: [FileView], cursor: Text) -> Bool {
   }
 }
 
-// This doesn't use the store's `page`, whose cursor would show a customer the slab's id, and which
-// a proof can't tell leaves nothing out.
-pub fn files(state: State, user_id: Str, piece_id: Str, wanted: Paging) -> FileList {
-  claim succeeds == access.is_staff_or_owner(state, user_id, piece_id)
-
+pub spec fn FileList.is_page_of(self, state: State, piece_id: Text, wanted: Paging) -> Bool {
   // It lists only files that apply, each once.
-  claim if succeeds {
-    every file in result.files { is_file_of(state, piece_id, file) }
-  }
-
-  claim if succeeds { in_order_after(result.files, wanted.cursor) }
+  is_sound = (every file in @files { is_file_of(state, piece_id, file) })
+    and in_order_after(@files, wanted.cursor)
 
   // It leaves out none between the cursor and `next`.
-  claim if succeeds {
-    every id: Text {
-      if file_of(state, piece_id, id) is not none and wanted.cursor < id {
-        (any file in result.files { file.id == id }) or (result.next is some(next) and next < id)
-      }
+  is_complete = every id: Text {
+    if file_of(state, piece_id, id) is not none and wanted.cursor < id {
+      (any file in @files { file.id == id }) or (@next is some(next) and next < id)
     }
   }
 
   // There's a `next` only if the page is full, and a later file applies.
-  claim if succeeds { result.files.size <= wanted.limit }
-  claim if succeeds and result.next is some(next) {
-    result.files.size == wanted.limit
-      and result.files.last()?.id == next
-      and any id: Text { next < id and file_of(state, piece_id, id) is not none }
-  }
+  ends_rightly = @files.size <= wanted.limit
+    and if @next is some(next) {
+      @files.size == wanted.limit
+        and @files.last()?.id == next
+        and any id: Text { next < id and file_of(state, piece_id, id) is not none }
+    }
+
+  is_sound and is_complete and ends_rightly
+}
+
+// This doesn't use the store's `page`, whose cursor would show a customer the slab's id, and which
+// a proof can't tell leaves nothing out.
+pub fn files(state: State, user_id: Str, piece_id: Str, wanted: Paging) -> FileList {
+  claim succeeds == access.is_staff_or_owner(state, user_id, piece_id)
+  claim if succeeds { result.is_page_of(state, piece_id, wanted) }
+  claim if fails { fails refusal and identical(refusal, error.not_found()) }
 
   history = access.history(state, user_id, piece_id)
   var files = List<FileView>(), reached = copy wanted.cursor
@@ -127,6 +133,29 @@ fn first_file_after(state: State, piece_id: Str, history: History, after: Str) -
     }
   }
 
+  (id, report) = try first_report_after(state, piece_id, history, after)
+  view_on(history.placement, id, report)
+}
+
+fn first_report_after(
+  state: State,
+  piece_id: Str,
+  history: History,
+  after: Str,
+) -> (Text, Report)? {
+  proved require history.is_of(state, piece_id)
+  claim if result is some((id, report)) {
+    after < id
+      and identical(file_of(state, piece_id, id), some(report))
+      and history.accepts(report.sample)
+  }
+
+  claim every id: Text {
+    if file_of(state, piece_id, id) is not none and after < id {
+      result is some((first, _)) and first <= id
+    }
+  }
+
   proof evidence.history_decides(state, piece_id, history)
   for row in state.reports.all().under(history.slab).after((history.slab, after)) {
     invariant every id: Text {
@@ -135,8 +164,16 @@ fn first_file_after(state: State, piece_id: Str, history: History, after: Str) -
       }
     }
 
-    (_, id) = row.key()
-    if view_if_applies(history, id, row.value()) is some(file) { return file }
+    (slab, id) = row.key()
+    prove slab == history.slab
+    prove after < id
+    prove every later: Text {
+      if file_of(state, piece_id, later) is not none and after < later { id <= later }
+    }
+
+    report = row.value()
+    prove identical(state.reports.row((slab, id)), some(report))
+    if history.covered_by(report.sample) is not none { return (id, report) }
   }
 
   none

@@ -13,6 +13,7 @@ import server/saved_state
 import ./accounts
 import ./catalog
 import ./pieces
+import ./privacy
 import ./reports
 import ./state { admin_rank, database }
 import ./steps

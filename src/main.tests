@@ -4,6 +4,7 @@ import tasks
 import server/access_test { Customer }
 import server/request_search
 import server/scenarios { Reply, anonymous }
+import server/two_worlds
 import ./mill {
   Mill, add_account, admin_settings, files_of, log_in, open_mill, refusal, try_password,
 }
@@ -367,6 +368,66 @@ test "nobody but an operator records what happens to steel" {
       expect refusal(other.post("/pieces/S/{step}", body)) == "403 not_allowed"
       expect refusal(mill.admin.post("/pieces/S/{step}", body)) == "403 not_allowed"
     }
+  })
+}
+
+// Things that happen beside acme's pieces, A and C, and that acme has no right to know of.
+type Secret =
+  | file_on_other_piece
+  | file_that_touches_both_ends
+  | spot_just_past_the_end
+  | invalidated_file
+  | withdrawal
+  | delivery
+  | cut_and_delivery
+
+fn make_secret(mill: Mill, secret: Secret, bolts_file: Str) -> Reply {
+  match secret {
+    :file_on_other_piece => mill.try_upload("B", "secret", "chemistry", "0", "3")
+    :file_that_touches_both_ends => mill.try_upload("S", "secret", "chemistry", "3", "6")
+    :spot_just_past_the_end => mill.try_upload("T", "secret", "chemistry", "3.001", "3.001")
+    :invalidated_file => mill.try_upload("S", "secret", "tensile", "0", "12")
+    :withdrawal => mill.lab.delete("/pieces/B/files/{bolts_file}")
+    :delivery => mill.try_deliver("D", "bolt")
+    :cut_and_delivery => {
+      mill.cut("D", [("A2", "1"), ("C2", "2")])
+      mill.deliver("A2", "bolt")
+      mill.try_deliver("C2", "bolt")
+    }
+  }
+}
+
+test "a customer's replies are the same whatever happens to other steel" {
+  set_time_limit(5m)
+  secret = each(Secret.all)
+  two_worlds.run(with_server, worlds => {
+    mill = open_mill()
+    acme = add_account(mill.admin, "acme", "customer")
+    _ = add_account(mill.admin, "bolt", "customer")
+    mill.add_slab("S", "12")
+    mill.anneal("S", "T")
+    mill.cut("T", [("A", "3"), ("B", "3"), ("C", "3"), ("D", "3")])
+    for (id, customer) in [("A", "acme"), ("B", "bolt"), ("C", "acme")] {
+      mill.deliver(id, customer)
+    }
+
+    first = mill.upload("S", "heat", "chemistry", "0", "12")
+    bolts_file = mill.upload("B", "pull", "tensile", "0", "3")
+    _ = worlds.secretly(
+      owner: mill.lab,
+      outsiders: [acme, anonymous()],
+      () => make_secret(mill, secret, bolts_file),
+    )
+
+    // A secret file now comes between two of A's files, and after the last of C's.
+    _ = mill.upload("A", "bend", "tensile", "0", "1")
+    for id in ["A", "C"] {
+      pages = ["limit=1", "limit=2", "limit=1&cursor={first}", "limit=1&cursor={bolts_file}"]
+      worlds.also_get(pages.map(page => "/pieces/{id}/files?{page}"))
+    }
+
+    cursor = acme.get("/me/pieces?limit=1").text_at("next")
+    worlds.also_get(["/me/pieces?limit=2", "/me/pieces?limit=1&cursor={cursor}"])
   })
 }
 

@@ -97,7 +97,7 @@ pub fn History.covered_by(self, sample: Sample) -> Span? {
     }
   }
 
-  claim if result is some(covered) { covered.is_spot() == sample.on_slab.is_spot() }
+  claim if result is some(covered) { covered.has_length() == sample.on_slab.has_length() }
 
   covered = try sample.on_slab.clipped_to(@placement.on_slab())
   if @carries(sample) { covered } else { none }
@@ -124,6 +124,8 @@ pub fn History.untested(self, samples: [Sample], kind: Str) -> List<Span> {
       == (@placement.holds(steel) and not @is_tested(samples, kind, steel))
   }
 
+  claim every gap in result { gap.has_length() }
+
   var covered = List<Span>()
   for done, sample in samples {
     invariant every steel: Ratio {
@@ -137,8 +139,70 @@ pub fn History.untested(self, samples: [Sample], kind: Str) -> List<Span> {
   @placement.on_slab().without(covered)
 }
 
-spec fn History.is_tested(self, samples: [Sample], kind: Text, steel: Ratio) -> Bool {
+pub spec fn History.is_tested(self, samples: [Sample], kind: Text, steel: Ratio) -> Bool {
   any sample in samples {
     sample.kind == kind and @is_unbroken_since(sample) and sample.on_slab.holds(steel)
   }
+}
+
+// Says that some stored report of that kind applies to the piece, and covers this steel.
+pub spec fn is_covered(state: State, piece_id: Text, kind: Text, steel: Ratio) -> Bool {
+  opaque
+  any key: (Text, Text) {
+    state.reports.row(key)?.sample is some(sample)
+      and sample.kind == kind
+      and applies(state, sample, piece_id)
+      and sample.on_slab.holds(steel)
+  }
+}
+
+// Returns the samples that were taken from this piece or from one that it came from.
+pub fn samples_along(state: State, history: History) -> List<Sample> {
+  claim has_all_that_count(state, history, result)
+
+  var samples = List<Sample>()
+  for done, stage in history.stages {
+    invariant every sample in samples { is_stored(state, sample) }
+    invariant every i in 0..done { has_all_from(state, history.stages[i].piece, samples) }
+
+    samples.append(samples_from(state, stage.piece))
+  }
+
+  samples
+}
+
+fn samples_from(state: State, piece_id: Str) -> List<Sample> {
+  claim every sample in result { is_stored(state, sample) }
+  claim has_all_from(state, piece_id, result)
+
+  var samples = List<Sample>()
+  for row in state.reports.all_with_key(it => it.piece, piece_id) {
+    invariant every sample in samples { is_stored(state, sample) }
+    invariant every key: (Text, Text) {
+      if state.reports.row(key)?.sample is some(sample) and sample.piece == piece_id {
+        _rest.rows_left().has(key) or samples.has(sample)
+      }
+    }
+
+    samples.push(row.value().sample)
+  }
+
+  samples
+}
+
+spec fn is_stored(state: State, sample: Sample) -> Bool {
+  any key: (Text, Text) { state.reports.row(key)?.sample == sample }
+}
+
+spec fn has_all_from(state: State, piece_id: Text, samples: [Sample]) -> Bool {
+  every key: (Text, Text) {
+    if state.reports.row(key)?.sample is some(sample) and sample.piece == piece_id {
+      samples.has(sample)
+    }
+  }
+}
+
+pub spec fn has_all_that_count(state: State, history: History, samples: [Sample]) -> Bool {
+  (every sample in samples { is_stored(state, sample) })
+    and every stage in history.stages { has_all_from(state, stage.piece, samples) }
 }

@@ -104,10 +104,13 @@ pub proof fn mapping_back_is_exact(
   steel_is_in_one_place(piece, back.value(), position.value(), steel.value())
 }
 
-// `Span.holds` for a span on this piece. It leaves out the end that's further along the slab.
-pub spec fn Placement.span_holds(self, span: Span, position: Ratio) -> Bool {
-  if not @runs_back() { return span.holds(position) }
-  span.from.value().is_below(position) and not span.to.value().is_below(position)
+// `Span.holds` for positions on this piece. It leaves out the end that's further along the slab.
+pub spec fn Placement.is_between(self, position: Ratio, from: Fraction, to: Fraction) -> Bool {
+  if @runs_back() {
+    from.value().is_below(position) and not to.value().is_below(position)
+  } else {
+    not position.is_below(from.value()) and position.is_below(to.value())
+  }
 }
 
 // Says that a span on the piece and one on the slab are exactly the same steel.
@@ -115,13 +118,13 @@ pub spec fn Placement.is_same_span(self, on_piece: Span, on_slab: Span) -> Bool 
   every position: Ratio, steel: Ratio {
     if @is_same_steel(position, steel) {
       on_piece.reaches(position) == on_slab.reaches(steel)
-        and @span_holds(on_piece, position) == on_slab.holds(steel)
+        and @is_between(position, on_piece.from, on_piece.to) == on_slab.holds(steel)
     }
   }
 }
 
 pub fn Placement.span_to_slab(self, span: Span) -> Span {
-  claim @is_same_span(span, result) and result.is_spot() == span.is_spot()
+  claim @is_same_span(span, result) and result.has_length() == span.has_length()
 
   (from, to) = (@to_slab(span.from), @to_slab(span.to))
   proof all_order_is_kept(self, span.from.value(), from.value())
@@ -130,7 +133,7 @@ pub fn Placement.span_to_slab(self, span: Span) -> Span {
 }
 
 pub fn Placement.span_from_slab(self, span: Span) -> Span {
-  claim @is_same_span(result, span) and result.is_spot() == span.is_spot()
+  claim @is_same_span(result, span) and result.has_length() == span.has_length()
 
   (from, to) = (@from_slab(span.from), @from_slab(span.to))
   proof all_order_is_kept(self, from.value(), span.from.value())

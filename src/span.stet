@@ -21,7 +21,13 @@ pub fn Span.between(one: Fraction, other: Fraction) -> Span {
   if other.is_below(one) { Span { from: other, to: one } } else { Span { from: one, to: other } }
 }
 
-pub fn Span.is_spot(self) -> Bool { not @from.is_below(@to) }
+pub spec fn Span.has_length(self) -> Bool { @from.value().is_below(@to.value()) }
+
+pub fn Span.is_spot(self) -> Bool {
+  claim result == not @has_length()
+
+  not @from.is_below(@to)
+}
 
 // A length has to share some length with `bounds`, but a spot may be right on their edge.
 pub spec fn Span.meets(self, bounds: Span) -> Bool {
@@ -43,7 +49,7 @@ pub fn Span.clipped_to(self, bounds: Span) -> Span? {
     }
   }
 
-  claim if result is some(part) { part.is_spot() == @is_spot() }
+  claim if result is some(part) { part.has_length() == @has_length() }
   claim (result is not none) == @meets(bounds)
 
   from = if @from.is_below(bounds.from) { bounds.from } else { @from }
@@ -62,10 +68,13 @@ pub fn Span.without(self, covered: [Span]) -> List<Span> {
     any_holds(result, position) == (@holds(position) and not any_holds(covered, position))
   }
 
+  claim every gap in result { gap.has_length() }
+
   lengths = in_order(lengths_among(covered))
   var gaps = List<Span>(), reached = copy @from
   for done, span in lengths {
     invariant not reached.value().is_below(@from.value())
+    invariant every gap in gaps { gap.has_length() }
     invariant every i in 0..done { not reached.value().is_below(lengths[i].to.value()) }
     invariant every position: Ratio {
       any_holds(gaps, position)

@@ -1,13 +1,17 @@
 // The routes that show which lengths still need a test.
+import error
 import json { Json }
 import server/http { Request, SignedIn }
 import server/verbs { Verbs }
 import ./access
 import ./catalog
-import ./evidence { History }
+import ./evidence { is_covered }
 import ./fraction { Fraction }
 import ./paging { Paging }
-import ./state { database, Name, Sample, State }
+import ./placement { Placement }
+import ./ratio { Ratio }
+import ./span { Span }
+import ./state { database, Name, State }
 
 pub fn add_routes(edit router: http.Router<Text>) {
   router.read("GET /pieces/:id/untested", show)
@@ -17,30 +21,78 @@ pub fn add_routes(edit router: http.Router<Text>) {
 data Gap is Json { kind: Text, from: Fraction, to: Fraction }
 data PieceGaps is Json { id: Text, untested: List<Gap> }
 
+spec fn shows(gaps: [Gap], piece: Placement, kind: Text, position: Ratio) -> Bool {
+  any gap in gaps {
+    gap.kind == kind and piece.is_between(position, gap.from, gap.to)
+  }
+}
+
 // Each kind's gaps are in order from the piece's head.
-fn gaps_in(state: State, history: History, kinds: [Text]) -> List<Gap> {
-  samples = samples_along(state, history)
-  var gaps = List<Gap>()
-  for kind in kinds {
-    var on_slab = history.untested(samples, kind)
-    if history.placement.is_reversed() { on_slab.reverse() }
-    for span in on_slab {
-      on_piece = history.placement.span_from_slab(span)
-      gaps.push(Gap { kind, from: on_piece.from, to: on_piece.to })
+fn gaps_in(state: State, id: Str, kinds: [Text]) -> List<Gap> {
+  // A position is shown as needing a test exactly when no report that applies covers its steel.
+  claim state.pieces.row(id)?.placement is some(piece)
+    and every kind: Text, position: Ratio, steel: Ratio {
+      if piece.is_same_steel(position, steel) {
+        shows(result, piece, kind, position)
+          == (kinds.has(kind) and piece.holds(steel) and not is_covered(state, id, kind, steel))
+      }
     }
+
+  claim every gap in result { gap.from.value().is_below(gap.to.value()) }
+
+  history = evidence.history_of(state, id)
+  samples = evidence.samples_along(state, history)
+  proof evidence.samples_decide(state, id, history, samples)
+  var gaps = List<Gap>()
+  for done, kind in kinds {
+    invariant every gap in gaps { gap.from.value().is_below(gap.to.value()) }
+    invariant every shown: Text, position: Ratio, steel: Ratio {
+      if history.placement.is_same_steel(position, steel) {
+        shows(gaps, history.placement, shown, position)
+          == (kinds[..done].has(shown)
+            and history.placement.holds(steel)
+            and not is_covered(state, id, shown, steel))
+      }
+    }
+
+    gaps.append(gaps_on(history.placement, kind, history.untested(samples, kind)))
   }
 
   gaps
 }
 
-// Returns the samples that were taken from this piece or from one that it came from.
-fn samples_along(state: State, history: History) -> List<Sample> {
-  history.stages.flat_map(stage => {
-    state.reports.all_with_key(it => it.piece, stage.piece).map(row => row.value().sample)
-  })
+fn gaps_on(piece: Placement, kind: Str, on_slab: [Span]) -> List<Gap> {
+  proved require every length in on_slab { length.has_length() }
+  claim every gap in result { gap.from.value().is_below(gap.to.value()) }
+  claim every shown: Text, position: Ratio, steel: Ratio {
+    if piece.is_same_steel(position, steel) {
+      shows(result, piece, shown, position) == (shown == kind and span.any_holds(on_slab, steel))
+    }
+  }
+
+  var gaps = List<Gap>()
+  for done, length in on_slab {
+    invariant every gap in gaps { gap.from.value().is_below(gap.to.value()) }
+    invariant every shown: Text, position: Ratio, steel: Ratio {
+      if piece.is_same_steel(position, steel) {
+        shows(gaps, piece, shown, position)
+          == (shown == kind and span.any_holds(on_slab[..done], steel))
+      }
+    }
+
+    on_piece = piece.span_from_slab(length)
+    gaps.push(Gap { kind, from: on_piece.from, to: on_piece.to })
+  }
+
+  if piece.is_reversed() { gaps.reverse() }
+  gaps
 }
 
 fn required_kinds(state: State) -> List<Text> {
+  claim every name: Text {
+    result.has(name) == (state.kinds.row(name)?.is_required == true)
+  }
+
   state.kinds.all().to_list().filter(((_, kind)) => kind.is_required).map(((name, _)) => name)
 }
 
@@ -49,8 +101,8 @@ data OfKind is http.Query { kind: Name? }
 fn show(caller: SignedIn<Text>, request: Request, id: Str, only: OfKind) -> PieceGaps {
   database.read(request, state => {
     access.permit(state, caller.id, :see_mill)
-    history = access.history(state, caller.id, id)
-    PieceGaps { id, untested: gaps_in(state, history, only.kinds(state)) }
+    if not state.pieces.has(id) { fail error.not_found() }
+    PieceGaps { id, untested: gaps_in(state, id, only.kinds(state)) }
   })
 }
 
@@ -78,7 +130,7 @@ fn list(
     kinds = only.kinds(state)
     rows = state.pieces.all_with_key(it => it.status, of.status.name)
     page = rows.page(wanted.cursor, wanted.limit, (id, _) => {
-      PieceGaps { id, untested: gaps_in(state, evidence.history_of(state, id), kinds) }
+      PieceGaps { id, untested: gaps_in(state, id, kinds) }
     })
 
     Worklist { pieces: page.items.filter(piece => not piece.untested.is_empty()), next: page.next }

@@ -3,12 +3,14 @@ import error
 import server/attachments
 import server/http { Request, Response, SignedIn }
 import server/rules
+import server/saved_state { Tx }
 import server/verbs { Verbs }
 import ./access
 import ./catalog
 import ./fraction { Fraction }
-import ./listing { FileList }
+import ./listing { FileList, FileView }
 import ./paging { Paging }
+import ./placement { Placement }
 import ./processing
 import ./span { Span }
 import ./state { database, Label, Name, Report, Sample, Stamp, State }
@@ -27,8 +29,29 @@ pub fn add_routes(edit router: http.Router<Text>) {
 data NewFile is http.Query { name: Label, kind: Name, from: Fraction, to: Fraction }
 data FileHeaders is http.Header { content_type: Label = "application/octet-stream" }
 
+spec fn NewFile.fits(self, piece: Placement) -> Bool {
+  (from, to) = (@from.value(), @to.value())
+  from.top >= 0 and not to.is_below(from) and not piece.length.value().is_below(to)
+}
+
+// Says that the sample is of just the steel that's between `from` and `to` on the piece.
+spec fn NewFile.describes(self, sample: Sample, state: State, id: Text) -> Bool {
+  state.pieces.row(id)?.placement is some(piece)
+    and @fits(piece)
+    and (sample.piece == id and sample.kind == @kind)
+    and piece.is_same_span(Span { from: @from, to: @to }, sample.on_slab)
+}
+
 // Results often come in after the steel has moved on, so the piece needn't be in stock.
 fn sample_for(state: State, id: Str, new: NewFile) -> Sample {
+  claim if succeeds { new.describes(result, state, id) }
+  claim succeeds
+    == (state.pieces.row(id)?.placement is some(piece)
+      and state.kinds.row(new.kind) is not none
+      and new.fits(piece)
+      and piece.to_slab(new.from).is_storable()
+      and piece.to_slab(new.to).is_storable())
+
   placement = error.found(state.pieces.get(id)).placement
   catalog.check_kind(state, new.kind)
   if new.from.sign() < 0 or new.to.is_below(new.from) or placement.length.is_below(new.to) {
@@ -62,21 +85,35 @@ fn upload(
       state.piece(id).slab
     },
     (state, tx, file) => {
-      error.check(file.blob.size > 0, "the file is empty", code: "empty_file")
-      sample = sample_for(state, id, new)
-      report = Report {
-        sample,
-        name: new.name,
-        media_type: headers.content_type,
-        file,
-        uploaded: Stamp(tx),
-      }
-
-      file_id = tx.new_id()
-      state.reports.insert((state.piece(id).slab, file_id), report)
-      http.json_of(201, listing.view(file_id, report, Span { from: new.from, to: new.to }))
+      http.json_of(201, add_report(edit state, edit tx, id, new, headers.content_type, file))
     },
   )
+}
+
+fn add_report(
+  edit state: State,
+  edit tx: Tx,
+  id: Str,
+  new: NewFile,
+  media_type: Label,
+  take file: attachments.File,
+) -> FileView {
+  // The file is saved under a new id, on the steel that was named, and no other report changes.
+  claim if succeeds {
+    state.pieces.row(id)?.slab is some(slab)
+      and (old state).reports.row((slab, result.id)) is none
+      and state.reports.differs_only_at((old state).reports, (slab, result.id))
+      and state.reports.row((slab, result.id)) is some(saved)
+      and new.describes(saved.sample, state, id)
+      and identical(saved.file, old file)
+  }
+
+  error.check(file.blob.size > 0, "the file is empty", code: "empty_file")
+  sample = sample_for(state, id, new)
+  report = Report { sample, name: new.name, media_type, file, uploaded: Stamp(tx) }
+  file_id = tx.new_id()
+  state.reports.insert((state.piece(id).slab, file_id), report)
+  listing.view(file_id, report, Span { from: new.from, to: new.to })
 }
 
 fn list(caller: SignedIn<Text>, request: Request, id: Str, wanted: Paging) -> FileList {

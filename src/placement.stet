@@ -141,31 +141,52 @@ pub fn Placement.span_from_slab(self, span: Span) -> Span {
   Span.between(from, to)
 }
 
+// Says that each position has grown by the same factor as the length.
+pub spec fn Placement.is_rolled_from(self, piece: Placement) -> Bool {
+  every before: Ratio, after: Ratio, steel: Ratio {
+    if piece.is_same_steel(before, steel)
+        and ratio.in_proportion(before, piece.length.value(), after, @length.value()) {
+      @is_same_steel(after, steel)
+    }
+  }
+}
+
 pub fn Placement.rolled_to(self, length: Length) -> Placement {
-  // Each position grows by the same factor as the length.
-  claim result.length == length
-  claim every before: Ratio, after: Ratio, steel: Ratio {
+  claim result.length == length and result.is_rolled_from(self)
+  claim every steel: Ratio { result.holds(steel) == @holds(steel) }
+
+  longer = Placement { ..self, length }
+  prove every before: Ratio, after: Ratio, steel: Ratio {
     if @is_same_steel(before, steel)
         and ratio.in_proportion(before, @length.value(), after, length.value()) {
-      result.is_same_steel(after, steel)
+      longer.is_same_steel(after, steel)
     }
   } by {
     stretching(self, length, before, after, steel)
   }
 
-  Placement { ..self, length }
+  longer
+}
+
+// Says that each position is now measured from the other end.
+pub spec fn Placement.is_rewound_from(self, piece: Placement) -> Bool {
+  @length == piece.length and every before: Ratio, steel: Ratio {
+    if piece.is_same_steel(before, steel) { @is_same_steel(@length.value().minus(before), steel) }
+  }
 }
 
 pub fn Placement.rewound(self) -> Placement {
-  // Each position is now measured from the other end.
-  claim result.length == @length
-  claim every before: Ratio, steel: Ratio {
-    if @is_same_steel(before, steel) { result.is_same_steel(@length.value().minus(before), steel) }
+  claim result.is_rewound_from(self)
+  claim every steel: Ratio { result.holds(steel) == @holds(steel) }
+
+  turned = Placement { head: @tail, tail: @head, length: @length }
+  prove every before: Ratio, steel: Ratio {
+    if @is_same_steel(before, steel) { turned.is_same_steel(@length.value().minus(before), steel) }
   } by {
     reversing(self, before, steel)
   }
 
-  Placement { head: @tail, tail: @head, length: @length }
+  turned
 }
 
 // How many of these pieces have the steel that's at this position on their slab.
@@ -193,22 +214,27 @@ spec fn keeps_positions(whole: Placement, part: Placement, in_front: [Length]) -
   }
 }
 
+// Says that the parts have all of this piece's steel, each length once, and no other.
+pub spec fn Placement.is_shared_among(self, parts: [Placement]) -> Bool {
+  every steel: Ratio {
+    copies(parts, steel) == if @holds(steel) { 1 } else { 0 }
+  }
+}
+
+// Says that the lengths add up to this piece's, and that the parts are those lengths of it in turn.
+pub spec fn Placement.is_cut_into(self, parts: [Placement], lengths: [Length]) -> Bool {
+  after_removing(@length.value(), lengths).top == 0
+    and parts.size == lengths.size
+    and every i in 0..parts.size {
+      parts[i].length == lengths[i] and keeps_positions(self, parts[i], lengths[..i])
+    }
+}
+
 pub type CutError = wrong_total | too_precise
 
 // Cuts the piece into these lengths, starting from its head. They have to add up to its own.
 pub fn Placement.cut(self, lengths: [Length]) -> List<Placement> {
-  claim if succeeds { after_removing(@length.value(), lengths).top == 0 }
-  claim if succeeds {
-    every steel: Ratio {
-      copies(result, steel) == if @holds(steel) { 1 } else { 0 }
-    }
-  }
-
-  claim if succeeds {
-    result.size == lengths.size and every i in 0..result.size {
-      result[i].length == lengths[i] and keeps_positions(self, result[i], lengths[..i])
-    }
-  }
+  claim if succeeds { @is_shared_among(result) and @is_cut_into(result, lengths) }
 
   last = lengths.last() else fail CutError.wrong_total
   var parts = List<Placement>(), rest = copy self

@@ -2,11 +2,14 @@
 // and direction never change, and a position on it always means the same steel.
 import error
 import server/saved_state { Tx }
-import ./placement { CutError, Length, Placement }
+import ./placement { copies, CutError, Length, Placement }
 import ./ratio { Ratio }
 import ./state { Name, Piece, Stamp, State, Step }
+import ./stocktake { adds_up, are_removed, copies_of, lists }
 
 pub fn add_slab(edit state: State, tx: Tx, id: Name, length: Length) {
+  claim if succeeds and adds_up((old state).pieces) { adds_up(state.pieces) }
+
   // A slab's own positions are those that all its steel is known by.
   claim if succeeds {
     state.pieces.row(id)?.placement is some(slab)
@@ -16,6 +19,7 @@ pub fn add_slab(edit state: State, tx: Tx, id: Name, length: Length) {
 
   placement = Placement.of_slab(length)
   add_piece(edit state, id, Piece { slab: id, placement, made_by: none, recorded: Stamp(tx) })
+  proof stocktake.casting_adds_up((old state).pieces, state.pieces, id)
 }
 
 pub type Work = roll(Length) | rewind | cut(List<Length>) | treat
@@ -33,6 +37,8 @@ spec fn Work.makes(self, piece: Placement, parts: [Placement]) -> Bool {
 
 // Records that `process` turned the piece `id` into the pieces called `new_ids`, from head to tail.
 pub fn record_step(edit state: State, tx: Tx, id: Str, process: Name, work: Work, new_ids: [Name]) {
+  claim if succeeds and adds_up((old state).pieces) { adds_up(state.pieces) }
+
   // The piece is used up. The new ones have its steel, each length once, where the work puts it.
   claim if succeeds {
     (old state).pieces.row(id) is some(piece)
@@ -49,7 +55,7 @@ pub fn record_step(edit state: State, tx: Tx, id: Str, process: Name, work: Work
   // No other piece changes, and none is overwritten.
   claim if succeeds {
     every other: Text {
-      if new_ids.any(new_id => new_id == other) {
+      if lists(new_ids, other) {
         (old state).pieces.row(other) is none
       } else {
         other == id or state.pieces.row(other) == (old state).pieces.row(other)
@@ -64,8 +70,13 @@ pub fn record_step(edit state: State, tx: Tx, id: Str, process: Name, work: Work
 
   parts = reshape(piece.placement, work)
   if parts.size != new_ids.size { panic("each new piece needs one id") }
+  spec parent = piece
   state.pieces.put(id, Piece { ..piece, status: :processed(copy new_ids) })
   add_parts(edit state, tx, new_ids, parts, piece.slab, Step { parent: id, process })
+  proof stocktake.holders_are_copies(state.pieces, new_ids, parts)
+  prove stocktake.is_divided(state.pieces, id, parent, new_ids)
+  prove stocktake.has_same_steel((old state).pieces, state.pieces)
+  proof stocktake.stepping_adds_up((old state).pieces, state.pieces, id, new_ids)
 }
 
 spec fn are_saved(
@@ -87,7 +98,7 @@ fn add_parts(edit state: State, tx: Tx, ids: [Name], parts: [Placement], slab: S
   claim if succeeds { are_saved(state, ids, parts, slab, made_by) }
   claim if succeeds {
     every id: Text {
-      if ids.any(added => added == id) {
+      if lists(ids, id) {
         (old state).pieces.row(id) is none
       } else {
         state.pieces.row(id) == (old state).pieces.row(id)
@@ -95,10 +106,22 @@ fn add_parts(edit state: State, tx: Tx, ids: [Name], parts: [Placement], slab: S
     }
   }
 
+  claim if succeeds {
+    every of: Text, steel: Ratio {
+      copies_of(state.pieces, of, steel) - copies_of((old state).pieces, of, steel)
+        == if of == slab { copies(parts, steel) } else { 0 }
+    }
+  }
+
   for at, placement in parts {
+    invariant every of: Text, steel: Ratio {
+      copies_of(state.pieces, of, steel) - copies_of((old state).pieces, of, steel)
+        == if of == slab { copies(parts[..at], steel) } else { 0 }
+    }
+
     invariant are_saved(state, ids[..at], parts[..at], slab, made_by)
     invariant every id: Text {
-      if ids[..at].any(added => added == id) {
+      if lists(ids[..at], id) {
         (old state).pieces.row(id) is none
       } else {
         state.pieces.row(id) == (old state).pieces.row(id)
@@ -135,10 +158,13 @@ pub fn too_precise() -> error.Error {
 }
 
 pub fn deliver(edit state: State, tx: Tx, id: Str, customer_name: Str) {
+  claim if succeeds and adds_up((old state).pieces) { adds_up(state.pieces) }
+
   piece = in_stock(state, id)
   customer = tx.members.by_name(customer_name) else fail unknown_customer()
   if state.roles.get(customer.id) != :customer { fail unknown_customer() }
   state.pieces.put(id, Piece { ..piece, status: :delivered(customer.id) })
+  proof stocktake.moving_adds_up((old state).pieces, state.pieces, id)
 }
 
 fn unknown_customer() -> error.Error {
@@ -146,24 +172,53 @@ fn unknown_customer() -> error.Error {
 }
 
 pub fn scrap(edit state: State, id: Str) {
+  claim if succeeds and adds_up((old state).pieces) { adds_up(state.pieces) }
+
   state.pieces.put(id, Piece { ..in_stock(state, id), status: :scrapped })
+  proof stocktake.moving_adds_up((old state).pieces, state.pieces, id)
 }
 
 // Takes back the step, delivery or scrapping that took a piece out of stock.
 pub fn undo(edit state: State, id: Str) {
+  claim if succeeds and adds_up((old state).pieces) { adds_up(state.pieces) }
+
   piece = error.found(state.pieces.get(id))
   match piece.status {
     :in_stock => fail error.conflict("that piece is still in stock", code: "nothing_to_undo")
-    :processed(children) => for child in children { remove_unused(edit state, child) }
+    :processed(children) => remove_parts(edit state, children)
     :delivered(_) | :scrapped => {}
   }
 
+  spec emptied = state.pieces
   state.pieces.put(id, Piece { ..piece, status: :in_stock })
+  proof if (old state).pieces.row(id)?.status is some(:processed(children)) {
+    stocktake.undoing_adds_up((old state).pieces, emptied, state.pieces, id, children)
+  } else {
+    stocktake.moving_adds_up((old state).pieces, state.pieces, id)
+  }
+}
+
+fn remove_parts(edit state: State, ids: [Name]) {
+  claim if succeeds { are_removed((old state).pieces, state.pieces, ids) }
+
+  for done, id in ids {
+    invariant are_removed((old state).pieces, state.pieces, ids[..done])
+
+    spec before = state.pieces
+    remove_unused(edit state, id)
+    proof stocktake.one_more_removed((old state).pieces, before, state.pieces, ids, done)
+  }
 }
 
 pub fn remove_slab(edit state: State, id: Str) {
-  if state.pieces.get(id)?.slab != id { fail error.not_found() }
+  claim if succeeds and adds_up((old state).pieces) { adds_up(state.pieces) }
+
+  if error.found(state.pieces.get(id)).made_by is not none { fail error.not_found() }
   remove_unused(edit state, id)
+  proof if adds_up((old state).pieces) {
+    stocktake.a_slab_is_its_own((old state).pieces, id)
+    stocktake.casting_adds_up(state.pieces, (old state).pieces, id)
+  }
 }
 
 // A file's positions were measured on its piece, and would mean nothing without it.

@@ -5,6 +5,7 @@ import server/saved_state { Tx }
 import server/store
 import ./placement { Placement }
 import ./span { Span }
+import ./stocktake
 
 pub type Role = operator | lab | metallurgist | customer
 pub Role is Json
@@ -155,6 +156,12 @@ pub State is saved_state.Stored {
     })
 
     tx.guard_rule("a report lies on the piece that it names", on_its_piece and piece_is_kept)
+
+    // This is only proved. It's about all the pieces, so it would be too slow to test at each
+    // change.
+    if not tx.skips_proof {
+      proved require if stocktake.adds_up(before.pieces) { stocktake.adds_up(pieces) }
+    }
   }
 }
 

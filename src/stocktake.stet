@@ -1,0 +1,70 @@
+// What's true of all the stored pieces together. `State.rules` proves that each change keeps it so.
+import server/store
+import ./placement { Placement }
+import ./ratio { Ratio }
+import ./state { Name, Piece, PieceIndexes, State }
+
+part stocktake_proofs
+
+pub type Pieces = store.Table<Text, Piece, store.InMemory, PieceIndexes>
+
+pub spec fn adds_up(pieces: Pieces) -> Bool {
+  opaque
+  all_steel_is_there_once(pieces) and every id: Text { is_linked(pieces, id) }
+}
+
+pub proof fn a_new_mill_adds_up() { claim adds_up(State {}.pieces) }
+
+// Each length of each slab is in exactly one piece that's in stock, delivered or scrapped, and
+// those pieces have no other steel.
+spec fn all_steel_is_there_once(pieces: Pieces) -> Bool {
+  opaque
+  every slab: Text, steel: Ratio {
+    copies_of(pieces, slab, steel) == Int(was_cast(pieces, slab, steel))
+  }
+}
+
+pub spec fn copies_of(pieces: Pieces, slab: Text, steel: Ratio) -> Int {
+  pieces.sum(piece => {
+    Int(piece.slab == slab and piece.status is not :processed(_) and piece.placement.holds(steel))
+  })
+}
+
+spec fn was_cast(pieces: Pieces, slab: Text, steel: Ratio) -> Bool {
+  pieces.row(slab) is some(piece) and piece.made_by is none and piece.placement.holds(steel)
+}
+
+spec fn is_linked(pieces: Pieces, id: Text) -> Bool {
+  opaque
+  piece = pieces.row(id) else return true
+  has_origin(pieces, id, piece)
+    and if piece.status is :processed(children) { is_divided(pieces, id, piece, children) }
+}
+
+// A slab is its own `slab`, and any other piece is listed by the one that it came from.
+spec fn has_origin(pieces: Pieces, id: Text, piece: Piece) -> Bool {
+  step = piece.made_by else return piece.slab == id
+  pieces.row(step.parent)?.status is some(:processed(children)) and lists(children, id)
+}
+
+pub spec fn lists(ids: [Name], id: Text) -> Bool {
+  any listed in ids { listed == id }
+}
+
+// Says that the children were made from the piece, and have its steel, each length once.
+pub spec fn is_divided(pieces: Pieces, id: Text, piece: Piece, children: [Name]) -> Bool {
+  opaque
+  (every child in children {
+    pieces.row(child) is some(made) and made.made_by?.parent == id and made.slab == piece.slab
+  })
+    and every steel: Ratio {
+      holders(pieces, children, steel) == Int(piece.placement.holds(steel))
+    }
+}
+
+// How many of the pieces with these ids have the steel.
+pub spec fn holders(pieces: Pieces, ids: [Name], steel: Ratio) -> Int {
+  last = ids.last() else return 0
+  holders(pieces, ids[..ids.size - 1], steel)
+    + Int(pieces.row(last) is some(piece) and piece.placement.holds(steel))
+}

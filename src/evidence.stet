@@ -3,6 +3,7 @@ import ./placement { Placement }
 import ./ratio { Ratio }
 import ./span { Span }
 import ./state { Name, Report, Sample, State }
+import ./stocktake
 
 part evidence_proofs
 
@@ -84,6 +85,24 @@ pub spec fn file_of(state: State, piece_id: Text, file_id: Text) -> Report? {
   piece = state.pieces.row(piece_id) else return none
   report = state.reports.row((piece.slab, file_id)) else return none
   if applies(state, report.sample, piece_id) { report } else { none }
+}
+
+// Only the piece's own slab is searched for its files, and that misses no report that applies.
+pub proof fn no_file_is_out_of_reach(
+  state: State,
+  piece_id: Text,
+  key: (Text, Text),
+  report: Report,
+) {
+  require stocktake.adds_up(state.pieces), state.files_by_slab()
+  require identical(state.reports.row(key), some(report)), applies(state, report.sample, piece_id)
+  claim identical(file_of(state, piece_id, key.1), some(report))
+
+  prove every history: History {
+    if history.is_of(state, piece_id) and history.accepts(report.sample) { history.slab == key.0 }
+  } by {
+    stages_share_a_slab(state, piece_id, history, history.stages.size)
+  }
 }
 
 // Returns the steel in this piece that a sample speaks for, as positions on the slab, or none if

@@ -48,3 +48,16 @@ pub proof fn samples_decide(state: State, id: Text, history: History, samples: [
     }
   }
 }
+
+proof fn stages_share_a_slab(state: State, id: Text, history: History, count: Int) {
+  require stocktake.adds_up(state.pieces), history.is_of(state, id), count <= history.stages.size
+  decreases count
+  claim every i in 0..count {
+    state.pieces.row(history.stages[i].piece)?.slab == history.slab
+  }
+
+  if count <= 1 { return }
+  stages_share_a_slab(state, id, history, count - 1)
+  (child, parent) = (history.stages[count - 2], history.stages[count - 1])
+  stocktake.slab_is_inherited(state.pieces, child.piece, parent.piece)
+}

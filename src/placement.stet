@@ -125,8 +125,13 @@ pub spec fn Placement.is_same_span(self, on_piece: Span, on_slab: Span) -> Bool 
 
 pub fn Placement.span_to_slab(self, span: Span) -> Span {
   claim @is_same_span(span, result) and result.has_length() == span.has_length()
+  claim if span.from.value().top >= 0 and not @length.value().is_below(span.to.value()) {
+    @reaches(result.from.value()) and @reaches(result.to.value())
+  }
 
   (from, to) = (@to_slab(span.from), @to_slab(span.to))
+  proof steel_is_between_the_ends(self, span.from.value(), from.value())
+  proof steel_is_between_the_ends(self, span.to.value(), to.value())
   proof all_order_is_kept(self, span.from.value(), from.value())
   proof all_order_is_kept(self, span.to.value(), to.value())
   Span.between(from, to)

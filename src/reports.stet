@@ -40,6 +40,7 @@ spec fn NewFile.describes(self, sample: Sample, state: State, id: Text) -> Bool 
     and @fits(piece)
     and (sample.piece == id and sample.kind == @kind)
     and piece.is_same_span(Span { from: @from, to: @to }, sample.on_slab)
+    and (piece.reaches(sample.on_slab.from.value()) and piece.reaches(sample.on_slab.to.value()))
 }
 
 // Results often come in after the steel has moved on, so the piece needn't be in stock.
@@ -85,6 +86,7 @@ fn upload(
       state.piece(id).slab
     },
     (state, tx, file) => {
+      access.permit(state, tx.user_id, :report)
       http.json_of(201, add_report(edit state, edit tx, id, new, headers.content_type, file))
     },
   )

@@ -51,6 +51,7 @@ pub fn Span.clipped_to(self, bounds: Span) -> Span? {
 
   claim if result is some(part) { part.has_length() == @has_length() }
   claim (result is not none) == @meets(bounds)
+  claim if bounds.reaches(@from.value()) and bounds.reaches(@to.value()) { result == self }
 
   from = if @from.is_below(bounds.from) { bounds.from } else { @from }
   to = if bounds.to.is_below(@to) { bounds.to } else { @to }

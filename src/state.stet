@@ -104,24 +104,30 @@ pub State is saved_state.Stored {
   keeps_members = true
   keeps_files = true
 
-  // Routes give their own refusals. These rules are for the day that one of them has a bug.
+  // Routes give their own refusals. These rules are for the day that one of them has a bug, and
+  // those with `keeps_rule` are also proved for every route.
   fn rules(before: State, after: State, edit tx: Tx) {
     State { roles, kinds, processes, pieces, reports } = after
     role = before.roles.get(tx.user_id)
 
     by_admin = roles.all_changes(before.roles, (_, _, _) => tx.role >= admin_rank)
-    tx.guard_rule("only an admin gives roles", by_admin)
+    kept_by_admin = tx.keeps_rule("only an admin gives roles", by_admin)
+    proved require kept_by_admin
 
     by_metallurgist = kinds.all_changes(before.kinds, (_, _, _) => role == :metallurgist)
       and processes.all_changes(before.processes, (_, _, _) => role == :metallurgist)
-    tx.guard_rule("only a metallurgist declares kinds and processes", by_metallurgist)
+    kept_by_metallurgist =
+      tx.keeps_rule("only a metallurgist declares kinds and processes", by_metallurgist)
+    proved require kept_by_metallurgist
 
     still_declared = kinds.all_changes(before.kinds, (_, _, kind) => kind is not none)
       and processes.all_changes(before.processes, (_, _, process) => process is not none)
-    tx.guard_rule("a kind or a process is never removed", still_declared)
+    kept_still_declared = tx.keeps_rule("a kind or a process is never removed", still_declared)
+    proved require kept_still_declared
 
     by_operator = pieces.all_changes(before.pieces, (_, _, _) => role == :operator)
-    tx.guard_rule("only an operator changes pieces", by_operator)
+    kept_by_operator = tx.keeps_rule("only an operator changes pieces", by_operator)
+    proved require kept_by_operator
 
     same_steel = pieces.all_changes(
       before.pieces,
@@ -130,7 +136,8 @@ pub State is saved_state.Stored {
         else => true
       },
     )
-    tx.guard_rule("only a piece's status changes", same_steel)
+    kept_same_steel = tx.keeps_rule("only a piece's status changes", same_steel)
+    proved require kept_same_steel
 
     used_once = pieces.all_changes(before.pieces, (id, old_row, new_row) => {
       after.is_linked(id, old_row, new_row)
@@ -142,7 +149,9 @@ pub State is saved_state.Stored {
       role == :lab and (old_row is none or new_row is none)
     })
 
-    tx.guard_rule("only the lab adds or withdraws a report, and nobody edits one", by_lab)
+    kept_by_lab =
+      tx.keeps_rule("only the lab adds or withdraws a report, and nobody edits one", by_lab)
+    proved require kept_by_lab
 
     on_its_piece = reports.all_changes(before.reports, ((slab, _), _, row) => {
       sample = row?.sample else return true
@@ -155,15 +164,26 @@ pub State is saved_state.Stored {
       piece is not none or reports.count_by(it => it.piece, id) == 0
     })
 
-    tx.guard_rule("a report lies on the piece that it names", on_its_piece and piece_is_kept)
+    kept_on_its_piece =
+      tx.keeps_rule("a report lies on the piece that it names", on_its_piece and piece_is_kept)
+    proved require kept_on_its_piece
 
-    // This is only proved. It's about all the pieces, so it would be too slow to test at each
-    // change.
+    // These are about all the rows, so they're proved, and would be too slow to test as well.
     if not tx.skips_proof {
       proved require if stocktake.adds_up(before.pieces) { stocktake.adds_up(pieces) }
+      proved require if before.files_by_slab() { after.files_by_slab() }
     }
   }
 }
+
+// Says that each report's key has the slab of the piece that it was uploaded against.
+pub spec fn State.files_by_slab(self) -> Bool {
+  every key: (Text, Text) {
+    if @reports.row(key) is some(report) { @pieces.row(report.sample.piece)?.slab == key.0 }
+  }
+}
+
+pub proof fn a_new_mill_files_by_slab() { claim State {}.files_by_slab() }
 
 // Tests the links between one changed piece, its parent and its children.
 fn State.is_linked(self, id: Str, old_row: Piece?, new_row: Piece?) -> Bool {

@@ -262,3 +262,10 @@ pub proof fn a_slab_is_its_own(pieces: Pieces, id: Text) {
 
   prove is_linked(pieces, id)
 }
+
+pub proof fn slab_is_inherited(pieces: Pieces, id: Text, parent: Text) {
+  require adds_up(pieces), pieces.row(id)?.made_by?.parent == parent
+  claim pieces.row(id)?.slab == pieces.row(parent)?.slab
+
+  prove is_linked(pieces, id) and is_linked(pieces, parent)
+}

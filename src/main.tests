@@ -9,6 +9,7 @@ import ./mill {
   Mill, add_account, admin_settings, files_of, log_in, open_mill, refusal, try_password,
 }
 import ./model { Mark, Strip }
+import ./shift { Shift }
 
 with scenarios
 
@@ -521,6 +522,8 @@ fn random_step(mill: Mill, edit rng: random.Rng, strip: Strip, id: Str) -> List<
   }
 }
 
+fn whole(cells: Int) -> Text { "{cells}" }
+
 test "files and untested lengths match a model that paints them on the steel" {
   var rng = random.new(u64(each(0..30)))
   rounds = 25
@@ -537,10 +540,22 @@ test "files and untested lengths match a model that paints them on the steel" {
       strip.paint(Mark { number, kind }, from, to)
 
       for made in random_step(mill, edit rng, strip, "P{number}") {
-        expect files_of(mill.lab, made.id) == made.files(rounds)
-        expect mill.untested(made.id) == made.untested("chemistry") + made.untested("tensile")
+        expect files_of(mill.lab, made.id) == made.files(rounds, whole)
+        expect mill.untested(made.id)
+          == made.untested("chemistry", whole) + made.untested("tensile", whole)
         stock.push(made)
       }
+    }
+  })
+}
+
+test "a random shift at the mill leaves everyone seeing what the model does" (seed: u64) {
+  set_time_limit(5m)
+  with_server(() => {
+    var shift = Shift(seed)
+    for _ in 0..2 {
+      for _ in 0..40 { shift.act() }
+      shift.check_everything()
     }
   })
 }

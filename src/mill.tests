@@ -106,7 +106,18 @@ pub fn Mill.untested(self, id: Str) -> List<Text> {
   spans_in(@metallurgist.get("/pieces/{id}/untested"), "untested", "kind")
 }
 
-fn spans_in(reply: Reply, list: Str, label: Str) -> List<Text> {
+// Follows `next` to the last page. The path has to have a query already.
+pub fn pages_of(client: TestClient, path: Str) -> List<Reply> {
+  var pages: List<Reply> = [client.get(path)]
+  while json.parse(pages[pages.size - 1].body).at("next").opt_text() is some(next) {
+    expect pages.size < 100
+    pages.push(client.get("{path}&cursor={next}"))
+  }
+
+  pages
+}
+
+pub fn spans_in(reply: Reply, list: Str, label: Str) -> List<Text> {
   List.filled_by(reply.int_at("{list}.size"), i => {
     item = "{list}.{i}"
     "{reply.text_at("{item}.{label}")} {reply.text_at("{item}.from")}..{reply.text_at("{item}.to")}"

@@ -26,31 +26,34 @@ pub fn Strip.stretched(self, id: Str, factor: Int) -> Strip {
 
 pub fn Strip.rewound(self, id: Str) -> Strip { Strip { id, cells: @cells.reversed() } }
 
-pub fn Strip.annealed(self, id: Str) -> Strip {
-  Strip { id, cells: @cells.map(cell => cell.filter(mark => mark.kind == "chemistry")) }
+pub fn Strip.without(self, kinds: [Text]) -> Strip {
+  Strip { id: @id, cells: @cells.map(cell => cell.filter(mark => not kinds.has(mark.kind))) }
 }
+
+pub fn Strip.annealed(self, id: Str) -> Strip { Strip { ..@without(["tensile"]), id } }
 
 pub fn Strip.part(self, id: Str, from: Int, to: Int) -> Strip {
   Strip { id, cells: copy @cells[2 * from..2 * to + 1] }
 }
 
-pub fn Strip.files(self, count: Int) -> List<Text> {
+// Here and below, `position` writes out the position that's so many cells from the head.
+pub fn Strip.files(self, count: Int, position: fn(Int) -> Text) -> List<Text> {
   var lines = List<Text>()
   for number in 0..count {
     is_painted = @cells.map(cell => cell.any(mark => mark.number == number))
     first = is_painted.find(true) else continue
     last = is_painted.find_last_where(it => it) else continue
-    lines.push("{number} {first / 2}..{(last + 1) / 2}")
+    lines.push("{number} {position(first / 2)}..{position((last + 1) / 2)}")
   }
 
   lines
 }
 
-pub fn Strip.untested(self, kind: Str) -> List<Text> {
+pub fn Strip.untested(self, kind: Str, position: fn(Int) -> Text) -> List<Text> {
   var lines = List<Text>(), start = 0
   for at in 0..=@length() {
     if at == @length() or @cells[2 * at + 1].any(mark => mark.kind == kind) {
-      if start < at { lines.push("{kind} {start}..{at}") }
+      if start < at { lines.push("{kind} {position(start)}..{position(at)}") }
       start = at + 1
     }
   }

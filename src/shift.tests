@@ -1,0 +1,266 @@
+// Works a random shift at the mill, on the server and in the model, and compares the two.
+import json
+import random
+import server/scenarios { Reply, TestClient, power_loss, start }
+import ./mill { Mill, add_account, files_of, open_mill, pages_of, spans_in }
+import ./mill_model { Model, ModelFile, ModelPiece, Origin, Shape, Unit }
+import ./model { Mark }
+
+const kinds: List<Text> = ["chemistry", "micrograph", "tensile"]
+const processes: List<Text> = ["anneal", "recoil", "shear", "skin-pass"]
+
+pub type Shift { mill: Mill, customers: Map<Text, TestClient>, model: Model, rng: random.Rng }
+
+pub fn Shift.new(seed: u64) -> Shift {
+  mill = open_mill()
+  var model = Model { required: Set.of(["chemistry", "tensile"]) }
+  for process in processes { model.invalidates[process] = [] }
+  model.invalidates["anneal"] = ["tensile", "micrograph"]
+  names: List<Text> = ["acme", "acme2"]
+  customers = Map.of(names, name => (copy name, add_account(mill.admin, name, "customer")))
+  Shift { mill, customers, model, rng: random.new(seed) }
+}
+
+fn Shift.pick(edit self, choices: [Text]) -> Text { choices[@rng.below(choices.size)] }
+
+// This is usually a piece that suits, but now and then any at all.
+fn Shift.some_piece(edit self, suits: fn(ModelPiece) -> Bool) -> Text {
+  ids = @model.ids_where(suits)
+  @pick(if ids.is_empty() or @rng.below(8) == 0 { @model.pieces.keys() } else { ids })
+}
+
+fn Shift.some_stock(edit self) -> Text { @some_piece(piece => piece.fate is :in_stock) }
+
+// An id is used again as soon as it's free, many begin alike, and now and then one is taken.
+fn Shift.new_ids(edit self, count: Int) -> List<Text> {
+  var ids = List<Text>(), number = 1
+  while ids.size < count {
+    if not @model.pieces.has("P{number}") { ids.push("P{number}") }
+    number += 1
+  }
+
+  if @rng.below(15) == 0 and not @model.pieces.is_empty() {
+    ids[count - 1] = @some_piece(_ => true)
+  }
+
+  ids
+}
+
+fn expect_outcome(reply: Reply, is_allowed: Bool, status: Int) {
+  expect reply.status() == if is_allowed { status } else { 409 }
+}
+
+pub fn Shift.act(edit self) {
+  if @model.pieces.is_empty() { return @add_slab() }
+  match @rng.below(40) {
+    0 | 1 => @add_slab()
+    2..=5 => @roll()
+    6..=8 => @keep_length("rewind", :rewound)
+    9 => @keep_length("treat", :unmoved)
+    10..=14 => @cut()
+    15..=17 => @deliver()
+    18 => @scrap()
+    19..=22 => @undo()
+    23 => @remove_slab()
+    24..=33 => @upload()
+    34 | 35 => @withdraw()
+    36 | 37 => @declare_process()
+    38 => @declare_kind()
+    else => {
+      power_loss()
+      start([])
+    }
+  }
+
+  if not @model.pieces.is_empty() { @check_piece(@some_piece(piece => piece.origin is not none)) }
+}
+
+fn Shift.add_slab(edit self) {
+  id = @new_ids(1)[0]
+  unit = Unit { top: 1 + @rng.below(9), bottom: 1 + @rng.below(9) }
+  slab = ModelPiece { origin: none, cells: 4 + @rng.below(6), unit }
+  body = json.object().put("id", id).put("length", unit.times(slab.cells))
+  expect_outcome(@mill.operator.post("/slabs", body.finish()), @model.add([(id, slab)]), 201)
+}
+
+fn Shift.roll(edit self) {
+  (id, into, process) = (@some_stock(), @new_ids(1)[0], @pick(processes))
+  piece = copy @model.pieces[id]
+
+  // The model's Ints would overflow.
+  if max(piece.unit.top, piece.unit.bottom) > 1 << 40 { return }
+
+  // The piece grows by (share + 1) / share, and each of its cells becomes `factor` cells.
+  (share, factor) = (1 + @rng.below(6), if piece.cells < 20 { 1 + @rng.below(3) } else { 1 })
+  unit = Unit { top: piece.unit.top * (share + 1), bottom: piece.unit.bottom * share * factor }
+  origin = Origin { parent: id, process, shape: :stretched(factor) }
+  made = ModelPiece { origin, cells: piece.cells * factor, unit }
+  body =
+    json.object().put("process", process).put("into", into).put("length", unit.times(made.cells))
+  reply = @mill.operator.post("/pieces/{id}/roll", body.finish())
+  expect_outcome(reply, @model.process(id, [(into, made)]), 201)
+}
+
+fn Shift.keep_length(edit self, route: Str, shape: Shape) {
+  (id, into, process) = (@some_stock(), @new_ids(1)[0], @pick(processes))
+  made = ModelPiece { ..@model.pieces[id], origin: Origin { parent: id, process, shape } }
+  body = json.object().put("process", process).put("into", into)
+  reply = @mill.operator.post("/pieces/{id}/{route}", body.finish())
+  expect_outcome(reply, @model.process(id, [(into, made)]), 201)
+}
+
+fn Shift.cut(edit self) {
+  id = @some_stock()
+  piece = copy @model.pieces[id]
+  if piece.cells < 2 { return }
+  var ends: List<Int> = [0, piece.cells]
+  for _ in 0..=@rng.below(3) { _ = ends.push_unique(1 + @rng.below(piece.cells - 1)) }
+  ends.sort()
+
+  ids = @new_ids(ends.size - 1)
+  made = List.filled_by(ids.size, i => {
+    origin = Origin { parent: id, process: "shear", shape: :part(ends[i], ends[i + 1]) }
+    (copy ids[i], ModelPiece { origin, cells: ends[i + 1] - ends[i], unit: piece.unit })
+  })
+
+  lengths = made.map(((_, part)) => piece.unit.times(part.cells))
+  reply = @mill.try_cut(id, List.filled_by(ids.size, i => (ids[i][..], lengths[i][..])))
+  expect_outcome(reply, @model.process(id, made), 201)
+}
+
+fn Shift.deliver(edit self) {
+  (id, customer) = (@some_stock(), @pick(@customers.keys()))
+  expect_outcome(@mill.try_deliver(id, customer), @model.take_out(id, :delivered(customer)), 204)
+}
+
+fn Shift.scrap(edit self) {
+  id = @some_stock()
+  expect_outcome(@mill.operator.post("/pieces/{id}/scrap", ""), @model.take_out(id, :scrapped), 204)
+}
+
+fn Shift.undo(edit self) {
+  id = @some_piece(piece => piece.fate is not :in_stock)
+  expect_outcome(@mill.operator.post("/pieces/{id}/undo", ""), @model.undo(id), 204)
+  @check_customers(id)
+}
+
+fn Shift.remove_slab(edit self) {
+  id = @some_piece(piece => piece.origin is none)
+  reply = @mill.operator.delete("/slabs/{id}")
+  if @model.pieces[id].origin is none {
+    expect_outcome(reply, @model.remove([id]), 204)
+  } else {
+    expect reply.status() == 404
+  }
+}
+
+fn Shift.upload(edit self) {
+  id = @some_piece(_ => true)
+  piece = copy @model.pieces[id]
+  mark = Mark { number: @model.uploads(), kind: @pick(kinds) }
+  (one, other) = (@rng.below(piece.cells + 1), @rng.below(piece.cells + 1))
+  (from, to) = (min(one, other), max(one, other))
+  file_id =
+    @mill.upload(id, "{mark.number}", mark.kind, piece.unit.times(from), piece.unit.times(to))
+  @model.files.push(ModelFile { id: file_id, piece: id, mark, from, to })
+}
+
+// A file can be withdrawn through any piece that it applies to.
+fn Shift.withdraw(edit self) {
+  if @model.files.is_empty() { return }
+  at = @rng.below(@model.files.size)
+  file = copy @model.files[at]
+  id = if @rng.below(2) == 0 { file.piece } else { @some_piece(_ => true) }
+  applies = @model.applying(id).has(file)
+  expect @mill.lab.delete("/pieces/{id}/files/{file.id}").status()
+    == if applies { 204 } else { 404 }
+  if applies { @model.withdrawn.push(@model.files.remove(at)) }
+}
+
+fn Shift.declare_process(edit self) {
+  process = @pick(processes)
+  var invalidates = List<Text>()
+  for kind in kinds {
+    if @rng.below(4) == 0 { invalidates.push(kind) }
+  }
+
+  body = json.object().put("invalidates", invalidates).finish()
+  expect @mill.metallurgist.put("/processes/{process}", body).status() == 200
+  @model.invalidates[process] = invalidates
+}
+
+fn Shift.declare_kind(edit self) {
+  kind = @pick(kinds)
+  if @model.required.has(kind) {
+    _ = @model.required.swap_remove(kind)
+  } else {
+    @model.required.add(kind)
+  }
+
+  body = json.object().put("required", @model.required.has(kind)).finish()
+  expect @mill.metallurgist.put("/kinds/{kind}", body).status() == 200
+}
+
+fn Shift.check_piece(self, id: Str) {
+  expect files_of(@mill.lab, id) == @model.files_of(id)
+  expect @mill.untested(id) == @model.untested(id)
+}
+
+// Only a piece's own customer gets its list, which they read in small pages.
+fn Shift.check_customers(self, id: Str) {
+  for name, customer in @customers {
+    if @model.pieces[id].fate == :delivered(name) {
+      pages = pages_of(customer, "/pieces/{id}/files?limit=2")
+      expect pages.flat_map(page => spans_in(page, "files", "name")) == @model.files_of(id)
+      expect pages.size == max(@model.files_of(id).size.ceil_div(2), 1)
+    } else {
+      expect customer.get("/pieces/{id}/files").status() == 404
+    }
+  }
+}
+
+pub fn Shift.check_everything(self) {
+  for id, _ in @model.pieces {
+    @check_piece(id)
+    @check_customers(id)
+  }
+
+  pages = pages_of(@mill.operator, "/pieces?limit=7")
+  expect pages.flat_map(page => ids_in(page)) == @model.ids_where(_ => true)
+  @check_worklist("in_stock", @model.ids_where(piece => piece.fate is :in_stock))
+  @check_worklist("delivered", @model.ids_where(piece => piece.fate is :delivered(_)))
+  for name, customer in @customers {
+    own = @model.ids_where(piece => piece.fate == :delivered(name))
+    expect pages_of(customer, "/me/pieces?limit=1").flat_map(page => ids_in(page)) == own
+    for id in own { @check_downloads(customer, id) }
+  }
+}
+
+fn ids_in(page: Reply) -> List<Text> {
+  List.filled_by(page.int_at("pieces.size"), i => page.text_at("pieces.{i}.id"))
+}
+
+fn Shift.check_worklist(self, status: Str, ids: [Text]) {
+  listed = pages_of(@mill.metallurgist, "/untested?status={status}&limit=3").flat_map(page => {
+    page_ids = ids_in(page)
+    List.filled_by(
+      page_ids.size,
+      i => (copy page_ids[i], spans_in(page, "pieces.{i}.untested", "kind")),
+    )
+  })
+
+  expect listed
+    == ids.map(id => (copy id, @model.untested(id))).filter(((_, gaps)) => not gaps.is_empty())
+}
+
+fn Shift.check_downloads(self, customer: TestClient, id: Str) {
+  applying = @model.applying(id)
+  for file in @model.files + @model.withdrawn {
+    reply = customer.get("/pieces/{id}/files/{file.id}")
+    if applying.has(file) {
+      expect reply.status() == 200 and reply.body == "results of {file.mark.number}"
+    } else {
+      expect reply.status() == 404
+    }
+  }
+}

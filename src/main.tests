@@ -3,13 +3,14 @@ import random
 import tasks
 import server/access_test { Customer }
 import server/request_search
-import server/scenarios { Reply, anonymous }
+import server/scenarios { Reply, anonymous, power_loss, start, wait }
 import server/two_worlds
 import ./mill {
   Mill, add_account, admin_settings, files_of, log_in, open_mill, refusal, try_password,
 }
 import ./model { Mark, Strip }
 import ./shift { Shift }
+import ./writes { ReadyMill, Write, summary_at_first }
 
 with scenarios
 
@@ -347,6 +348,57 @@ test "whatever fails, what was accepted is kept and a retry doesn't record it tw
     expect retries.all(reply => reply.status() == 201)
     expect files_of(mill.lab, "A") == ["pull 2..4"] and files_of(mill.lab, "B") == ["pull 0..2"]
     expect mill.lab.get("/pieces/B/files/{retries[0].text_at("id")}").body == "results of pull"
+  })
+}
+
+test "whatever fails, each kind of write is made whole or not at all, and once after a retry" {
+  set_time_limit(10m)
+  write = each(Write.all)
+  with_server(() => {
+    ready = ReadyMill()
+    reply = simulate(() => ready.send(write))
+    if reply.end == :status(write.status) {
+      expect ready.summary() == write.result
+    } else {
+      summary = ready.summary()
+      expect summary == summary_at_first or summary == write.result
+    }
+
+    retry = ready.send(write)
+    expect retry.status() == write.status
+    if reply.end == :status(write.status) { expect retry.body == reply.body }
+    power_loss()
+    start([])
+    expect ready.summary() == write.result
+  })
+}
+
+// Most repeats would be refused anyway, since the piece has left stock. These wouldn't.
+test "a late retry doesn't repeat a write that has since been taken back" {
+  write = each(Write.all)
+  with_server(() => {
+    ready = ReadyMill()
+    reply = ready.send(write)
+    expect ready.summary() == write.result
+    ready.take_back(write, reply)
+    power_loss()
+    start([])
+    wait(23h, jumps: 2)
+
+    retry = ready.send(write)
+    expect retry.status() == write.status and retry.body == reply.body
+    expect ready.summary() == summary_at_first
+  })
+}
+
+test "a retry that races with its first try doesn't repeat the write" {
+  set_time_limit(5m)
+  write = each(Write.all)
+  with_server(() => {
+    ready = ReadyMill()
+    replies = simulate(only: [], () => tasks.map_index(2, _ => ready.send(write)))
+    expect replies.all(reply => reply.status() == write.status and reply.body == replies[0].body)
+    expect ready.summary() == write.result
   })
 }
 

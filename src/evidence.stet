@@ -39,6 +39,8 @@ pub fn history_of(state: State, id: Str) -> History {
   var stages = List<Stage>(), current = copy id
   while state.piece(current).made_by is some(step) {
     invariant (stages.first()?.piece else current) == id
+
+    // The last stage so far was made from `current`.
     invariant if stages.last() is some(stage) { is_recorded(state, stage, current) }
 
     process = state.processes.get(step.process) else panic("a step's process is missing")
@@ -181,7 +183,7 @@ pub fn samples_along(state: State, history: History) -> List<Sample> {
 
   var samples = List<Sample>()
   for done, stage in history.stages {
-    invariant every sample in samples { is_stored(state, sample) }
+    // Nothing from the stages so far has been missed.
     invariant every i in 0..done { has_all_from(state, history.stages[i].piece, samples) }
 
     samples.append(samples_from(state, stage.piece))
@@ -196,7 +198,6 @@ fn samples_from(state: State, piece_id: Str) -> List<Sample> {
 
   var samples = List<Sample>()
   for row in state.reports.all_with_key(it => it.piece, piece_id) {
-    invariant every sample in samples { is_stored(state, sample) }
     invariant every key: (Text, Text) {
       if state.reports.row(key)?.sample is some(sample) and sample.piece == piece_id {
         _rest.rows_left().has(key) or samples.has(sample)

@@ -108,6 +108,8 @@ pub fn files(state: State, user_id: Str, piece_id: Str, wanted: Paging) -> FileL
   var files = List<FileView>(), reached = copy wanted.cursor
   while first_file_after(state, piece_id, history, reached) is some(file) {
     invariant files.size <= wanted.limit and (files.last()?.id else wanted.cursor) == reached
+
+    // `files` has just the files that apply from the cursor up to `reached`.
     invariant every listed in files { is_file_of(state, piece_id, listed) and listed.id <= reached }
     invariant wanted.cursor <= reached and in_order_after(files, wanted.cursor)
     invariant every id: Text {

@@ -20,14 +20,10 @@ pub proof fn pages_agree(
   require page.is_page_of(one, id, wanted), twin.is_page_of(other, id, wanted)
   claim identical(page, twin)
 
-  prove twin.is_page_of(one, id, wanted)
-
   ids_agree(one, id, wanted, page, twin, min(page.files.size, twin.files.size))
   is_no_shorter(one, id, wanted, page, twin)
   is_no_shorter(one, id, wanted, twin, page)
-  prove every i in 0..page.files.size { identical(page.files[i], twin.files[i]) }
   prove identical(page.files, twin.files)
-  prove page.next == twin.next
 }
 
 spec fn start_alike(page: FileList, twin: FileList, count: Int) -> Bool {
@@ -59,10 +55,6 @@ proof fn is_no_shorter(state: State, id: Text, wanted: Paging, page: FileList, t
   require page.is_page_of(state, id, wanted), twin.is_page_of(state, id, wanted)
   require start_alike(page, twin, min(page.files.size, twin.files.size))
   claim page.files.size >= twin.files.size
-
-  if page.files.size < twin.files.size {
-    skips_nothing(state, id, wanted, page, twin, page.files.size)
-  }
 }
 
 // If two pages are alike up to a point and one goes on, the other goes on too, with no later file.

@@ -66,7 +66,6 @@ pub proof fn steel_is_between_the_ends(piece: Placement, position: Ratio, steel:
   claim piece.reaches(steel) == (position.top >= 0 and not piece.length.value().is_below(position))
 
   zero = Ratio { top: 0, bottom: 1 }
-  ends_are_same_steel(piece)
   order_is_kept(piece, position, steel, zero, piece.head.value())
   order_is_kept(piece, position, steel, piece.length.value(), piece.tail.value())
 }

@@ -25,11 +25,6 @@ proof fn steel_is_in_one_place(piece: Placement, one: Ratio, other: Ratio, steel
   ratio.proportion_has_one_answer(piece.past_head(steel), whole, one, other, piece.length.value())
 }
 
-proof fn ends_are_same_steel(piece: Placement) {
-  claim piece.is_same_steel(Ratio { top: 0, bottom: 1 }, piece.head.value())
-  claim piece.is_same_steel(piece.length.value(), piece.tail.value())
-}
-
 // Says that one position comes before another just when its steel does, going from head to tail.
 spec fn in_same_order(
   piece: Placement,
@@ -53,11 +48,7 @@ proof fn order_is_kept(piece: Placement, a: Ratio, steel_a: Ratio, b: Ratio, ste
   (to_a, to_b, whole) = (steel_a.minus(head), steel_b.minus(head), tail.minus(head))
   apart = steel_a.minus(steel_b)
   ratio.subtract_shares(to_a, a, to_b, b, whole, length)
-  ratio.difference_ignores_origin(steel_a, steel_b, head)
   ratio.replace_in_proportion(to_a.minus(to_b), whole, a.minus(b), length, apart, whole)
-  ratio.sign_of_difference(tail, head)
-  ratio.sign_of_difference(a, b)
-  ratio.sign_of_difference(steel_a, steel_b)
   ratio.signs_in_proportion(apart, whole, a.minus(b), length)
 }
 

@@ -167,16 +167,9 @@ pub proof fn subtract_shares(
 ) {
   require in_proportion(a, whole, twin_a, twin_whole), in_proportion(b, whole, twin_b, twin_whole)
   claim in_proportion(a.minus(b), whole, twin_a.minus(twin_b), twin_whole)
-
-  distribute(a, b, twin_whole)
-  distribute(twin_a, twin_b, whole)
 }
 
 pub proof fn subtract_equals(a: Ratio, same_a: Ratio, b: Ratio, same_b: Ratio) {
   require a.equals(same_a), b.equals(same_b)
   claim a.minus(b).equals(same_a.minus(same_b))
-}
-
-proof fn distribute(a: Ratio, b: Ratio, factor: Ratio) {
-  claim a.minus(b).times(factor).equals(a.times(factor).minus(b.times(factor)))
 }

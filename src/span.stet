@@ -75,7 +75,6 @@ pub fn Span.without(self, covered: [Span]) -> List<Span> {
   var gaps = List<Span>(), reached = copy @from
   for done, span in lengths {
     invariant not reached.value().is_below(@from.value())
-    invariant every gap in gaps { gap.has_length() }
     invariant every i in 0..done { not reached.value().is_below(lengths[i].to.value()) }
     invariant every position: Ratio {
       any_holds(gaps, position)

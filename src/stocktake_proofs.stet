@@ -11,14 +11,6 @@ pub spec fn has_same_steel(one: Pieces, other: Pieces) -> Bool {
   every slab: Text, steel: Ratio { copies_of(one, slab, steel) == copies_of(other, slab, steel) }
 }
 
-pub proof fn holders_stay(one: Pieces, other: Pieces, ids: [Name], steel: Ratio) {
-  require every id in ids { is_same_but_status(one.row(id), other.row(id)) }
-  decreases ids.size
-  claim holders(one, ids, steel) == holders(other, ids, steel)
-
-  if ids.size > 0 { holders_stay(one, other, ids[..ids.size - 1], steel) }
-}
-
 proof fn division_stays(one: Pieces, other: Pieces, id: Text, piece: Piece, children: [Name]) {
   require is_divided(one, id, piece, children)
   require every child in children { is_same_but_status(one.row(child), other.row(child)) }
@@ -26,8 +18,6 @@ proof fn division_stays(one: Pieces, other: Pieces, id: Text, piece: Piece, chil
 
   prove every steel: Ratio {
     holders(one, children, steel) == holders(other, children, steel)
-  } by {
-    holders_stay(one, other, children, steel)
   }
 }
 
@@ -61,8 +51,6 @@ pub proof fn moving_adds_up(before: Pieces, after: Pieces, id: Text) {
 
   if not adds_up(before) { return }
   prove has_same_steel(before, after)
-  prove all_steel_is_there_once(after)
-  prove is_linked(after, id)
   prove every other: Text {
     if other != id { is_linked(after, other) }
   } by {
@@ -80,13 +68,7 @@ pub proof fn casting_adds_up(without: Pieces, having: Pieces, id: Text) {
     and slab.status is :in_stock
   claim adds_up(without) == adds_up(having)
 
-  prove every slab: Text, steel: Ratio {
-    copies_of(having, slab, steel)
-      == copies_of(without, slab, steel) + Int(slab == id and was_cast(having, id, steel))
-  }
-
   prove all_steel_is_there_once(without) == all_steel_is_there_once(having)
-  prove is_linked(without, id) and is_linked(having, id)
 
   if adds_up(without) {
     prove every other: Text {
@@ -139,12 +121,6 @@ pub proof fn stepping_adds_up(fresh: Pieces, stepped: Pieces, id: Text, children
   prove all_steel_is_there_once(fresh) == all_steel_is_there_once(stepped)
 
   if adds_up(fresh) {
-    prove is_linked(fresh, id)
-    prove is_linked(stepped, id)
-    prove every child: Text {
-      if lists(children, child) { is_linked(stepped, child) }
-    }
-
     prove every other: Text {
       if other != id and not lists(children, other) { is_linked(stepped, other) }
     } by {
@@ -153,16 +129,9 @@ pub proof fn stepping_adds_up(fresh: Pieces, stepped: Pieces, id: Text, children
   }
 
   if adds_up(stepped) {
-    prove is_linked(stepped, id)
-    prove is_linked(fresh, id)
-    prove every child: Text {
-      if lists(children, child) { is_linked(fresh, child) }
-    }
-
     prove every other: Text {
       if other != id and not lists(children, other) { is_linked(fresh, other) }
     } by {
-      prove is_linked(stepped, other)
       link_stays(stepped, fresh, other)
     }
   }
@@ -259,13 +228,9 @@ pub proof fn undoing_adds_up(
 pub proof fn a_slab_is_its_own(pieces: Pieces, id: Text) {
   require adds_up(pieces), pieces.row(id) is some(piece) and piece.made_by is none
   claim pieces.row(id)?.slab == id
-
-  prove is_linked(pieces, id)
 }
 
 pub proof fn slab_is_inherited(pieces: Pieces, id: Text, parent: Text) {
   require adds_up(pieces), pieces.row(id)?.made_by?.parent == parent
   claim pieces.row(id)?.slab == pieces.row(parent)?.slab
-
-  prove is_linked(pieces, id) and is_linked(pieces, parent)
 }

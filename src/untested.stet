@@ -45,7 +45,6 @@ fn gaps_in(state: State, id: Str, kinds: [Text]) -> List<Gap> {
   proof evidence.samples_decide(state, id, history, samples)
   var gaps = List<Gap>()
   for done, kind in kinds {
-    invariant every gap in gaps { gap.from.value().is_below(gap.to.value()) }
     invariant every shown: Text, position: Ratio, steel: Ratio {
       if history.placement.is_same_steel(position, steel) {
         shows(gaps, history.placement, shown, position)
@@ -72,7 +71,6 @@ fn gaps_on(piece: Placement, kind: Str, on_slab: [Span]) -> List<Gap> {
 
   var gaps = List<Gap>()
   for done, length in on_slab {
-    invariant every gap in gaps { gap.from.value().is_below(gap.to.value()) }
     invariant every shown: Text, position: Ratio, steel: Ratio {
       if piece.is_same_steel(position, steel) {
         shows(gaps, piece, shown, position)

@@ -427,6 +427,7 @@ test "nobody but an operator records what happens to steel" {
 // Things that happen beside acme's pieces, A and C, and that acme has no right to know of.
 type Secret =
   | file_on_other_piece
+  | last_file_on_the_slab
   | file_that_touches_both_ends
   | spot_just_past_the_end
   | invalidated_file
@@ -436,7 +437,8 @@ type Secret =
 
 fn make_secret(mill: Mill, secret: Secret, bolts_file: Str) -> Reply {
   match secret {
-    :file_on_other_piece => mill.try_upload("B", "secret", "chemistry", "0", "3")
+    :file_on_other_piece | :last_file_on_the_slab =>
+      mill.try_upload("B", "secret", "chemistry", "0", "3")
     :file_that_touches_both_ends => mill.try_upload("S", "secret", "chemistry", "3", "6")
     :spot_just_past_the_end => mill.try_upload("T", "secret", "chemistry", "3.001", "3.001")
     :invalidated_file => mill.try_upload("S", "secret", "tensile", "0", "12")
@@ -464,16 +466,16 @@ test "a customer's replies are the same whatever happens to other steel" {
       mill.deliver(id, customer)
     }
 
-    first = mill.upload("S", "heat", "chemistry", "0", "12")
     bolts_file = mill.upload("B", "pull", "tensile", "0", "3")
+    first = mill.upload("S", "heat", "chemistry", "0", "12")
     _ = worlds.secretly(
       owner: mill.lab,
       outsiders: [acme, anonymous()],
       () => make_secret(mill, secret, bolts_file),
     )
 
-    // A secret file now comes between two of A's files, and after the last of C's.
-    _ = mill.upload("A", "bend", "tensile", "0", "1")
+    // This puts a secret file between two of A's. Without it, only the secret follows a full page.
+    if secret is not :last_file_on_the_slab { _ = mill.upload("A", "bend", "tensile", "0", "1") }
     for id in ["A", "C"] {
       pages = ["limit=1", "limit=2", "limit=1&cursor={first}", "limit=1&cursor={bolts_file}"]
       worlds.also_get(pages.map(page => "/pieces/{id}/files?{page}"))

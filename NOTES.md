@@ -34,5 +34,7 @@ SPEC.md is silent on each of these. The answer given is what the program does to
 - Undoing a step or removing a slab frees its pieces' ids.
 - Withdrawing a file deletes it, from every piece that it applied to.
 - An empty file is refused.
+- A retry is recognized by its `Idempotency-Key`, for a day. It gets the first reply and changes
+  nothing, even if the write has since been undone.
 - A customer is one account. Accounts are disabled and never removed, and keep their role.
 - A customer gets the same 404 for someone else's piece or file as for one that doesn't exist.

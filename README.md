@@ -96,26 +96,58 @@ or more is refused, and never rounded.
 
 ## What's proved, and what's only tested
 
-Proved, for calls that return, and taking the store's library on trust:
-- Arithmetic on fractions is exact. Rolling scales each position, rewinding measures it from the
-  other end, and mapping a position to the slab and back gives the same number.
-- When a cut is accepted, its lengths add up, each position on the piece is in exactly one part,
-  and each part keeps its positions, less what was cut off in front of it.
-- The function that decides whether a file applies says yes exactly when the file was uploaded
-  against the piece or one that it came from, lies on its steel, and no process since then
-  invalidates its kind.
-- The lookup behind a download gives a customer a file only through a piece that's delivered to
-  them, and only if the file applies to that piece.
-- Given a piece's reports, the steel that's found to be untested is exactly what no applicable
-  report of that kind covers.
+The numbers are those of the rules in NOTES.md. The proofs are about calls that return, and take the
+libraries on trust, including the store.
 
-Checked on every call: that reducing a fraction leaves no remainder, and that reports are in order
-before gaps are sought. Checked on every change, before it's saved: that it's made by the right
-role, that no piece is reshaped, used twice or lost from its parent, and that a report lies on its
-piece and is never edited.
+### Proved for every route, including any that's added later
+- Each length of each slab is in exactly one piece that's in stock, delivered or scrapped, and each
+  processed piece's steel is shared among the pieces that it became (2).
+- Only a piece's status ever changes. A report lies on its piece, is filed under that piece's slab,
+  and is never edited, and its piece isn't removed (1).
+- Roles, declarations, pieces and reports are each changed only by the role that may, and a kind or
+  a process is never removed.
 
-Only tested: that the routes use those functions rightly. That includes reading and printing numbers,
-accepting every cut that adds up, finding a piece's reports, turning lengths on the slab into
-lengths on the piece, and sending the right bytes. The tests compare the running service with a
-model that has no fractions, try the routes as other customers and roles, race requests, and crash
-the server and its disk during an upload and a cut.
+The first of those, and the filing under a slab, are proved from an empty store onward. Nothing
+tests rows that are already on disk against them.
+
+### Proved of the functions that the routes call
+- **Positions (1).** Arithmetic on fractions is exact. A position or a span on a piece is the same
+  steel as the one that it's mapped to on the slab, in both directions.
+- **Steps (1, 2).** A step that's accepted uses up a piece in stock, changes no other, and saves
+  pieces that have its steel, each length once. Rolling scales each position, and rewinding measures
+  it from the other end. A cut's lengths add up, and each part keeps its positions, less what was
+  cut off in front of it.
+- **Uploads (1).** A file is saved on just the steel between `from` and `to`. That place is accepted
+  exactly when it's on the piece, its kind is declared, and its fractions are short enough.
+- **What applies (3).** A file applies exactly when it was uploaded against the piece or one that it
+  came from, lies on its steel, and no process since then invalidates its kind.
+- **Downloads (4).** The lookup finds a file exactly when it applies to the piece, and the caller is
+  staff or the customer that the piece was delivered to.
+- **Lists of files (4).** The same callers get a piece's list. Its pages have each file that applies,
+  once, and no other, at just the positions that have the tested steel. There's a `next` only if
+  another such file follows.
+- **Other customers' steel (4).** If two mills have given a customer the same pieces, and the same
+  files apply to those, each page of a list of files and each download's lookup is the same in both,
+  and so is each refusal. That says nothing of how long a reply takes, or how a file's id is chosen.
+- **Untested lengths (5).** A position on a piece is shown as needing a kind of test exactly when no
+  stored report of that kind both applies and covers it.
+
+### Checked as it runs
+On every call: that reducing a fraction leaves no remainder, and that reports are in order before
+gaps are sought. On every change, before it's saved: that a processed piece lists just the pieces
+that came from it, and again the rules above on statuses, reports and roles.
+
+### Only tested
+- That each route passes the right caller and inputs to those functions, and sends what they return.
+  That includes signing in, reading and printing numbers, and sending the right bytes.
+- That every valid step is accepted, that a piece is delivered to the customer who was named, and
+  that undoing, withdrawing and declaring do what they were asked to.
+- The lists of pieces, including `GET /me/pieces` and which pieces `GET /untested` picks, and that
+  untested lengths are joined up and in order.
+- Crashes and retries (6).
+
+The tests work random shifts on the running service and on a model that paints files on the steel,
+and compare what staff and customers see. They run the service with and without a secret on other
+steel, and compare all of a customer's replies. They try the routes as other customers and roles, and
+race requests. They crash the server and its disk during each kind of step, an upload, a withdrawal
+and a process's declaration, and retry each of those at once, at the same time and hours later.

@@ -4,10 +4,13 @@ import hashlib
 import json
 import os
 import subprocess
+import timeit
 import urllib.request
+from concurrent.futures import ThreadPoolExecutor
 from fractions import Fraction
 
 PASSWORD = "a long pass phrase"
+OPENER = urllib.request.build_opener(urllib.request.ProxyHandler({}))
 
 
 def start():
@@ -22,7 +25,7 @@ def send(token, method, path, body=None, media_type="application/json"):
     if token:
         headers["Authorization"] = f"Bearer {token}"
     request = urllib.request.Request(os.environ["URL"] + path, body, headers, method=method)
-    with urllib.request.build_opener(urllib.request.ProxyHandler({})).open(request, timeout=60) as reply:
+    with OPENER.open(request, timeout=60) as reply:
         return reply.read()
 
 
@@ -79,11 +82,30 @@ def deliver_one_of_a_thousand_sheets(operator, lab, picture):
     return sheet
 
 
+def check_worklist_of_a_much_tested_coil(operator, lab):
+    """A page of a coil's sheets takes about as long as the coil does, and not that long for each."""
+    call(operator, "POST", "/slabs", id="scanned", length=10_000)
+    with ThreadPoolExecutor(16) as pool:
+        list(pool.map(lambda at: upload(lab, "scanned", at, at + 1, b"scan"), range(1, 10_000)))
+    sheets = [{"id": f"scanned-{number:03}", "length": 50} for number in range(200)]
+    call(operator, "POST", "/pieces/scanned/cut", process="cold", into=sheets)
+    assert call(lab, "GET", "/untested?limit=200")["pieces"] == [
+        {"id": "scanned-000", "untested": [{"kind": "tensile", "from": "0", "to": "1"}]}
+    ]
+
+    def seconds(path):
+        return min(timeit.repeat(lambda: call(lab, "GET", path), number=1, repeat=5))
+
+    coil, page = seconds("/pieces/scanned/untested"), seconds("/untested?limit=200")
+    assert page < 10 * coil, f"the coil took {coil:.3f} s, and its sheets {page:.3f} s"
+
+
 def main():
     server = start()
     try:
         operator, lab, customer = open_mill()
         check_longest_fractions(operator, lab)
+        check_worklist_of_a_much_tested_coil(operator, lab)
         picture = os.urandom(64 << 20)
         sheet = deliver_one_of_a_thousand_sheets(operator, lab, picture)
 

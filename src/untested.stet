@@ -114,8 +114,6 @@ type Whereabouts = in_stock | delivered
 data OfStatus is http.Query { status: Whereabouts = :in_stock }
 data Worklist is Json { pieces: List<PieceGaps>, next: Text? }
 
-// A page looks at `limit` pieces and keeps those that need a test. Searching on until it's full
-// could take a pass over everything that the mill has ever delivered.
 fn list(
   caller: SignedIn<Text>,
   request: Request,
@@ -125,12 +123,17 @@ fn list(
 ) -> Worklist {
   database.read(request, state => {
     access.permit(state, caller.id, :see_mill)
-    kinds = only.kinds(state)
-    rows = state.pieces.all_with_key(it => it.status, of.status.name)
-    page = rows.page(wanted.cursor, wanted.limit, (id, _) => {
-      PieceGaps { id, untested: gaps_in(state, id, kinds) }
-    })
-
-    Worklist { pieces: page.items.filter(piece => not piece.untested.is_empty()), next: page.next }
+    worklist(state, of.status, only.kinds(state), wanted)
   })
+}
+
+// A page looks at `limit` pieces and keeps those that need a test. Searching on until it's full
+// could take a pass over everything that the mill has ever delivered.
+fn worklist(state: State, status: Whereabouts, kinds: [Text], wanted: Paging) -> Worklist {
+  rows = state.pieces.all_with_key(it => it.status, status.name)
+  page = rows.page(wanted.cursor, wanted.limit, (id, _) => {
+    PieceGaps { id, untested: gaps_in(state, id, kinds) }
+  })
+
+  Worklist { pieces: page.items.filter(piece => not piece.untested.is_empty()), next: page.next }
 }

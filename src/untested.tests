@@ -1,0 +1,75 @@
+import random
+import tasks
+import server/attachments
+import server/saved_state
+import ./processing { Work }
+import ./state { MillProcess, Report, Sample, Stamp }
+
+const kinds: List<Text> = ["chemistry", "tensile"]
+const file_count = 2_000
+const sheet_count = 200
+
+// How the files lie on a slab.
+type Layout = side_by_side | apart | overlapping | whole_length | spots
+
+fn Layout.span(self, number: Int, count: Int, edit rng: random.Rng) -> Span {
+  (from, to) = match self {
+    :side_by_side => (2 * number, 2 * number + 2)
+    :apart => (2 * number, 2 * number + 1)
+    :overlapping => (rng.below(2 * count + 1), rng.below(2 * count + 1))
+    :whole_length => (0, 2 * count)
+    :spots => (2 * number, 2 * number)
+  }
+
+  Span.between(Fraction(from), Fraction(to))
+}
+
+fn record(edit state: State, id: Str, work: Work, into: [Name]) {
+  tx = saved_state.fake_tx("operator", Moment.epoch())
+  processing.record_step(edit state, tx, id, "cold", work, into)
+}
+
+// The slab is wound, cut into coils and then into sheets, some of which are wound again. Its files
+// are against any of the pieces that were as long as it.
+fn add_steel(edit state: State, edit rng: random.Rng, slab: Name, layout: Layout, share: Int) {
+  (files, sheets, coils) = (file_count / share, sheet_count / share, [1, 2, 5][rng.below(3)])
+  tx = saved_state.fake_tx("operator", Moment.epoch())
+  processing.add_slab(edit state, tx, slab, Fraction(2 * files))
+  record(edit state, slab, :rewind, ["{slab}-wound"])
+  tested: List<Text> = [slab, "{slab}-wound"]
+  for number in 0..files {
+    on_slab = layout.span(number, files, edit rng)
+    sample = Sample { piece: tested[rng.below(2)], kind: kinds[rng.below(2)], on_slab }
+    file = attachments.fake_file()
+    report = Report { sample, name: "scan", media_type: "text/plain", file, uploaded: Stamp(tx) }
+    state.reports.insert((slab, "{rng.below(1_000)}-{number}"), report)
+  }
+
+  coil_ids = List.filled_by<Name>(coils, coil => "{slab}-coil-{coil}")
+  record(edit state, tested[1], :cut(List.filled(coils, Fraction(2 * files / coils))), coil_ids)
+  for coil in coil_ids {
+    // These ids mix the slabs together on a page.
+    ids = List.filled_by<Name>(sheets / coils, sheet => "{sheet}-{coil}")
+    record(edit state, coil, :cut(List.filled(ids.size, Fraction(2 * files / sheets))), ids)
+    for id in ids {
+      if rng.below(2) == 0 { record(edit state, id, :rewind, ["{id}-wound"]) }
+    }
+  }
+}
+
+test "a page's work grows with its files and its pieces, and not with their product" (seed: u64) {
+  set_time_limit(2m)
+  layout = each(Layout.all)
+  var rng = random.new(seed), state = State {}
+  state.processes.put("cold", MillProcess { invalidates: [] })
+  slabs = [1, 2, 4][rng.below(3)]
+  for slab in 0..slabs { add_steel(edit state, edit rng, "S{slab}", layout, slabs) }
+
+  // A test counts CPU time in steps, so this doesn't depend on the machine. One pass over the files
+  // takes under a quarter of it.
+  page = tasks.isolated(limits: tasks.Limits { cpu: :total(100ms) }, () => {
+    worklist(state, :in_stock, kinds, Paging { limit: sheet_count })
+  })
+
+  expect page.next is none
+}

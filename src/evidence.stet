@@ -72,6 +72,26 @@ fn History.carries(self, sample: Sample) -> Bool {
   false
 }
 
+// Says that a sample of that kind is unbroken exactly if it's from one of the first `count` stages.
+pub spec fn History.is_carried_from_first(self, count: Int, kind: Text) -> Bool {
+  0 <= count <= @stages.size and every sample: Sample {
+    if sample.kind == kind {
+      @is_unbroken_since(sample) == any i in 0..count { @stages[i].piece == sample.piece }
+    }
+  }
+}
+
+// Counts the stages back to the latest process that invalidated this kind of test.
+pub fn History.stages_that_count(self, kind: Str) -> Int {
+  claim @is_carried_from_first(result, kind)
+
+  for at, stage in @stages {
+    if stage.invalidated.any(name => name == kind) { return at + 1 }
+  }
+
+  @stages.size
+}
+
 pub spec fn History.accepts(self, sample: Sample) -> Bool {
   @is_unbroken_since(sample) and @placement.meets(sample.on_slab)
 }
@@ -138,34 +158,6 @@ pub proof fn no_test_outlives_its_invalidation(
   claim not history.is_unbroken_since(sample)
 }
 
-// Returns the steel in this piece that no sample of that kind speaks for, as positions on the slab.
-pub fn History.untested(self, samples: [Sample], kind: Str) -> List<Span> {
-  claim every steel: Ratio {
-    span.any_holds(result, steel)
-      == (@placement.holds(steel) and not @is_tested(samples, kind, steel))
-  }
-
-  claim every gap in result { gap.has_length() }
-
-  var covered = List<Span>()
-  for done, sample in samples {
-    invariant every steel: Ratio {
-      span.any_holds(covered, steel)
-        == (@placement.holds(steel) and @is_tested(samples[..done], kind, steel))
-    }
-
-    if sample.kind == kind and @covered_by(sample) is some(part) { covered.push(part) }
-  }
-
-  @placement.on_slab().without(covered)
-}
-
-pub spec fn History.is_tested(self, samples: [Sample], kind: Text, steel: Ratio) -> Bool {
-  any sample in samples {
-    sample.kind == kind and @is_unbroken_since(sample) and sample.on_slab.holds(steel)
-  }
-}
-
 // Says that some stored report of that kind applies to the piece, and covers this steel.
 pub spec fn is_covered(state: State, piece_id: Text, kind: Text, steel: Ratio) -> Bool {
   opaque
@@ -175,54 +167,4 @@ pub spec fn is_covered(state: State, piece_id: Text, kind: Text, steel: Ratio) -
       and applies(state, sample, piece_id)
       and sample.on_slab.holds(steel)
   }
-}
-
-// Returns the samples that were taken from this piece or from one that it came from.
-pub fn samples_along(state: State, history: History) -> List<Sample> {
-  claim has_all_that_count(state, history, result)
-
-  var samples = List<Sample>()
-  for done, stage in history.stages {
-    // Nothing from the stages so far has been missed.
-    invariant every i in 0..done { has_all_from(state, history.stages[i].piece, samples) }
-
-    samples.append(samples_from(state, stage.piece))
-  }
-
-  samples
-}
-
-fn samples_from(state: State, piece_id: Str) -> List<Sample> {
-  claim every sample in result { is_stored(state, sample) }
-  claim has_all_from(state, piece_id, result)
-
-  var samples = List<Sample>()
-  for row in state.reports.all_with_key(it => it.piece, piece_id) {
-    invariant every key: (Text, Text) {
-      if state.reports.row(key)?.sample is some(sample) and sample.piece == piece_id {
-        _rest.rows_left().has(key) or samples.has(sample)
-      }
-    }
-
-    samples.push(row.value().sample)
-  }
-
-  samples
-}
-
-spec fn is_stored(state: State, sample: Sample) -> Bool {
-  any key: (Text, Text) { state.reports.row(key)?.sample == sample }
-}
-
-spec fn has_all_from(state: State, piece_id: Text, samples: [Sample]) -> Bool {
-  every key: (Text, Text) {
-    if state.reports.row(key)?.sample is some(sample) and sample.piece == piece_id {
-      samples.has(sample)
-    }
-  }
-}
-
-pub spec fn has_all_that_count(state: State, history: History, samples: [Sample]) -> Bool {
-  (every sample in samples { is_stored(state, sample) })
-    and every stage in history.stages { has_all_from(state, stage.piece, samples) }
 }

@@ -33,22 +33,6 @@ proof fn stages_agree(state: State, id: Text, one: History, other: History, coun
   if count > 1 { stages_agree(state, id, one, other, count - 1) }
 }
 
-pub proof fn samples_decide(state: State, id: Text, history: History, samples: [Sample]) {
-  require history.is_of(state, id), has_all_that_count(state, history, samples)
-  claim every kind: Text, steel: Ratio {
-    if history.placement.holds(steel) {
-      history.is_tested(samples, kind, steel) == is_covered(state, id, kind, steel)
-    }
-  }
-
-  history_decides(state, id, history)
-  prove every key: (Text, Text) {
-    if state.reports.row(key)?.sample is some(sample) and history.is_unbroken_since(sample) {
-      samples.has(sample)
-    }
-  }
-}
-
 proof fn stages_share_a_slab(state: State, id: Text, history: History, count: Int) {
   require stocktake.adds_up(state.pieces), history.is_of(state, id), count <= history.stages.size
   decreases count

@@ -92,6 +92,77 @@ pub fn Span.without(self, covered: [Span]) -> List<Span> {
   gaps
 }
 
+// The steel that's in any of some spans, kept so that a short stretch of it is quick to find.
+pub type Union { lengths: List<Span> }
+  claim are_apart(@lengths)
+
+// Says that each span ends before the next begins.
+spec fn are_apart(spans: [Span]) -> Bool {
+  every j in 0..spans.size {
+    every i in 0..j { spans[i].to.value().is_below(spans[j].from.value()) }
+  }
+}
+
+pub spec fn Union.holds(self, position: Ratio) -> Bool { any_holds(@lengths, position) }
+
+pub fn Union.size(self) -> Size { @lengths.size }
+
+pub fn Union.new(spans: [Span]) -> Union {
+  claim every position: Ratio { result.holds(position) == any_holds(spans, position) }
+
+  sorted = in_order(lengths_among(spans))
+  var lengths = List<Span>()
+  for done, span in sorted {
+    invariant are_apart(lengths)
+    invariant every length in lengths {
+      every later in done..sorted.size {
+        not sorted[later].from.value().is_below(length.from.value())
+      }
+    }
+
+    invariant every position: Ratio {
+      any_holds(lengths, position) == any_holds(sorted[..done], position)
+    }
+
+    if lengths.last() is some(last) and not last.to.is_below(span.from) {
+      if last.to.is_below(span.to) { lengths[lengths.size - 1] = Span { ..last, to: span.to } }
+    } else {
+      lengths.push(span)
+    }
+  }
+
+  Union { lengths }
+}
+
+// Returns just the lengths that reach into `bounds`.
+pub fn Union.near(self, bounds: Span) -> [Span] {
+  claim every position: Ratio {
+    if bounds.holds(position) { any_holds(result, position) == @holds(position) }
+  }
+
+  first = @count_ending_by(bounds.from)
+  var end = first
+  while end < @lengths.size and @lengths[end].from.is_below(bounds.to) { end += 1 }
+  prove every i in end..@lengths.size { not @lengths[i].from.value().is_below(bounds.to.value()) }
+  @lengths[first..end]
+}
+
+// A proof can't use `partition_point` here, since comparing fractions may run out of memory.
+fn Union.count_ending_by(self, position: Fraction) -> Int {
+  claim 0 <= result <= @lengths.size
+  claim every i in 0..result { not position.value().is_below(@lengths[i].to.value()) }
+
+  var low = 0, high = @lengths.size
+  while low < high {
+    invariant every i in 0..low { not position.value().is_below(@lengths[i].to.value()) }
+
+    middle = (low + high) / 2
+    if position.is_below(@lengths[middle].to) { high = middle } else { low = middle + 1 }
+  }
+
+  low
+}
+
 // A spot covers no length, so it mustn't split a gap in two.
 fn lengths_among(spans: [Span]) -> List<Span> {
   claim every position: Ratio { any_holds(result, position) == any_holds(spans, position) }

@@ -18,3 +18,12 @@ test "gaps are whole and in order, however the covered spans overlap" {
   expect span(2, 6).without(covered).is_empty()
   expect span(0, 10).without([]) == [span(0, 10)]
 }
+
+test "a union joins lengths that meet, and a search of it returns no others" {
+  union = Union([span(12, 20), span(3, 4), span(8, 8), span(2, 5), span(5, 6), span(9, 10)])
+  expect union.near(span(0, 30)) == [span(2, 6), span(9, 10), span(12, 20)]
+  expect union.near(span(6, 12)) == [span(9, 10)]
+  expect union.near(span(13, 14)) == [span(12, 20)]
+  expect union.near(each(span(0, 2), span(6, 9), span(20, 30))).is_empty()
+  expect Union([]).near(span(0, 30)).is_empty()
+}

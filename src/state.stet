@@ -78,10 +78,13 @@ pub data Report {
   uploaded: Stamp,
 }
 
-pub data ReportIndexes { piece: store.Index<Text> }
+pub data ReportIndexes { piece: store.Index<Text>, piece_and_kind: store.Index<(Text, Text)> }
 
 pub ReportIndexes is store.Indexes<(Text, Text), Report> {
-  fn add_keys(edit self, _key: (Text, Text), report: Report) { @piece.add(report.sample.piece) }
+  fn add_keys(edit self, _key: (Text, Text), report: Report) {
+    @piece.add(report.sample.piece)
+    @piece_and_kind.add((report.sample.piece, report.sample.kind))
+  }
 }
 
 pub type State {

@@ -5,6 +5,7 @@ import server/http { Request, SignedIn }
 import server/verbs { Verbs }
 import ./access
 import ./catalog
+import ./coverage { Coverage }
 import ./evidence { is_covered }
 import ./fraction { Fraction }
 import ./paging { Paging }
@@ -28,7 +29,9 @@ spec fn shows(gaps: [Gap], piece: Placement, kind: Text, position: Ratio) -> Boo
 }
 
 // Each kind's gaps are in order from the piece's head.
-fn gaps_in(state: State, id: Str, kinds: [Text]) -> List<Gap> {
+fn gaps_in(edit coverage: Coverage, id: Str, kinds: [Text]) -> List<Gap> {
+  spec state = (old coverage).state
+
   // A position is shown as needing a test exactly when no report that applies covers its steel.
   claim state.pieces.row(id)?.placement is some(piece)
     and every kind: Text, position: Ratio, steel: Ratio {
@@ -39,10 +42,9 @@ fn gaps_in(state: State, id: Str, kinds: [Text]) -> List<Gap> {
     }
 
   claim every gap in result { gap.from.value().is_below(gap.to.value()) }
+  claim identical(coverage.state, state)
 
-  history = evidence.history_of(state, id)
-  samples = evidence.samples_along(state, history)
-  proof evidence.samples_decide(state, id, history, samples)
+  history = evidence.history_of(coverage.state, id)
   var gaps = List<Gap>()
   for done, kind in kinds {
     invariant every shown: Text, position: Ratio, steel: Ratio {
@@ -54,7 +56,7 @@ fn gaps_in(state: State, id: Str, kinds: [Text]) -> List<Gap> {
       }
     }
 
-    gaps.append(gaps_on(history.placement, kind, history.untested(samples, kind)))
+    gaps.append(gaps_on(history.placement, kind, coverage.untested(history, kind)))
   }
 
   gaps
@@ -100,7 +102,8 @@ fn show(caller: SignedIn<Text>, request: Request, id: Str, only: OfKind) -> Piec
   database.read(request, state => {
     access.permit(state, caller.id, :see_mill)
     if not state.pieces.has(id) { fail error.not_found() }
-    PieceGaps { id, untested: gaps_in(state, id, only.kinds(state)) }
+    var coverage = Coverage(state)
+    PieceGaps { id, untested: gaps_in(edit coverage, id, only.kinds(state)) }
   })
 }
 
@@ -130,9 +133,10 @@ fn list(
 // A page looks at `limit` pieces and keeps those that need a test. Searching on until it's full
 // could take a pass over everything that the mill has ever delivered.
 fn worklist(state: State, status: Whereabouts, kinds: [Text], wanted: Paging) -> Worklist {
+  var coverage = Coverage(state)
   rows = state.pieces.all_with_key(it => it.status, status.name)
   page = rows.page(wanted.cursor, wanted.limit, (id, _) => {
-    PieceGaps { id, untested: gaps_in(state, id, kinds) }
+    PieceGaps { id, untested: gaps_in(edit coverage, id, kinds) }
   })
 
   Worklist { pieces: page.items.filter(piece => not piece.untested.is_empty()), next: page.next }

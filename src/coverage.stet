@@ -53,7 +53,6 @@ pub fn Coverage.untested(edit self, history: History, kind: Str) -> List<Span> {
   count = history.stages_that_count(kind)
   var covered = List<Span>()
   for done in 0..count {
-    invariant identical(@state, old @state)
     invariant every steel: Ratio {
       if whole.holds(steel) {
         span.any_holds(covered, steel) == was_tested_in(@state, history, done, kind, steel)

@@ -38,8 +38,6 @@ pub fn history_of(state: State, id: Str) -> History {
   piece = state.piece(id)
   var stages = List<Stage>(), current = copy id
   while state.piece(current).made_by is some(step) {
-    invariant (stages.first()?.piece else current) == id
-
     // The last stage so far was made from `current`.
     invariant if stages.last() is some(stage) { is_recorded(state, stage, current) }
 

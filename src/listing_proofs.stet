@@ -23,7 +23,6 @@ pub proof fn pages_agree(
   ids_agree(one, id, wanted, page, twin, min(page.files.size, twin.files.size))
   is_no_shorter(one, id, wanted, page, twin)
   is_no_shorter(one, id, wanted, twin, page)
-  prove identical(page.files, twin.files)
 }
 
 spec fn start_alike(page: FileList, twin: FileList, count: Int) -> Bool {

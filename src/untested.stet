@@ -47,6 +47,7 @@ fn gaps_in(edit coverage: Coverage, id: Str, kinds: [Text]) -> List<Gap> {
   history = evidence.history_of(coverage.state, id)
   var gaps = List<Gap>()
   for done, kind in kinds {
+    // The claim holds for the kinds so far.
     invariant every shown: Text, position: Ratio, steel: Ratio {
       if history.placement.is_same_steel(position, steel) {
         shows(gaps, history.placement, shown, position)

@@ -1,4 +1,5 @@
 // These tests run the real server on a simulated network, disk and clock.
+import json
 import random
 import tasks
 import server/access_test { Customer }
@@ -183,6 +184,27 @@ test "files follow the steel to each customer, who can download no others" {
       reply = acme.get("/pieces/{path}")
       expect reply.status() == 404 and reply.body == missing.body
     }
+  })
+}
+
+test "a file's entry doesn't tell a customer where it was uploaded, or by whom" {
+  with_server(() => {
+    mill = open_mill()
+    acme = add_account(mill.admin, "acme", "customer")
+    mill.add_slab("S", "9")
+    upload = mill.try_upload("S", "heat", "chemistry", "1", "8")
+    mill.cut("S", [("A", "3"), ("B", "4"), ("C", "2")])
+    mill.deliver("B", "acme")
+    entry = json.object()
+      .put("id", upload.text_at("id"))
+      .put("name", "heat")
+      .put("kind", "chemistry")
+      .put("from", "0")
+      .put("to", "4")
+      .put("size", "results of heat".size)
+      .put("sha256", upload.text_at("sha256"))
+      .put("uploaded_at", upload.text_at("uploaded_at"))
+    expect acme.get("/pieces/B/files").body == "\{\"files\":[{entry.finish()}]}"
   })
 }
 

@@ -15,6 +15,17 @@ SPEC.md is silent on each of these. The answer given is what the program does to
   delivery.
 - **Is steel ever welded, slit lengthwise or stretched unevenly?** No. A piece comes from one piece,
   a cut goes across it, and rolling stretches all of it by the same factor.
+- **Should a new kind of test survive every process?** It does, until each process is declared
+  again. So an old report of that kind reaches customers even after annealing. The alternative is
+  for a process to list the kinds that it leaves valid.
+- **May an id be used again?** Yes, once its step is undone or its slab is removed. An upload goes
+  to whichever piece has the id when the upload ends, so one that's under way while a cut is undone
+  and made differently lands on other steel, without warning. The alternative is to retire ids.
+- **Is the same upload, sent twice, one file or two?** Two, unless both have the same
+  `Idempotency-Key` and come within a day. Withdrawing one leaves the other with the customer. The
+  alternative is to refuse the same contents for the same kind and place.
+- **May a customer tell roughly how many files their slab has?** They can, by timing a list, which
+  takes about 30 ms longer with 100,000 files. Hiding that would take a delay on every list.
 
 ## Rules that must always hold
 1. A file stays on the steel that was tested, however that's rolled, rewound or cut. No position is
@@ -28,13 +39,11 @@ SPEC.md is silent on each of these. The answer given is what the program does to
 
 ## Other rules
 - A file applies only from the piece that it was uploaded against onward, never to an earlier piece.
-- A kind of test that's declared later is invalidated by no process until one is declared to.
 - A process only says what a step invalidates, so any process can be named for any step.
 - Ids and the names of kinds and processes are case-sensitive. Names of accounts aren't.
-- Undoing a step or removing a slab frees its pieces' ids.
 - Withdrawing a file deletes it, from every piece that it applied to.
 - An empty file is refused.
 - A retry is recognized by its `Idempotency-Key`, for a day. It gets the first reply and changes
-  nothing, even if the write has since been undone.
+  nothing, even if the write has since been undone. If it has a password, it gets 409 instead.
 - A customer is one account. Accounts are disabled and never removed, and keep their role.
 - A customer gets the same 404 for someone else's piece or file as for one that doesn't exist.

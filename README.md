@@ -87,8 +87,8 @@ of their passwords, so has to be trusted with everything.
 | its customer, staff | `GET /pieces/:id/files/:file_id` | | Downloads one |
 
 Lists of pieces and files take `?limit` (50, up to 200). If a reply has `next`, pass it as `?cursor`.
-A page of `GET /untested` may be empty and still have a `next`. To retry a write safely, send an
-`Idempotency-Key` header. A refusal has an `error` code and a `message`.
+A page may be short, or for `GET /untested` empty, and still have a `next`. To retry a write safely,
+send an `Idempotency-Key` header. A refusal has an `error` code and a `message`.
 
 A file may be 1 GiB, a slab may have 100,000 files, and one cut may make 1,000 pieces. An id has up
 to 64 letters, digits, `-`, `_` and `.`. A request that would store a fraction of about 200 digits
@@ -118,17 +118,19 @@ tests rows that are already on disk against them.
   it from the other end. A cut's lengths add up, and each part keeps its positions, less what was
   cut off in front of it.
 - **Uploads (1).** A file is saved on just the steel between `from` and `to`. That place is accepted
-  exactly when it's on the piece, its kind is declared, and its fractions are short enough.
+  exactly when it's on the piece, its kind is declared, and its fractions are short enough. How
+  short that is, is only tested.
 - **What applies (3).** A file applies exactly when it was uploaded against the piece or one that it
-  came from, lies on its steel, and no process since then invalidates its kind.
+  came from, is on at least some of its steel, and no process since then invalidates its kind.
 - **Downloads (4).** The lookup finds a file exactly when it applies to the piece, and the caller is
   staff or the customer that the piece was delivered to.
 - **Lists of files (4).** The same callers get a piece's list. Its pages have each file that applies,
   once, and no other, at just the positions that have the tested steel. There's a `next` only if
   another such file follows.
-- **Other customers' steel (4).** If two mills have given a customer the same pieces, and the same
-  files apply to those, each page of a list of files and each download's lookup is the same in both,
-  and so is each refusal. That says nothing of how long a reply takes, or how a file's id is chosen.
+- **Other customers' steel (4).** Other pieces, and files that don't apply to a customer's own, make
+  no difference to that customer's lists of files, download lookups or refusals. That says nothing
+  of how long a reply takes, or how a file's id is chosen. It's only tested that a list hides where
+  their own piece lay on the slab, and which piece a file was uploaded against.
 - **Untested lengths (5).** A position on a piece is shown as needing a kind of test exactly when no
   stored report of that kind both applies and covers it.
 
@@ -145,6 +147,7 @@ that came from it, and again the rules above on statuses, reports and roles.
 - The lists of pieces, including `GET /me/pieces` and which pieces `GET /untested` picks, and that
   untested lengths are joined up and in order.
 - Crashes and retries (6).
+- That a page of `GET /untested` reads a coil's reports once, and not once for each of its sheets.
 
 The tests work random shifts on the running service and on a model that paints files on the steel,
 and compare what staff and customers see. They run the service with and without a secret on other

@@ -11,6 +11,7 @@ import ./mill {
 }
 import ./model { Mark, Strip }
 import ./shift { Shift }
+import ./uploads { Upload }
 import ./writes { ReadyMill, Write, summary_at_first }
 
 with scenarios
@@ -342,6 +343,83 @@ test "when an upload races with the undoing of its piece, just one of them happe
     }))
 
     expect statuses == [201, 409] or statuses == [404, 204]
+  })
+}
+
+// The mill has a slab S of length 10, and only requires tensile tests.
+fn with_slab(scene: fn(Mill)) {
+  with_server(() => {
+    mill = open_mill()
+    expect mill.metallurgist.put("/kinds/chemistry", `{"required":false}`).status() == 200
+    mill.add_slab("S", "10")
+    scene(mill)
+  })
+}
+
+test "an upload doesn't land on other steel when its piece is cut again differently" {
+  with_slab(mill => {
+    mill.cut("S", [("A", "4"), ("B", "6")])
+    upload = Upload { piece: "A", to: "4" }.begin(mill.lab)
+    mill.undo("S")
+    mill.cut("S", [("B", "6"), ("A", "4")])
+    expect refusal(upload.finish()) == "409 piece_changed"
+    expect files_of(mill.lab, "A").is_empty() and files_of(mill.lab, "B").is_empty()
+    expect mill.untested("A") == ["tensile 0..4"]
+
+    expect Upload { piece: "B", to: "4" }.send(mill.lab).status() == 201
+    expect mill.untested("B") == ["tensile 4..6"]
+  })
+}
+
+test "an upload doesn't land on a new slab that looks just like the one that was removed" {
+  with_slab(mill => {
+    upload = Upload {}.begin(mill.lab)
+    expect mill.operator.delete("/slabs/S").status() == 204
+    mill.add_slab("S", "10")
+    expect refusal(upload.finish()) == "409 piece_changed"
+    expect files_of(mill.lab, "S").is_empty()
+    power_loss()
+    start([])
+    expect files_of(mill.lab, "S").is_empty()
+    expect Upload {}.send(mill.lab).status() == 201
+  })
+}
+
+test "an upload whose piece is undone gets 409 if the id is in use again, and otherwise 404" {
+  with_slab(mill => {
+    mill.treat("S", "T", "shear")
+    first = Upload { piece: "T" }.begin(mill.lab)
+    mill.undo("S")
+    mill.anneal("S", "T")
+    expect refusal(first.finish()) == "409 piece_changed"
+
+    second = Upload { piece: "T" }.begin(mill.lab)
+    mill.undo("S")
+    expect second.finish().status() == 404
+  })
+}
+
+test "an upload is told that its piece changed, even if the new one is too short or on another slab" {
+  length = each("1", "10")
+  with_slab(mill => {
+    mill.rewind("S", "T")
+    upload = Upload { piece: "T" }.begin(mill.lab)
+    mill.undo("S")
+    mill.add_slab("T", length)
+    expect refusal(upload.finish()) == "409 piece_changed"
+  })
+}
+
+test "an upload succeeds whatever is meanwhile made from its piece" {
+  with_slab(mill => {
+    ann = add_account(mill.admin, "ann", "customer")
+    upload = Upload { to: "5" }.begin(mill.lab)
+    mill.cut("S", [("A", "4"), ("B", "6")])
+    mill.undo("S")
+    mill.cut("S", [("B", "6"), ("A", "4")])
+    mill.deliver("B", "ann")
+    expect upload.finish().status() == 201
+    expect files_of(ann, "B") == ["pull.txt 0..5"] and files_of(mill.lab, "A").is_empty()
   })
 }
 

@@ -57,9 +57,15 @@ pub fn Mill.rewind(self, id: Str, into: Str) {
   expect @operator.post("/pieces/{id}/rewind", step.finish()).status() == 201
 }
 
-pub fn Mill.anneal(self, id: Str, into: Str) {
-  step = json.object().put("process", "anneal").put("into", into)
+pub fn Mill.treat(self, id: Str, into: Str, process: Str) {
+  step = json.object().put("process", process).put("into", into)
   expect @operator.post("/pieces/{id}/treat", step.finish()).status() == 201
+}
+
+pub fn Mill.anneal(self, id: Str, into: Str) { @treat(id, into, "anneal") }
+
+pub fn Mill.undo(self, id: Str) {
+  expect @operator.post("/pieces/{id}/undo", "").status() == 204
 }
 
 data Part is json.Json { id: Text, length: Text }

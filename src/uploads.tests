@@ -1,0 +1,36 @@
+// Uploads for the tests that stop one partway, or send it more than once.
+import server/scenarios { Reply, TestClient, close, write }
+
+pub data Upload {
+  piece: Text = "S",
+  name: Text = "pull.txt",
+  kind: Text = "tensile",
+  from: Text = "0",
+  to: Text = "10",
+  contents: Text = "410 MPa",
+}
+
+fn Upload.path(self) -> Text {
+  "/pieces/{@piece}/files?name={@name}&kind={@kind}&from={@from}&to={@to}"
+}
+
+pub fn Upload.send(self, by: TestClient) -> Reply { by.post(@path(), @contents, :text) }
+
+pub type UnderWay { connection: Text, rest: Text }
+
+// Sends all but the last byte, and waits until the server is reading the file. Uploads that are
+// under way together each need a connection of their own.
+pub fn Upload.begin(self, by: TestClient, connection: Str = "upload") -> UnderWay {
+  var head = "POST {@path()} HTTP/1.1\r\nhost: 127.0.0.1\r\ncontent-length: {@contents.size}\r\n"
+  for (name, value) in by.headers { head.add("{name}: {value}\r\n") }
+  last = @contents.size - 1
+  expect write(connection, "{head}\r\n{@contents[..last]}", 100ms)[0].end is :gave_up
+  UnderWay { connection, rest: @contents[last..] }
+}
+
+pub fn UnderWay.finish(self) -> Reply {
+  replies = write(@connection, @rest, 5s)
+  close(@connection)
+  expect replies.size == 1
+  replies[0]
+}

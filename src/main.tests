@@ -691,7 +691,7 @@ test "files and untested lengths match a model that paints them on the steel" {
       from = rng.below(strip.length() + 1)
       to = from + rng.below(strip.length() + 1 - from)
       _ = mill.upload(strip.id, "{number}", kind, "{from}", "{to}")
-      strip.paint(Mark { number, kind }, from, to)
+      strip.paint(Mark { number, name: "{number}", kind }, from, to)
 
       for made in random_step(mill, edit rng, strip, "P{number}") {
         expect files_of(mill.lab, made.id) == made.files(rounds, whole)
@@ -711,5 +711,14 @@ test "a random shift at the mill leaves everyone seeing what the model does" (se
       for _ in 0..40 { shift.act() }
       shift.check_everything()
     }
+  })
+}
+
+test "whatever happens during uploads, each is stored just when the model stores it" (seed: u64) {
+  set_time_limit(5m)
+  with_server(() => {
+    var shift = Shift(seed)
+    for _ in 0..150 { shift.act_during_uploads() }
+    shift.check_everything()
   })
 }

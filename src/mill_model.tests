@@ -16,13 +16,16 @@ pub data Origin { parent: Text, process: Text, shape: Shape }
 pub type Fate = in_stock | processed | scrapped | delivered(Text)
 pub data ModelPiece { origin: Origin?, cells: Int, unit: Unit, fate: Fate = :in_stock }
 
-// A file's name is its number.
-pub data ModelFile { id: Text, piece: Text, mark: Mark, from: Int, to: Int }
+pub data ModelUpload { piece: Text, name: Text, kind: Text, from: Int, to: Int, contents: Text }
+pub data ModelFile { id: Text, upload: ModelUpload, mark: Mark }
+pub data Unfinished { upload: ModelUpload, has_lost_its_piece: Bool = false }
+pub type Outcome = stored | no_piece | piece_changed
 
 pub data Model {
   pieces: Map<Text, ModelPiece> = Map(),
   files: List<ModelFile> = [],
   withdrawn: List<ModelFile> = [],
+  unfinished: Map<Text, Unfinished> = Map(),   // by connection
   invalidates: Map<Text, List<Text>> = Map(),  // by process
   required: Set<Text> = Set(),
 }
@@ -45,7 +48,7 @@ pub fn Model.strip(self, id: Str) -> Strip {
   }
 
   for file in @files {
-    if file.piece == id { strip.paint(file.mark, file.from, file.to) }
+    if file.upload.piece == id { strip.paint(file.mark, file.upload.from, file.upload.to) }
   }
 
   strip
@@ -70,6 +73,17 @@ pub fn Model.untested(self, id: Str) -> List<Text> {
 // The pieces' ids, in order.
 pub fn Model.ids_where(self, is_wanted: fn(ModelPiece) -> Bool) -> List<Text> {
   @pieces.keys().filter(id => is_wanted(@pieces[id])).sorted()
+}
+
+// Says what becomes of an upload that ends now.
+pub fn Model.outcome(self, ending: Unfinished) -> Outcome {
+  if not ending.has_lost_its_piece { return :stored }
+  if @pieces.has(ending.upload.piece) { :piece_changed } else { :no_piece }
+}
+
+pub fn Model.store(edit self, id: Text, upload: ModelUpload) {
+  mark = Mark { number: @uploads(), name: upload.name, kind: upload.kind }
+  @files.push(ModelFile { id, upload, mark })
 }
 
 // Each of the rest makes a change if the mill allows it, and returns whether it did.
@@ -99,7 +113,11 @@ pub fn Model.undo(edit self, id: Str) -> Bool {
 
 pub fn Model.remove(edit self, ids: [Text]) -> Bool {
   if ids.any(id => @pieces[id].fate is not :in_stock) { return false }
-  if @files.any(file => ids.has(file.piece)) { return false }
+  if @files.any(file => ids.has(file.upload.piece)) { return false }
   @pieces.retain((id, _) => not ids.has(id))
+  for _, edit begun in @unfinished {
+    if ids.has(begun.upload.piece) { begun.has_lost_its_piece = true }
+  }
+
   true
 }

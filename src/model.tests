@@ -1,7 +1,8 @@
 // A slow model of a piece, written from the spec's words. It has no fractions and knows nothing of
 // slabs: each file is painted on the steel, and the paint moves with it.
 
-pub data Mark { number: Int, kind: Text }
+// Files are numbered in the order that they were stored.
+pub data Mark { number: Int, name: Text, kind: Text }
 
 // Cell 2n is the spot at position n, and cell 2n + 1 is the length from n to n + 1.
 pub data Strip { id: Text, cells: List<List<Mark>> }
@@ -43,7 +44,8 @@ pub fn Strip.files(self, count: Int, position: fn(Int) -> Text) -> List<Text> {
     is_painted = @cells.map(cell => cell.any(mark => mark.number == number))
     first = is_painted.find(true) else continue
     last = is_painted.find_last_where(it => it) else continue
-    lines.push("{number} {position(first / 2)}..{position((last + 1) / 2)}")
+    mark = @cells[first].first_where(it => it.number == number) else continue
+    lines.push("{mark.name} {position(first / 2)}..{position((last + 1) / 2)}")
   }
 
   lines

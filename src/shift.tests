@@ -1,15 +1,22 @@
 // Works a random shift at the mill, on the server and in the model, and compares the two.
 import json
 import random
-import server/scenarios { Reply, TestClient, power_loss, start }
-import ./mill { Mill, add_account, files_of, open_mill, pages_of, spans_in }
-import ./mill_model { Model, ModelFile, ModelPiece, Origin, Shape, Unit }
-import ./model { Mark }
+import server/scenarios { Reply, TestClient, close, power_loss, start }
+import ./mill { Mill, add_account, files_of, open_mill, pages_of, refusal, spans_in }
+import ./mill_model { Model, ModelPiece, ModelUpload, Origin, Shape, Unfinished, Unit }
+import ./uploads { UnderWay, Upload }
 
 const kinds: List<Text> = ["chemistry", "micrograph", "tensile"]
 const processes: List<Text> = ["anneal", "recoil", "shear", "skin-pass"]
 
-pub type Shift { mill: Mill, customers: Map<Text, TestClient>, model: Model, rng: random.Rng }
+pub type Shift {
+  mill: Mill,
+  customers: Map<Text, TestClient>,
+  model: Model,
+  rng: random.Rng,
+  under_way: Map<Text, UnderWay> = Map(),  // by connection
+  uploads_drawn: Int = 0,
+}
 
 pub fn Shift.new(seed: u64) -> Shift {
   mill = open_mill()
@@ -60,19 +67,50 @@ pub fn Shift.act(edit self) {
     10..=14 => @cut()
     15..=17 => @deliver()
     18 => @scrap()
-    19..=22 => @undo()
-    23 => @remove_slab()
+    19..=22 => @undo(@some_piece(piece => piece.fate is not :in_stock))
+    23 => @remove_slab(@some_piece(piece => piece.origin is none))
     24..=33 => @upload()
     34 | 35 => @withdraw()
     36 | 37 => @declare_process()
     38 => @declare_kind()
-    else => {
-      power_loss()
-      start([])
-    }
+    else => @restart()
   }
 
   if not @model.pieces.is_empty() { @check_piece(@some_piece(piece => piece.origin is not none)) }
+}
+
+// This has pieces come and go while uploads are under way.
+pub fn Shift.act_during_uploads(edit self) {
+  if @model.pieces.is_empty() { return @add_slab() }
+  match @rng.below(50) {
+    0..=2 => @add_slab()
+    3 | 4 => @roll()
+    5 | 6 => @keep_length("rewind", :rewound)
+    7 | 8 => @keep_length("treat", :unmoved)
+    9..=11 => @cut()
+    12 => @deliver()
+    13 => @scrap()
+    14..=17 => @undo(@some_piece(piece => piece.fate is not :in_stock))
+    18..=27 => @take_away_an_uploads_piece()
+    28..=42 => @begin_or_finish_upload()
+    43..=48 => @withdraw()
+    else => @restart()
+  }
+}
+
+fn Shift.take_away_an_uploads_piece(edit self) {
+  if @model.unfinished.is_empty() { return }
+  id = @pick(@model.unfinished.map((_, begun) => copy begun.upload.piece))
+  piece = @model.pieces.get(id) else return
+  if piece.origin is some(origin) { @undo(origin.parent) } else { @remove_slab(id) }
+}
+
+fn Shift.restart(edit self) {
+  power_loss()
+  for connection, _ in @under_way { close(connection) }
+  @under_way.clear()
+  @model.unfinished.clear()
+  start([])
 }
 
 fn Shift.add_slab(edit self) {
@@ -138,14 +176,12 @@ fn Shift.scrap(edit self) {
   expect_outcome(@mill.operator.post("/pieces/{id}/scrap", ""), @model.take_out(id, :scrapped), 204)
 }
 
-fn Shift.undo(edit self) {
-  id = @some_piece(piece => piece.fate is not :in_stock)
+fn Shift.undo(edit self, id: Str) {
   expect_outcome(@mill.operator.post("/pieces/{id}/undo", ""), @model.undo(id), 204)
   @check_customers(id)
 }
 
-fn Shift.remove_slab(edit self) {
-  id = @some_piece(piece => piece.origin is none)
+fn Shift.remove_slab(edit self, id: Str) {
   reply = @mill.operator.delete("/slabs/{id}")
   if @model.pieces[id].origin is none {
     expect_outcome(reply, @model.remove([id]), 204)
@@ -154,15 +190,47 @@ fn Shift.remove_slab(edit self) {
   }
 }
 
-fn Shift.upload(edit self) {
-  id = @some_piece(_ => true)
-  piece = copy @model.pieces[id]
-  mark = Mark { number: @model.uploads(), kind: @pick(kinds) }
-  (one, other) = (@rng.below(piece.cells + 1), @rng.below(piece.cells + 1))
+fn Shift.some_upload(edit self) -> ModelUpload {
+  piece = @some_piece(_ => true)
+  cells = @model.pieces[piece].cells
+  (one, other) = (@rng.below(cells + 1), @rng.below(cells + 1))
   (from, to) = (min(one, other), max(one, other))
-  file_id =
-    @mill.upload(id, "{mark.number}", mark.kind, piece.unit.times(from), piece.unit.times(to))
-  @model.files.push(ModelFile { id: file_id, piece: id, mark, from, to })
+  @uploads_drawn += 1
+  name = "{@uploads_drawn}"
+  ModelUpload { piece, name, kind: @pick(kinds), from, to, contents: "results of {name}" }
+}
+
+fn Shift.request_for(self, upload: ModelUpload) -> Upload {
+  ModelUpload { piece, name, kind, from, to, contents } = upload
+  unit = @model.pieces[piece].unit
+  Upload { piece, name, kind, from: unit.times(from), to: unit.times(to), contents }
+}
+
+fn Shift.upload(edit self) {
+  upload = @some_upload()
+  @end_upload(Unfinished { upload }, @request_for(upload).send(@mill.lab))
+}
+
+fn Shift.begin_or_finish_upload(edit self) {
+  connection = "upload-{@rng.below(4)}"
+  if @under_way.swap_remove(connection) is some(under_way) {
+    ending = @model.unfinished.swap_remove(connection) else panic("the model has every upload")
+    return @end_upload(ending, under_way.finish())
+  }
+
+  upload = @some_upload()
+  @under_way[connection] = @request_for(upload).begin(@mill.lab, connection)
+  @model.unfinished[connection] = Unfinished { upload }
+}
+
+fn Shift.end_upload(edit self, ending: Unfinished, reply: Reply) {
+  match @model.outcome(ending) {
+    :stored => @model.store(reply.text_at("id"), ending.upload)
+    :no_piece => expect reply.status() == 404
+    :piece_changed => expect refusal(reply) == "409 piece_changed"
+  }
+
+  if @model.pieces.has(ending.upload.piece) { @check_piece(ending.upload.piece) }
 }
 
 // A file can be withdrawn through any piece that it applies to.
@@ -170,7 +238,7 @@ fn Shift.withdraw(edit self) {
   if @model.files.is_empty() { return }
   at = @rng.below(@model.files.size)
   file = copy @model.files[at]
-  id = if @rng.below(2) == 0 { file.piece } else { @some_piece(_ => true) }
+  id = if @rng.below(2) == 0 { file.upload.piece } else { @some_piece(_ => true) }
   applies = @model.applying(id).has(file)
   expect @mill.lab.delete("/pieces/{id}/files/{file.id}").status()
     == if applies { 204 } else { 404 }
@@ -258,7 +326,7 @@ fn Shift.check_downloads(self, customer: TestClient, id: Str) {
   for file in @model.files + @model.withdrawn {
     reply = customer.get("/pieces/{id}/files/{file.id}")
     if applying.has(file) {
-      expect reply.status() == 200 and reply.body == "results of {file.mark.number}"
+      expect reply.status() == 200 and reply.body == file.upload.contents
     } else {
       expect reply.status() == 404
     }

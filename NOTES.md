@@ -18,9 +18,6 @@ SPEC.md is silent on each of these. The answer given is what the program does to
 - **Should a new kind of test survive every process?** It does, until each process is declared
   again. So an old report of that kind reaches customers even after annealing. The alternative is
   for a process to list the kinds that it leaves valid.
-- **May an id be used again?** Yes, once its step is undone or its slab is removed. An upload goes
-  to whichever piece has the id when the upload ends, so one that's under way while a cut is undone
-  and made differently lands on other steel, without warning. The alternative is to retire ids.
 - **Is the same upload, sent twice, one file or two?** Two, unless both have the same
   `Idempotency-Key` and come within a day. Withdrawing one leaves the other with the customer. The
   alternative is to refuse the same contents for the same kind and place.
@@ -36,11 +33,13 @@ SPEC.md is silent on each of these. The answer given is what the program does to
 5. A length is shown as needing a test exactly when no report that still applies covers it.
 6. A step or a file that the service has accepted survives a crash, and a retry doesn't record it
    twice.
+7. A file is stored on the very piece that the lab began to upload it against, or not at all.
 
 ## Other rules
 - A file applies only from the piece that it was uploaded against onward, never to an earlier piece.
 - A process only says what a step invalidates, so any process can be named for any step.
 - Ids and the names of kinds and processes are case-sensitive. Names of accounts aren't.
+- A piece's id may be used again, once its step is undone or its slab is removed.
 - Withdrawing a file deletes it, from every piece that it applied to.
 - An empty file is refused.
 - A retry is recognized by its `Idempotency-Key`, for a day. It gets the first reply and changes

@@ -90,6 +90,12 @@ Lists of pieces and files take `?limit` (50, up to 200). If a reply has `next`, 
 A page may be short, or for `GET /untested` empty, and still have a `next`. To retry a write safely,
 send an `Idempotency-Key` header. A refusal has an `error` code and a `message`.
 
+An upload belongs to the piece that had the id when it began, and never holds up an operator. It
+succeeds even if that piece is meanwhile processed, delivered, scrapped or put back in stock. If the
+piece is taken away, by an undo or by removing the slab, nothing is stored. The reply is then 409
+`piece_changed` if the id is in use again, and otherwise 404. Check the piece before you send the
+file again, since an upload that begins later goes to the new one.
+
 A file may be 1 GiB, a slab may have 100,000 files, and one cut may make 1,000 pieces. An id has up
 to 64 letters, digits, `-`, `_` and `.`. A request that would store a fraction of about 200 digits
 or more is refused, and never rounded.
@@ -104,6 +110,7 @@ libraries on trust, including the store.
   processed piece's steel is shared among the pieces that it became (2).
 - Only a piece's status ever changes. A report lies on its piece, is filed under that piece's slab,
   and is never edited, and its piece isn't removed (1).
+- Each new piece gets a higher serial number than any earlier one, even if it has the same id (7).
 - Roles, declarations, pieces and reports are each changed only by the role that may, and a kind or
   a process is never removed.
 
@@ -117,9 +124,10 @@ tests rows that are already on disk against them.
   pieces that have its steel, each length once. Rolling scales each position, and rewinding measures
   it from the other end. A cut's lengths add up, and each part keeps its positions, less what was
   cut off in front of it.
-- **Uploads (1).** A file is saved on just the steel between `from` and `to`. That place is accepted
-  exactly when it's on the piece, its kind is declared, and its fractions are short enough. How
-  short that is, is only tested.
+- **Uploads (1, 7).** A file is saved on just the steel between `from` and `to`. That place is
+  accepted exactly when the piece has the serial number that the upload began with, the place is on
+  it, its kind is declared, and its fractions are short enough. How short that is, is only tested.
+  So is that the route notes the serial number before it reads the file.
 - **What applies (3).** A file applies exactly when it was uploaded against the piece or one that it
   came from, is on at least some of its steel, and no process since then invalidates its kind.
 - **Downloads (4).** The lookup finds a file exactly when it applies to the piece, and the caller is
@@ -137,7 +145,7 @@ tests rows that are already on disk against them.
 ### Checked as it runs
 On every call: that reducing a fraction leaves no remainder, and that reports are in order before
 gaps are sought. On every change, before it's saved: that a processed piece lists just the pieces
-that came from it, and again the rules above on statuses, reports and roles.
+that came from it, and again the rules above on statuses, serial numbers, reports and roles.
 
 ### Only tested
 - That each route passes the right caller and inputs to those functions, and sends what they return.
@@ -150,7 +158,7 @@ that came from it, and again the rules above on statuses, reports and roles.
 - That a page of `GET /untested` reads a coil's reports once, and not once for each of its sheets.
 
 The tests work random shifts on the running service and on a model that paints files on the steel,
-and compare what staff and customers see. They run the service with and without a secret on other
+and compare what staff and customers see. In some, pieces come and go during uploads. They run the service with and without a secret on other
 steel, and compare all of a customer's replies. They try the routes as other customers and roles, and
 race requests. They crash the server and its disk during each kind of step, an upload, a withdrawal
 and a process's declaration, and retry each of those at once, at the same time and hours later.

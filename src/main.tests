@@ -423,6 +423,20 @@ test "an upload succeeds whatever is meanwhile made from its piece" {
   })
 }
 
+test "a retry of an upload gets its first reply, even once its piece is gone or replaced" {
+  with_slab(mill => {
+    keyed = mill.lab.with_header("idempotency-key", "k1")
+    first = Upload {}.send(keyed)
+    expect mill.lab.delete("/pieces/S/files/{first.text_at("id")}").status() == 204
+    slow_retry = Upload {}.begin(keyed)
+    expect mill.operator.delete("/slabs/S").status() == 204
+    expect Upload {}.send(keyed).body == first.body
+    mill.add_slab("S", "10")
+    expect slow_retry.finish().body == first.body
+    expect files_of(mill.lab, "S").is_empty()
+  })
+}
+
 fn upload_or_cut(mill: Mill, number: Int) -> Reply {
   keyed = Mill {
     ..mill,

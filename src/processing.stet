@@ -252,5 +252,6 @@ fn add_piece(edit state: State, id: Name, take piece: Piece) {
   }
 
   if not piece.placement.is_storable() { fail too_precise() }
-  state.pieces.insert(id, piece)
+  state.last_serial += 1
+  state.pieces.insert(id, Piece { ..piece, serial: state.last_serial })
 }

@@ -13,7 +13,7 @@ import ./paging { Paging }
 import ./placement { Placement }
 import ./processing
 import ./span { Span }
-import ./state { database, Label, Name, Report, Sample, Stamp, State }
+import ./state { database, Label, Name, Piece, Report, Sample, Stamp, State }
 
 const max_file_bytes = 1 << 30
 
@@ -43,17 +43,26 @@ spec fn NewFile.describes(self, sample: Sample, state: State, id: Text) -> Bool 
     and (piece.reaches(sample.on_slab.from.value()) and piece.reaches(sample.on_slab.to.value()))
 }
 
-// Results often come in after the steel has moved on, so the piece needn't be in stock.
-fn sample_for(state: State, id: Str, new: NewFile) -> Sample {
+// `began_on` is the serial of the piece that had the id when the upload began, if any did. Results
+// often come in after the steel has moved on, so that piece needn't be in stock.
+fn sample_for(state: State, id: Str, began_on: Int?, new: NewFile) -> Sample {
   claim if succeeds { new.describes(result, state, id) }
   claim succeeds
     == (state.pieces.row(id)?.placement is some(piece)
+      and state.pieces.row(id)?.serial == began_on
       and state.kinds.row(new.kind) is not none
       and new.fits(piece)
       and piece.to_slab(new.from).is_storable()
       and piece.to_slab(new.to).is_storable())
 
-  placement = error.found(state.pieces.get(id)).placement
+  Piece { placement, serial, .. } = error.found(state.pieces.get(id))
+  if serial != error.found(began_on) {
+    fail error.conflict(
+      "the piece was taken away during the upload, and another now has its id",
+      code: "piece_changed",
+    )
+  }
+
   catalog.check_kind(state, new.kind)
   if new.from.sign() < 0 or new.to.is_below(new.from) or placement.length.is_below(new.to) {
     fail error.new(422, "from and to have to be on the piece, in that order", code: "off_piece")
@@ -72,6 +81,8 @@ fn upload(
   new: NewFile,
   headers: FileHeaders,
 ) {
+  // A missing piece isn't refused here, since a retry gets its first reply even then.
+  began_on = database.state().pieces.get(id)?.serial
   attachments.receive(
     request,
     rules.caller(caller),
@@ -79,15 +90,17 @@ fn upload(
     max_file_bytes,
     edit out,
     database,
-    // This refuses a bad request before its body is read. Files are counted by slab.
+    // This refuses a bad request before its body is read, and again after. Files are counted by
+    // slab.
     (state, tx) => {
       access.permit(state, tx.user_id, :report)
-      _ = sample_for(state, id, new)
+      _ = sample_for(state, id, began_on, new)
       state.piece(id).slab
     },
     (state, tx, file) => {
       access.permit(state, tx.user_id, :report)
-      http.json_of(201, add_report(edit state, edit tx, id, new, headers.content_type, file))
+      added = add_report(edit state, edit tx, id, began_on, new, headers.content_type, file)
+      http.json_of(201, added)
     },
   )
 }
@@ -96,6 +109,7 @@ fn add_report(
   edit state: State,
   edit tx: Tx,
   id: Str,
+  began_on: Int?,
   new: NewFile,
   media_type: Label,
   take file: attachments.File,
@@ -110,8 +124,13 @@ fn add_report(
       and identical(saved.file, old file)
   }
 
+  // It's saved on the piece that the upload began on, or not at all.
+  claim if succeeds {
+    state.pieces.row(id) is some(piece) and piece.serial == began_on
+  }
+
   error.check(file.blob.size > 0, "the file is empty", code: "empty_file")
-  sample = sample_for(state, id, new)
+  sample = sample_for(state, id, began_on, new)
   report = Report { sample, name: new.name, media_type, file, uploaded: Stamp(tx) }
   file_id = tx.new_id()
   state.reports.insert((state.piece(id).slab, file_id), report)

@@ -50,6 +50,9 @@ pub data Piece {
   made_by: Step?,
   recorded: Stamp,
   status: Status = :in_stock,
+  // Ids are used again, so this tells a piece from the others that have had its id. It's 0 for
+  // those that were saved before pieces were numbered.
+  serial: Int = 0,
 }
 
 pub fn Piece.customer(self) -> Text? {
@@ -92,6 +95,7 @@ pub type State {
   pub kinds: store.Table<Text, Kind> = store.Table(),
   pub processes: store.Table<Text, MillProcess> = store.Table(),
   pub pieces: store.Table<Text, Piece, store.InMemory, PieceIndexes> = store.Table(),
+  pub last_serial: Int = 0,
   // A report's key is its slab and its id.
   pub reports: store.Table<(Text, Text), Report, store.InMemory, ReportIndexes> = store.Table(),
 }
@@ -110,7 +114,7 @@ pub State is saved_state.Stored {
   // Routes give their own refusals. These rules are for the day that one of them has a bug, and
   // those with `keeps_rule` are also proved for every route.
   fn rules(before: State, after: State, edit tx: Tx) {
-    State { roles, kinds, processes, pieces, reports } = after
+    State { roles, kinds, processes, pieces, last_serial, reports } = after
     role = before.roles.get(tx.user_id)
 
     by_admin = roles.all_changes(before.roles, (_, _, _) => tx.role >= admin_rank)
@@ -141,6 +145,16 @@ pub State is saved_state.Stored {
     )
     kept_same_steel = tx.keeps_rule("only a piece's status changes", same_steel)
     proved require kept_same_steel
+
+    serials_are_new = before.last_serial <= last_serial
+      and pieces.all_changes(before.pieces, (_, old_row, new_row) => match (old_row, new_row) {
+        (none, some(made)) => before.last_serial < made.serial <= last_serial
+        else => true
+      })
+
+    kept_serials_are_new =
+      tx.keeps_rule("a new piece's serial is higher than any earlier one's", serials_are_new)
+    proved require kept_serials_are_new
 
     used_once = pieces.all_changes(before.pieces, (id, old_row, new_row) => {
       after.is_linked(id, old_row, new_row)

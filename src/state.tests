@@ -45,11 +45,17 @@ fn with_steel() -> State {
   state
 }
 
+fn put_with_new_serial(edit state: State, id: Str, piece: Piece) {
+  state.last_serial += 1
+  state.pieces.put(id, Piece { ..piece, serial: state.last_serial })
+}
+
 test "only an operator changes a piece, and only its status" {
   before = with_steel()
   slab = Piece { ..before.piece("S"), slab: "T", status: :in_stock }
-  expect broken_rule(before, "operator", state => state.pieces.put("T", slab)) is none
-  expect broken_rule(before, "lab", state => state.pieces.put("T", slab))
+  expect broken_rule(before, "operator", state => put_with_new_serial(edit state, "T", slab))
+    is none
+  expect broken_rule(before, "lab", state => put_with_new_serial(edit state, "T", slab))
     == "only an operator changes pieces"
 
   turned = Piece { ..before.piece("A"), placement: slab.placement.rewound() }
@@ -57,12 +63,25 @@ test "only an operator changes a piece, and only its status" {
     == "only a piece's status changes"
 }
 
+test "a serial is never used again" {
+  before = with_steel()
+  rule = "a new piece's serial is higher than any earlier one's"
+  serial = each(0, before.last_serial, before.last_serial + 1)
+  slab = Piece { ..before.piece("S"), slab: "T", status: :in_stock, serial }
+  expect broken_rule(before, "operator", state => state.pieces.put("T", slab)) == rule
+  expect broken_rule(before, "operator", state => state.last_serial -= 1) == rule
+}
+
 test "steel can't be used twice, or vanish" {
   before = with_steel()
   rule = "a processed piece lists just the pieces that came from it"
   restocked = Piece { ..before.piece("S"), status: :in_stock }
   expect broken_rule(before, "operator", state => state.pieces.put("S", restocked)) == rule
-  expect broken_rule(before, "operator", state => state.pieces.put("B", before.piece("A"))) == rule
+  expect broken_rule(
+    before,
+    "operator",
+    state => put_with_new_serial(edit state, "B", before.piece("A")),
+  ) == rule
   expect broken_rule(before, "operator", state => state.pieces.remove("A")) == rule
   expect broken_rule(before, "operator", state => state.pieces.remove("S")) == rule
 }

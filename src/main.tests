@@ -437,6 +437,85 @@ test "a retry of an upload gets its first reply, even once its piece is gone or 
   })
 }
 
+test "a report that's sent again isn't stored again, so one withdrawal takes it from its customer" {
+  with_slab(mill => {
+    ann = add_account(mill.admin, "ann", "customer")
+    other_lab = add_account(mill.admin, "other-lab", "lab")
+    report = Upload { to: "2.5" }
+    file = report.send(mill.lab).text_at("id")
+    power_loss()
+    start([])
+    again = other_lab.post(Upload { to: "5/2" }.path(), report.contents, :form)
+    expect refusal(again) == "409 duplicate_file" and again.text_at("message").contains(file)
+
+    mill.deliver("S", "ann")
+    expect files_of(ann, "S") == ["pull.txt 0..5/2"]
+    expect ann.get("/pieces/S/files").text_at("files.0.id") == file
+    expect mill.lab.delete("/pieces/S/files/{file}").status() == 204
+    expect files_of(ann, "S").is_empty()
+    afresh = report.send(mill.lab)
+    expect afresh.status() == 201 and afresh.text_at("id") != file
+  })
+}
+
+test "an upload that differs from a stored file in any one way is a new file" {
+  with_slab(mill => {
+    expect Upload {}.send(mill.lab).status() == 201
+    mill.treat("S", "T", "shear")
+    others = [
+      Upload { name: "pull2.txt" },
+      Upload { contents: "411 MPa" },
+      Upload { kind: "chemistry" },
+      Upload { to: "9" },
+      Upload { piece: "T" },
+    ]
+    for other in others { expect other.send(mill.lab).status() == 201 }
+    expect files_of(mill.lab, "T").size == 6
+    expect Upload { from: "1" }.send(mill.lab).status() == 201
+  })
+}
+
+test "only a retry with the same key, within a day, gets a stored file's first reply" {
+  with_slab(mill => {
+    keyed = mill.lab.with_header("idempotency-key", "k1")
+    (first, retry) = (Upload {}.send(keyed), Upload {}.send(keyed))
+    expect first.status() == 201 and retry.status() == 201 and retry.body == first.body
+    expect refusal(Upload {}.send(mill.lab.with_header("idempotency-key", "k2")))
+      == "409 duplicate_file"
+
+    wait(48h, jumps: 2)
+    lab = log_in("lab")
+    expect refusal(Upload {}.send(lab.with_header("idempotency-key", "k1"))) == "409 duplicate_file"
+    expect files_of(lab, "S").size == 1
+    expect lab.get("/pieces/S/files").text_at("files.0.id") == first.text_at("id")
+  })
+}
+
+test "when the same upload is under way twice, only one is stored" {
+  with_slab(mill => {
+    twins = [Upload {}.begin(mill.lab, "one"), Upload {}.begin(mill.lab, "other")]
+    replies = simulate(only: [], () => tasks.map_index(2, i => twins[i].finish()))
+    in_order = replies.sorted_by(reply => reply.status())
+    expect in_order[0].status() == 201 and refusal(in_order[1]) == "409 duplicate_file"
+    expect files_of(mill.lab, "S").size == 1
+  })
+}
+
+test "any other reason to refuse an upload comes before its being a duplicate" {
+  with_slab(mill => {
+    under_way = Upload {}.begin(mill.lab)
+    expect mill.operator.delete("/slabs/S").status() == 204
+    mill.add_slab("S", "10")
+    expect Upload {}.send(mill.lab).status() == 201
+    expect refusal(under_way.finish()) == "409 piece_changed"
+    expect refusal(Upload {}.send(mill.operator)) == "403 not_allowed"
+
+    keyed = mill.lab.with_header("idempotency-key", "k1")
+    expect Upload { name: "pull2.txt" }.send(keyed).status() == 201
+    expect refusal(Upload {}.send(keyed)) == "409 key_reused"
+  })
+}
+
 fn upload_or_cut(mill: Mill, number: Int) -> Reply {
   keyed = Mill {
     ..mill,

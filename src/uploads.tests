@@ -10,7 +10,7 @@ pub data Upload {
   contents: Text = "410 MPa",
 }
 
-fn Upload.path(self) -> Text {
+pub fn Upload.path(self) -> Text {
   "/pieces/{@piece}/files?name={@name}&kind={@kind}&from={@from}&to={@to}"
 }
 

@@ -19,7 +19,7 @@ pub data ModelPiece { origin: Origin?, cells: Int, unit: Unit, fate: Fate = :in_
 pub data ModelUpload { piece: Text, name: Text, kind: Text, from: Int, to: Int, contents: Text }
 pub data ModelFile { id: Text, upload: ModelUpload, mark: Mark }
 pub data Unfinished { upload: ModelUpload, has_lost_its_piece: Bool = false }
-pub type Outcome = stored | no_piece | piece_changed
+pub type Outcome = stored | no_piece | piece_changed | duplicate_of(Text)
 
 pub data Model {
   pieces: Map<Text, ModelPiece> = Map(),
@@ -77,8 +77,10 @@ pub fn Model.ids_where(self, is_wanted: fn(ModelPiece) -> Bool) -> List<Text> {
 
 // Says what becomes of an upload that ends now.
 pub fn Model.outcome(self, ending: Unfinished) -> Outcome {
-  if not ending.has_lost_its_piece { return :stored }
-  if @pieces.has(ending.upload.piece) { :piece_changed } else { :no_piece }
+  if not @pieces.has(ending.upload.piece) { return :no_piece }
+  if ending.has_lost_its_piece { return :piece_changed }
+  same = @files.first_where(file => file.upload == ending.upload) else return :stored
+  :duplicate_of(same.id)
 }
 
 pub fn Model.store(edit self, id: Text, upload: ModelUpload) {

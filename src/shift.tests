@@ -15,7 +15,7 @@ pub type Shift {
   model: Model,
   rng: random.Rng,
   under_way: Map<Text, UnderWay> = Map(),  // by connection
-  uploads_drawn: Int = 0,
+  drawn: List<ModelUpload> = [],
 }
 
 pub fn Shift.new(seed: u64) -> Shift {
@@ -190,20 +190,49 @@ fn Shift.remove_slab(edit self, id: Str) {
   }
 }
 
-fn Shift.some_upload(edit self) -> ModelUpload {
+fn Shift.new_upload(edit self) -> ModelUpload {
   piece = @some_piece(_ => true)
   cells = @model.pieces[piece].cells
   (one, other) = (@rng.below(cells + 1), @rng.below(cells + 1))
   (from, to) = (min(one, other), max(one, other))
-  @uploads_drawn += 1
-  name = "{@uploads_drawn}"
+  name = "{@drawn.size}"
   ModelUpload { piece, name, kind: @pick(kinds), from, to, contents: "results of {name}" }
 }
 
-fn Shift.request_for(self, upload: ModelUpload) -> Upload {
+// This is often one of the last few again, as it was or with one thing changed.
+fn Shift.some_upload(edit self) -> ModelUpload {
+  fresh = @new_upload()
+  recent = @drawn.last_items(4)
+  earlier = copy if recent.is_empty() { fresh } else { recent[@rng.below(recent.size)] }
+  again = match @rng.below(20) {
+    0 => ModelUpload { ..earlier, piece: fresh.piece }
+    1 => ModelUpload { ..earlier, name: fresh.name }
+    2 => ModelUpload { ..earlier, kind: fresh.kind }
+    3 => ModelUpload { ..earlier, from: fresh.from }
+    4 => ModelUpload { ..earlier, to: fresh.to }
+    5 => ModelUpload { ..earlier, contents: fresh.contents }
+    6..=10 => earlier
+    else => fresh
+  }
+
+  fits = @model.pieces.get(again.piece) is some(piece) and again.from <= again.to <= piece.cells
+  upload = if fits { again } else { fresh }
+  @drawn.push(upload)
+  upload
+}
+
+// A position isn't always written in its lowest terms, or the same way twice.
+fn Shift.request_for(edit self, upload: ModelUpload) -> Upload {
   ModelUpload { piece, name, kind, from, to, contents } = upload
-  unit = @model.pieces[piece].unit
-  Upload { piece, name, kind, from: unit.times(from), to: unit.times(to), contents }
+  (unit, factor) = (@model.pieces[piece].unit, 1 + @rng.below(3))
+  Upload {
+    piece,
+    name,
+    kind,
+    from: "{unit.top * from * factor}/{unit.bottom * factor}",
+    to: "{unit.top * to * factor}/{unit.bottom * factor}",
+    contents,
+  }
 }
 
 fn Shift.upload(edit self) {
@@ -228,6 +257,9 @@ fn Shift.end_upload(edit self, ending: Unfinished, reply: Reply) {
     :stored => @model.store(reply.text_at("id"), ending.upload)
     :no_piece => expect reply.status() == 404
     :piece_changed => expect refusal(reply) == "409 piece_changed"
+    :duplicate_of(id) => {
+      expect refusal(reply) == "409 duplicate_file" and reply.text_at("message").contains(id)
+    }
   }
 
   if @model.pieces.has(ending.upload.piece) { @check_piece(ending.upload.piece) }

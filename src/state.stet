@@ -81,6 +81,11 @@ pub data Report {
   uploaded: Stamp,
 }
 
+// Who sent them, when, and as what media type makes no difference.
+pub spec fn Report.is_same_upload(self, other: Report) -> Bool {
+  @sample == other.sample and @name == other.name and @file.sha256 == other.file.sha256
+}
+
 pub data ReportIndexes { piece: store.Index<Text>, piece_and_kind: store.Index<(Text, Text)> }
 
 pub ReportIndexes is store.Indexes<(Text, Text), Report> {
@@ -189,6 +194,7 @@ pub State is saved_state.Stored {
     if not tx.skips_proof {
       proved require if stocktake.adds_up(before.pieces) { stocktake.adds_up(pieces) }
       proved require if before.files_by_slab() { after.files_by_slab() }
+      proved require after.has_no_new_duplicate(before)
     }
   }
 }
@@ -201,6 +207,18 @@ pub spec fn State.files_by_slab(self) -> Bool {
 }
 
 pub proof fn a_new_mill_files_by_slab() { claim State {}.files_by_slab() }
+
+// Says that no report that was added is the same upload as another. Older ones may be.
+spec fn State.has_no_new_duplicate(self, before: State) -> Bool {
+  every key: (Text, Text), other: (Text, Text) {
+    if before.reports.row(key) is none
+        and @reports.row(key) is some(added)
+        and @reports.row(other) is some(stored)
+        and added.is_same_upload(stored) {
+      other == key
+    }
+  }
+}
 
 // Tests the links between one changed piece, its parent and its children.
 fn State.is_linked(self, id: Str, old_row: Piece?, new_row: Piece?) -> Bool {

@@ -18,9 +18,6 @@ SPEC.md is silent on each of these. The answer given is what the program does to
 - **Should a new kind of test survive every process?** It does, until each process is declared
   again. So an old report of that kind reaches customers even after annealing. The alternative is
   for a process to list the kinds that it leaves valid.
-- **Is the same upload, sent twice, one file or two?** Two, unless both have the same
-  `Idempotency-Key` and come within a day. Withdrawing one leaves the other with the customer. The
-  alternative is to refuse the same contents for the same kind and place.
 - **May a customer tell roughly how many files their slab has?** They can, by timing a list, which
   takes about 30 ms longer with 100,000 files. Hiding that would take a delay on every list.
 
@@ -34,6 +31,8 @@ SPEC.md is silent on each of these. The answer given is what the program does to
 6. A step or a file that the service has accepted survives a crash, and a retry doesn't record it
    twice.
 7. A file is stored on the very piece that the lab began to upload it against, or not at all.
+8. However often the same upload is sent, even at the same time, it adds at most one stored file, so
+   one withdrawal takes it from every customer.
 
 ## Other rules
 - A file applies only from the piece that it was uploaded against onward, never to an earlier piece.
@@ -42,6 +41,9 @@ SPEC.md is silent on each of these. The answer given is what the program does to
 - A piece's id may be used again, once its step is undone or its slab is removed.
 - Withdrawing a file deletes it, from every piece that it applied to.
 - An empty file is refused.
+- Every other refusal of an upload comes before `duplicate_file`, even a full slab's 507.
+- Duplicates that an earlier release stored stay, and each has to be withdrawn. `duplicate_file`
+  gives the id of the oldest.
 - A retry is recognized by its `Idempotency-Key`, for a day. It gets the first reply and changes
   nothing, even if the write has since been undone. If it has a password, it gets 409 instead.
 - A customer is one account. Accounts are disabled and never removed, and keep their role.

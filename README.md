@@ -96,6 +96,11 @@ piece is taken away, by an undo or by removing the slab, nothing is stored. The 
 `piece_changed` if the id is in use again, and otherwise 404. Check the piece before you send the
 file again, since an upload that begins later goes to the new one.
 
+If a stored file was uploaded against the same piece, with the same kind, name, `from`, `to` and
+bytes, an upload stores nothing and gets 409 `duplicate_file`, whose message has that file's id.
+Positions are compared as numbers. Who sent it, when, and its `Content-Type` don't matter. A
+withdrawn file may be uploaded again.
+
 A file may be 1 GiB, a slab may have 100,000 files, and one cut may make 1,000 pieces. An id has up
 to 64 letters, digits, `-`, `_` and `.`. A request that would store a fraction of about 200 digits
 or more is refused, and never rounded.
@@ -110,12 +115,14 @@ libraries on trust, including the store.
   processed piece's steel is shared among the pieces that it became (2).
 - Only a piece's status ever changes. A report lies on its piece, is filed under that piece's slab,
   and is never edited, and its piece isn't removed (1).
+- No report is added that has the same piece, kind, place, name and SHA-256 as another (8). That
+  compares fractions as they're stored, and it's only tested that equal numbers are stored alike.
 - Each new piece gets a higher serial number than any earlier one, even if it has the same id (7).
 - Roles, declarations, pieces and reports are each changed only by the role that may, and a kind or
   a process is never removed.
 
 The first of those, and the filing under a slab, are proved from an empty store onward. Nothing
-tests rows that are already on disk against them.
+tests rows that are already on disk against them, or looks for duplicates among those.
 
 ### Proved of the functions that the routes call
 - **Positions (1).** Arithmetic on fractions is exact. A position or a span on a piece is the same
@@ -155,10 +162,13 @@ that came from it, and again the rules above on statuses, serial numbers, report
 - The lists of pieces, including `GET /me/pieces` and which pieces `GET /untested` picks, and that
   untested lengths are joined up and in order.
 - Crashes and retries (6).
+- That only a duplicate is refused as one, with the right id and after every other refusal, and that
+  an upload is as quick on a slab with 100,000 files. slow/full_slab.py times that.
 - That a page of `GET /untested` reads a coil's reports once, and not once for each of its sheets.
 
 The tests work random shifts on the running service and on a model that paints files on the steel,
-and compare what staff and customers see. In some, pieces come and go during uploads. They run the service with and without a secret on other
-steel, and compare all of a customer's replies. They try the routes as other customers and roles, and
-race requests. They crash the server and its disk during each kind of step, an upload, a withdrawal
-and a process's declaration, and retry each of those at once, at the same time and hours later.
+and compare what staff and customers see. Uploads are sent again, and pieces come and go during
+them. They run the service with and without a secret on other steel, and compare all of a customer's
+replies. They try the routes as other customers and roles, and race requests. They crash the server
+and its disk during each kind of step, an upload, a withdrawal and a process's declaration, and
+retry each of those at once, at the same time and hours later.

@@ -21,7 +21,10 @@ import ./untested
 
 // Only the lab uploads, so only the disk limits how much it may keep.
 const store_options = saved_state.Options {
-  files: attachments.Options { max_bytes_per_owner: system.no_limit },
+  files: attachments.Options {
+    max_bytes_per_owner: system.no_limit,
+    max_files_per_owner: reports.max_files_per_slab,
+  },
 }
 
 claim never uses attachments.send except [reports.download]

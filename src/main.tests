@@ -491,6 +491,16 @@ test "only a retry with the same key, within a day, gets a stored file's first r
   })
 }
 
+test "a refusal isn't remembered under its key" {
+  with_slab(mill => {
+    file = Upload {}.send(mill.lab).text_at("id")
+    keyed = mill.lab.with_header("idempotency-key", "k1")
+    expect refusal(Upload {}.send(keyed)) == "409 duplicate_file"
+    expect mill.lab.delete("/pieces/S/files/{file}").status() == 204
+    expect Upload {}.send(keyed).status() == 201
+  })
+}
+
 test "when the same upload is under way twice, only one is stored" {
   with_slab(mill => {
     twins = [Upload {}.begin(mill.lab, "one"), Upload {}.begin(mill.lab, "other")]

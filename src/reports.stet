@@ -1,5 +1,6 @@
 // The routes for the lab's files. A picture is stored as a report like any other.
 import error
+import json
 import server/attachments
 import server/http { Request, Response, SignedIn }
 import server/rules
@@ -16,6 +17,7 @@ import ./span { Span }
 import ./state { database, Label, Name, Piece, Report, Sample, Stamp, State }
 
 const max_file_bytes = 1 << 30
+pub const max_files_per_slab = 100_000
 
 pub fn add_routes(edit router: http.Router<Text>) {
   router.read("GET /pieces/:id/files", list)
@@ -90,8 +92,7 @@ fn upload(
     max_file_bytes,
     edit out,
     database,
-    // This refuses a bad request before its body is read, and again after. Files are counted by
-    // slab.
+    // This refuses a bad request before and after its body is read. Files are counted by slab.
     (state, tx) => {
       access.permit(state, tx.user_id, :report)
       _ = sample_for(state, id, began_on, new)
@@ -99,8 +100,12 @@ fn upload(
     },
     (state, tx, file) => {
       access.permit(state, tx.user_id, :report)
-      added = add_report(edit state, edit tx, id, began_on, new, headers.content_type, file)
-      http.json_of(201, added)
+      {
+        added = add_report(edit state, edit tx, id, began_on, new, headers.content_type, file)
+        http.json_of(201, added)
+      } catch Duplicate(duplicate) {
+        duplicate.refusal()
+      }
     },
   )
 }
@@ -132,9 +137,38 @@ fn add_report(
   error.check(file.blob.size > 0, "the file is empty", code: "empty_file")
   sample = sample_for(state, id, began_on, new)
   report = Report { sample, name: new.name, media_type, file, uploaded: Stamp(tx) }
+  slab = state.piece(id).slab
+
+  // The store has this limit too, but tests it later, and a duplicate has to be the last refusal.
+  if state.reports.count_under(slab) >= max_files_per_slab {
+    fail error.new(507, code: "too_many_files")
+  }
+
+  check_is_new(state, report)
   file_id = tx.new_id()
-  state.reports.insert((state.piece(id).slab, file_id), report)
+  state.reports.insert((slab, file_id), report)
   listing.view(file_id, report, Span { from: new.from, to: new.to })
+}
+
+data Duplicate { stored_as: Text }
+
+fn check_is_new(state: State, report: Report) {
+  claim if succeeds {
+    every key: (Text, Text) {
+      if state.reports.row(key) is some(stored) { not report.is_same_upload(stored) }
+    }
+  }
+
+  for row in state.reports.all_with_key(it => it.upload, report.upload_key()) {
+    (_, stored_as) = row.key()
+    fail Duplicate { stored_as }
+  }
+}
+
+// An error.Error's message can't hold an id, so this is written as `http.coded_errors` would.
+fn Duplicate.refusal(self) -> Response {
+  message = "that file is already stored, as {@stored_as}"
+  http.json(409, json.object().put("error", "duplicate_file").put("message", message).finish())
 }
 
 fn list(caller: SignedIn<Text>, request: Request, id: Str, wanted: Paging) -> FileList {

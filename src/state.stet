@@ -86,12 +86,27 @@ pub spec fn Report.is_same_upload(self, other: Report) -> Bool {
   @sample == other.sample and @name == other.name and @file.sha256 == other.file.sha256
 }
 
-pub data ReportIndexes { piece: store.Index<Text>, piece_and_kind: store.Index<(Text, Text)> }
+pub type UploadKey = (Text, Text, Text, Text, Text, Text)
+
+// Two reports share this just if they're the same upload, since a fraction prints in lowest terms.
+pub fn Report.upload_key(self) -> UploadKey {
+  Sample { piece, kind, on_slab } = @sample
+  (piece, kind, "{on_slab.from}", "{on_slab.to}", @name, @file.sha256)
+}
+
+pub data ReportIndexes {
+  piece: store.Index<Text>,
+  piece_and_kind: store.Index<(Text, Text)>,
+  upload: store.Index<UploadKey>,
+}
 
 pub ReportIndexes is store.Indexes<(Text, Text), Report> {
   fn add_keys(edit self, _key: (Text, Text), report: Report) {
     @piece.add(report.sample.piece)
     @piece_and_kind.add((report.sample.piece, report.sample.kind))
+
+    // This isn't unique, or the store wouldn't open with duplicates that an older release saved.
+    @upload.add(report.upload_key())
   }
 }
 

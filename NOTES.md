@@ -1,25 +1,7 @@
 # Notes
 
 ## Open questions for the owner
-SPEC.md is silent on each of these. The answer given is what the program does today.
-
-- **Does a changed declaration reach back?** Yes. Every step is judged by what its process is
-  declared to invalidate now, so a correction also reaches delivered pieces, in both directions. If
-  the process itself changes, declare it under a new name.
-- **Who gets a picture taken exactly where the steel is later cut?** Both pieces, since it shows the
-  end of each. A report on a length that only touches a piece's end doesn't apply to that piece.
-- **May a customer have a report that also covers someone else's steel?** Yes, the whole file, with
-  its name. So the lab shouldn't name customers in either.
-- **Which lengths need a test?** All of them, for each kind of test that's marked as required. Files
-  aren't read, so a report of a failed test counts as a test. An untested length doesn't stop a
-  delivery.
-- **Is steel ever welded, slit lengthwise or stretched unevenly?** No. A piece comes from one piece,
-  a cut goes across it, and rolling stretches all of it by the same factor.
-- **Should a new kind of test survive every process?** It does, until each process is declared
-  again. So an old report of that kind reaches customers even after annealing. The alternative is
-  for a process to list the kinds that it leaves valid.
-- **May a customer tell roughly how many files their slab has?** They can, by timing a list, which
-  takes about 30 ms longer with 100,000 files. Hiding that would take a delay on every list.
+None.
 
 ## Rules that must always hold
 1. A file stays on the steel that was tested, however that's rolled, rewound or cut. No position is
@@ -29,12 +11,27 @@ SPEC.md is silent on each of these. The answer given is what the program does to
 4. A customer gets every file that applies to their own pieces, and no other.
 5. A length is shown as needing a test exactly when no report that still applies covers it.
 6. A step or a file that the service has accepted survives a crash, and a retry doesn't record it
-   twice.
+   twice. A retry is a request from the same account, with the same `Idempotency-Key`, method, path,
+   query and body, within a day of the one that was accepted.
 7. A file is stored on the very piece that the lab began to upload it against, or not at all.
 8. However often the same upload is sent, even at the same time, it adds at most one stored file, so
    one withdrawal takes it from every customer.
 
 ## Other rules
+- A changed declaration reaches back. Every step is judged by what its process is declared to
+  invalidate now, so a correction also reaches delivered pieces, in both directions. If the process
+  itself changes, declare it under a new name.
+- A new kind of test survives a process until that process is declared to invalidate it.
+- A spot on a cut goes to both pieces. A report on a length that only touches a piece's end doesn't
+  apply to that piece.
+- A customer gets the whole of a report that also covers other steel, with its name. So the lab
+  shouldn't name customers in either.
+- Every length needs each required kind of test. Files aren't read, so a report of a failed test
+  counts as a test. An untested length doesn't stop a delivery.
+- There's no welding, slitting or uneven stretching. A piece comes from one piece, a cut goes across
+  it, and rolling stretches all of it by the same factor.
+- The time that a list takes needn't be hidden, though it tells a customer roughly how many files
+  their slab has.
 - A file applies only from the piece that it was uploaded against onward, never to an earlier piece.
 - A process only says what a step invalidates, so any process can be named for any step.
 - Ids and the names of kinds and processes are case-sensitive. Names of accounts aren't.
@@ -44,7 +41,7 @@ SPEC.md is silent on each of these. The answer given is what the program does to
 - Every other refusal of an upload comes before `duplicate_file`, even a full slab's 507.
 - Duplicates that an earlier release stored stay, and each has to be withdrawn. `duplicate_file`
   gives the id of the oldest.
-- A retry is recognized by its `Idempotency-Key`, for a day. It gets the first reply and changes
-  nothing, even if the write has since been undone. If it has a password, it gets 409 instead.
+- A retry gets the first reply and changes nothing, even if the write has since been undone. If it
+  has a password, it gets 409 instead. A request that was refused isn't remembered, and runs afresh.
 - A customer is one account. Accounts are disabled and never removed, and keep their role.
 - A customer gets the same 404 for someone else's piece or file as for one that doesn't exist.

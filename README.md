@@ -65,7 +65,7 @@ of their passwords, so has to be trusted with everything.
 | admin | `POST /accounts` | `name`, `password`, `role` | Adds an `operator`, `lab`, `metallurgist` or `customer` |
 | admin | `PUT /accounts/:name/password` | `password` | Resets a password |
 | admin | `POST /accounts/:name/disable`, `…/enable` | | Shuts someone out, or lets them back in |
-| metallurgist | `PUT /kinds/:name` | `required` | Declares a kind of test |
+| metallurgist | `PUT /kinds/:name` | `required` | Declares a kind of test. For a new one, go over the processes too |
 | metallurgist | `PUT /processes/:name` | `invalidates` | Declares a process, and the kinds that it invalidates |
 | operator | `POST /slabs` | `id`, `length` | Adds a slab |
 | operator | `POST /pieces/:id/roll` | `process`, `into`, `length` | Stretches a piece |
@@ -85,6 +85,9 @@ of their passwords, so has to be trusted with everything.
 | customer | `GET /me/pieces` | | Lists their pieces |
 | its customer, staff | `GET /pieces/:id/files` | | Lists the files that apply, and where on this piece |
 | its customer, staff | `GET /pieces/:id/files/:file_id` | | Downloads one |
+
+When you add a kind of test, go over the processes, and declare again each one that invalidates it.
+Until then its reports survive every process, even annealing, and reach customers.
 
 Lists of pieces and files take `?limit` (50, up to 200). If a reply has `next`, pass it as `?cursor`.
 A page may be short, or for `GET /untested` empty, and still have a `next`. To retry a write safely,

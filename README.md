@@ -155,7 +155,8 @@ tests rows that are already on disk against them, or looks for duplicates among 
 ### Checked as it runs
 On every call: that reducing a fraction leaves no remainder, and that reports are in order before
 gaps are sought. On every change, before it's saved: that a processed piece lists just the pieces
-that came from it, and again the rules above on statuses, serial numbers, reports and roles.
+that came from it, and again the rules above on statuses, serial numbers, reports and roles,
+apart from the one on duplicates.
 
 ### Only tested
 - That each route passes the right caller and inputs to those functions, and sends what they return.

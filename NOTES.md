@@ -10,12 +10,16 @@ None.
 3. A report stops applying after a process that's declared to invalidate its kind of test.
 4. A customer gets every file that applies to their own pieces, and no other.
 5. A length is shown as needing a test exactly when no report that still applies covers it.
-6. A step or a file that the service has accepted survives a crash, and a retry doesn't record it
-   twice. A retry is a request from the same account, with the same `Idempotency-Key`, method, path,
-   query and body, within a day of the one that was accepted.
+6. A step, a file or a release that the service has accepted survives a crash, and a retry doesn't
+   record it twice. A retry is a request from the same account, with the same `Idempotency-Key`,
+   method, path, query and body, within a day of the one that was accepted.
 7. A file is stored on the very piece that the lab began to upload it against, or not at all.
 8. However often the same upload is sent, even at the same time, it adds at most one stored file, so
    one withdrawal takes it from every customer.
+9. No piece is delivered while it's held, however requests overlap.
+10. A piece is held, and listed as held, exactly when a failed file applies to it that's released
+    neither on it nor on a piece that it came from.
+11. A release changes nothing that a customer is sent.
 
 ## Other rules
 - A changed declaration reaches back. Every step is judged by what its process is declared to
@@ -26,8 +30,15 @@ None.
   apply to that piece.
 - A customer gets the whole of a report that also covers other steel, with its name. So the lab
   shouldn't name customers in either.
-- Every length needs each required kind of test. Files aren't read, so a report of a failed test
-  counts as a test. An untested length doesn't stop a delivery.
+- Every length needs each required kind of test. A failed test counts as a test. An untested length
+  doesn't stop a delivery.
+- Files aren't read, so one has failed only if it was uploaded with `verdict=fail`. An empty
+  `verdict=` gets 400. A failure holds steel once it's stored, and not while it's being uploaded.
+- A release ends when its file is withdrawn or its piece is taken away. It never stops an undo, and
+  never passes to a new piece with the same id.
+- A release outlasts a declaration that stops its file from applying. It can be taken back meanwhile,
+  and otherwise counts again if the declaration is changed back.
+- `GET /holds` has to stay quick with 100,000 delivered pieces, of which a hundred are held.
 - There's no welding, slitting or uneven stretching. A piece comes from one piece, a cut goes across
   it, and rolling stretches all of it by the same factor.
 - The time that a list takes needn't be hidden, though it tells a customer roughly how many files
@@ -39,7 +50,7 @@ None.
 - Withdrawing a file deletes it, from every piece that it applied to.
 - An empty file is refused.
 - Every other refusal of an upload comes before `duplicate_file`, even a full slab's 507.
-- Duplicates that an earlier release stored stay, and each has to be withdrawn. `duplicate_file`
+- Duplicates that an earlier version stored stay, and each has to be withdrawn. `duplicate_file`
   gives the id of the oldest.
 - A retry gets the first reply and changes nothing, even if the write has since been undone. If it
   has a password, it gets 409 instead. A request that was refused isn't remembered, and runs afresh.

@@ -76,7 +76,7 @@ of their passwords, so has to be trusted with everything.
 | operator | `POST /pieces/:id/scrap` | | Takes it out of stock |
 | operator | `POST /pieces/:id/undo` | | Puts it back in stock, if the pieces that it became have no files or later steps |
 | operator | `DELETE /slabs/:id` | | Removes a slab that has no files or steps |
-| lab | `POST /pieces/:id/files` | `?name&kind&from&to`, and the file as the body | Uploads a file, even if the piece is used up. If `from` is `to`, it's of a spot, and covers no length |
+| lab | `POST /pieces/:id/files` | `?name&kind&from&to`, an optional `&verdict` of `pass` or `fail`, and the file as the body | Uploads a file, even if the piece is used up. If `from` is `to`, it's of a spot, and covers no length |
 | lab | `DELETE /pieces/:id/files/:file_id` | | Withdraws a file |
 | staff | `GET /catalog` | | Lists the kinds and processes |
 | staff | `GET /pieces`, `GET /pieces/:id` | | Shows where pieces came from and went |
@@ -101,8 +101,8 @@ file again, since an upload that begins later goes to the new one.
 
 If a stored file was uploaded against the same piece, with the same kind, name, `from`, `to` and
 bytes, an upload stores nothing and gets 409 `duplicate_file`, whose message has that file's id.
-Positions are compared as numbers. Who sent it, when, and its `Content-Type` don't matter. A
-withdrawn file may be uploaded again.
+Positions are compared as numbers. Who sent it, when, its `Content-Type` and its verdict don't
+matter. A withdrawn file may be uploaded again, which is how to change a verdict.
 
 A file may be 1 GiB, a slab may have 100,000 files, and one cut may make 1,000 pieces. An id has up
 to 64 letters, digits, `-`, `_` and `.`. A request that would store a fraction of about 200 digits

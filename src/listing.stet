@@ -8,7 +8,7 @@ import ./paging { Paging }
 import ./placement { Placement }
 import ./ratio { Ratio }
 import ./span { Span }
-import ./state { Report, State }
+import ./state { Report, State, Verdict }
 
 part listing_proofs
 
@@ -22,6 +22,7 @@ pub data FileView is Json {
   size: Int,
   sha256: Text,
   uploaded_at: Moment,
+  verdict: Verdict?,
 }
 
 pub fn view(id: Str, report: Report, on_piece: Span) -> FileView {
@@ -34,6 +35,7 @@ pub fn view(id: Str, report: Report, on_piece: Span) -> FileView {
     size: report.file.blob.size,
     sha256: report.file.sha256,
     uploaded_at: report.uploaded.at,
+    verdict: report.verdict,
   }
 }
 
@@ -41,7 +43,9 @@ pub fn view(id: Str, report: Report, on_piece: Span) -> FileView {
 spec fn FileView.shows(self, report: Report, piece: Placement) -> Bool {
   opaque
   (@name == report.name and @kind == report.sample.kind and @uploaded_at == report.uploaded.at)
-    and (@size == report.file.blob.size and @sha256 == report.file.sha256)
+    and (@size == report.file.blob.size
+      and @sha256 == report.file.sha256
+      and @verdict == report.verdict)
     and every position: Ratio, steel: Ratio {
       if piece.is_same_steel(position, steel) {
         (not position.is_below(@from.value()) and not @to.value().is_below(position))

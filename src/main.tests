@@ -526,6 +526,43 @@ test "any other reason to refuse an upload comes before its being a duplicate" {
   })
 }
 
+test "a verdict is pass or fail, and is shown to customers if it was given" {
+  with_slab(mill => {
+    for verdict in ["maybe", "", "FAIL", "fail&verdict=pass"] {
+      expect Upload { verdict }.send(mill.lab).status() == 400
+    }
+
+    expect files_of(mill.lab, "S").is_empty()
+    ann = add_account(mill.admin, "ann", "customer")
+    mill.deliver("S", "ann")
+    plain = Upload {}.send(mill.lab)
+    expect plain.status() == 201 and not plain.contains("verdict")
+    for verdict in ["pass", "fail"] {
+      expect Upload { name: verdict, verdict }.send(mill.lab).text_at("verdict") == verdict
+    }
+
+    power_loss()
+    start([])
+    listed = ann.get("/pieces/S/files")
+    expect listed.json_at("files.0") == plain.body
+    expect listed.text_at("files.1.verdict") == "pass"
+    expect listed.text_at("files.2.verdict") == "fail"
+  })
+}
+
+test "a verdict doesn't make an upload differ, so it's changed by withdrawing the file" {
+  verdict = each<Text?>(none, "pass")
+  with_slab(mill => {
+    first = Upload { verdict }.send(mill.lab)
+    expect refusal(Upload { verdict: "fail" }.send(mill.lab)) == "409 duplicate_file"
+    expect mill.lab.get("/pieces/S/files").json_at("files") == "[{first.body}]"
+
+    expect mill.lab.delete("/pieces/S/files/{first.text_at("id")}").status() == 204
+    expect Upload { verdict: "fail" }.send(mill.lab).text_at("verdict") == "fail"
+    expect mill.untested("S").is_empty()
+  })
+}
+
 fn upload_or_cut(mill: Mill, number: Int) -> Reply {
   keyed = Mill {
     ..mill,

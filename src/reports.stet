@@ -14,7 +14,7 @@ import ./paging { Paging }
 import ./placement { Placement }
 import ./processing
 import ./span { Span }
-import ./state { database, Label, Name, Piece, Report, Sample, Stamp, State }
+import ./state { database, Label, Name, Piece, Report, Sample, Stamp, State, Verdict }
 
 const max_file_bytes = 1 << 30
 pub const max_files_per_slab = 100_000
@@ -28,7 +28,11 @@ pub fn add_routes(edit router: http.Router<Text>) {
   })
 }
 
-data NewFile is http.Query { name: Label, kind: Name, from: Fraction, to: Fraction }
+data NewFile { name: Label, kind: Name, from: Fraction, to: Fraction, verdict: Verdict? = none }
+
+// An empty `verdict=` is refused, since it may be a failure that got lost on the way.
+NewFile is http.Query { null_is_none = false }
+
 data FileHeaders is http.Header { content_type: Label = "application/octet-stream" }
 
 spec fn NewFile.fits(self, piece: Placement) -> Bool {
@@ -127,6 +131,7 @@ fn add_report(
       and state.reports.row((slab, result.id)) is some(saved)
       and new.describes(saved.sample, state, id)
       and identical(saved.file, old file)
+      and saved.verdict == new.verdict
   }
 
   // It's saved on the piece that the upload began on, or not at all.
@@ -136,7 +141,15 @@ fn add_report(
 
   error.check(file.blob.size > 0, "the file is empty", code: "empty_file")
   sample = sample_for(state, id, began_on, new)
-  report = Report { sample, name: new.name, media_type, file, uploaded: Stamp(tx) }
+  report = Report {
+    sample,
+    name: new.name,
+    media_type,
+    file,
+    uploaded: Stamp(tx),
+    verdict: new.verdict,
+  }
+
   slab = state.piece(id).slab
 
   // The store has this limit too, but tests it later, and a duplicate has to be the last refusal.

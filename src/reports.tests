@@ -14,7 +14,7 @@ fn scanned_at(positions: [Int]) -> State {
   processing.add_slab(edit state, tx, "S", Fraction(100_000))
   (file, uploaded) = (attachments.fake_file("410 MPa"), Stamp(tx))
   for number, position in positions {
-    NewFile { name, kind, from, to } = scan_at(position)
+    NewFile { name, kind, from, to, .. } = scan_at(position)
     sample = Sample { piece: "S", kind, on_slab: Span { from, to } }
     report = Report { sample, name, media_type: "text/plain", file, uploaded }
     state.reports.insert(("S", "{number}"), report)

@@ -73,15 +73,19 @@ pub data Sample { piece: Text, kind: Name, on_slab: Span }
 
 pub type Label = Text where 1 <= it.size <= 255
 
+pub type Verdict = pass | fail
+pub Verdict is Json
+
 pub data Report {
   sample: Sample,
   name: Label,
   media_type: Label,
   file: attachments.File,
   uploaded: Stamp,
+  verdict: Verdict? = none,
 }
 
-// Who sent them, when, and as what media type makes no difference.
+// Who sent them, when, as what media type and with what verdict makes no difference.
 pub spec fn Report.is_same_upload(self, other: Report) -> Bool {
   @sample == other.sample and @name == other.name and @file.sha256 == other.file.sha256
 }

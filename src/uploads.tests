@@ -8,10 +8,12 @@ pub data Upload {
   from: Text = "0",
   to: Text = "10",
   contents: Text = "410 MPa",
+  verdict: Text? = none,
 }
 
 pub fn Upload.path(self) -> Text {
-  "/pieces/{@piece}/files?name={@name}&kind={@kind}&from={@from}&to={@to}"
+  verdict = @verdict.map(word => "&verdict={word}") else ""
+  "/pieces/{@piece}/files?name={@name}&kind={@kind}&from={@from}&to={@to}{verdict}"
 }
 
 pub fn Upload.send(self, by: TestClient) -> Reply { by.post(@path(), @contents, :text) }

@@ -72,7 +72,7 @@ of their passwords, so has to be trusted with everything.
 | operator | `POST /pieces/:id/rewind` | `process`, `into` | Swaps its ends |
 | operator | `POST /pieces/:id/treat` | `process`, `into` | Records a process that moves nothing, such as annealing |
 | operator | `POST /pieces/:id/cut` | `process`, `into: [{id, length}]` | Cuts it from the head. The lengths must add up exactly, so list offcuts too |
-| operator | `POST /pieces/:id/deliver` | `customer` | Gives it to a customer |
+| operator | `POST /pieces/:id/deliver` | `customer` | Gives it to a customer, unless it's held |
 | operator | `POST /pieces/:id/scrap` | | Takes it out of stock |
 | operator | `POST /pieces/:id/undo` | | Puts it back in stock, if the pieces that it became have no files or later steps |
 | operator | `DELETE /slabs/:id` | | Removes a slab that has no files or steps |
@@ -82,6 +82,7 @@ of their passwords, so has to be trusted with everything.
 | staff | `GET /pieces`, `GET /pieces/:id` | | Shows where pieces came from and went |
 | staff | `GET /pieces/:id/untested` | `?kind` | Lists the lengths that lack a required test, or that kind |
 | staff | `GET /untested` | `?kind`, `?status=delivered` | The same for all pieces in stock, or delivered |
+| staff | `GET /pieces/:id/failures` | | Says whether it's `held`, and lists the failed files that apply |
 | customer | `GET /me/pieces` | | Lists their pieces |
 | its customer, staff | `GET /pieces/:id/files` | | Lists the files that apply, and where on this piece |
 | its customer, staff | `GET /pieces/:id/files/:file_id` | | Downloads one |
@@ -92,6 +93,11 @@ Until then its reports survive every process, even annealing, and reach customer
 Lists of pieces and files take `?limit` (50, up to 200). If a reply has `next`, pass it as `?cursor`.
 A page may be short, or for `GET /untested` empty, and still have a `next`. To retry a write safely,
 send an `Idempotency-Key` header. A refusal has an `error` code and a `message`.
+
+A piece is held while a failed file of any kind applies to it, even one of a spot. A later pass
+doesn't lift the hold, but withdrawing the file does, and so does a process that invalidates its
+kind. Delivering a held piece gets 409 `on_hold`, after every other refusal. It can still be
+processed or scrapped. One that becomes held after delivery stays delivered, with all of its files.
 
 An upload belongs to the piece that had the id when it began, and never holds up an operator. It
 succeeds even if that piece is meanwhile processed, delivered, scrapped or put back in stock. If the

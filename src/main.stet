@@ -12,6 +12,7 @@ import server/members
 import server/saved_state
 import ./accounts
 import ./catalog
+import ./failures
 import ./pieces
 import ./privacy
 import ./reports
@@ -32,6 +33,7 @@ claim never uses attachments.send except [reports.download]
 fn add_routes(edit router: http.Router<Text>) {
   accounts.add_routes(edit router)
   catalog.add_routes(edit router)
+  failures.add_routes(edit router)
   pieces.add_routes(edit router)
   reports.add_routes(edit router)
   steps.add_routes(edit router)

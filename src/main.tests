@@ -4,7 +4,7 @@ import random
 import tasks
 import server/access_test { Customer }
 import server/request_search
-import server/scenarios { Reply, anonymous, power_loss, start, wait }
+import server/scenarios { Reply, TestClient, anonymous, power_loss, start, wait }
 import server/two_worlds
 import ./mill {
   Mill, add_account, admin_settings, files_of, log_in, open_mill, refusal, try_password,
@@ -556,10 +556,75 @@ test "a verdict doesn't make an upload differ, so it's changed by withdrawing th
     first = Upload { verdict }.send(mill.lab)
     expect refusal(Upload { verdict: "fail" }.send(mill.lab)) == "409 duplicate_file"
     expect mill.lab.get("/pieces/S/files").json_at("files") == "[{first.body}]"
+    expect not mill.is_held("S")
 
     expect mill.lab.delete("/pieces/S/files/{first.text_at("id")}").status() == 204
     expect Upload { verdict: "fail" }.send(mill.lab).text_at("verdict") == "fail"
     expect mill.untested("S").is_empty()
+  })
+}
+
+// The mill also has the customers ann and bob, and `micro` pictures, which survive annealing.
+fn with_customers(scene: fn(Mill, TestClient, TestClient)) {
+  with_slab(mill => {
+    expect mill.metallurgist.put("/kinds/micro", `{"required":false}`).status() == 200
+    ann = add_account(mill.admin, "ann", "customer")
+    scene(mill, ann, add_account(mill.admin, "bob", "customer"))
+  })
+}
+
+test "a failed length is held until it's cut out" {
+  with_customers((mill, _, _) => {
+    file = mill.fail_test("S", "F", "2", "3")
+    mill.roll("S", "H", "100")
+    mill.rewind("H", "C")
+    failure =
+      json.object().put("file", file).put("kind", "tensile").put("from", "70").put("to", "80")
+    expect mill.lab.get("/pieces/C/failures").body
+      == "\{\"held\":true,\"failures\":[{failure.finish()}]}"
+    expect refusal(mill.try_deliver("C", "ann")) == "409 on_hold"
+    expect refusal(mill.try_deliver("C", "nobody")) == "422 unknown_customer"
+
+    mill.cut("C", [("A", "70"), ("B", "10"), ("D", "20")])
+    expect mill.failures("B") == ["{file} tensile 0..10"]
+    for id in ["A", "D"] {
+      expect mill.lab.get("/pieces/{id}/failures").body == `{"held":false,"failures":[]}`
+      mill.deliver(id, "ann")
+    }
+
+    expect mill.operator.post("/pieces/B/scrap", "").status() == 204
+    expect refusal(mill.try_deliver("B", "ann")) == "409 not_in_stock"
+    expect mill.lab.get("/pieces/nothing/failures").status() == 404
+  })
+}
+
+test "a failed spot on a cut holds both pieces, until it's withdrawn" {
+  with_customers((mill, _, _) => {
+    picture = mill.fail_test("S", "grain", "4", "4", kind: "micro")
+    mill.cut("S", [("A", "4"), ("B", "6")])
+    expect mill.is_held("A") and mill.failures("A") == ["{picture} micro 4..4"]
+    expect mill.is_held("B") and mill.failures("B") == ["{picture} micro 0..0"]
+    mill.anneal("A", "A2")
+    expect mill.is_held("A2")
+
+    mill.withdraw("S", picture)
+    expect not mill.is_held("A2") and not mill.is_held("B")
+  })
+}
+
+test "a pass doesn't lift a hold, and a process does for as long as it's declared to" {
+  with_customers((mill, ann, _) => {
+    _ = mill.fail_test("S", "F", "0", "10")
+    expect Upload { verdict: "pass" }.send(mill.lab).status() == 201
+    expect mill.is_held("S") and mill.untested("S").is_empty()
+    mill.anneal("S", "T")
+    expect not mill.is_held("T") and mill.untested("T") == ["tensile 0..10"]
+    mill.deliver("T", "ann")
+
+    expect mill.metallurgist.put("/processes/anneal", `{"invalidates":[]}`).status() == 200
+    expect mill.is_held("T")
+    files = ann.get("/pieces/T/files")
+    expect files.text_at("files.0.verdict") == "fail" and files.text_at("files.1.verdict") == "pass"
   })
 }
 
@@ -767,6 +832,7 @@ fn set_up_customer(name: Str) -> Customer {
       "/untested",
       "GET /pieces",
       "GET /pieces/:id",
+      "GET /pieces/:id/failures",
       "GET /pieces/:id/untested",
       "POST DELETE /pieces/*",
     ],

@@ -1,6 +1,7 @@
 // Helpers for tests that run the real server on a simulated network, disk and clock.
 import json
 import server/scenarios { Reply, TestClient, anonymous, as_user }
+import ./uploads { Upload }
 
 pub const admin_settings: List<Text> = ["ADMIN_NAME=admin", "ADMIN_PASSWORD=admin pass phrase"]
 
@@ -102,6 +103,15 @@ pub fn Mill.upload(self, id: Str, name: Str, kind: Str, from: Str, to: Str) -> T
   @try_upload(id, name, kind, from, to).text_at("id")
 }
 
+// Uploads a failed test, and returns the file's id.
+pub fn Mill.fail_test(self, id: Str, name: Str, from: Str, to: Str, kind: Str = "tensile") -> Text {
+  Upload { piece: id, name, kind, from, to, verdict: "fail" }.send(@lab).text_at("id")
+}
+
+pub fn Mill.withdraw(self, id: Str, file: Str) {
+  expect @lab.delete("/pieces/{id}/files/{file}").status() == 204
+}
+
 // Returns a line such as "bend.pdf 0..25/2" for each of a piece's files.
 pub fn files_of(client: TestClient, id: Str) -> List<Text> {
   spans_in(client.get("/pieces/{id}/files?limit=200"), "files", "name")
@@ -110,6 +120,23 @@ pub fn files_of(client: TestClient, id: Str) -> List<Text> {
 // Returns a line such as "tensile 0..25/2" for each length of a piece that needs a test.
 pub fn Mill.untested(self, id: Str) -> List<Text> {
   spans_in(@metallurgist.get("/pieces/{id}/untested"), "untested", "kind")
+}
+
+pub fn Mill.is_held(self, id: Str) -> Bool {
+  json.parse(@lab.get("/pieces/{id}/failures").body).at("held").bool()
+}
+
+// Returns a line such as "FILE tensile 0..25/2" for each of a piece's failures, from small pages.
+pub fn Mill.failures(self, id: Str) -> List<Text> {
+  pages = pages_of(@operator, "/pieces/{id}/failures?limit=2")
+  lines = pages.flat_map(page => {
+    expect page.json_at("held") == pages[0].json_at("held")
+    spans = spans_in(page, "failures", "kind")
+    List.filled_by(spans.size, i => "{page.text_at("failures.{i}.file")} {spans[i]}")
+  })
+
+  expect pages.size == max(lines.size.ceil_div(2), 1)
+  lines
 }
 
 // Follows `next` to the last page. The path has to have a query already.

@@ -16,7 +16,16 @@ pub data Origin { parent: Text, process: Text, shape: Shape }
 pub type Fate = in_stock | processed | scrapped | delivered(Text)
 pub data ModelPiece { origin: Origin?, cells: Int, unit: Unit, fate: Fate = :in_stock }
 
-pub data ModelUpload { piece: Text, name: Text, kind: Text, from: Int, to: Int, contents: Text }
+pub data ModelUpload {
+  piece: Text,
+  name: Text,
+  kind: Text,
+  from: Int,
+  to: Int,
+  contents: Text,
+  verdict: Text?,
+}
+
 pub data ModelFile { id: Text, upload: ModelUpload, mark: Mark }
 pub data Unfinished { upload: ModelUpload, has_lost_its_piece: Bool = false }
 pub type Outcome = stored | no_piece | piece_changed | duplicate_of(Text)
@@ -70,6 +79,20 @@ pub fn Model.untested(self, id: Str) -> List<Text> {
     .flat_map(kind => { strip.untested(kind, cells => @pieces[id].unit.times(cells)) })
 }
 
+pub fn Model.failures(self, id: Str) -> List<Text> {
+  var lines = List<Text>(), places = @files_of(id)
+  for at, file in @applying(id) {
+    if file.upload.verdict != "fail" { continue }
+    lines.push("{file.id} {file.upload.kind}{places[at].trim_prefix(file.upload.name)}")
+  }
+
+  lines
+}
+
+pub fn Model.is_held(self, id: Str) -> Bool {
+  @applying(id).any(file => file.upload.verdict == "fail")
+}
+
 // The pieces' ids, in order.
 pub fn Model.ids_where(self, is_wanted: fn(ModelPiece) -> Bool) -> List<Text> {
   @pieces.keys().filter(id => is_wanted(@pieces[id])).sorted()
@@ -79,7 +102,10 @@ pub fn Model.ids_where(self, is_wanted: fn(ModelPiece) -> Bool) -> List<Text> {
 pub fn Model.outcome(self, ending: Unfinished) -> Outcome {
   if not @pieces.has(ending.upload.piece) { return :no_piece }
   if ending.has_lost_its_piece { return :piece_changed }
-  same = @files.first_where(file => file.upload == ending.upload) else return :stored
+  same = @files.first_where(file => {
+    ModelUpload { ..file.upload, verdict: ending.upload.verdict } == ending.upload
+  }) else return :stored
+
   :duplicate_of(same.id)
 }
 

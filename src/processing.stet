@@ -2,6 +2,7 @@
 // and direction never change, and a position on it always means the same steel.
 import error
 import server/saved_state { Tx }
+import ./holds
 import ./placement { copies, CutError, Length, Placement }
 import ./ratio { Ratio }
 import ./state { Name, Piece, Stamp, State, Step }
@@ -163,6 +164,10 @@ pub fn deliver(edit state: State, tx: Tx, id: Str, customer_name: Str) {
   piece = in_stock(state, id)
   customer = tx.members.by_name(customer_name) else fail unknown_customer()
   if state.roles.get(customer.id) != :customer { fail unknown_customer() }
+  if holds.is_on_hold(state, id) {
+    fail error.conflict("that piece failed a test, and hasn't been released", code: "on_hold")
+  }
+
   state.pieces.put(id, Piece { ..piece, status: :delivered(customer.id) })
   proof stocktake.moving_adds_up((old state).pieces, state.pieces, id)
 }

@@ -168,7 +168,12 @@ fn Shift.cut(edit self) {
 
 fn Shift.deliver(edit self) {
   (id, customer) = (@some_stock(), @pick(@customers.keys()))
-  expect_outcome(@mill.try_deliver(id, customer), @model.take_out(id, :delivered(customer)), 204)
+  reply = @mill.try_deliver(id, customer)
+  if @model.pieces[id].fate is :in_stock and @model.is_held(id) {
+    expect refusal(reply) == "409 on_hold"
+  } else {
+    expect_outcome(reply, @model.take_out(id, :delivered(customer)), 204)
+  }
 }
 
 fn Shift.scrap(edit self) {
@@ -196,7 +201,13 @@ fn Shift.new_upload(edit self) -> ModelUpload {
   (one, other) = (@rng.below(cells + 1), @rng.below(cells + 1))
   (from, to) = (min(one, other), max(one, other))
   name = "{@drawn.size}"
-  ModelUpload { piece, name, kind: @pick(kinds), from, to, contents: "results of {name}" }
+  verdict: Text? = match @rng.below(4) {
+    0 => "fail"
+    1 => "pass"
+    else => none
+  }
+
+  ModelUpload { piece, name, kind: @pick(kinds), from, to, contents: "results of {name}", verdict }
 }
 
 // This is often one of the last few again, as it was or with one thing changed.
@@ -211,7 +222,8 @@ fn Shift.some_upload(edit self) -> ModelUpload {
     3 => ModelUpload { ..earlier, from: fresh.from }
     4 => ModelUpload { ..earlier, to: fresh.to }
     5 => ModelUpload { ..earlier, contents: fresh.contents }
-    6..=10 => earlier
+    6 | 7 => ModelUpload { ..earlier, verdict: fresh.verdict }
+    8..=10 => earlier
     else => fresh
   }
 
@@ -223,7 +235,7 @@ fn Shift.some_upload(edit self) -> ModelUpload {
 
 // A position isn't always written in its lowest terms, or the same way twice.
 fn Shift.request_for(edit self, upload: ModelUpload) -> Upload {
-  ModelUpload { piece, name, kind, from, to, contents } = upload
+  ModelUpload { piece, name, kind, from, to, contents, verdict } = upload
   (unit, factor) = (@model.pieces[piece].unit, 1 + @rng.below(3))
   Upload {
     piece,
@@ -232,6 +244,7 @@ fn Shift.request_for(edit self, upload: ModelUpload) -> Upload {
     from: "{unit.top * from * factor}/{unit.bottom * factor}",
     to: "{unit.top * to * factor}/{unit.bottom * factor}",
     contents,
+    verdict,
   }
 }
 
@@ -304,6 +317,7 @@ fn Shift.declare_kind(edit self) {
 fn Shift.check_piece(self, id: Str) {
   expect files_of(@mill.lab, id) == @model.files_of(id)
   expect @mill.untested(id) == @model.untested(id)
+  expect @mill.failures(id) == @model.failures(id) and @mill.is_held(id) == @model.is_held(id)
 }
 
 // Only a piece's own customer gets its list, which they read in small pages.

@@ -102,15 +102,22 @@ pub data ReportIndexes {
   piece: store.Index<Text>,
   piece_and_kind: store.Index<(Text, Text)>,
   upload: store.Index<UploadKey>,
+  failed_on_slab: store.Index<Text>,
+  failed_on_piece: store.Index<(Text, Text)>,  // by slab and piece
 }
 
 pub ReportIndexes is store.Indexes<(Text, Text), Report> {
-  fn add_keys(edit self, _key: (Text, Text), report: Report) {
+  fn add_keys(edit self, key: (Text, Text), report: Report) {
     @piece.add(report.sample.piece)
     @piece_and_kind.add((report.sample.piece, report.sample.kind))
 
     // This isn't unique, or the store wouldn't open with duplicates that an older release saved.
     @upload.add(report.upload_key())
+
+    if report.verdict == :fail {
+      @failed_on_slab.add(key.0)
+      @failed_on_piece.add((key.0, report.sample.piece))
+    }
   }
 }
 

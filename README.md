@@ -67,6 +67,8 @@ of their passwords, so has to be trusted with everything.
 | admin | `POST /accounts/:name/disable`, `…/enable` | | Shuts someone out, or lets them back in |
 | metallurgist | `PUT /kinds/:name` | `required` | Declares a kind of test. For a new one, go over the processes too |
 | metallurgist | `PUT /processes/:name` | `invalidates` | Declares a process, and the kinds that it invalidates |
+| metallurgist | `PUT /pieces/:id/releases/:file_id` | `reason` | Releases a failed file for a piece, and for every piece that comes from it |
+| metallurgist | `DELETE /pieces/:id/releases/:file_id` | | Takes back a release that was made on that very piece |
 | operator | `POST /slabs` | `id`, `length` | Adds a slab |
 | operator | `POST /pieces/:id/roll` | `process`, `into`, `length` | Stretches a piece |
 | operator | `POST /pieces/:id/rewind` | `process`, `into` | Swaps its ends |
@@ -82,7 +84,7 @@ of their passwords, so has to be trusted with everything.
 | staff | `GET /pieces`, `GET /pieces/:id` | | Shows where pieces came from and went |
 | staff | `GET /pieces/:id/untested` | `?kind` | Lists the lengths that lack a required test, or that kind |
 | staff | `GET /untested` | `?kind`, `?status=delivered` | The same for all pieces in stock, or delivered |
-| staff | `GET /pieces/:id/failures` | | Says whether it's `held`, and lists the failed files that apply |
+| staff | `GET /pieces/:id/failures` | | Says whether it's `held`, and lists the failed files that apply, each with its nearest `release` |
 | customer | `GET /me/pieces` | | Lists their pieces |
 | its customer, staff | `GET /pieces/:id/files` | | Lists the files that apply, and where on this piece |
 | its customer, staff | `GET /pieces/:id/files/:file_id` | | Downloads one |
@@ -94,10 +96,15 @@ Lists of pieces and files take `?limit` (50, up to 200). If a reply has `next`, 
 A page may be short, or for `GET /untested` empty, and still have a `next`. To retry a write safely,
 send an `Idempotency-Key` header. A refusal has an `error` code and a `message`.
 
-A piece is held while a failed file of any kind applies to it, even one of a spot. A later pass
-doesn't lift the hold, but withdrawing the file does, and so does a process that invalidates its
-kind. Delivering a held piece gets 409 `on_hold`, after every other refusal. It can still be
-processed or scrapped. One that becomes held after delivery stays delivered, with all of its files.
+A piece is held while a failed file of any kind applies to it, even one of a spot, and isn't released
+on it or on a piece that it came from. A later pass doesn't lift the hold, but withdrawing the file
+does, and so does a process that invalidates its kind. Delivering a held piece gets 409 `on_hold`,
+after every other refusal. It can still be processed or scrapped. One that becomes held after
+delivery stays delivered, with all of its files.
+
+A piece can be released whatever its status, with a reason of 1 to 1,000 bytes. That gets 404 if the
+file doesn't apply to it, and 409 `not_failed` if the file didn't fail. Putting a release again
+replaces it. Customers never see one.
 
 An upload belongs to the piece that had the id when it began, and never holds up an operator. It
 succeeds even if that piece is meanwhile processed, delivered, scrapped or put back in stock. If the

@@ -3,12 +3,13 @@ import error
 import ./evidence { History }
 import ./state { Report, Role, State }
 
-pub type Action = see_mill | declare | process | report
+pub type Action = see_mill | declare | release | process | report
 
 table may(role: Role, action: Action) -> Bool {
   :customer     | _         => false
   _             | :see_mill => true
   :metallurgist | :declare  => true
+  :metallurgist | :release  => true
   :operator     | :process  => true
   :lab          | :report   => true
   _             | _         => false
@@ -18,7 +19,7 @@ pub fn permit(state: State, user_id: Str, action: Action) {
   spec given = state.roles.row(user_id)
   claim succeeds == match action {
     :see_mill => given is some(:operator | :lab | :metallurgist)
-    :declare => given is some(:metallurgist)
+    :declare | :release => given is some(:metallurgist)
     :process => given is some(:operator)
     :report => given is some(:lab)
   }

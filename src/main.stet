@@ -15,6 +15,7 @@ import ./catalog
 import ./failures
 import ./pieces
 import ./privacy
+import ./releases
 import ./reports
 import ./state { admin_rank, database }
 import ./steps
@@ -35,6 +36,7 @@ fn add_routes(edit router: http.Router<Text>) {
   catalog.add_routes(edit router)
   failures.add_routes(edit router)
   pieces.add_routes(edit router)
+  releases.add_routes(edit router)
   reports.add_routes(edit router)
   steps.add_routes(edit router)
   untested.add_routes(edit router)

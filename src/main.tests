@@ -557,6 +557,7 @@ test "a verdict doesn't make an upload differ, so it's changed by withdrawing th
     expect refusal(Upload { verdict: "fail" }.send(mill.lab)) == "409 duplicate_file"
     expect mill.lab.get("/pieces/S/files").json_at("files") == "[{first.body}]"
     expect not mill.is_held("S")
+    expect refusal(mill.try_release("S", first.text_at("id"))) == "409 not_failed"
 
     expect mill.lab.delete("/pieces/S/files/{first.text_at("id")}").status() == 204
     expect Upload { verdict: "fail" }.send(mill.lab).text_at("verdict") == "fail"
@@ -625,6 +626,95 @@ test "a pass doesn't lift a hold, and a process does for as long as it's declare
     expect mill.is_held("T")
     files = ann.get("/pieces/T/files")
     expect files.text_at("files.0.verdict") == "fail" and files.text_at("files.1.verdict") == "pass"
+  })
+}
+
+test "a release covers one file, on a piece and all that comes from it" {
+  with_customers((mill, _, _) => {
+    first = mill.fail_test("S", "F", "0", "10")
+    mill.cut("S", [("A", "4"), ("B", "6")])
+    mill.release("A", first)
+    mill.cut("A", [("A1", "1"), ("A2", "3")])
+    expect not mill.is_held("A2") and mill.failures("A2") == ["{first} tensile 0..3, retested on A"]
+    mill.deliver("A2", "ann")
+    expect refusal(mill.try_deliver("B", "ann")) == "409 on_hold"
+
+    second = mill.fail_test("S", "G", "3", "5")
+    expect mill.failures("A2") == ["{first} tensile 0..3, retested on A", "{second} tensile 2..3"]
+    expect mill.is_held("A2") and not mill.is_held("A1")
+
+    expect mill.try_take_back("A2", first).status() == 404
+    expect mill.try_take_back("A", first).status() == 204
+    expect mill.is_held("A1")
+  })
+}
+
+test "a release ends with its piece or its file, and the nearest one is shown" {
+  with_customers((mill, _, _) => {
+    file = mill.fail_test("S", "F", "0", "10")
+    mill.cut("S", [("A", "4"), ("B", "6")])
+    mill.release("A", file)
+    mill.undo("S")
+    expect mill.is_held("S")
+    mill.cut("S", [("A", "4"), ("B", "6")])
+    expect mill.is_held("A") and mill.is_held("B")
+    expect mill.try_take_back("A", file).status() == 404
+
+    mill.release("S", file)
+    power_loss()
+    start([])
+    expect not mill.is_held("A") and not mill.is_held("B")
+    mill.release("A", file)
+    expect mill.failures("A") == ["{file} tensile 0..4, retested on A"]
+    expect mill.failures("B") == ["{file} tensile 0..6, retested on S"]
+
+    mill.withdraw("S", file)
+    expect mill.try_take_back("S", file).status() == 404
+    _ = mill.fail_test("S", "F", "0", "10")
+    expect mill.is_held("A") and mill.is_held("B")
+  })
+}
+
+test "a release outlasts a declaration that stops its file from applying" {
+  with_customers((mill, _, _) => {
+    file = mill.fail_test("S", "F", "0", "10")
+    mill.cut("S", [("A", "4"), ("B", "6")])
+    for id in ["A", "B"] { mill.release(id, file) }
+    expect mill.metallurgist.put("/processes/shear", `{"invalidates":["tensile"]}`).status() == 200
+    expect mill.try_release("B", file).status() == 404
+    expect mill.try_take_back("B", file).status() == 204
+
+    expect mill.metallurgist.put("/processes/shear", `{"invalidates":[]}`).status() == 200
+    expect not mill.is_held("A") and mill.is_held("B")
+  })
+}
+
+test "only a metallurgist releases a file that applies, and has to say why" {
+  with_customers((mill, ann, _) => {
+    file = mill.fail_test("S", "F", "0", "4")
+    mill.cut("S", [("A", "4"), ("B", "6")])
+    mill.deliver("B", "ann")
+    for id in ["B", "nothing"] { expect mill.try_release(id, file).status() == 404 }
+    for reason in ["", "é".repeat(500) + "."] {
+      expect mill.try_release("A", file, reason).status() == 400
+    }
+
+    for other in [mill.operator, mill.lab, mill.admin, ann] {
+      expect other.put("/pieces/A/releases/{file}", `{"reason":"mine"}`).status() == 403
+      expect other.delete("/pieces/A/releases/{file}").status() == 403
+    }
+
+    expect ann.get("/pieces/B/failures").status() == 403
+    expect mill.is_held("A")
+
+    for reason in ["é".repeat(500), "second choice"] { mill.release("A", file, reason) }
+    wait(1h)
+    colleague = Mill { ..mill, metallurgist: add_account(mill.admin, "Cy", "metallurgist") }
+    colleague.release("A", file, "retested")
+    expect mill.failures("A") == ["{file} tensile 0..4, retested on A"]
+    shown = mill.lab.get("/pieces/A/failures")
+    expect shown.text_at("failures.0.release.by") == "Cy"
+    expect shown.text_at("failures.0.release.at").starts_with("2027-03-01T10:0")
   })
 }
 
@@ -808,9 +898,11 @@ fn set_up_customer(name: Str) -> Customer {
   }
 
   (customer, spare) = (add_account(mill.admin, name, "customer"), log_in(name))
+  mill.add_slab("{name}-slab", "10")
+  failed = mill.fail_test("{name}-slab", "{name}-melt", "5", "7", kind: "chemistry")
+  mill.release("{name}-slab", failed, "{name} agreed")
   mill.add_slab("{name}-typo", "1")
   expect mill.operator.delete("/slabs/{name}-typo").status() == 204
-  mill.add_slab("{name}-slab", "10")
   mill.roll("{name}-slab", "{name}-strip", "100")
   mill.rewind("{name}-strip", "{name}-coil")
   mill.anneal("{name}-coil", "{name}-soft")
@@ -834,13 +926,15 @@ fn set_up_customer(name: Str) -> Customer {
       "GET /pieces/:id",
       "GET /pieces/:id/failures",
       "GET /pieces/:id/untested",
-      "POST DELETE /pieces/*",
+      "POST PUT DELETE /pieces/*",
     ],
     refused: [
       (mill.operator, "PUT /kinds/*"),
       (mill.lab, "PUT /processes/*"),
       (mill.lab, "POST /pieces/* except /pieces/:id/files"),
-      (mill.metallurgist, "POST DELETE /pieces/*"),
+      (mill.operator, "/pieces/:id/releases/*"),
+      (mill.lab, "/pieces/:id/releases/*"),
+      (mill.metallurgist, "POST DELETE /pieces/* except /pieces/:id/releases/*"),
       (mill.metallurgist, "/slabs/*"),
       (mill.metallurgist, "/accounts/*"),
     ],
@@ -925,6 +1019,17 @@ test "whatever happens during uploads, each is stored just when the model stores
   with_server(() => {
     var shift = Shift(seed)
     for _ in 0..150 { shift.act_during_uploads() }
+    shift.check_everything()
+  })
+}
+
+test "whatever fails its test or is released, the same pieces are held as in the model" (
+  seed: u64,
+) {
+  set_time_limit(5m)
+  with_server(() => {
+    var shift = Shift(seed)
+    for _ in 0..80 { shift.act_on_failures() }
     shift.check_everything()
   })
 }

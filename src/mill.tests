@@ -126,13 +126,31 @@ pub fn Mill.is_held(self, id: Str) -> Bool {
   json.parse(@lab.get("/pieces/{id}/failures").body).at("held").bool()
 }
 
-// Returns a line such as "FILE tensile 0..25/2" for each of a piece's failures, from small pages.
+pub fn Mill.try_release(self, id: Str, file: Str, reason: Str = "retested") -> Reply {
+  @metallurgist.put("/pieces/{id}/releases/{file}", json.object().put("reason", reason).finish())
+}
+
+pub fn Mill.release(self, id: Str, file: Str, reason: Str = "retested") {
+  expect @try_release(id, file, reason).status() == 204
+}
+
+pub fn Mill.try_take_back(self, id: Str, file: Str) -> Reply {
+  @metallurgist.delete("/pieces/{id}/releases/{file}")
+}
+
+// Returns a line such as "FILE tensile 0..25/2" or "FILE tensile 0..1, retested on S" for each of a
+// piece's failures, from small pages.
 pub fn Mill.failures(self, id: Str) -> List<Text> {
   pages = pages_of(@operator, "/pieces/{id}/failures?limit=2")
   lines = pages.flat_map(page => {
     expect page.json_at("held") == pages[0].json_at("held")
     spans = spans_in(page, "failures", "kind")
-    List.filled_by(spans.size, i => "{page.text_at("failures.{i}.file")} {spans[i]}")
+    List.filled_by(spans.size, i => {
+      line = "{page.text_at("failures.{i}.file")} {spans[i]}"
+      if not page.json_at("failures.{i}").contains(`"release":`) { return line }
+      release = "failures.{i}.release"
+      "{line}, {page.text_at("{release}.reason")} on {page.text_at("{release}.piece")}"
+    })
   })
 
   expect pages.size == max(lines.size.ceil_div(2), 1)

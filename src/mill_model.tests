@@ -37,6 +37,7 @@ pub data Model {
   unfinished: Map<Text, Unfinished> = Map(),   // by connection
   invalidates: Map<Text, List<Text>> = Map(),  // by process
   required: Set<Text> = Set(),
+  releases: Map<(Text, Text), Text> = Map(),  // reasons, by piece and file
 }
 
 pub fn Model.uploads(self) -> Int { @files.size + @withdrawn.size }
@@ -83,14 +84,20 @@ pub fn Model.failures(self, id: Str) -> List<Text> {
   var lines = List<Text>(), places = @files_of(id)
   for at, file in @applying(id) {
     if file.upload.verdict != "fail" { continue }
-    lines.push("{file.id} {file.upload.kind}{places[at].trim_prefix(file.upload.name)}")
+    release = @release_for(id, file.id).map(words => ", {words}") else ""
+    lines.push("{file.id} {file.upload.kind}{places[at].trim_prefix(file.upload.name)}{release}")
   }
 
   lines
 }
 
 pub fn Model.is_held(self, id: Str) -> Bool {
-  @applying(id).any(file => file.upload.verdict == "fail")
+  @applying(id).any(file => file.upload.verdict == "fail" and @release_for(id, file.id) is none)
+}
+
+fn Model.release_for(self, id: Str, file: Str) -> Text? {
+  if @releases.get((copy id, copy file)) is some(reason) { return "{reason} on {id}" }
+  @release_for(try @pieces[id].origin?.parent, file)
 }
 
 // The pieces' ids, in order.
@@ -112,6 +119,12 @@ pub fn Model.outcome(self, ending: Unfinished) -> Outcome {
 pub fn Model.store(edit self, id: Text, upload: ModelUpload) {
   mark = Mark { number: @uploads(), name: upload.name, kind: upload.kind }
   @files.push(ModelFile { id, upload, mark })
+}
+
+pub fn Model.withdraw(edit self, at: Int) {
+  file = @files.remove(at)
+  @releases.retain(((_, released), _) => released != file.id)
+  @withdrawn.push(file)
 }
 
 // Each of the rest makes a change if the mill allows it, and returns whether it did.
@@ -143,6 +156,7 @@ pub fn Model.remove(edit self, ids: [Text]) -> Bool {
   if ids.any(id => @pieces[id].fate is not :in_stock) { return false }
   if @files.any(file => ids.has(file.upload.piece)) { return false }
   @pieces.retain((id, _) => not ids.has(id))
+  @releases.retain(((id, _), _) => not ids.has(id))
   for _, edit begun in @unfinished {
     if ids.has(begun.upload.piece) { begun.has_lost_its_piece = true }
   }

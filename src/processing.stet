@@ -239,6 +239,7 @@ fn remove_unused(edit state: State, id: Str) {
     )
   }
 
+  for key in state.releases.all_with_key(it => it.piece, id).keys() { state.releases.remove(key) }
   state.pieces.remove(id)
 }
 

@@ -210,7 +210,9 @@ fn withdraw(caller: SignedIn<Text>, request: Request, id: Str, file_id: Str) -> 
   database.write(request, caller, (state, tx) => {
     access.permit(state, tx.user_id, :report)
     _ = access.report(state, tx.user_id, id, file_id)
-    state.reports.remove((state.piece(id).slab, file_id))
+    key = (state.piece(id).slab, copy file_id)
+    state.reports.remove(key)
+    _ = state.releases.remove_range(:under(key))
     http.empty(204)
   })
 }

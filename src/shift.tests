@@ -16,6 +16,7 @@ pub type Shift {
   rng: random.Rng,
   under_way: Map<Text, UnderWay> = Map(),  // by connection
   drawn: List<ModelUpload> = [],
+  released: List<(Text, Text)> = [],  // pieces and files
 }
 
 pub fn Shift.new(seed: u64) -> Shift {
@@ -59,7 +60,7 @@ fn expect_outcome(reply: Reply, is_allowed: Bool, status: Int) {
 
 pub fn Shift.act(edit self) {
   if @model.pieces.is_empty() { return @add_slab() }
-  match @rng.below(40) {
+  match @rng.below(44) {
     0 | 1 => @add_slab()
     2..=5 => @roll()
     6..=8 => @keep_length("rewind", :rewound)
@@ -69,10 +70,12 @@ pub fn Shift.act(edit self) {
     18 => @scrap()
     19..=22 => @undo(@some_piece(piece => piece.fate is not :in_stock))
     23 => @remove_slab(@some_piece(piece => piece.origin is none))
-    24..=33 => @upload()
+    24..=33 => @upload(@some_upload())
     34 | 35 => @withdraw()
     36 | 37 => @declare_process()
     38 => @declare_kind()
+    39..=41 => @release()
+    42 => @take_back_release()
     else => @restart()
   }
 
@@ -96,6 +99,29 @@ pub fn Shift.act_during_uploads(edit self) {
     43..=48 => @withdraw()
     else => @restart()
   }
+}
+
+// This has tests fail often, on a few slabs that are much worked.
+pub fn Shift.act_on_failures(edit self) {
+  if @model.pieces.is_empty() { return @add_slab() }
+  match @rng.below(50) {
+    0 => @add_slab()
+    1 | 2 => @roll()
+    3..=5 => @keep_length("rewind", :rewound)
+    6 | 7 => @keep_length("treat", :unmoved)
+    8..=14 => @cut()
+    15..=20 => @deliver()
+    21 => @scrap()
+    22..=26 => @undo(@some_piece(piece => piece.fate is not :in_stock))
+    27..=32 => @upload(ModelUpload { ..@some_upload(), verdict: "fail" })
+    33..=35 => @withdraw()
+    36..=43 => @release()
+    44 | 45 => @take_back_release()
+    46..=48 => @declare_process()
+    else => @restart()
+  }
+
+  @check_piece(@some_piece(_ => true))
 }
 
 fn Shift.take_away_an_uploads_piece(edit self) {
@@ -248,8 +274,7 @@ fn Shift.request_for(edit self, upload: ModelUpload) -> Upload {
   }
 }
 
-fn Shift.upload(edit self) {
-  upload = @some_upload()
+fn Shift.upload(edit self, upload: ModelUpload) {
   @end_upload(Unfinished { upload }, @request_for(upload).send(@mill.lab))
 }
 
@@ -287,7 +312,38 @@ fn Shift.withdraw(edit self) {
   applies = @model.applying(id).has(file)
   expect @mill.lab.delete("/pieces/{id}/files/{file.id}").status()
     == if applies { 204 } else { 404 }
-  if applies { @model.withdrawn.push(@model.files.remove(at)) }
+  if applies { @model.withdraw(at) }
+}
+
+// This is usually of a file that applies, but now and then of any that was ever stored.
+fn Shift.release(edit self) {
+  id = @some_piece(_ => true)
+  applying = @model.applying(id)
+  files = if @rng.below(8) == 0 { @model.files + @model.withdrawn } else { copy applying }
+  if files.is_empty() { return }
+  (file, reason) = (files[@rng.below(files.size)], "reason {@rng.below(100)}")
+  reply = @mill.try_release(id, file.id, reason)
+  if not applying.has(file) {
+    expect reply.status() == 404
+  } else if file.upload.verdict != "fail" {
+    expect refusal(reply) == "409 not_failed"
+  } else {
+    expect reply.status() == 204
+    @model.releases[(copy id, copy file.id)] = reason
+    @released.push((copy id, copy file.id))
+  }
+
+  @check_piece(id)
+  @check_customers(id)
+}
+
+// The release may have ended already, and now and then it's looked for on another piece.
+fn Shift.take_back_release(edit self) {
+  if @released.is_empty() { return }
+  (made_on, file) = copy @released[@rng.below(@released.size)]
+  id = if @rng.below(4) == 0 { @some_piece(_ => true) } else { made_on }
+  was_made = @model.releases.swap_remove((copy id, copy file)) is not none
+  expect @mill.try_take_back(id, file).status() == if was_made { 204 } else { 404 }
 }
 
 fn Shift.declare_process(edit self) {

@@ -121,6 +121,20 @@ pub ReportIndexes is store.Indexes<(Text, Text), Report> {
   }
 }
 
+pub type Reason = Text where 1 <= it.size <= 1_000
+
+// A metallurgist's decision that one failed file doesn't hold a piece, or any that comes from it.
+pub data Release { reason: Reason, made: Stamp }
+
+// The file's slab and id, and then the piece's id.
+pub type ReleaseKey = (Text, Text, Text)
+
+pub data ReleaseIndexes { piece: store.Index<Text> }
+
+pub ReleaseIndexes is store.Indexes<ReleaseKey, Release> {
+  fn add_keys(edit self, key: ReleaseKey, _release: Release) { @piece.add(key.2) }
+}
+
 pub type State {
   pub roles: store.Table<Text, Role> = store.Table(),  // by member id
   pub kinds: store.Table<Text, Kind> = store.Table(),
@@ -129,6 +143,7 @@ pub type State {
   pub last_serial: Int = 0,
   // A report's key is its slab and its id.
   pub reports: store.Table<(Text, Text), Report, store.InMemory, ReportIndexes> = store.Table(),
+  pub releases: store.Table<ReleaseKey, Release, store.InMemory, ReleaseIndexes> = store.Table(),
 }
 
 pub State is store.Tables
@@ -145,7 +160,7 @@ pub State is saved_state.Stored {
   // Routes give their own refusals. These rules are for the day that one of them has a bug, and
   // those with `keeps_rule` are also proved for every route.
   fn rules(before: State, after: State, edit tx: Tx) {
-    State { roles, kinds, processes, pieces, last_serial, reports } = after
+    State { roles, kinds, processes, pieces, last_serial, reports, releases } = after
     role = before.roles.get(tx.user_id)
 
     by_admin = roles.all_changes(before.roles, (_, _, _) => tx.role >= admin_rank)
@@ -215,6 +230,38 @@ pub State is saved_state.Stored {
     kept_on_its_piece =
       tx.keeps_rule("a report lies on the piece that it names", on_its_piece and piece_is_kept)
     proved require kept_on_its_piece
+
+    releases_by_metallurgist = releases.all_changes(
+      before.releases,
+      ((slab, file, piece), _, row) => {
+        role == :metallurgist
+          or (row is none and not (reports.has((slab, file)) and pieces.has(piece)))
+      },
+    )
+
+    kept_releases_by_metallurgist = tx.keeps_rule(
+      "only a metallurgist makes a release, or ends one whose file and piece remain",
+      releases_by_metallurgist,
+    )
+    proved require kept_releases_by_metallurgist
+
+    has_file_and_piece = releases.all_changes(before.releases, ((slab, file, piece), _, row) => {
+      row is none or (reports.get((slab, file))?.verdict == :fail and pieces.has(piece))
+    })
+
+    ends_with_file = reports.all_changes(before.reports, (key, _, report) => {
+      report is not none or releases.count_under(key) == 0
+    })
+
+    ends_with_piece = pieces.all_changes(before.pieces, (id, _, piece) => {
+      piece is not none or releases.count_by(it => it.piece, id) == 0
+    })
+
+    kept_file_and_piece = tx.keeps_rule(
+      "a release lasts no longer than its failed file and its piece",
+      has_file_and_piece and ends_with_file and ends_with_piece,
+    )
+    proved require kept_file_and_piece
 
     // These are about all the rows, so they're proved, and would be too slow to test as well.
     if not tx.skips_proof {

@@ -119,3 +119,48 @@ test "only the lab adds a report, which lies on its piece and is never edited" {
 
   expect broken_rule(before, "operator", state => state.pieces.clear()) == on_piece
 }
+
+// S and A are held by the file 1. The file 2 passed.
+fn with_failure() -> State {
+  var state = with_steel()
+  state.processes.put("anneal", MillProcess { invalidates: [] })
+  state.reports.put(("S", "1"), Report { ..report_on("S", 10), verdict: :fail })
+  state.reports.put(("S", "2"), Report { ..report_on("S", 5), verdict: :pass })
+  state
+}
+
+fn put_release(edit state: State, file: Str, piece: Str) {
+  made = Stamp { by: "metallurgist", at: Moment.epoch() }
+  state.releases.put(("S", file, piece), Release { reason: "retested", made })
+}
+
+test "only a metallurgist makes a release or takes it back" {
+  var before = with_failure()
+  put_release(edit before, "1", "A")
+  role = each(Role.all)
+  rule: Text? = if role == :metallurgist {
+    none
+  } else {
+    "only a metallurgist makes a release, or ends one whose file and piece remain"
+  }
+
+  expect broken_rule(before, role.name, state => put_release(edit state, "1", "S")) == rule
+  expect broken_rule(before, role.name, state => state.releases.clear()) == rule
+}
+
+test "a release needs its failed file and its piece" {
+  var before = with_failure()
+  put_release(edit before, "1", "A")
+  rule = "a release lasts no longer than its failed file and its piece"
+  for (file, piece) in [("2", "A"), ("3", "A"), ("1", "B")] {
+    expect broken_rule(before, "metallurgist", state => put_release(edit state, file, piece))
+      == rule
+  }
+
+  expect broken_rule(before, "lab", state => state.reports.remove(("S", "1"))) == rule
+  expect broken_rule(before, "operator", state => processing.undo(edit state, "S")) is none
+  expect broken_rule(before, "operator", state => {
+    processing.undo(edit state, "S")
+    put_release(edit state, "1", "A")
+  }) == rule
+}

@@ -1,0 +1,48 @@
+// The routes by which metallurgists release a piece from one failed file, and take that back.
+import error
+import json { Json }
+import server/http { Request, Response, SignedIn }
+import server/saved_state { Tx }
+import server/verbs { Verbs }
+import ./access
+import ./state { database, Reason, Release, Stamp, State }
+
+pub fn add_routes(edit router: http.Router<Text>) {
+  router.write("PUT /pieces/:id/releases/:file_id", release)
+  router.write("DELETE /pieces/:id/releases/:file_id", take_back)
+}
+
+data NewRelease is Json { reason: Reason }
+
+fn release(
+  caller: SignedIn<Text>,
+  request: Request,
+  id: Str,
+  file_id: Str,
+  new: NewRelease,
+) -> Response {
+  database.write(request, caller, (state, tx) => {
+    access.permit(state, tx.user_id, :release)
+    add_release(edit state, tx, id, file_id, new.reason)
+    http.empty(204)
+  })
+}
+
+fn add_release(edit state: State, tx: Tx, id: Str, file_id: Str, reason: Reason) {
+  if access.report(state, tx.user_id, id, file_id).verdict != :fail {
+    fail error.conflict("that file isn't of a failed test", code: "not_failed")
+  }
+
+  state.releases.put((state.piece(id).slab, file_id, id), Release { reason, made: Stamp(tx) })
+}
+
+// The file needn't apply any longer, since a declaration may have changed, and may change back.
+fn take_back(caller: SignedIn<Text>, request: Request, id: Str, file_id: Str) -> Response {
+  database.write(request, caller, (state, tx) => {
+    access.permit(state, tx.user_id, :release)
+    key = (error.found(state.pieces.get(id)).slab, copy file_id, copy id)
+    if not state.releases.has(key) { fail error.not_found() }
+    state.releases.remove(key)
+    http.empty(204)
+  })
+}

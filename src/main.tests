@@ -718,6 +718,49 @@ test "only a metallurgist releases a file that applies, and has to say why" {
   })
 }
 
+type NewHold = failed_upload | release_taken_back | declaration
+
+test "a delivery that races with a new hold is made before it, or not at all" {
+  cause = each(NewHold.all)
+  with_customers((mill, _, _) => {
+    _ = mill.fail_test("S", "F", "0", "10")
+    mill.anneal("S", "T")
+    released = mill.fail_test("T", "G", "0", "10")
+    mill.release("T", released)
+
+    outcome = simulate(only: [], () => tasks.map_index(2, i => {
+      if i == 0 { return "{mill.try_deliver("T", "ann").status()}" }
+      match cause {
+        :failed_upload => _ = mill.fail_test("T", "H", "5", "5")
+        :release_taken_back => expect mill.try_take_back("T", released).status() == 204
+        :declaration =>
+          expect mill.metallurgist.put("/processes/anneal", `{"invalidates":[]}`).status() == 200
+      }
+
+      // It's held by now, so if it's still in stock it has to stay there.
+      mill.lab.get("/pieces/T").text_at("status")
+    }))
+
+    expect outcome == ["204", "delivered"] or outcome == ["409", "in_stock"]
+    expect mill.is_held("T")
+  })
+}
+
+test "a release that races with an undo neither stops it nor passes to the next piece" {
+  with_customers((mill, _, _) => {
+    file = mill.fail_test("S", "F", "0", "10")
+    mill.rewind("S", "C")
+    statuses = simulate(only: [], () => tasks.map_index(2, i => {
+      if i == 0 { return mill.try_release("C", file).status() }
+      mill.operator.post("/pieces/S/undo", "").status()
+    }))
+
+    expect statuses == [204, 204] or statuses == [404, 204]
+    mill.rewind("S", "C")
+    expect mill.is_held("C")
+  })
+}
+
 fn upload_or_cut(mill: Mill, number: Int) -> Reply {
   keyed = Mill {
     ..mill,
@@ -819,7 +862,7 @@ test "nobody but an operator records what happens to steel" {
   })
 }
 
-// Things that happen beside acme's pieces, A and C, and that acme has no right to know of.
+// Things that happen to or beside acme's pieces, A and C, and that acme has no right to know of.
 type Secret =
   | file_on_other_piece
   | last_file_on_the_slab
@@ -829,8 +872,9 @@ type Secret =
   | withdrawal
   | delivery
   | cut_and_delivery
+  | release
 
-fn make_secret(mill: Mill, secret: Secret, bolts_file: Str) -> Reply {
+fn make_secret(mill: Mill, secret: Secret, bolts_file: Str, heat: Str) -> Reply {
   match secret {
     :file_on_other_piece | :last_file_on_the_slab =>
       mill.try_upload("B", "secret", "chemistry", "0", "3")
@@ -844,10 +888,14 @@ fn make_secret(mill: Mill, secret: Secret, bolts_file: Str) -> Reply {
       mill.deliver("A2", "bolt")
       mill.try_deliver("C2", "bolt")
     }
+    :release => {
+      mill.release("A", heat)
+      mill.try_release("S", heat)
+    }
   }
 }
 
-test "a customer's replies are the same whatever happens to other steel" {
+test "a customer's replies are the same whatever happens to other steel, or is released" {
   set_time_limit(5m)
   secret = each(Secret.all)
   two_worlds.run(with_server, worlds => {
@@ -862,11 +910,13 @@ test "a customer's replies are the same whatever happens to other steel" {
     }
 
     bolts_file = mill.upload("B", "pull", "tensile", "0", "3")
-    first = mill.upload("S", "heat", "chemistry", "0", "12")
+    verdict = if secret is :release { "fail" } else { "pass" }
+    heat = Upload { name: "heat", kind: "chemistry", to: "12", verdict }
+    first = heat.send(mill.lab).text_at("id")
     _ = worlds.secretly(
       owner: mill.lab,
       outsiders: [acme, anonymous()],
-      () => make_secret(mill, secret, bolts_file),
+      () => make_secret(mill, secret, bolts_file, first),
     )
 
     // This puts a secret file between two of A's. Without it, only the secret follows a full page.

@@ -1,6 +1,7 @@
 // One of each write that the mill's staff can make, for the tests of faults and retries.
 import server/scenarios { Reply }
 import ./mill { Mill, add_account, files_of, open_mill }
+import ./uploads { Upload }
 
 // `result` is the `summary` that the write leaves.
 pub table Write | status: Int | result: Str {
@@ -16,6 +17,8 @@ pub table Write | status: Int | result: Str {
   upload        | 201         | "C 10 in_stock 4..8 0..1, S 10 processed 2..6, T 1 in_stock"
   withdraw      | 204         | "C 10 in_stock, S 10 processed, T 1 in_stock"
   declare       | 200         | "C 10 in_stock, S 10 processed 2..6, T 1 in_stock"
+  release       | 204         | "C 10 in_stock 4..8 released, S 10 processed 2..6, T 1 in_stock"
+  end_release   | 204         | "C 10 in_stock 4..8 held, S 10 processed 2..6 held, T 1 in_stock"
 }
 
 pub const summary_at_first = "C 10 in_stock 4..8, S 10 processed 2..6, T 1 in_stock"
@@ -28,12 +31,20 @@ pub fn ReadyMill.new() -> ReadyMill {
   _ = add_account(mill.admin, "acme", "customer")
   mill.add_slab("S", "10")
   mill.add_slab("T", "1")
-  file = mill.upload("S", "pull", "tensile", "2", "6")
+  file = fail_and_release(mill)
   mill.rewind("S", "C")
   ReadyMill { mill, file }
 }
 
-// Gives each piece's id, length and status, and where its files are. It downloads those too.
+fn fail_and_release(mill: Mill) -> Text {
+  pull = Upload { name: "pull", from: "2", to: "6", contents: "results of pull", verdict: "fail" }
+  file = pull.send(mill.lab).text_at("id")
+  mill.release("S", file)
+  file
+}
+
+// Gives each piece's id, length and status, and where its files are. It downloads those too. It
+// also says if the piece is held, or has a release besides the one on S.
 pub fn ReadyMill.summary(self) -> Text {
   pieces = @mill.lab.get("/pieces")
   List
@@ -47,6 +58,9 @@ pub fn ReadyMill.summary(self) -> Text {
         line.add(" {listed.text_at("files.{at}.from")}..{listed.text_at("files.{at}.to")}")
       }
 
+      failures = @mill.lab.get("/pieces/{id}/failures")
+      if failures.json_at("held") == "true" { line.add(" held") }
+      if failures.contains("second choice") { line.add(" released") }
       line
     })
     .join(", ")
@@ -74,6 +88,8 @@ pub fn ReadyMill.send(self, write: Write) -> Reply {
     :upload => keyed.try_upload("C", "pull", "tensile", "0", "1")
     :withdraw => keyed.lab.delete("/pieces/S/files/{@file}")
     :declare => keyed.metallurgist.put("/processes/recoil", `{"invalidates":["tensile"]}`)
+    :release => keyed.try_release("C", @file, "second choice")
+    :end_release => keyed.try_take_back("S", @file)
   }
 }
 
@@ -87,8 +103,10 @@ pub fn ReadyMill.take_back(self, write: Write, reply: Reply) {
     :undo => @mill.rewind("S", "C")
     :remove_slab => @mill.add_slab("T", "1")
     :upload => expect @mill.lab.delete("/pieces/C/files/{reply.text_at("id")}").status() == 204
-    :withdraw => _ = @mill.upload("S", "pull", "tensile", "2", "6")
+    :withdraw => _ = fail_and_release(@mill)
     :declare =>
       expect @mill.metallurgist.put("/processes/recoil", `{"invalidates":[]}`).status() == 200
+    :release => expect @mill.try_take_back("C", @file).status() == 204
+    :end_release => @mill.release("S", @file)
   }
 }

@@ -85,6 +85,7 @@ of their passwords, so has to be trusted with everything.
 | staff | `GET /pieces/:id/untested` | `?kind` | Lists the lengths that lack a required test, or that kind |
 | staff | `GET /untested` | `?kind`, `?status=delivered` | The same for all pieces in stock, or delivered |
 | staff | `GET /pieces/:id/failures` | | Says whether it's `held`, and lists the failed files that apply, each with its nearest `release` |
+| staff | `GET /holds` | `?status=delivered` | Lists the held pieces in stock, or the delivered ones with their customers, to recall |
 | customer | `GET /me/pieces` | | Lists their pieces |
 | its customer, staff | `GET /pieces/:id/files` | | Lists the files that apply, and where on this piece |
 | its customer, staff | `GET /pieces/:id/files/:file_id` | | Downloads one |

@@ -13,6 +13,7 @@ import server/saved_state
 import ./accounts
 import ./catalog
 import ./failures
+import ./hold_list
 import ./pieces
 import ./privacy
 import ./releases
@@ -35,6 +36,7 @@ fn add_routes(edit router: http.Router<Text>) {
   accounts.add_routes(edit router)
   catalog.add_routes(edit router)
   failures.add_routes(edit router)
+  hold_list.add_routes(edit router)
   pieces.add_routes(edit router)
   releases.add_routes(edit router)
   reports.add_routes(edit router)

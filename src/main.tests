@@ -7,7 +7,7 @@ import server/request_search
 import server/scenarios { Reply, TestClient, anonymous, power_loss, start, wait }
 import server/two_worlds
 import ./mill {
-  Mill, add_account, admin_settings, files_of, log_in, open_mill, refusal, try_password,
+  Mill, add_account, admin_settings, files_of, log_in, open_mill, pages_of, refusal, try_password,
 }
 import ./model { Mark, Strip }
 import ./shift { Shift }
@@ -587,6 +587,7 @@ test "a failed length is held until it's cut out" {
     expect refusal(mill.try_deliver("C", "nobody")) == "422 unknown_customer"
 
     mill.cut("C", [("A", "70"), ("B", "10"), ("D", "20")])
+    expect mill.lab.get("/holds").body == `{"pieces":[{"id":"B"}]}`
     expect mill.failures("B") == ["{file} tensile 0..10"]
     for id in ["A", "D"] {
       expect mill.lab.get("/pieces/{id}/failures").body == `{"held":false,"failures":[]}`
@@ -594,6 +595,7 @@ test "a failed length is held until it's cut out" {
     }
 
     expect mill.operator.post("/pieces/B/scrap", "").status() == 204
+    expect mill.held_stock().is_empty() and mill.recalls().is_empty()
     expect refusal(mill.try_deliver("B", "ann")) == "409 not_in_stock"
     expect mill.lab.get("/pieces/nothing/failures").status() == 404
   })
@@ -606,10 +608,10 @@ test "a failed spot on a cut holds both pieces, until it's withdrawn" {
     expect mill.is_held("A") and mill.failures("A") == ["{picture} micro 4..4"]
     expect mill.is_held("B") and mill.failures("B") == ["{picture} micro 0..0"]
     mill.anneal("A", "A2")
-    expect mill.is_held("A2")
+    expect mill.held_stock() == ["A2", "B"]
 
     mill.withdraw("S", picture)
-    expect not mill.is_held("A2") and not mill.is_held("B")
+    expect mill.held_stock().is_empty() and not mill.is_held("A2")
   })
 }
 
@@ -623,7 +625,7 @@ test "a pass doesn't lift a hold, and a process does for as long as it's declare
     mill.deliver("T", "ann")
 
     expect mill.metallurgist.put("/processes/anneal", `{"invalidates":[]}`).status() == 200
-    expect mill.is_held("T")
+    expect mill.is_held("T") and mill.recalls() == ["T ann"]
     files = ann.get("/pieces/T/files")
     expect files.text_at("files.0.verdict") == "fail" and files.text_at("files.1.verdict") == "pass"
   })
@@ -641,11 +643,11 @@ test "a release covers one file, on a piece and all that comes from it" {
 
     second = mill.fail_test("S", "G", "3", "5")
     expect mill.failures("A2") == ["{first} tensile 0..3, retested on A", "{second} tensile 2..3"]
-    expect mill.is_held("A2") and not mill.is_held("A1")
+    expect mill.recalls() == ["A2 ann"] and mill.held_stock() == ["B"]
 
     expect mill.try_take_back("A2", first).status() == 404
     expect mill.try_take_back("A", first).status() == 204
-    expect mill.is_held("A1")
+    expect mill.held_stock() == ["A1", "B"]
   })
 }
 
@@ -704,7 +706,10 @@ test "only a metallurgist releases a file that applies, and has to say why" {
       expect other.delete("/pieces/A/releases/{file}").status() == 403
     }
 
-    expect ann.get("/pieces/B/failures").status() == 403
+    for path in ["/holds", "/pieces/B/failures"] {
+      expect ann.get(path).status() == 403 and mill.admin.get(path).status() == 403
+    }
+
     expect mill.is_held("A")
 
     for reason in ["é".repeat(500), "second choice"] { mill.release("A", file, reason) }
@@ -715,6 +720,36 @@ test "only a metallurgist releases a file that applies, and has to say why" {
     shown = mill.lab.get("/pieces/A/failures")
     expect shown.text_at("failures.0.release.by") == "Cy"
     expect shown.text_at("failures.0.release.at").starts_with("2027-03-01T10:0")
+  })
+}
+
+test "a failure that comes in after delivery puts its pieces on the recall list" {
+  with_customers((mill, _, bob) => {
+    mill.cut("S", [("A", "2"), ("B", "3"), ("D", "5")])
+    keyed = Mill { ..mill, operator: mill.operator.with_header("idempotency-key", "k1") }
+    keyed.deliver("A", "ann")
+    mill.deliver("B", "bob")
+    mill.deliver("D", "ann")
+    file = mill.fail_test("S", "F", "1", "4")
+    [first, second] = pages_of(mill.operator, "/holds?status=delivered&limit=1") else {
+      panic("there should be two pages")
+    }
+
+    expect first.json_at("pieces") == `[{"id":"A","customer":"ann"}]`
+    expect second.body == `{"pieces":[{"id":"B","customer":"bob"}]}`
+    expect mill.operator.get("/holds?status=scrapped").status() == 400
+    keyed.deliver("A", "ann")
+
+    paths: List<Text> = ["/me/pieces", "/pieces/B/files", "/pieces/B/files/{file}"]
+    replies = paths.map(path => bob.get(path).body)
+    expect files_of(bob, "B") == ["F 0..2"] and replies[1].contains(`"verdict":"fail"`)
+    expect replies[2] == "410 MPa"
+    mill.release("B", file)
+    expect mill.recalls() == ["A ann"]
+    expect paths.map(path => bob.get(path).body) == replies
+
+    mill.undo("A")
+    expect refusal(mill.try_deliver("A", "ann")) == "409 on_hold"
   })
 }
 
@@ -968,6 +1003,7 @@ fn set_up_customer(name: Str) -> Customer {
     staff_only: [
       "/accounts/*",
       "/catalog",
+      "/holds",
       "/kinds/*",
       "/processes/*",
       "/slabs/*",

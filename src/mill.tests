@@ -126,6 +126,22 @@ pub fn Mill.is_held(self, id: Str) -> Bool {
   json.parse(@lab.get("/pieces/{id}/failures").body).at("held").bool()
 }
 
+pub fn Mill.held_stock(self) -> List<Text> { @held_pieces("limit=2") }
+
+// Returns a line such as "A ann" for each piece to recall.
+pub fn Mill.recalls(self) -> List<Text> { @held_pieces("limit=2&status=delivered") }
+
+fn Mill.held_pieces(self, query: Str) -> List<Text> {
+  pages = pages_of(@metallurgist, "/holds?{query}")
+  lines = pages.flat_map(page => List.filled_by(page.int_at("pieces.size"), i => {
+    customer = json.parse(page.json_at("pieces.{i}")).at("customer").opt_text()
+    page.text_at("pieces.{i}.id") + (customer.map(name => " {name}") else "")
+  }))
+
+  expect pages.size == max(lines.size.ceil_div(2), 1)
+  lines
+}
+
 pub fn Mill.try_release(self, id: Str, file: Str, reason: Str = "retested") -> Reply {
   @metallurgist.put("/pieces/{id}/releases/{file}", json.object().put("reason", reason).finish())
 }

@@ -121,7 +121,8 @@ pub fn Shift.act_on_failures(edit self) {
     else => @restart()
   }
 
-  @check_piece(@some_piece(_ => true))
+  if not @model.pieces.is_empty() { @check_piece(@some_piece(_ => true)) }
+  @check_holds()
 }
 
 fn Shift.take_away_an_uploads_piece(edit self) {
@@ -399,11 +400,20 @@ pub fn Shift.check_everything(self) {
   expect pages.flat_map(page => ids_in(page)) == @model.ids_where(_ => true)
   @check_worklist("in_stock", @model.ids_where(piece => piece.fate is :in_stock))
   @check_worklist("delivered", @model.ids_where(piece => piece.fate is :delivered(_)))
+  @check_holds()
   for name, customer in @customers {
     own = @model.ids_where(piece => piece.fate == :delivered(name))
     expect pages_of(customer, "/me/pieces?limit=1").flat_map(page => ids_in(page)) == own
     for id in own { @check_downloads(customer, id) }
   }
+}
+
+fn Shift.check_holds(self) {
+  held = @model.ids_where(_ => true).filter(id => @model.is_held(id))
+  expect @mill.held_stock() == held.filter(id => @model.pieces[id].fate is :in_stock)
+  expect @mill.recalls() == held.filter_map(id => {
+    if @model.pieces[id].fate is :delivered(name) { "{id} {name}" } else { none }
+  })
 }
 
 fn ids_in(page: Reply) -> List<Text> {

@@ -29,6 +29,10 @@ pub fn Span.is_spot(self) -> Bool {
   not @from.is_below(@to)
 }
 
+pub fn Span.contains(self, inner: Span) -> Bool {
+  not inner.from.is_below(@from) and not @to.is_below(inner.to)
+}
+
 // A length has to share some length with `bounds`, but a spot may be right on their edge.
 pub spec fn Span.meets(self, bounds: Span) -> Bool {
   (from, to) = (@from.value(), @to.value())

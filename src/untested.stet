@@ -8,7 +8,7 @@ import ./catalog
 import ./coverage { Coverage }
 import ./evidence { is_covered }
 import ./fraction { Fraction }
-import ./paging { Paging }
+import ./paging { OfStatus, Paging, Whereabouts }
 import ./placement { Placement }
 import ./ratio { Ratio }
 import ./span { Span }
@@ -114,8 +114,6 @@ fn OfKind.kinds(self, state: State) -> List<Text> {
   [kind]
 }
 
-type Whereabouts = in_stock | delivered
-data OfStatus is http.Query { status: Whereabouts = :in_stock }
 data Worklist is Json { pieces: List<PieceGaps>, next: Text? }
 
 fn list(

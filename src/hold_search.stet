@@ -63,6 +63,8 @@ fn follow(
 // Adds a lead for each of these pieces that a failure may be on. They lie side by side, from head
 // to tail, so halving them finds the few that a short failure is on without reading the rest.
 fn share_out(state: State, pieces: [Name], failures: [Frozen<Failure>], edit leads: List<Lead>) {
+  claim terminates
+
   if failures.is_empty() { return }
   if pieces is [piece] { return leads.push(Lead { piece, failures: copy failures }) }
 

@@ -7,6 +7,10 @@ import server/verbs { Verbs }
 import ./access
 import ./state { database, Reason, Release, Stamp, State }
 
+// For a route whose change may end many releases. 100,000 take nearly the second that a change
+// usually gets, and they mustn't stop an undo or a withdrawal.
+pub const ends_releases = http.Options { cpu: 30s }
+
 pub fn add_routes(edit router: http.Router<Text>) {
   router.write("PUT /pieces/:id/releases/:file_id", release)
   router.write("DELETE /pieces/:id/releases/:file_id", take_back)

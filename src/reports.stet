@@ -13,6 +13,7 @@ import ./listing { FileList, FileView }
 import ./paging { Paging }
 import ./placement { Placement }
 import ./processing
+import ./releases { ends_releases }
 import ./span { Span }
 import ./state { database, Label, Name, Piece, Report, Sample, Stamp, State, Verdict }
 
@@ -22,7 +23,7 @@ pub const max_files_per_slab = 100_000
 pub fn add_routes(edit router: http.Router<Text>) {
   router.read("GET /pieces/:id/files", list)
   router.stream("GET /pieces/:id/files/:file_id", download)
-  router.write("DELETE /pieces/:id/files/:file_id", withdraw)
+  router.with(ends_releases, group => group.write("DELETE /pieces/:id/files/:file_id", withdraw))
   router.with(http.Options { max_body: max_file_bytes, stream_body: true }, group => {
     group.write_stream("POST /pieces/:id/files", upload)
   })

@@ -5,6 +5,7 @@ import server/verbs { Verbs }
 import ./access
 import ./placement { Length }
 import ./processing { Work }
+import ./releases { ends_releases }
 import ./state { database, Name }
 
 pub fn add_routes(edit router: http.Router<Text>) {
@@ -15,7 +16,7 @@ pub fn add_routes(edit router: http.Router<Text>) {
   router.write("POST /pieces/:id/cut", cut)
   router.write("POST /pieces/:id/deliver", deliver)
   router.write("POST /pieces/:id/scrap", scrap)
-  router.write("POST /pieces/:id/undo", undo)
+  router.with(ends_releases, group => group.write("POST /pieces/:id/undo", undo))
   router.write("DELETE /slabs/:id", remove_slab)
 }
 

@@ -37,8 +37,10 @@ def log_in(name):
     return call(None, "POST", "/login", name=name, password=PASSWORD)["token"]
 
 
-def upload(lab, piece, start_at, end_at, contents):
+def upload(lab, piece, start_at, end_at, contents, verdict=None):
     path = f"/pieces/{piece}/files?name=pull.pdf&kind=tensile&from={start_at}&to={end_at}"
+    if verdict:
+        path += f"&verdict={verdict}"
     return json.loads(send(lab, "POST", path, contents, "application/pdf"))
 
 
@@ -100,12 +102,32 @@ def check_worklist_of_a_much_tested_coil(operator, lab):
     assert page < 10 * coil, f"the coil took {coil:.3f} s, and its sheets {page:.3f} s"
 
 
+def hold_and_release_a_thousand_sheets(operator, lab, metallurgist):
+    """The longest ids and reasons fill each page, and the releases don't stop an undo."""
+    call(operator, "POST", "/slabs", id="brittle", length=1000)
+    ids = [f"brittle-{number:056}" for number in range(1000)]
+    call(operator, "POST", "/pieces/brittle/cut", process="cold", into=[{"id": id, "length": 1} for id in ids])
+    files = [upload(lab, "brittle", 0, 1000, b"%d MPa" % number, "fail")["id"] for number in range(200)]
+    pages = [call(lab, "GET", "/holds?limit=200")]
+    while "next" in pages[-1]:
+        pages.append(call(lab, "GET", f"/holds?limit=200&cursor={pages[-1]['next']}"))
+    assert len(pages) == 5 and [piece["id"] for page in pages for piece in page["pieces"]] == ids
+
+    for file in files:
+        call(metallurgist, "PUT", f"/pieces/{ids[0]}/releases/{file}", reason="\x01" * 1000)
+    page = call(lab, "GET", f"/pieces/{ids[0]}/failures?limit=200")
+    assert not page["held"] and [failure["file"] for failure in page["failures"]] == files
+    assert call(lab, "GET", "/holds?limit=1")["pieces"] == [{"id": ids[1]}]
+    call(operator, "POST", "/pieces/brittle/undo")
+
+
 def main():
     server = start()
     try:
         operator, lab, customer = open_mill()
         check_longest_fractions(operator, lab)
         check_worklist_of_a_much_tested_coil(operator, lab)
+        hold_and_release_a_thousand_sheets(operator, lab, log_in("metallurgist"))
         picture = os.urandom(64 << 20)
         sheet = deliver_one_of_a_thousand_sheets(operator, lab, picture)
 
@@ -117,6 +139,7 @@ def main():
         assert file["sha256"] == hashlib.sha256(picture).hexdigest()
         assert send(customer, "GET", f"/pieces/{sheet}/files/{file['id']}") == picture
         assert call(lab, "GET", "/pieces/finer/untested")["untested"] == []
+        assert call(lab, "GET", "/holds")["pieces"] == [{"id": "brittle"}]
 
         server.terminate()
         assert server.wait(30) == 0

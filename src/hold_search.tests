@@ -1,0 +1,120 @@
+// These tests start from mills that the routes would take too long to fill.
+import random
+import tasks
+import server/attachments
+import server/saved_state
+import ./fraction { Fraction }
+import ./holds
+import ./processing { Work }
+import ./state { MillProcess, Release, Report, Sample, Stamp }
+
+const stamp = Stamp { by: "someone", at: Moment.epoch() }
+
+// The slab S has been wound, so the positions on W run the other way.
+fn wound(length: Int) -> State {
+  var state = State {}
+  state.processes.put("cold", MillProcess { invalidates: [] })
+  state.processes.put("anneal", MillProcess { invalidates: ["tensile"] })
+  processing.add_slab(edit state, saved_state.fake_tx("operator", stamp.at), "S", Fraction(length))
+  record(edit state, "S", "cold", :rewind, ["W"])
+  state
+}
+
+fn record(edit state: State, id: Str, process: Name, work: Work, into: [Name]) {
+  tx = saved_state.fake_tx("operator", stamp.at)
+  processing.record_step(edit state, tx, id, process, work, into)
+}
+
+fn cut(edit state: State, id: Str, count: Int, length: Int) -> List<Name> {
+  ids = List.filled_by<Name>(count, number => "{id}-{number}")
+  record(edit state, id, "cold", :cut(List.filled(count, Fraction(length))), ids)
+  ids
+}
+
+// Returns the file's id.
+fn add_failure(edit state: State, piece: Str, kind: Name, one_end: Int, other_end: Int) -> Text {
+  sample = Sample { piece, kind, on_slab: Span.between(Fraction(one_end), Fraction(other_end)) }
+  (id, file) = ("{state.reports.size()}", attachments.fake_file())
+  report = Report {
+    sample,
+    name: "scan",
+    media_type: "text/plain",
+    file,
+    uploaded: stamp,
+    verdict: :fail,
+  }
+
+  state.reports.insert(("S", id), report)
+  id
+}
+
+fn release(edit state: State, file: Str, piece: Str) {
+  state.releases.put(("S", file, piece), Release { reason: "retested", made: stamp })
+}
+
+// A test counts CPU time in steps, so this doesn't depend on the machine.
+fn held_within(limit: Duration, state: State, status: Str) -> List<Text> {
+  tasks.isolated(limits: tasks.Limits { cpu: :total(limit) }, () => {
+    held_pieces(state, status).keys().sorted()
+  })
+}
+
+test "the search finds just the pieces that can't be delivered, on wide cuts" (seed: u64) {
+  set_time_limit(2m)
+  var rng = random.new(seed), state = wound(120)
+  for coil in cut(edit state, "W", 3, 40) {
+    for sheet in cut(edit state, coil, 20, 2) {
+      if rng.below(3) > 0 { continue }
+      record(edit state, sheet, ["cold", "anneal"][rng.below(2)], :rewind, ["{sheet}-wound"])
+    }
+  }
+
+  ids = state.pieces.all().keys()
+  for _ in 0..rng.below(12) {
+    (from, length) = (rng.below(121), [0, 2, rng.below(60), 120][rng.below(4)])
+    (piece, kind) = (["S", "W"][rng.below(2)], ["tensile", "micro"][rng.below(2)])
+    file = add_failure(edit state, piece, kind, max(from - length, 0), min(from + length, 120))
+    for _ in 0..[0, 1, 40][rng.below(3)] {
+      release(edit state, file, ids[1 + rng.below(ids.size - 1)])
+    }
+  }
+
+  stock = ids.filter(id => state.piece(id).status is :in_stock)
+  expect held_pieces(state, "in_stock").keys().sorted()
+    == stock.filter(id => holds.is_on_hold(state, id))
+}
+
+test "a hundred held pieces are found without reading the 100,000 that were delivered" {
+  set_time_limit(5m)
+  var state = wound(100_000), held = List<Text>()
+  for number, coil in cut(edit state, "W", 100, 1_000) {
+    sheets = cut(edit state, coil, 1_000, 1)
+    for id in sheets {
+      _ = state.pieces.update(id, piece => piece.status = :delivered("ann"))
+    }
+
+    end = 100_000 - 1_000 * number - 7 * number
+    _ = add_failure(edit state, "S", "tensile", end - 1, end)
+    held.push(sheets[7 * number])
+  }
+
+  whole = add_failure(edit state, "S", "tensile", 0, 100_000)
+  release(edit state, whole, "W")
+  expect held_within(10ms, state, "delivered") == held.sorted()
+}
+
+test "the search's work grows with the files and the pieces, and not with their product" {
+  set_time_limit(2m)
+  length = each(0, 1, 1_000, 2_000)
+  var rng = random.new(1), state = wound(2_000)
+  for sheet in cut(edit state, "W", 1_000, 2) {
+    record(edit state, sheet, "anneal", :treat, ["{sheet}-soft"])
+  }
+
+  for _ in 0..2_000 {
+    from = rng.below(2_001 - length)
+    _ = add_failure(edit state, "S", "tensile", from, from + length)
+  }
+
+  expect held_within(100ms, state, "in_stock").is_empty()
+}

@@ -128,6 +128,7 @@ fn tested_steel(state: State, piece_id: Str, kind: Str) -> Union {
       }
     }
 
+    prove identical(state.reports.row(row.key()), some(row.value()))
     spans.push(row.value().sample.on_slab)
   }
 

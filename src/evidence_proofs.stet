@@ -24,6 +24,14 @@ proof fn histories_agree(state: State, id: Text, one: History, other: History, s
   }
 }
 
+pub proof fn has_one_line_of_pieces(state: State, id: Text, one: History, other: History) {
+  require one.is_of(state, id), other.is_of(state, id)
+  claim one.stages.size == other.stages.size
+  claim every i in 0..one.stages.size { one.stages[i].piece == other.stages[i].piece }
+
+  stages_agree(state, id, one, other, min(one.stages.size, other.stages.size))
+}
+
 proof fn stages_agree(state: State, id: Text, one: History, other: History, count: Int) {
   require one.is_of(state, id), other.is_of(state, id)
   require count <= one.stages.size, count <= other.stages.size

@@ -62,6 +62,7 @@ fn follow(
 
 // Adds a lead for each of these pieces that a failure may be on. They lie side by side, from head
 // to tail, so halving them finds the few that a short failure is on without reading the rest.
+// allow(deep-input): each call halves the pieces.
 fn share_out(state: State, pieces: [Name], failures: [Frozen<Failure>], edit leads: List<Lead>) {
   claim terminates
 

@@ -2,9 +2,10 @@
 // by where a page ends. Nothing calls this code.
 import error
 import ./access
+import ./evidence
 import ./listing { is_same_piece }
 import ./paging { Paging }
-import ./state { State }
+import ./state { Sample, State }
 
 // This doesn't use access.stet, or a mistake there would change the rule along with the code.
 spec fn owns(state: State, customer: Text, piece_id: Text) -> Bool {
@@ -20,6 +21,17 @@ spec fn look_alike(one: State, other: State, customer: Text) -> Bool {
       owns(one, customer, id) == owns(other, customer, id)
         and if owns(one, customer, id) { is_same_piece(one, other, id) }
     }
+}
+
+// So what's proved below of other steel also goes for any releases, even on the customer's own.
+pub proof fn releases_make_no_difference(one: State, other: State, customer: Text) {
+  require identical(other, State { ..one, releases: other.releases })
+  require one.roles.row(customer) is some(:customer)
+  claim look_alike(one, other, customer)
+
+  prove every id: Text, sample: Sample {
+    evidence.applies(one, sample, id) == evidence.applies(other, sample, id)
+  }
 }
 
 type Outcome<T> = replied(T) | refused(error.Error)

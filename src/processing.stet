@@ -5,7 +5,7 @@ import server/saved_state { Tx }
 import ./holds
 import ./placement { copies, CutError, Length, Placement }
 import ./ratio { Ratio }
-import ./state { Name, Piece, Stamp, State, Step }
+import ./state { Name, Piece, ReleaseKey, Stamp, State, Step }
 import ./stocktake { adds_up, are_removed, copies_of, lists }
 
 pub fn add_slab(edit state: State, tx: Tx, id: Name, length: Length) {
@@ -160,6 +160,7 @@ pub fn too_precise() -> error.Error {
 
 pub fn deliver(edit state: State, tx: Tx, id: Str, customer_name: Str) {
   claim if succeeds and adds_up((old state).pieces) { adds_up(state.pieces) }
+  claim if succeeds { not holds.is_held(old state, id) }
 
   piece = in_stock(state, id)
   customer = tx.members.by_name(customer_name) else fail unknown_customer()
@@ -203,11 +204,28 @@ pub fn undo(edit state: State, id: Str) {
   }
 }
 
+// Says that no report was uploaded against these pieces, and no release is on one.
+spec fn leave_nothing_behind(state: State, ids: [Name]) -> Bool {
+  (every key: (Text, Text) {
+    if state.reports.row(key) is some(report) { not lists(ids, report.sample.piece) }
+  })
+    and every key: ReleaseKey {
+      if lists(ids, key.2) { state.releases.row(key) is none }
+    }
+}
+
 fn remove_parts(edit state: State, ids: [Name]) {
   claim if succeeds { are_removed((old state).pieces, state.pieces, ids) }
+  claim if succeeds { leave_nothing_behind(state, ids) }
+  claim if succeeds {
+    every id: Text {
+      if lists(ids, id) { state.releases.count_by(it => it.piece, id) == 0 }
+    }
+  }
 
   for done, id in ids {
     invariant are_removed((old state).pieces, state.pieces, ids[..done])
+    invariant leave_nothing_behind(state, ids[..done])
 
     spec before = state.pieces
     remove_unused(edit state, id)
@@ -239,8 +257,28 @@ fn remove_unused(edit state: State, id: Str) {
     )
   }
 
-  for key in state.releases.all_with_key(it => it.piece, id).keys() { state.releases.remove(key) }
+  end_releases(edit state, id)
   state.pieces.remove(id)
+}
+
+fn end_releases(edit state: State, piece_id: Str) {
+  claim identical(state, State { ..old state, releases: state.releases })
+  claim state.releases.has_same_origin((old state).releases)
+  claim every key: ReleaseKey {
+    state.releases.row(key) == if key.2 == piece_id { none } else { (old state).releases.row(key) }
+  }
+
+  claim state.releases.count_by(it => it.piece, piece_id) == 0
+
+  keys = state.releases.all_with_key(it => it.piece, piece_id).keys()
+  for done, ended in keys {
+    invariant every key: ReleaseKey {
+      state.releases.row(key)
+        == if keys[..done].has(key) { none } else { (old state).releases.row(key) }
+    }
+
+    state.releases.remove(ended)
+  }
 }
 
 fn in_stock(state: State, id: Str) -> Piece {

@@ -5,6 +5,7 @@ import server/http { Request, Response, SignedIn }
 import server/saved_state { Tx }
 import server/verbs { Verbs }
 import ./access
+import ./evidence
 import ./state { database, Reason, Release, Stamp, State }
 
 // For a route whose change may end many releases. 100,000 take nearly the second that a change
@@ -33,6 +34,18 @@ fn release(
 }
 
 fn add_release(edit state: State, tx: Tx, id: Str, file_id: Str, reason: Reason) {
+  claim succeeds
+    == (access.is_staff_or_owner(old state, tx.user_id, id)
+      and evidence.file_of(old state, id, file_id)?.verdict == :fail)
+
+  // It's saved for that file and that piece, and nothing else changes.
+  claim identical(state, State { ..old state, releases: state.releases })
+  claim if succeeds {
+    state.pieces.row(id)?.slab is some(slab)
+      and state.releases.differs_only_at((old state).releases, (slab, file_id, id))
+      and state.releases.row((slab, file_id, id))?.reason == reason
+  }
+
   if access.report(state, tx.user_id, id, file_id).verdict != :fail {
     fail error.conflict("that file isn't of a failed test", code: "not_failed")
   }

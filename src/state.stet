@@ -3,6 +3,7 @@ import json { Json }
 import server/attachments
 import server/saved_state { Tx }
 import server/store
+import ./holds
 import ./placement { Placement }
 import ./span { Span }
 import ./stocktake
@@ -268,6 +269,7 @@ pub State is saved_state.Stored {
       proved require if stocktake.adds_up(before.pieces) { stocktake.adds_up(pieces) }
       proved require if before.files_by_slab() { after.files_by_slab() }
       proved require after.has_no_new_duplicate(before)
+      proved require after.delivers_nothing_held(before)
     }
   }
 }
@@ -289,6 +291,16 @@ spec fn State.has_no_new_duplicate(self, before: State) -> Bool {
         and @reports.row(other) is some(stored)
         and added.is_same_upload(stored) {
       other == key
+    }
+  }
+}
+
+// Says that each piece that has gone to a customer came from stock, and wasn't held.
+spec fn State.delivers_nothing_held(self, before: State) -> Bool {
+  every id: Text {
+    if @pieces.row(id)?.status is some(:delivered(customer))
+        and before.pieces.row(id)?.status != :delivered(customer) {
+      before.pieces.row(id)?.status == :in_stock and not holds.is_held(before, id)
     }
   }
 }

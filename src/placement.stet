@@ -225,6 +225,29 @@ pub spec fn Placement.is_shared_among(self, parts: [Placement]) -> Bool {
   }
 }
 
+pub spec fn Placement.lies_within(self, steel: Span) -> Bool {
+  (low, high) = @ends()
+  not low.is_below(steel.from.value()) and not steel.to.value().is_below(high)
+}
+
+pub spec fn Placement.contains(self, part: Placement) -> Bool {
+  @reaches(part.head.value()) and @reaches(part.tail.value())
+}
+
+// Says that both pieces run the same way, and that `later` begins at this one's tail or beyond it.
+pub spec fn Placement.precedes(self, later: Placement) -> Bool {
+  (tail, head) = (@tail.value(), later.head.value())
+  @runs_back() == later.runs_back()
+    and not if @runs_back() { tail.is_below(head) } else { head.is_below(tail) }
+}
+
+// Says that the parts are inside this piece, and in order from head to tail.
+pub spec fn Placement.is_laid_out_as(self, parts: [Placement]) -> Bool {
+  every j in 0..parts.size {
+    @contains(parts[j]) and every i in 0..j { parts[i].precedes(parts[j]) }
+  }
+}
+
 // Says that the lengths add up to this piece's, and that the parts are those lengths of it in turn.
 pub spec fn Placement.is_cut_into(self, parts: [Placement], lengths: [Length]) -> Bool {
   after_removing(@length.value(), lengths).top == 0
@@ -239,6 +262,7 @@ pub type CutError = wrong_total | too_precise
 // Cuts the piece into these lengths, starting from its head. They have to add up to its own.
 pub fn Placement.cut(self, lengths: [Length]) -> List<Placement> {
   claim if succeeds { @is_shared_among(result) and @is_cut_into(result, lengths) }
+  claim if succeeds { @is_laid_out_as(result) }
 
   last = lengths.last() else fail CutError.wrong_total
   var parts = List<Placement>(), rest = copy self
@@ -249,6 +273,8 @@ pub fn Placement.cut(self, lengths: [Length]) -> List<Placement> {
       parts[i].length == lengths[i] and keeps_positions(self, parts[i], lengths[..i])
     }
 
+    invariant @is_laid_out_as(parts) and @contains(rest)
+    invariant every part in parts { part.precedes(rest) }
     invariant every steel: Ratio {
       copies(parts, steel) + (if rest.holds(steel) { 1 } else { 0 })
         == if @holds(steel) { 1 } else { 0 }
@@ -285,6 +311,9 @@ fn Placement.split(self, at: Length) -> (Placement, Placement) {
         and result.1.is_same_steel(before.minus(at.value()), steel)
     }
   }
+
+  claim @contains(result.0) and @contains(result.1) and result.0.precedes(result.1)
+  claim result.0.runs_back() == @runs_back()
 
   middle = @to_slab(at)
   proof cut_is_between_the_ends(self, at.value(), middle.value())

@@ -75,6 +75,7 @@ pub fn record_step(edit state: State, tx: Tx, id: Str, process: Name, work: Work
   state.pieces.put(id, Piece { ..piece, status: :processed(copy new_ids) })
   add_parts(edit state, tx, new_ids, parts, piece.slab, Step { parent: id, process })
   proof stocktake.holders_are_copies(state.pieces, new_ids, parts)
+  prove stocktake.is_laid_out(state.pieces, parent, new_ids)
   prove stocktake.is_divided(state.pieces, id, parent, new_ids)
   prove stocktake.has_same_steel((old state).pieces, state.pieces)
   proof stocktake.stepping_adds_up((old state).pieces, state.pieces, id, new_ids)
@@ -135,7 +136,7 @@ fn add_parts(edit state: State, tx: Tx, ids: [Name], parts: [Placement], slab: S
 
 fn reshape(before: Placement, work: Work) -> List<Placement> {
   claim if succeeds {
-    work.makes(before, result) and before.is_shared_among(result)
+    work.makes(before, result) and before.is_shared_among(result) and before.is_laid_out_as(result)
   }
 
   match work {

@@ -60,6 +60,25 @@ pub spec fn is_divided(pieces: Pieces, id: Text, piece: Piece, children: [Name])
     and every steel: Ratio {
       holders(pieces, children, steel) == Int(piece.placement.holds(steel))
     }
+    and is_laid_out(pieces, piece, children)
+}
+
+// Says that one step made all the children, and that they lie inside the piece from head to tail.
+pub spec fn is_laid_out(pieces: Pieces, piece: Piece, children: [Name]) -> Bool {
+  opaque
+  are_in_order(pieces, children) and every child in children {
+    pieces.row(child) is some(made)
+      and made.made_by == pieces.row(children[0])?.made_by
+      and piece.placement.contains(made.placement)
+  }
+}
+
+pub spec fn are_in_order(pieces: Pieces, ids: [Name]) -> Bool {
+  every j in 0..ids.size {
+    pieces.row(ids[j]) is some(later) and every i in 0..j {
+      pieces.row(ids[i]) is some(earlier) and earlier.placement.precedes(later.placement)
+    }
+  }
 }
 
 // How many of the pieces with these ids have the steel.

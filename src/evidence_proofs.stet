@@ -41,7 +41,7 @@ proof fn stages_agree(state: State, id: Text, one: History, other: History, coun
   if count > 1 { stages_agree(state, id, one, other, count - 1) }
 }
 
-proof fn stages_share_a_slab(state: State, id: Text, history: History, count: Int) {
+pub proof fn stages_share_a_slab(state: State, id: Text, history: History, count: Int) {
   require stocktake.adds_up(state.pieces), history.is_of(state, id), count <= history.stages.size
   decreases count
   claim every i in 0..count {

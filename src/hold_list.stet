@@ -6,8 +6,8 @@ import server/verbs { Verbs }
 import ./access
 import ./accounts
 import ./hold_search
-import ./paging { OfStatus, Paging, Whereabouts }
-import ./state { database, State }
+import ./paging { OfStatus, Paging }
+import ./state { database }
 
 pub fn add_routes(edit router: http.Router<Text>) { router.read("GET /holds", list) }
 
@@ -17,7 +17,7 @@ data HeldPieces is Json { pieces: List<HeldPiece>, next: Text? }
 fn list(caller: SignedIn<Text>, request: Request, wanted: Paging, of: OfStatus) -> HeldPieces {
   (found, next) = database.read(request, state => {
     access.permit(state, caller.id, :see_mill)
-    page = page_of(state, of.status, wanted)
+    page = page_of(hold_search.held_pieces(state, of.status), wanted)
     (page.items.map(id => (copy id, state.piece(id).customer())), page.next)
   })
 
@@ -28,8 +28,28 @@ fn list(caller: SignedIn<Text>, request: Request, wanted: Paging, of: OfStatus) 
   HeldPieces { pieces, next }
 }
 
-fn page_of(state: State, status: Whereabouts, wanted: Paging) -> Page<Text> {
-  held = hold_search.held_pieces(state, status.name)
+fn page_of(held: Set<Text>, wanted: Paging) -> Page<Text> {
+  claim every i in 0..result.items.size {
+    held.has(result.items[i])
+      and wanted.cursor < result.items[i]
+      and every earlier in 0..i { result.items[earlier] < result.items[i] }
+  }
+
+  // It leaves out none between the cursor and `next`.
+  claim every id in held {
+    if wanted.cursor < id {
+      result.items.has(id) or (result.next is some(next) and next < id)
+    }
+  }
+
+  // There's a `next` only if the page is full, and another piece follows.
+  claim result.items.size <= wanted.limit
+  claim if result.next is some(next) {
+    result.items.size == wanted.limit
+      and result.items.last() == next
+      and any id in held { next < id }
+  }
+
   var ids = held.keys().filter(id => wanted.cursor < id).sorted()
   if ids.size <= wanted.limit { return Page { items: ids, next: none } }
   ids.truncate(wanted.limit)

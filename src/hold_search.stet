@@ -1,63 +1,241 @@
 // Finds all the held pieces, by following failed files down from where they were uploaded. So steel
 // that no failure reaches is never looked at, however much of it the mill has delivered.
+import ./evidence { History }
+import ./holds
+import ./paging { Whereabouts }
 import ./span { Span }
-import ./state { Name, State, status_name }
+import ./state { Name, Sample, State, status_name }
+import ./stocktake { adds_up, are_in_order, lists }
 
-data Failure { file: Text, kind: Name, on_slab: Span, has_releases: Bool }
+part hold_search_proofs
+
+data Failure { slab: Text, file: Text, kind: Name, on_slab: Span, has_releases: Bool }
 
 // A piece, and the failures that may have reached it.
 data Lead { piece: Text, failures: List<Frozen<Failure>> }
 
-// Returns the held pieces whose status has this name, in no order. It can't be "processed".
-pub fn held_pieces(state: State, status: Str) -> Set<Text> {
+pub spec fn has_status(state: State, id: Text, status: Whereabouts) -> Bool {
+  match status {
+    :in_stock => state.pieces.row(id)?.status is some(:in_stock)
+    :delivered => state.pieces.row(id)?.status is some(:delivered(_))
+  }
+}
+
+// Says that no file is released on a piece from before the one that it was uploaded against. No
+// route can do that, since the file doesn't apply there.
+pub spec fn has_no_early_release(state: State, history: History) -> Bool {
+  every file: Text, at: Int, earlier: Int {
+    if 0 <= at < earlier < history.stages.size
+        and state.reports.row((history.slab, file))?.sample.piece == history.stages[at].piece {
+      holds.release_at(state, history, file, earlier) is none
+    }
+  }
+}
+
+// Returns the held pieces that have this status, in no order.
+pub fn held_pieces(state: State, status: Whereabouts) -> Set<Text> {
+  claim every id in result { has_status(state, id, status) }
+
+  // None is left out.
+  claim every id: Text {
+    if adds_up(state.pieces) and has_status(state, id, status) and holds.is_held(state, id) {
+      result.has(id)
+    }
+  }
+
+  // Each is held.
+  claim every id: Text, history: History {
+    if result.has(id) and history.is_of(state, id) and has_no_early_release(state, history) {
+      if adds_up(state.pieces) and state.files_by_slab() { holds.is_held(state, id) }
+    }
+  }
+
   var held = Set<Text>()
-  for (slab, piece) in pieces_with_failed_uploads(state) {
-    // This doesn't recurse, since a piece may have been through any number of steps.
-    var leads: List<Lead> = [Lead { piece, failures: uploaded_against(state, slab, piece) }]
-    while leads.pop() is some(lead) { follow(state, slab, status, lead, edit leads, edit held) }
+  starts = pieces_with_failed_uploads(state).keys()
+  for done, (slab, piece) in starts {
+    invariant every id in held { has_status(state, id, status) }
+    invariant every history: History {
+      if is_sought_as(state, history, status) {
+        held.has(history.stages[0].piece)
+          == any i in 0..done { is_traced_to(state, history, starts[i].0, starts[i].1) }
+      }
+    }
+
+    search_from(state, status, slab, piece, edit held)
+  }
+
+  prove every history: History {
+    if is_sought_as(state, history, status) and holds.is_held(state, history.stages[0].piece) {
+      held.has(history.stages[0].piece)
+    }
+  } by {
+    held_is_traced(state, history)
+  }
+
+  prove every history: History, i: Int {
+    if is_sought(state, history)
+        and state.files_by_slab()
+        and has_no_early_release(state, history)
+        and 0 <= i < starts.size
+        and is_traced_to(state, history, starts[i].0, starts[i].1) {
+      holds.is_held(state, history.stages[0].piece)
+    }
+  } by {
+    traced_is_held(state, history, starts[i].0, starts[i].1)
   }
 
   held
 }
 
 fn pieces_with_failed_uploads(state: State) -> Set<(Text, Text)> {
+  claim every key: (Text, Text) {
+    if state.reports.row(key) is some(report) and report.verdict == :fail {
+      result.has((key.0, report.sample.piece))
+    }
+  }
+
   var pieces = Set<(Text, Text)>()
-  for row in state.reports.all_by(it => it.failed_on_piece) { pieces.add(row.walk_key()) }
+  keys = state.reports.all_by(it => it.failed_on_piece).keys()
+  for done, key in keys {
+    invariant every i in 0..done {
+      state.reports.row(keys[i]) is some(report) and pieces.has((keys[i].0, report.sample.piece))
+    }
+
+    report = state.reports.get(key) else panic("an index names a missing report")
+    pieces.add((key.0, report.sample.piece))
+  }
+
   pieces
 }
 
-fn uploaded_against(state: State, slab: Str, piece: Str) -> List<Frozen<Failure>> {
-  state.reports.all_with_key(it => it.failed_on_piece, (slab, piece)).map(row => {
-    (key, sample) = (row.key(), row.value().sample)
-    has_releases = state.releases.count_under(key) > 0
-    Frozen.of(Failure { file: key.1, kind: sample.kind, on_slab: sample.on_slab, has_releases })
-  })
+// Adds the pieces that are held by a file that was uploaded against this one.
+fn search_from(state: State, status: Whereabouts, slab: Str, piece: Str, edit held: Set<Text>) {
+  claim every id in held { (old held).has(id) or has_status(state, id, status) }
+  claim every history: History {
+    if is_sought_as(state, history, status) {
+      held.has(history.stages[0].piece)
+        == ((old held).has(history.stages[0].piece) or is_traced_to(state, history, slab, piece))
+    }
+  }
+
+  failures = uploaded_against(state, slab, piece)
+  proof uploads_lead_the_way(state, slab, piece, failures)
+
+  // This doesn't recurse, since a piece may have been through any number of steps.
+  var leads: List<Lead> = [Lead { piece, failures }]
+  while not leads.is_empty() {
+    invariant every id in held { (old held).has(id) or has_status(state, id, status) }
+    invariant every history: History {
+      if is_sought_as(state, history, status) {
+        (held.has(history.stages[0].piece) or is_awaited(state, history, leads))
+          == ((old held).has(history.stages[0].piece) or is_traced_to(state, history, slab, piece))
+      }
+    }
+
+    follow(state, status, leads.remove(leads.size - 1), edit leads, edit held)
+  }
 }
 
+fn uploaded_against(state: State, slab: Str, piece: Str) -> List<Frozen<Failure>> {
+  claim are_uploads(result, state, slab, piece)
+
+  var failures = List<Frozen<Failure>>()
+  for row in state.reports.all_with_key(it => it.failed_on_piece, (slab, piece)) {
+    invariant every one in failures { one.slab == slab and one.is_true_to(state, piece) }
+
+    invariant every file: Text {
+      if state.reports.row((slab, file)) is some(report)
+          and report.verdict == :fail
+          and report.sample.piece == piece {
+        _rest.rows_left().has((slab, file)) or any one in failures { one.file == file }
+      }
+    }
+
+    (key, Sample { kind, on_slab, .. }) = (row.key(), row.value().sample)
+    prove identical(state.reports.row(key), some(row.value()))
+    prove key.0 == slab and row.value().sample.piece == piece and row.value().verdict == :fail
+    has_releases = state.releases.count_under(key) > 0
+    prove every id: Text {
+      has_releases or state.releases.row((key.0, key.1, id)) is none
+    }
+
+    failure = Failure { slab, file: key.1, kind, on_slab, has_releases }
+    prove failure.is_true_to(state, piece)
+    failures.push(Frozen.of(failure))
+  }
+
+  failures
+}
+
+// Notes that the lead's piece is held, or adds leads for the pieces that it became.
 fn follow(
   state: State,
-  slab: Str,
-  status: Str,
+  status: Whereabouts,
   lead: Lead,
   edit leads: List<Lead>,
   edit held: Set<Text>,
 ) {
+  claim every id in held { (old held).has(id) or has_status(state, id, status) }
+  claim every history: History {
+    if is_sought_as(state, history, status) {
+      (held.has(history.stages[0].piece) or is_awaited(state, history, leads))
+        == ((old held).has(history.stages[0].piece)
+          or is_awaited(state, history, old leads)
+          or leads_to(state, history, lead.piece, lead.failures))
+    }
+  }
+
   unreleased = lead.failures.filter(failure => {
-    not (failure.has_releases and state.releases.has((slab, failure.file, lead.piece)))
+    not (failure.has_releases and state.releases.has((failure.slab, failure.file, lead.piece)))
   })
 
+  proof released_lead_nowhere(state, lead.piece, unreleased, lead.failures)
   if unreleased.is_empty() { return }
   piece = state.piece(lead.piece)
-  failures = that_matter(unreleased, piece.placement.on_slab())
+  steel = piece.placement.on_slab()
+  failures = that_matter(unreleased, steel)
+  prove every history: History {
+    if is_sought(state, history) {
+      leads_to(state, history, lead.piece, failures)
+        == leads_to(state, history, lead.piece, unreleased)
+    }
+  } by {
+    same_leads(state, history, lead.piece, failures, unreleased, steel)
+  }
+
   if failures.is_empty() { return }
+  prove every failure in failures { not is_released_on(state, failure, lead.piece) }
   if piece.status is :processed(children) {
     step = state.piece(children[0]).made_by else panic("a new piece has no step")
     process = state.processes.get(step.process) else panic("a step's process is missing")
     valid = failures.filter(failure => not process.invalidates.has(failure.kind))
-    share_out(state, children, valid, edit leads)
-  } else if status_name(piece.status) == status {
-    held.add(lead.piece)
+    proof if adds_up(state.pieces) {
+      stocktake.children_are_of_one_step(state.pieces, lead.piece, children)
+    }
+
+    prove every history: History {
+      if is_sought_as(state, history, status) {
+        leads_to(state, history, lead.piece, failures)
+          == any_leads_to(state, history, children, valid)
+      }
+    } by {
+      leads_through_a_child(
+        state, history, lead.piece, children, process.invalidates, valid, failures,
+      )
+    }
+
+    return share_out(state, children, valid, edit leads)
   }
+
+  prove every history: History {
+    if is_sought(state, history) {
+      leads_to(state, history, lead.piece, failures) == (history.stages[0].piece == lead.piece)
+    }
+  } by {
+    leads_end(state, history, lead.piece, failures)
+  }
+
+  if status_name(piece.status) == status.name { held.add(lead.piece) }
 }
 
 // Adds a lead for each of these pieces that a failure may be on. They lie side by side, from head
@@ -65,6 +243,15 @@ fn follow(
 // allow(deep-input): each call halves the pieces.
 fn share_out(state: State, pieces: [Name], failures: [Frozen<Failure>], edit leads: List<Lead>) {
   claim terminates
+  claim if are_in_order(state.pieces, pieces) {
+    every history: History {
+      if is_sought(state, history) {
+        is_awaited(state, history, leads)
+          == (is_awaited(state, history, old leads)
+            or any_leads_to(state, history, pieces, failures))
+      }
+    }
+  }
 
   if failures.is_empty() { return }
   if pieces is [piece] { return leads.push(Lead { piece, failures: copy failures }) }
@@ -72,9 +259,10 @@ fn share_out(state: State, pieces: [Name], failures: [Frozen<Failure>], edit lea
   (first, last) = (state.piece(pieces[0]), state.piece(pieces[pieces.size - 1]))
   steel = Span.between(first.placement.head, last.placement.tail)
   near = that_matter(failures, steel)
+  proof same_leads_in_row(state, pieces, near, failures, steel)
   if near.is_empty() { return }
   if near.all(failure => failure.on_slab.contains(steel)) {
-    for piece in pieces { leads.push(Lead { piece, failures: near }) }
+    leads.append(pieces.map(piece => Lead { piece, failures: near }))
   } else {
     share_out(state, pieces[..pieces.size / 2], near, edit leads)
     share_out(state, pieces[pieces.size / 2..], near, edit leads)
@@ -84,16 +272,32 @@ fn share_out(state: State, pieces: [Name], failures: [Frozen<Failure>], edit lea
 // Keeps the failures that are on this steel. One that's on all of it and has no release stands for
 // the others of its kind, or each of a coil's sheets would be given all of the coil's failures.
 fn that_matter(failures: [Frozen<Failure>], steel: Span) -> List<Frozen<Failure>> {
-  var kept = List<Frozen<Failure>>(), settled = Set<Text>()
+  claim stand_for(result, failures, steel)
+  claim every failure in result {
+    failure.on_slab.meets(steel) or failure.on_slab.surrounds(steel)
+  }
+
+  var covering = List<Frozen<Failure>>(), settled = Set<Text>()
   for failure in failures {
+    invariant every one in covering {
+      failures.has(one) and one.on_slab.surrounds(steel) and not one.has_releases
+    }
+
+    invariant every kind in settled {
+      any one in covering { one.kind == kind }
+    }
+
     if settled.has(failure.kind) or failure.has_releases { continue }
     if failure.on_slab.contains(steel) {
       settled.add(failure.kind)
-      kept.push(failure)
+      covering.push(failure)
     }
   }
 
-  kept + failures.filter(failure => {
+  others = failures.filter(failure => {
     not settled.has(failure.kind) and failure.on_slab.clipped_to(steel) is not none
   })
+
+  proof covering_stand_in(covering, others, settled, failures, steel)
+  covering + others
 }

@@ -53,7 +53,7 @@ fn release(edit state: State, file: Str, piece: Str) {
 }
 
 // A test counts CPU time in steps, so this doesn't depend on the machine.
-fn held_within(limit: Duration, state: State, status: Str) -> List<Text> {
+fn held_within(limit: Duration, state: State, status: Whereabouts) -> List<Text> {
   tasks.isolated(limits: tasks.Limits { cpu: :total(limit) }, () => {
     held_pieces(state, status).keys().sorted()
   })
@@ -80,7 +80,7 @@ test "the search finds just the pieces that can't be delivered, on wide cuts" (s
   }
 
   stock = ids.filter(id => state.piece(id).status is :in_stock)
-  expect held_pieces(state, "in_stock").keys().sorted()
+  expect held_pieces(state, :in_stock).keys().sorted()
     == stock.filter(id => holds.is_on_hold(state, id))
 }
 
@@ -100,7 +100,7 @@ test "a hundred held pieces are found without reading the 100,000 that were deli
 
   whole = add_failure(edit state, "S", "tensile", 0, 100_000)
   release(edit state, whole, "W")
-  expect held_within(10ms, state, "delivered") == held.sorted()
+  expect held_within(10ms, state, :delivered) == held.sorted()
 }
 
 test "the search's work grows with the files and the pieces, and not with their product" {
@@ -116,5 +116,5 @@ test "the search's work grows with the files and the pieces, and not with their 
     _ = add_failure(edit state, "S", "tensile", from, from + length)
   }
 
-  expect held_within(100ms, state, "in_stock").is_empty()
+  expect held_within(100ms, state, :in_stock).is_empty()
 }

@@ -3,7 +3,7 @@
 import ./evidence { History }
 import ./state { Release, State }
 
-spec fn release_at(state: State, history: History, file_id: Text, at: Int) -> Release? {
+pub spec fn release_at(state: State, history: History, file_id: Text, at: Int) -> Release? {
   stage = history.stages.get(at) else return none
   state.releases.row((history.slab, file_id, stage.piece))
 }

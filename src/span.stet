@@ -29,7 +29,13 @@ pub fn Span.is_spot(self) -> Bool {
   not @from.is_below(@to)
 }
 
+pub spec fn Span.surrounds(self, inner: Span) -> Bool {
+  @reaches(inner.from.value()) and @reaches(inner.to.value())
+}
+
 pub fn Span.contains(self, inner: Span) -> Bool {
+  claim result == @surrounds(inner)
+
   not inner.from.is_below(@from) and not @to.is_below(inner.to)
 }
 

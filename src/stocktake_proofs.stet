@@ -234,3 +234,26 @@ pub proof fn slab_is_inherited(pieces: Pieces, id: Text, parent: Text) {
   require adds_up(pieces), pieces.row(id)?.made_by?.parent == parent
   claim pieces.row(id)?.slab == pieces.row(parent)?.slab
 }
+
+pub proof fn is_part_of_parent(pieces: Pieces, id: Text, parent: Text) {
+  require adds_up(pieces), pieces.row(id)?.made_by?.parent == parent
+  claim pieces.row(parent) is some(whole)
+    and whole.status is :processed(children)
+    and lists(children, id)
+    and pieces.row(id) is some(part)
+    and whole.placement.contains(part.placement)
+
+  prove is_linked(pieces, id) and is_linked(pieces, parent)
+}
+
+pub proof fn children_are_of_one_step(pieces: Pieces, id: Text, children: [Name]) {
+  require adds_up(pieces), pieces.row(id)?.status is some(:processed(listed)) and listed == children
+  claim are_in_order(pieces, children)
+  claim every child in children {
+    pieces.row(child)?.made_by is some(step)
+      and step.parent == id
+      and pieces.row(children[0])?.made_by == step
+  }
+
+  prove is_linked(pieces, id)
+}

@@ -1,0 +1,396 @@
+// The terms and lemmas behind hold_search.stet's claims. Each is about one piece that's being
+// looked for, which is given by its history.
+part of hold_search
+
+spec fn is_sought(state: State, history: History) -> Bool {
+  adds_up(state.pieces)
+    and history.stages.size > 0
+    and history.is_of(state, history.stages[0].piece)
+}
+
+spec fn is_sought_as(state: State, history: History, status: Whereabouts) -> Bool {
+  is_sought(state, history) and has_status(state, history.stages[0].piece, status)
+}
+
+// Says that if the failure has reached the stage `at`, it goes on to hold the piece.
+spec fn Failure.holds_from(self, state: State, history: History, at: Int) -> Bool {
+  0 <= at < history.stages.size
+    and history.placement.meets(@on_slab)
+    and (every later in 0..at { not history.stages[later].invalidated.has(@kind) })
+    and if @has_releases {
+      every i in 0..=at {
+        state.releases.row((@slab, @file, history.stages[i].piece)) is none
+      }
+    }
+}
+
+spec fn any_holds_from(
+  state: State,
+  history: History,
+  at: Int,
+  failures: [Frozen<Failure>],
+) -> Bool {
+  opaque
+  any failure in failures { failure.holds_from(state, history, at) }
+}
+
+spec fn leads_to(state: State, history: History, piece: Text, failures: [Frozen<Failure>]) -> Bool {
+  opaque
+  any at in 0..history.stages.size {
+    history.stages[at].piece == piece and any_holds_from(state, history, at, failures)
+  }
+}
+
+spec fn any_leads_to(
+  state: State,
+  history: History,
+  pieces: [Name],
+  failures: [Frozen<Failure>],
+) -> Bool {
+  any piece in pieces { leads_to(state, history, piece, failures) }
+}
+
+spec fn is_awaited(state: State, history: History, leads: [Lead]) -> Bool {
+  any lead in leads { leads_to(state, history, lead.piece, lead.failures) }
+}
+
+// Says that `kept` holds as much of this steel as `failures` does, and has no others.
+spec fn stand_for(kept: [Frozen<Failure>], failures: [Frozen<Failure>], steel: Span) -> Bool {
+  (every failure in kept { failures.has(failure) }) and every failure in failures {
+    if failure.on_slab.meets(steel) and not kept.has(failure) {
+      any other in kept {
+        other.kind == failure.kind and not other.has_releases and other.on_slab.surrounds(steel)
+      }
+    }
+  }
+}
+
+proof fn covering_stand_in(
+  covering: [Frozen<Failure>],
+  others: [Frozen<Failure>],
+  settled: Set<Text>,
+  failures: [Frozen<Failure>],
+  steel: Span,
+) {
+  require every one in covering {
+    failures.has(one) and one.on_slab.surrounds(steel) and not one.has_releases
+  }
+
+  require every kind in settled {
+    any one in covering { one.kind == kind }
+  }
+
+  require every one in others { failures.has(one) }
+  require every one in failures {
+    if one.on_slab.meets(steel) and not settled.has(one.kind) { others.has(one) }
+  }
+
+  claim stand_for(covering + others, failures, steel)
+
+  kept = covering + others
+  prove every i in 0..covering.size { kept[i] == covering[i] }
+  prove every i in 0..others.size { kept[covering.size + i] == others[i] }
+}
+
+proof fn steel_stays_inside(state: State, history: History, at: Int) {
+  require is_sought(state, history)
+  require 0 <= at < history.stages.size
+  decreases at
+  claim state.pieces.row(history.stages[at].piece) is some(piece)
+    and piece.placement.contains(history.placement)
+
+  if at == 0 { return }
+  steel_stays_inside(state, history, at - 1)
+  stocktake.is_part_of_parent(state.pieces, history.stages[at - 1].piece, history.stages[at].piece)
+}
+
+spec fn is_inside(state: State, piece: Text, steel: Span) -> Bool {
+  state.pieces.row(piece) is some(found) and found.placement.lies_within(steel)
+}
+
+proof fn same_leads(
+  state: State,
+  history: History,
+  piece: Text,
+  kept: [Frozen<Failure>],
+  failures: [Frozen<Failure>],
+  steel: Span,
+) {
+  require is_sought(state, history)
+  require stand_for(kept, failures, steel), is_inside(state, piece, steel)
+  claim leads_to(state, history, piece, kept) == leads_to(state, history, piece, failures)
+
+  prove every at in 0..history.stages.size {
+    if history.stages[at].piece == piece {
+      any_holds_from(state, history, at, kept) == any_holds_from(state, history, at, failures)
+    }
+  } by {
+    steel_stays_inside(state, history, at)
+    same_holds(state, history, at, kept, failures, steel)
+  }
+}
+
+proof fn same_holds(
+  state: State,
+  history: History,
+  at: Int,
+  kept: [Frozen<Failure>],
+  failures: [Frozen<Failure>],
+  steel: Span,
+) {
+  require stand_for(kept, failures, steel), history.placement.lies_within(steel)
+  claim any_holds_from(state, history, at, kept) == any_holds_from(state, history, at, failures)
+
+  prove every span: Span {
+    if history.placement.meets(span) { span.meets(steel) }
+  }
+
+  prove every span: Span {
+    if span.surrounds(steel) { history.placement.meets(span) }
+  }
+}
+
+proof fn same_leads_in_row(
+  state: State,
+  pieces: [Name],
+  kept: [Frozen<Failure>],
+  failures: [Frozen<Failure>],
+  steel: Span,
+) {
+  require stand_for(kept, failures, steel), pieces.size > 0
+  require state.pieces.row(pieces[0]) is some(first) and steel.reaches(first.placement.head.value())
+  require state.pieces.row(pieces[pieces.size - 1]) is some(last)
+    and steel.reaches(last.placement.tail.value())
+  claim if are_in_order(state.pieces, pieces) {
+    every history: History {
+      if is_sought(state, history) {
+        any_leads_to(state, history, pieces, kept) == any_leads_to(state, history, pieces, failures)
+      }
+    }
+  }
+
+  if not are_in_order(state.pieces, pieces) { return }
+  prove every i in 0..pieces.size { is_inside(state, pieces[i], steel) }
+  prove every history: History, i: Int {
+    if is_sought(state, history) and 0 <= i < pieces.size {
+      leads_to(state, history, pieces[i], kept) == leads_to(state, history, pieces[i], failures)
+    }
+  } by {
+    same_leads(state, history, pieces[i], kept, failures, steel)
+  }
+}
+
+// Says that `kept` has those of the failures that go on from a piece to the ones that it became.
+spec fn survive(kept: [Frozen<Failure>], failures: [Frozen<Failure>], invalidated: [Name]) -> Bool {
+  every failure: Frozen<Failure> {
+    kept.has(failure) == (failures.has(failure) and not invalidated.has(failure.kind))
+  }
+}
+
+spec fn is_released_on(state: State, failure: Failure, piece: Text) -> Bool {
+  failure.has_releases and state.releases.row((failure.slab, failure.file, piece)) is not none
+}
+
+proof fn released_lead_nowhere(
+  state: State,
+  piece: Text,
+  kept: [Frozen<Failure>],
+  failures: [Frozen<Failure>],
+) {
+  require every failure: Frozen<Failure> {
+    kept.has(failure) == (failures.has(failure) and not is_released_on(state, failure, piece))
+  }
+
+  claim every history: History {
+    leads_to(state, history, piece, kept) == leads_to(state, history, piece, failures)
+  }
+
+  prove every history: History, at: Int {
+    if 0 <= at < history.stages.size and history.stages[at].piece == piece {
+      any_holds_from(state, history, at, kept) == any_holds_from(state, history, at, failures)
+    }
+  }
+}
+
+// A failure holds what came from a processed piece just if it gets there by one of its children.
+proof fn leads_through_a_child(
+  state: State,
+  history: History,
+  id: Text,
+  children: [Name],
+  invalidated: [Name],
+  kept: [Frozen<Failure>],
+  failures: [Frozen<Failure>],
+) {
+  require is_sought(state, history), history.stages[0].piece != id
+  require state.pieces.row(id)?.status is some(:processed(listed)) and listed == children
+  require children.size > 0
+    and state.pieces.row(children[0])?.made_by is some(step)
+    and state.processes.row(step.process) is some(process)
+    and process.invalidates == invalidated
+  require survive(kept, failures, invalidated)
+  require every failure in failures { not is_released_on(state, failure, id) }
+  claim leads_to(state, history, id, failures) == any_leads_to(state, history, children, kept)
+
+  stages = history.stages
+  stocktake.children_are_of_one_step(state.pieces, id, children)
+  prove every at in 1..stages.size {
+    if stages[at].piece == id { lists(children, stages[at - 1].piece) }
+  } by {
+    stocktake.is_part_of_parent(state.pieces, stages[at - 1].piece, id)
+  }
+
+  prove every at in 0..stages.size {
+    if lists(children, stages[at].piece) {
+      at + 1 < stages.size and stages[at + 1].piece == id and stages[at].invalidated == invalidated
+    }
+  }
+
+  prove every at in 1..stages.size {
+    if stages[at].piece == id {
+      any_holds_from(state, history, at, failures) == any_holds_from(state, history, at - 1, kept)
+    }
+  } by {
+    one_stage_on(state, history, at, kept, failures)
+  }
+}
+
+proof fn one_stage_on(
+  state: State,
+  history: History,
+  at: Int,
+  kept: [Frozen<Failure>],
+  failures: [Frozen<Failure>],
+) {
+  require 0 < at < history.stages.size, survive(kept, failures, history.stages[at - 1].invalidated)
+  require every failure in failures { not is_released_on(state, failure, history.stages[at].piece) }
+  claim any_holds_from(state, history, at, failures) == any_holds_from(state, history, at - 1, kept)
+
+  prove every failure in failures {
+    failure.holds_from(state, history, at)
+      == (kept.has(failure) and failure.holds_from(state, history, at - 1))
+  }
+}
+
+// Nothing comes from a piece that wasn't processed, so its failures hold only itself.
+proof fn leads_end(state: State, history: History, id: Text, failures: [Frozen<Failure>]) {
+  require is_sought(state, history), failures.size > 0
+  require state.pieces.row(id) is some(piece)
+    and piece.status is not :processed(_)
+    and every failure in failures {
+      piece.placement.meets(failure.on_slab) and not is_released_on(state, failure, id)
+    }
+
+  claim leads_to(state, history, id, failures) == (history.stages[0].piece == id)
+
+  prove every at in 1..history.stages.size { history.stages[at].piece != id } by {
+    if history.stages[at].piece == id {
+      stocktake.is_part_of_parent(state.pieces, history.stages[at - 1].piece, id)
+    }
+  }
+
+  prove if history.stages[0].piece == id {
+    failures[0].holds_from(state, history, 0) and any_holds_from(state, history, 0, failures)
+  }
+}
+
+// Like `holds.is_held_by`, but it only counts releases from the stage of the upload onward.
+spec fn is_traced(state: State, history: History, key: (Text, Text), at: Int) -> Bool {
+  0 <= at < history.stages.size
+    and state.reports.row(key) is some(report)
+    and report.verdict == :fail
+    and history.stages[at].piece == report.sample.piece
+    and history.placement.meets(report.sample.on_slab)
+    and (every later in 0..at {
+      not history.stages[later].invalidated.has(report.sample.kind)
+    })
+    and every i in 0..=at {
+      state.releases.row((key.0, key.1, history.stages[i].piece)) is none
+    }
+}
+
+spec fn is_traced_to(state: State, history: History, slab: Text, piece: Text) -> Bool {
+  opaque
+  any file: Text, at: Int {
+    is_traced(state, history, (slab, file), at) and history.stages[at].piece == piece
+  }
+}
+
+spec fn Failure.is_true_to(self, state: State, piece: Text) -> Bool {
+  state.reports.row((@slab, @file)) is some(report)
+    and report.verdict == :fail
+    and report.sample == Sample { piece, kind: @kind, on_slab: @on_slab }
+    and (@has_releases or every id: Text { state.releases.row((@slab, @file, id)) is none })
+}
+
+spec fn are_uploads(failures: [Frozen<Failure>], state: State, slab: Text, piece: Text) -> Bool {
+  (every failure in failures { failure.slab == slab and failure.is_true_to(state, piece) })
+    and every file: Text {
+      if state.reports.row((slab, file)) is some(report)
+          and report.verdict == :fail
+          and report.sample.piece == piece {
+        any failure in failures { failure.file == file }
+      }
+    }
+}
+
+proof fn uploads_lead_the_way(state: State, slab: Text, piece: Text, failures: [Frozen<Failure>]) {
+  require are_uploads(failures, state, slab, piece)
+  claim every history: History {
+    leads_to(state, history, piece, failures) == is_traced_to(state, history, slab, piece)
+  }
+
+  prove every history: History, at: Int, i: Int {
+    if 0 <= at < history.stages.size
+        and history.stages[at].piece == piece
+        and 0 <= i < failures.size {
+      failures[i].holds_from(state, history, at)
+        == is_traced(state, history, (slab, failures[i].file), at)
+    }
+  }
+
+  prove every history: History, at: Int {
+    if 0 <= at < history.stages.size and history.stages[at].piece == piece {
+      any_holds_from(state, history, at, failures)
+        == any file: Text { is_traced(state, history, (slab, file), at) }
+    }
+  }
+}
+
+proof fn held_is_traced(state: State, history: History) {
+  spec id = history.stages[0].piece
+
+  require is_sought(state, history)
+
+  claim if holds.is_held(state, id) {
+    any key: (Text, Text) {
+      state.reports.row(key) is some(report)
+        and report.verdict == :fail
+        and is_traced_to(state, history, key.0, report.sample.piece)
+    }
+  }
+
+  holds.history_decides(state, id, history)
+  prove every file: Text {
+    if holds.is_held_by(state, history, file) {
+      any at in 0..history.stages.size { is_traced(state, history, (history.slab, file), at) }
+    }
+  } by {
+    prove every i in 0..history.stages.size { holds.release_at(state, history, file, i) is none }
+  }
+}
+
+proof fn traced_is_held(state: State, history: History, slab: Text, piece: Text) {
+  spec id = history.stages[0].piece
+
+  require is_sought(state, history), state.files_by_slab(), has_no_early_release(state, history)
+  require is_traced_to(state, history, slab, piece)
+
+  claim holds.is_held(state, id)
+
+  holds.history_decides(state, id, history)
+  evidence.stages_share_a_slab(state, id, history, history.stages.size)
+  prove every file: Text, at: Int {
+    if is_traced(state, history, (slab, file), at) { holds.is_held_by(state, history, file) }
+  }
+}

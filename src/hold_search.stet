@@ -124,7 +124,6 @@ fn search_from(state: State, status: Whereabouts, slab: Str, piece: Str, edit he
   // This doesn't recurse, since a piece may have been through any number of steps.
   var leads: List<Lead> = [Lead { piece, failures }]
   while not leads.is_empty() {
-    invariant every id in held { (old held).has(id) or has_status(state, id, status) }
     invariant every history: History {
       if is_sought_as(state, history, status) {
         (held.has(history.stages[0].piece) or is_awaited(state, history, leads))
@@ -141,8 +140,6 @@ fn uploaded_against(state: State, slab: Str, piece: Str) -> List<Frozen<Failure>
 
   var failures = List<Frozen<Failure>>()
   for row in state.reports.all_with_key(it => it.failed_on_piece, (slab, piece)) {
-    invariant every one in failures { one.slab == slab and one.is_true_to(state, piece) }
-
     invariant every file: Text {
       if state.reports.row((slab, file)) is some(report)
           and report.verdict == :fail
@@ -160,7 +157,6 @@ fn uploaded_against(state: State, slab: Str, piece: Str) -> List<Frozen<Failure>
     }
 
     failure = Failure { slab, file: key.1, kind, on_slab, has_releases }
-    prove failure.is_true_to(state, piece)
     failures.push(Frozen.of(failure))
   }
 

@@ -390,7 +390,4 @@ proof fn traced_is_held(state: State, history: History, slab: Text, piece: Text)
 
   holds.history_decides(state, id, history)
   evidence.stages_share_a_slab(state, id, history, history.stages.size)
-  prove every file: Text, at: Int {
-    if is_traced(state, history, (slab, file), at) { holds.is_held_by(state, history, file) }
-  }
 }

@@ -2,7 +2,8 @@
 
 An HTTP service that stores a steel mill's lab files, and carries them along as the steel is rolled,
 rewound and cut. Each customer downloads the evidence for their own pieces, and metallurgists see
-which lengths still need a test. NOTES.md has its rules, and the choices that SPEC.md left open.
+which lengths still need a test. Steel that failed a test is held until a metallurgist releases it.
+NOTES.md has its rules, and the choices that SPEC.md left open.
 
 Each step uses up one piece and makes new ones, with new ids. A position is a distance from a
 piece's head, in whatever unit the mill uses throughout. Send one as `12`, `12.5` or `"25/2"`. It
@@ -93,9 +94,10 @@ of their passwords, so has to be trusted with everything.
 When you add a kind of test, go over the processes, and declare again each one that invalidates it.
 Until then its reports survive every process, even annealing, and reach customers.
 
-Lists of pieces and files take `?limit` (50, up to 200). If a reply has `next`, pass it as `?cursor`.
-A page may be short, or for `GET /untested` empty, and still have a `next`. To retry a write safely,
-send an `Idempotency-Key` header. A refusal has an `error` code and a `message`.
+Lists of pieces, files and failures take `?limit` (50, up to 200). If a reply has `next`, pass it as
+`?cursor`. A page may be short, or for `GET /untested` empty, and still have a `next`, but one of
+`GET /holds` has it only if it's full and another held piece follows. To retry a write safely, send
+an `Idempotency-Key` header. A refusal has an `error` code and a `message`.
 
 A piece is held while a failed file of any kind applies to it, even one of a spot, and isn't released
 on it or on a piece that it came from. A later pass doesn't lift the hold, but withdrawing the file
@@ -106,6 +108,10 @@ delivery stays delivered, with all of its files.
 A piece can be released whatever its status, with a reason of 1 to 1,000 bytes. That gets 404 if the
 file doesn't apply to it, and 409 `not_failed` if the file didn't fail. Putting a release again
 replaces it. Customers never see one.
+
+Each page of `GET /holds` follows every failed file down to the pieces that it reaches, so its time
+grows with those files and pieces. With a hundred of 100,000 delivered pieces held, it takes about
+7 ms. With all of them held, or 100,000 failed files stored, it takes up to 0.4 s.
 
 An upload belongs to the piece that had the id when it began, and never holds up an operator. It
 succeeds even if that piece is meanwhile processed, delivered, scrapped or put back in stock. If the
@@ -129,12 +135,15 @@ libraries on trust, including the store.
 
 ### Proved for every route, including any that's added later
 - Each length of each slab is in exactly one piece that's in stock, delivered or scrapped, and each
-  processed piece's steel is shared among the pieces that it became (2).
+  processed piece's steel is shared among the pieces that it became, in order from its head (2).
 - Only a piece's status ever changes. A report lies on its piece, is filed under that piece's slab,
   and is never edited, and its piece isn't removed (1).
 - No report is added that has the same piece, kind, place, name and SHA-256 as another (8). That
   compares fractions as they're stored, and it's only tested that equal numbers are stored alike.
 - Each new piece gets a higher serial number than any earlier one, even if it has the same id (7).
+- A piece goes to a customer only from stock, and only if it isn't held as that change begins (9).
+- A release is of a stored file that failed, is on a piece that exists, and ends when either goes.
+  Apart from that, only a metallurgist makes, changes or ends one.
 - Roles, declarations, pieces and reports are each changed only by the role that may, and a kind or
   a process is never removed.
 
@@ -148,10 +157,10 @@ tests rows that are already on disk against them, or looks for duplicates among 
   pieces that have its steel, each length once. Rolling scales each position, and rewinding measures
   it from the other end. A cut's lengths add up, and each part keeps its positions, less what was
   cut off in front of it.
-- **Uploads (1, 7).** A file is saved on just the steel between `from` and `to`. That place is
-  accepted exactly when the piece has the serial number that the upload began with, the place is on
-  it, its kind is declared, and its fractions are short enough. How short that is, is only tested.
-  So is that the route notes the serial number before it reads the file.
+- **Uploads (1, 7).** A file is saved with its verdict, on just the steel between `from` and `to`.
+  That place is accepted exactly when the piece has the serial number that the upload began with,
+  the place is on it, its kind is declared, and its fractions are short enough. How short that is,
+  is only tested. So is that the route notes the serial number before it reads the file.
 - **What applies (3).** A file applies exactly when it was uploaded against the piece or one that it
   came from, is on at least some of its steel, and no process since then invalidates its kind.
 - **Downloads (4).** The lookup finds a file exactly when it applies to the piece, and the caller is
@@ -165,28 +174,43 @@ tests rows that are already on disk against them, or looks for duplicates among 
   their own piece lay on the slab, and which piece a file was uploaded against.
 - **Untested lengths (5).** A position on a piece is shown as needing a kind of test exactly when no
   stored report of that kind both applies and covers it.
+- **Holds (10).** A piece counts as held, for a delivery and for `held`, exactly when a failed file
+  applies to it that's released neither on it nor on a piece that it came from. The release that's
+  found for a failure is the nearest one.
+- **Lists of held pieces (10).** The pages have every held piece of that status, once and in order,
+  with a `next` only if the page is full and another follows. They have no other piece, given that
+  no file is released on a piece from before the one that it was uploaded against. Releasing refuses
+  that, but it isn't proved of every route.
+- **Releases (11).** A metallurgist's release is accepted exactly when the file applies to the piece
+  and failed, and changes nothing else. Releases make no difference to a customer's lists of files,
+  download lookups or refusals. It's only tested that they make none to `GET /me/pieces`.
 
 ### Checked as it runs
 On every call: that reducing a fraction leaves no remainder, and that reports are in order before
 gaps are sought. On every change, before it's saved: that a processed piece lists just the pieces
-that came from it, and again the rules above on statuses, serial numbers, reports and roles,
-apart from the one on duplicates.
+that came from it, and again the rules above on statuses, serial numbers, reports, releases and
+roles, apart from those on duplicates and deliveries.
 
 ### Only tested
 - That each route passes the right caller and inputs to those functions, and sends what they return.
   That includes signing in, reading and printing numbers, and sending the right bytes.
 - That every valid step is accepted, that a piece is delivered to the customer who was named, and
-  that undoing, withdrawing and declaring do what they were asked to.
+  that undoing, withdrawing, declaring and taking back a release do what they were asked to.
+- That only a held piece is refused as one, after every other refusal, and that a release doesn't
+  stop an undo. Which files a piece's list of failures has, and where.
 - The lists of pieces, including `GET /me/pieces` and which pieces `GET /untested` picks, and that
   untested lengths are joined up and in order.
 - Crashes and retries (6).
 - That only a duplicate is refused as one, with the right id and after every other refusal, and that
   an upload is as quick on a slab with 100,000 files. slow/full_slab.py times that.
 - That a page of `GET /untested` reads a coil's reports once, and not once for each of its sheets.
+- That `GET /holds` stays quick with 100,000 delivered pieces. slow/recall_list.py times that.
 
 The tests work random shifts on the running service and on a model that paints files on the steel,
 and compare what staff and customers see. Uploads are sent again, and pieces come and go during
-them. They run the service with and without a secret on other steel, and compare all of a customer's
-replies. They try the routes as other customers and roles, and race requests. They crash the server
-and its disk during each kind of step, an upload, a withdrawal and a process's declaration, and
-retry each of those at once, at the same time and hours later.
+them. Failures are uploaded and released. They run the service with and without a release, or a
+secret on other steel, and compare all of a customer's replies. They try the routes as other
+customers and roles, and race requests, such as a delivery with each way of holding its piece. They
+crash the server and its disk during each kind of step, an upload, a withdrawal, a release, its
+taking back and a process's declaration, and retry each of those at once, at the same time and hours
+later.

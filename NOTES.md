@@ -1,7 +1,9 @@
 # Notes
 
 ## Open questions for the owner
-None.
+- May a rename make one file a copy of another? The ticket lists no refusal for it, but one
+  withdrawal would then leave the customer with the same report under the same name (rule 8). So for
+  now it gets 409 `duplicate_file`, and the lab can withdraw one of the two or choose another name.
 
 ## Rules that must always hold
 1. A file stays on the steel that was tested, however that's rolled, rewound or cut. No position is
@@ -10,9 +12,9 @@ None.
 3. A report stops applying after a process that's declared to invalidate its kind of test.
 4. A customer gets every file that applies to their own pieces, and no other.
 5. A length is shown as needing a test exactly when no report that still applies covers it.
-6. A step, a file or a release that the service has accepted survives a crash, and a retry doesn't
-   record it twice. A retry is a request from the same account, with the same `Idempotency-Key`,
-   method, path, query and body, within a day of the one that was accepted.
+6. A step, a file, a rename or a release that the service has accepted survives a crash, and a retry
+   doesn't record it twice. A retry is a request from the same account, with the same
+   `Idempotency-Key`, method, path, query and body, within a day of the one that was accepted.
 7. A file is stored on the very piece that the lab began to upload it against, or not at all.
 8. However often the same upload is sent, even at the same time, it adds at most one stored file, so
    one withdrawal takes it from every customer.
@@ -20,6 +22,10 @@ None.
 10. A piece is held, and listed as held, exactly when a failed file applies to it that's released
     neither on it nor on a piece that it came from.
 11. A release changes nothing that a customer is sent.
+12. A rename changes only that file's name. The same customers get it, on the same steel, and the
+    same pieces are held and untested.
+13. Once a rename is accepted, no list or download that a customer then begins shows a name that the
+    file no longer has.
 
 ## Other rules
 - A changed declaration reaches back. Every step is judged by what its process is declared to
@@ -52,6 +58,10 @@ None.
 - Every other refusal of an upload comes before `duplicate_file`, even a full slab's 507.
 - Duplicates that an earlier version stored stay, and each has to be withdrawn. `duplicate_file`
   gives the id of the oldest.
+- To find duplicates, a renamed file counts under the name that it was uploaded with and the one
+  that it has now, but none in between. So its upload, sent again, gets `duplicate_file` (rule 8).
+- A rename is refused with 403, then 400, then 404, and then `duplicate_file`. Its body may have no
+  field but `name`. Giving a file the name that it has gets 200, even if it's an old duplicate.
 - A retry gets the first reply and changes nothing, even if the write has since been undone. If it
   has a password, it gets 409 instead. A request that was refused isn't remembered, and runs afresh.
 - A customer is one account. Accounts are disabled and never removed, and keep their role.

@@ -37,7 +37,7 @@ fn add_failure(edit state: State, piece: Str, kind: Name, one_end: Int, other_en
   (id, file) = ("{state.reports.size()}", attachments.fake_file())
   report = Report {
     sample,
-    name: "scan",
+    uploaded_name: "scan",
     media_type: "text/plain",
     file,
     uploaded: stamp,

@@ -28,7 +28,7 @@ pub data FileView is Json {
 pub fn view(id: Str, report: Report, on_piece: Span) -> FileView {
   FileView {
     id,
-    name: report.name,
+    name: report.name(),
     kind: report.sample.kind,
     from: on_piece.from,
     to: on_piece.to,
@@ -42,7 +42,7 @@ pub fn view(id: Str, report: Report, on_piece: Span) -> FileView {
 // Says that this describes the report, and spans just the positions that have the tested steel.
 spec fn FileView.shows(self, report: Report, piece: Placement) -> Bool {
   opaque
-  (@name == report.name and @kind == report.sample.kind and @uploaded_at == report.uploaded.at)
+  (@name == report.name() and @kind == report.sample.kind and @uploaded_at == report.uploaded.at)
     and (@size == report.file.blob.size
       and @sha256 == report.file.sha256
       and @verdict == report.verdict)
@@ -55,7 +55,7 @@ spec fn FileView.shows(self, report: Report, piece: Placement) -> Bool {
 }
 
 // Returns none if the piece has none of the tested steel.
-fn view_on(piece: Placement, id: Str, report: Report) -> FileView? {
+pub fn view_on(piece: Placement, id: Str, report: Report) -> FileView? {
   claim (result is not none) == piece.meets(report.sample.on_slab)
   claim if result is some(file) { file.id == id and file.shows(report, piece) }
 

@@ -796,6 +796,146 @@ test "a release that races with an undo neither stops it nor passes to the next 
   })
 }
 
+const acme_pull = Upload { name: "acme-pull.txt" }
+
+test "a renamed file has only its new name, through every piece that it applies to" {
+  with_customers((mill, ann, bob) => {
+    file = Upload { ..acme_pull, from: "2", to: "6" }.send(mill.lab).text_at("id")
+    mill.cut("S", [("A", "4"), ("B", "6")])
+    mill.deliver("A", "ann")
+    mill.deliver("B", "bob")
+    owners = [(ann, "A"), (bob, "B")]
+    lists = owners.map(((owner, id)) => owner.get("/pieces/{id}/files").body)
+
+    wait(1h)
+    reply = mill.try_rename("B", file, "pull.txt")
+    expect reply.status() == 200 and reply.text_at("id") == file
+    expect reply.body == bob.get("/pieces/B/files").json_at("files.0")
+    expect files_of(ann, "A") == ["pull.txt 2..4"] and files_of(bob, "B") == ["pull.txt 0..2"]
+    for at, (owner, id) in owners {
+      (list, download) = (owner.get("/pieces/{id}/files"), owner.get("/pieces/{id}/files/{file}"))
+      expect list.body == lists[at].replace("acme-pull.txt", "pull.txt")
+      expect download.body == "410 MPa" and download.header("content-type") == "text/plain"
+      expect download.header("content-disposition").contains(`filename="pull.txt"`)
+      expect download.header("cache-control").contains("no-store")
+      expect not list.contains("acme") and not download.contains("acme")
+    }
+  })
+}
+
+test "a renamed failure keeps its releases, and holds the same steel" {
+  with_customers((mill, _, _) => {
+    file = Upload { ..acme_pull, verdict: "fail" }.send(mill.lab).text_at("id")
+    mill.cut("S", [("A", "4"), ("B", "6")])
+    mill.release("A", file)
+    paths: List<Text> = ["/pieces/A/failures", "/pieces/B/failures"]
+    failures = paths.map(path => mill.lab.get(path).body)
+
+    mill.rename("S", file, "pull.txt")
+    expect paths.map(path => mill.lab.get(path).body) == failures
+    expect mill.held_stock() == ["B"]
+    mill.deliver("A", "ann")
+    expect refusal(mill.try_deliver("B", "bob")) == "409 on_hold"
+  })
+}
+
+test "a file keeps its place and what it covers, however often it's renamed" {
+  with_slab(mill => {
+    file = Upload { ..acme_pull, to: "4" }.send(mill.lab).text_at("id")
+    _ = mill.upload("S", "b.txt", "tensile", "4", "8")
+    for _ in 0..2 { mill.rename("S", file, "z.txt") }
+    expect files_of(mill.lab, "S") == ["z.txt 0..4", "b.txt 4..8"]
+    expect mill.untested("S") == ["tensile 8..10"]
+
+    mill.rename("S", file, "Prüfung 1.txt")
+    power_loss()
+    start([])
+    expect files_of(mill.lab, "S") == ["Prüfung 1.txt 0..4", "b.txt 4..8"]
+    download = mill.lab.get("/pieces/S/files/{file}")
+    expect download.body == "410 MPa"
+    expect download.header("content-disposition").contains("Pr%C3%BCfung%201.txt")
+
+    mill.rename("S", file, "acme-pull.txt")
+    expect files_of(mill.lab, "S") == ["acme-pull.txt 0..4", "b.txt 4..8"]
+  })
+}
+
+test "a file is renamed only through a piece that it applies to" {
+  with_slab(mill => {
+    file = Upload { ..acme_pull, to: "4" }.send(mill.lab).text_at("id")
+    mill.cut("S", [("A", "4"), ("B", "6")])
+    mill.anneal("A", "T")
+    for id in ["B", "T", "nothing"] { expect mill.try_rename(id, file, "pull.txt").status() == 404 }
+    expect files_of(mill.lab, "A") == ["acme-pull.txt 0..4"]
+
+    mill.rename("A", file, "pull.txt")
+    mill.withdraw("A", file)
+    expect mill.try_rename("A", file, "pull.txt").status() == 404
+  })
+}
+
+test "only the lab renames a file, and the name has 1 to 255 bytes" {
+  with_customers((mill, ann, bob) => {
+    file = acme_pull.send(mill.lab).text_at("id")
+    mill.deliver("S", "ann")
+    path = "/pieces/S/files/{file}/name"
+    for other in [mill.operator, mill.metallurgist, mill.admin, ann, bob] {
+      for body in [`{"name":"pull.txt"}`, `{}`] { expect other.put(path, body).status() == 403 }
+    }
+
+    for body in ["", `{}`, `{"name":null}`, `{"name":7}`, `{"name":"a","verdict":"pass"}`] {
+      expect mill.lab.put(path, body).status() == 400
+    }
+
+    for name in ["", "é".repeat(128)] { expect mill.try_rename("S", file, name).status() == 400 }
+    expect files_of(ann, "S") == ["acme-pull.txt 0..10"]
+    mill.rename("S", file, "x".repeat(255))
+  })
+}
+
+test "a name can be whatever an upload's can, and is downloaded alike" {
+  name = each("a\r\nx-forged: 1", `"; filename="b`, "../a\\b", " ", "\u{0}", "%41.txt")
+  with_slab(mill => {
+    uploaded = Upload { name: name.percent_encode(), to: "4" }.send(mill.lab).text_at("id")
+    renamed = acme_pull.send(mill.lab).text_at("id")
+    mill.rename("S", renamed, name)
+    expect mill.lab.get("/pieces/S/files/{renamed}").header("content-disposition")
+      == mill.lab.get("/pieces/S/files/{uploaded}").header("content-disposition")
+  })
+}
+
+test "a retry of a rename gets its first reply, and doesn't undo a later one" {
+  with_slab(mill => {
+    file = acme_pull.send(mill.lab).text_at("id")
+    keyed = Mill { ..mill, lab: mill.lab.with_header("idempotency-key", "k1") }
+    keyed.rename("S", file, "one.txt")
+    mill.rename("S", file, "two.txt")
+    power_loss()
+    start([])
+    keyed.rename("S", file, "one.txt")
+    expect files_of(mill.lab, "S") == ["two.txt 0..10"]
+  })
+}
+
+test "an upload that's sent again after its file was renamed doesn't bring the old name back" {
+  with_customers((mill, ann, _) => {
+    under_way = acme_pull.begin(mill.lab)
+    file = acme_pull.send(mill.lab).text_at("id")
+    mill.deliver("S", "ann")
+    for name in ["one.txt", "two.txt"] { mill.rename("S", file, name) }
+    expect refusal(under_way.finish()) == "409 duplicate_file"
+    power_loss()
+    start([])
+    again = acme_pull.send(mill.lab)
+    expect refusal(again) == "409 duplicate_file" and again.text_at("message").contains(file)
+    expect files_of(ann, "S") == ["two.txt 0..10"]
+
+    mill.withdraw("S", file)
+    expect files_of(ann, "S").is_empty()
+    expect acme_pull.send(mill.lab).status() == 201
+  })
+}
+
 fn upload_or_cut(mill: Mill, number: Int) -> Reply {
   keyed = Mill {
     ..mill,
@@ -994,6 +1134,7 @@ fn set_up_customer(name: Str) -> Customer {
   mill.cut("{name}-soft", [("{name}-sent", "40"), ("{name}-kept", "60")])
   file = mill.upload("{name}-sent", "{name}-heat", "chemistry", "0", "10")
   mill.deliver("{name}-sent", name)
+  mill.rename("{name}-sent", file, "{name}-analysis")
   expect customer.get("/pieces/{name}-sent/files/{file}").status() == 200
 
   Customer {
@@ -1020,6 +1161,8 @@ fn set_up_customer(name: Str) -> Customer {
       (mill.lab, "POST /pieces/* except /pieces/:id/files"),
       (mill.operator, "/pieces/:id/releases/*"),
       (mill.lab, "/pieces/:id/releases/*"),
+      (mill.operator, "PUT /pieces/:id/files/*"),
+      (mill.metallurgist, "PUT /pieces/:id/files/*"),
       (mill.metallurgist, "POST DELETE /pieces/* except /pieces/:id/releases/*"),
       (mill.metallurgist, "/slabs/*"),
       (mill.metallurgist, "/accounts/*"),

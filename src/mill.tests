@@ -108,6 +108,15 @@ pub fn Mill.fail_test(self, id: Str, name: Str, from: Str, to: Str, kind: Str = 
   Upload { piece: id, name, kind, from, to, verdict: "fail" }.send(@lab).text_at("id")
 }
 
+pub fn Mill.try_rename(self, id: Str, file: Str, name: Str) -> Reply {
+  @lab.put("/pieces/{id}/files/{file}/name", json.object().put("name", name).finish())
+}
+
+pub fn Mill.rename(self, id: Str, file: Str, name: Str) {
+  reply = @try_rename(id, file, name)
+  expect reply.status() == 200 and reply.text_at("id") == file and reply.text_at("name") == name
+}
+
 pub fn Mill.withdraw(self, id: Str, file: Str) {
   expect @lab.delete("/pieces/{id}/files/{file}").status() == 204
 }

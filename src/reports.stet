@@ -1,6 +1,6 @@
 // The routes for the lab's files. A picture is stored as a report like any other.
 import error
-import json
+import json { Json }
 import server/attachments
 import server/http { Request, Response, SignedIn }
 import server/rules
@@ -23,6 +23,7 @@ pub const max_files_per_slab = 100_000
 pub fn add_routes(edit router: http.Router<Text>) {
   router.read("GET /pieces/:id/files", list)
   router.stream("GET /pieces/:id/files/:file_id", download)
+  router.write("PUT /pieces/:id/files/:file_id/name", rename)
   router.with(ends_releases, group => group.write("DELETE /pieces/:id/files/:file_id", withdraw))
   router.with(http.Options { max_body: max_file_bytes, stream_body: true }, group => {
     group.write_stream("POST /pieces/:id/files", upload)
@@ -144,7 +145,7 @@ fn add_report(
   sample = sample_for(state, id, began_on, new)
   report = Report {
     sample,
-    name: new.name,
+    uploaded_name: new.name,
     media_type,
     file,
     uploaded: Stamp(tx),
@@ -202,9 +203,35 @@ pub fn download(
     database.upload_folder(),
     report.file,
     report.media_type,
-    report.name,
+    report.name(),
     edit out,
   )
+}
+
+data NewName is Json { name: Label }
+
+fn rename(
+  caller: SignedIn<Text>,
+  request: Request,
+  id: Str,
+  file_id: Str,
+  new: http.Later<NewName>,
+) -> Response {
+  database.write(request, caller, (state, tx) => {
+    access.permit(state, tx.user_id, :report)
+    http.json_of(200, rename_report(edit state, tx, id, file_id, new.read().name))
+  })
+}
+
+fn rename_report(edit state: State, tx: Tx, id: Str, file_id: Str, name: Label) -> FileView {
+  var report = access.report(state, tx.user_id, id, file_id)
+  Piece { slab, placement, .. } = state.piece(id)
+  if report.name() != name {
+    report.corrected_name = name
+    state.reports.put((slab, file_id), report)
+  }
+
+  listing.view_on(placement, file_id, report) else panic("a file that applies is on the piece")
 }
 
 fn withdraw(caller: SignedIn<Text>, request: Request, id: Str, file_id: Str) -> Response {

@@ -16,7 +16,7 @@ fn scanned_at(positions: [Int]) -> State {
   for number, position in positions {
     NewFile { name, kind, from, to, .. } = scan_at(position)
     sample = Sample { piece: "S", kind, on_slab: Span { from, to } }
-    report = Report { sample, name, media_type: "text/plain", file, uploaded }
+    report = Report { sample, uploaded_name: name, media_type: "text/plain", file, uploaded }
     state.reports.insert(("S", "{number}"), report)
   }
 
@@ -49,7 +49,7 @@ test "a duplicate is found without a search, and refused only if its slab has ro
   // A test counts CPU time in steps, so this doesn't depend on the machine.
   tasks.isolated(limits: tasks.Limits { cpu: :total(1ms) }, () => {
     expect check_is_new(state, last) fails Duplicate { stored_as: "99998" }
-    check_is_new(state, Report { ..last, name: "another" })
+    check_is_new(state, Report { ..last, uploaded_name: "another" })
   })
 
   expect add_scan(edit state, 7) fails Duplicate { stored_as: "7" }

@@ -79,16 +79,24 @@ pub Verdict is Json
 
 pub data Report {
   sample: Sample,
-  name: Label,
+  uploaded_name: Label,
   media_type: Label,
   file: attachments.File,
   uploaded: Stamp,
   verdict: Verdict? = none,
+  corrected_name: Label? = none,
 }
+
+pub Report is store.Row { uploaded_name as "name" }
+
+// Only this name is ever shown. The uploaded one is kept to know that upload if it's sent again.
+pub fn Report.name(self) -> Label { @corrected_name else @uploaded_name }
 
 // Who sent them, when, as what media type and with what verdict makes no difference.
 pub spec fn Report.is_same_upload(self, other: Report) -> Bool {
-  @sample == other.sample and @name == other.name and @file.sha256 == other.file.sha256
+  @sample == other.sample
+    and @uploaded_name == other.uploaded_name
+    and @file.sha256 == other.file.sha256
 }
 
 pub type UploadKey = (Text, Text, Text, Text, Text, Text)
@@ -96,7 +104,7 @@ pub type UploadKey = (Text, Text, Text, Text, Text, Text)
 // Two reports share this just if they're the same upload, since a fraction prints in lowest terms.
 pub fn Report.upload_key(self) -> UploadKey {
   Sample { piece, kind, on_slab } = @sample
-  (piece, kind, "{on_slab.from}", "{on_slab.to}", @name, @file.sha256)
+  (piece, kind, "{on_slab.from}", "{on_slab.to}", @uploaded_name, @file.sha256)
 }
 
 pub data ReportIndexes {
@@ -209,13 +217,19 @@ pub State is saved_state.Stored {
 
     tx.guard_rule("a processed piece lists just the pieces that came from it", used_once)
 
-    by_lab = reports.all_changes(before.reports, (_, old_row, new_row) => {
-      role == :lab and (old_row is none or new_row is none)
-    })
-
-    kept_by_lab =
-      tx.keeps_rule("only the lab adds or withdraws a report, and nobody edits one", by_lab)
+    by_lab = reports.all_changes(before.reports, (_, _, _) => role == :lab)
+    kept_by_lab = tx.keeps_rule("only the lab adds, renames or withdraws a report", by_lab)
     proved require kept_by_lab
+
+    same_evidence = reports.all_changes(
+      before.reports,
+      (_, old_row, new_row) => match (old_row, new_row) {
+        (some(was), some(now)) => now == Report { ..was, corrected_name: now.corrected_name }
+        else => true
+      },
+    )
+    kept_same_evidence = tx.keeps_rule("only a report's name is corrected", same_evidence)
+    proved require kept_same_evidence
 
     on_its_piece = reports.all_changes(before.reports, ((slab, _), _, row) => {
       sample = row?.sample else return true

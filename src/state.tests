@@ -93,23 +93,21 @@ fn report_on(piece: Str, to: Int) -> Report {
       kind: "tensile",
       on_slab: Span { from: Fraction(0), to: Fraction(to) },
     },
-    name: "pull.pdf",
+    uploaded_name: "pull.pdf",
     media_type: "application/pdf",
     file: attachments.fake_file(),
     uploaded: Stamp { by: "lab", at: Moment.epoch() },
   }
 }
 
-test "only the lab adds a report, which lies on its piece and is never edited" {
+test "only the lab adds a report, which lies on its piece" {
   var before = with_steel()
   before.reports.put(("S", "1"), report_on("A", 10))
   expect broken_rule(before, "lab", state => state.reports.put(("S", "2"), report_on("A", 10)))
     is none
 
-  by_lab = "only the lab adds or withdraws a report, and nobody edits one"
+  by_lab = "only the lab adds, renames or withdraws a report"
   expect broken_rule(before, "operator", state => state.reports.remove(("S", "1"))) == by_lab
-  expect broken_rule(before, "lab", state => state.reports.put(("S", "1"), report_on("A", 5)))
-    == by_lab
 
   on_piece = "a report lies on the piece that it names"
   for (slab, piece, to) in [("S", "A", 11), ("S", "B", 10), ("T", "A", 10)] {
@@ -118,6 +116,33 @@ test "only the lab adds a report, which lies on its piece and is never edited" {
   }
 
   expect broken_rule(before, "operator", state => state.pieces.clear()) == on_piece
+}
+
+test "only the lab edits a report, and only to correct its name" {
+  var before = with_steel()
+  before.reports.put(("S", "1"), report_on("A", 10))
+  renamed = Report { ..report_on("A", 10), corrected_name: "bend.pdf" }
+  for role in Role.all {
+    rule = broken_rule(before, role.name, state => state.reports.put(("S", "1"), renamed))
+    expect if role == :lab {
+      rule is none
+    } else {
+      rule == "only the lab adds, renames or withdraws a report"
+    }
+  }
+
+  edits = [
+    report_on("A", 5),
+    Report { ..renamed, uploaded_name: "bend.pdf" },
+    Report { ..renamed, media_type: "text/plain" },
+    Report { ..renamed, file: attachments.fake_file("411 MPa") },
+    Report { ..renamed, uploaded: Stamp { by: "lab", at: Moment.epoch() + 1s } },
+    Report { ..renamed, verdict: :pass },
+  ]
+  for edited in edits {
+    expect broken_rule(before, "lab", state => state.reports.put(("S", "1"), edited))
+      == "only a report's name is corrected"
+  }
 }
 
 // S and A are held by the file 1. The file 2 passed.

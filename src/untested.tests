@@ -41,7 +41,14 @@ fn add_steel(edit state: State, edit rng: random.Rng, slab: Name, layout: Layout
     on_slab = layout.span(number, files, edit rng)
     sample = Sample { piece: tested[rng.below(2)], kind: kinds[rng.below(2)], on_slab }
     file = attachments.fake_file()
-    report = Report { sample, name: "scan", media_type: "text/plain", file, uploaded: Stamp(tx) }
+    report = Report {
+      sample,
+      uploaded_name: "scan",
+      media_type: "text/plain",
+      file,
+      uploaded: Stamp(tx),
+    }
+
     state.reports.insert((slab, "{rng.below(1_000)}-{number}"), report)
   }
 

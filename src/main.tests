@@ -936,6 +936,67 @@ test "an upload that's sent again after its file was renamed doesn't bring the o
   })
 }
 
+test "an upload under a renamed file's name is a duplicate, for as long as it has that name" {
+  with_slab(mill => {
+    file = acme_pull.send(mill.lab).text_at("id")
+    mill.rename("S", file, "pull.txt")
+    again = Upload { name: "pull.txt" }.send(mill.lab)
+    expect refusal(again) == "409 duplicate_file" and again.text_at("message").contains(file)
+
+    mill.rename("S", file, "other.txt")
+    expect Upload { name: "pull.txt" }.send(mill.lab).status() == 201
+  })
+}
+
+test "a rename can't make a file a copy of another, which one withdrawal would leave behind" {
+  with_slab(mill => {
+    file = acme_pull.send(mill.lab).text_at("id")
+    twin = Upload { name: "one.txt" }.send(mill.lab).text_at("id")
+    mill.rename("S", twin, "two.txt")
+    for name in ["one.txt", "two.txt"] {
+      reply = mill.try_rename("S", file, name)
+      expect refusal(reply) == "409 duplicate_file" and reply.text_at("message").contains(twin)
+    }
+
+    expect files_of(mill.lab, "S") == ["acme-pull.txt 0..10", "two.txt 0..10"]
+    mill.withdraw("S", twin)
+    mill.rename("S", file, "two.txt")
+  })
+}
+
+test "files that differ in any other way may be given the same name" {
+  with_slab(mill => {
+    expect Upload {}.send(mill.lab).status() == 201
+    mill.treat("S", "T", "shear")
+    others = [
+      Upload { ..acme_pull, contents: "411 MPa" },
+      Upload { ..acme_pull, kind: "chemistry" },
+      Upload { ..acme_pull, from: "1" },
+      Upload { ..acme_pull, to: "9" },
+      Upload { ..acme_pull, piece: "T" },
+    ]
+    for other in others {
+      mill.rename("T", other.send(mill.lab).text_at("id"), "pull.txt")
+    }
+  })
+}
+
+test "when a rename races with an upload or a rename of a copy, only one gets the name" {
+  is_upload = each(true, false)
+  with_slab(mill => {
+    file = acme_pull.send(mill.lab).text_at("id")
+    twin = Upload { name: "twin.txt" }.send(mill.lab).text_at("id")
+    statuses = simulate(only: [], () => tasks.map_index(2, i => {
+      if i == 0 { return mill.try_rename("S", file, "pull.txt").status() }
+      if is_upload { return Upload { name: "pull.txt" }.send(mill.lab).status() }
+      mill.try_rename("S", twin, "pull.txt").status()
+    }))
+
+    expect statuses == [200, 409] or statuses == [409, if is_upload { 201 } else { 200 }]
+    expect files_of(mill.lab, "S").count(line => line == "pull.txt 0..10") == 1
+  })
+}
+
 fn upload_or_cut(mill: Mill, number: Int) -> Reply {
   keyed = Mill {
     ..mill,

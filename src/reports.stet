@@ -167,14 +167,16 @@ fn add_report(
 
 data Duplicate { stored_as: Text }
 
-fn check_is_new(state: State, report: Report) {
+// `own_key` is the report's, if it's stored already.
+fn check_is_new(state: State, report: Report, own_key: (Text, Text)? = none) {
   claim if succeeds {
     every key: (Text, Text) {
-      if state.reports.row(key) is some(stored) { not report.is_same_upload(stored) }
+      if state.reports.row(key) is some(stored) and report.duplicates(stored) { key == own_key }
     }
   }
 
-  for row in state.reports.all_with_key(it => it.upload, report.upload_key()) {
+  for row in state.reports.all_with_key(it => it.upload, report.upload_key(report.name())) {
+    if row.key() == own_key { continue }
     (_, stored_as) = row.key()
     fail Duplicate { stored_as }
   }
@@ -219,7 +221,10 @@ fn rename(
 ) -> Response {
   database.write(request, caller, (state, tx) => {
     access.permit(state, tx.user_id, :report)
-    http.json_of(200, rename_report(edit state, tx, id, file_id, new.read().name))
+    name = new.read().name
+    http.json_of(200, rename_report(edit state, tx, id, file_id, name)) catch Duplicate(duplicate) {
+      duplicate.refusal()
+    }
   })
 }
 
@@ -228,7 +233,9 @@ fn rename_report(edit state: State, tx: Tx, id: Str, file_id: Str, name: Label) 
   Piece { slab, placement, .. } = state.piece(id)
   if report.name() != name {
     report.corrected_name = name
-    state.reports.put((slab, file_id), report)
+    key = (copy slab, copy file_id)
+    check_is_new(state, report, key)
+    state.reports.put(key, report)
   }
 
   listing.view_on(placement, file_id, report) else panic("a file that applies is on the piece")

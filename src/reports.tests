@@ -9,6 +9,7 @@ fn scan_at(position: Int) -> NewFile {
 // The slab S has the same scan at each of these positions. Each file's id is its place in the list.
 fn scanned_at(positions: [Int]) -> State {
   var state = State {}
+  state.roles.put("lab", :lab)
   state.kinds.put("tensile", Kind { is_required: true })
   tx = saved_state.fake_tx("operator", Moment.epoch())
   processing.add_slab(edit state, tx, "S", Fraction(100_000))
@@ -39,6 +40,22 @@ test "duplicates that are already stored may stay, and each bars the upload unti
   }
 
   add_scan(edit state, 7)
+}
+
+fn rename_scan(edit state: State, id: Str, name: Label) {
+  tx = saved_state.fake_tx("lab", Moment.epoch())
+  _ = rename_report(edit state, tx, "S", id, name)
+}
+
+test "duplicates that are already stored may keep their name, or be renamed apart" {
+  var state = scanned_at([7, 7])
+  before = copy state
+  rename_scan(edit state, "1", "scan")
+  expect state.reports.get(("S", "1")) == before.reports.get(("S", "1"))
+
+  rename_scan(edit state, "1", "copy")
+  expect rename_scan(edit state, "0", "copy") fails Duplicate { stored_as: "1" }
+  expect rename_scan(edit state, "1", "scan") fails Duplicate { stored_as: "0" }
 }
 
 test "a duplicate is found without a search, and refused only if its slab has room" {

@@ -92,19 +92,20 @@ pub Report is store.Row { uploaded_name as "name" }
 // Only this name is ever shown. The uploaded one is kept to know that upload if it's sent again.
 pub fn Report.name(self) -> Label { @corrected_name else @uploaded_name }
 
-// Who sent them, when, as what media type and with what verdict makes no difference.
-pub spec fn Report.is_same_upload(self, other: Report) -> Bool {
+// Says that this report, as it's now named, is the other as it was uploaded or as it is now. Who
+// sent them, when, as what media type and with what verdict makes no difference.
+pub spec fn Report.duplicates(self, other: Report) -> Bool {
   @sample == other.sample
-    and @uploaded_name == other.uploaded_name
     and @file.sha256 == other.file.sha256
+    and (@name() == other.uploaded_name or @name() == other.name())
 }
 
 pub type UploadKey = (Text, Text, Text, Text, Text, Text)
 
-// Two reports share this just if they're the same upload, since a fraction prints in lowest terms.
-pub fn Report.upload_key(self) -> UploadKey {
+// Two uploads share this just if they're the same, since a fraction prints in lowest terms.
+pub fn Report.upload_key(self, name: Str) -> UploadKey {
   Sample { piece, kind, on_slab } = @sample
-  (piece, kind, "{on_slab.from}", "{on_slab.to}", @uploaded_name, @file.sha256)
+  (piece, kind, "{on_slab.from}", "{on_slab.to}", name, @file.sha256)
 }
 
 pub data ReportIndexes {
@@ -121,7 +122,8 @@ pub ReportIndexes is store.Indexes<(Text, Text), Report> {
     @piece_and_kind.add((report.sample.piece, report.sample.kind))
 
     // This isn't unique, or the store wouldn't open with duplicates that an older release saved.
-    @upload.add(report.upload_key())
+    @upload.add(report.upload_key(report.uploaded_name))
+    if report.name() != report.uploaded_name { @upload.add(report.upload_key(report.name())) }
 
     if report.verdict == :fail {
       @failed_on_slab.add(key.0)
@@ -225,10 +227,14 @@ pub State is saved_state.Stored {
       before.reports,
       (_, old_row, new_row) => match (old_row, new_row) {
         (some(was), some(now)) => now == Report { ..was, corrected_name: now.corrected_name }
+        (none, some(added)) => added.corrected_name is none
         else => true
       },
     )
-    kept_same_evidence = tx.keeps_rule("only a report's name is corrected", same_evidence)
+    kept_same_evidence = tx.keeps_rule(
+      "a report is added as it was uploaded, and only its name is corrected",
+      same_evidence,
+    )
     proved require kept_same_evidence
 
     on_its_piece = reports.all_changes(before.reports, ((slab, _), _, row) => {
@@ -297,13 +303,13 @@ pub spec fn State.files_by_slab(self) -> Bool {
 
 pub proof fn a_new_mill_files_by_slab() { claim State {}.files_by_slab() }
 
-// Says that no report that was added is the same upload as another. Older ones may be.
+// Says that no report that was added or renamed duplicates another. Older ones may.
 spec fn State.has_no_new_duplicate(self, before: State) -> Bool {
   every key: (Text, Text), other: (Text, Text) {
-    if before.reports.row(key) is none
-        and @reports.row(key) is some(added)
+    if @reports.row(key) is some(report)
+        and before.reports.row(key)?.name() != report.name()
         and @reports.row(other) is some(stored)
-        and added.is_same_upload(stored) {
+        and report.duplicates(stored) {
       other == key
     }
   }

@@ -131,6 +131,8 @@ test "only the lab edits a report, and only to correct its name" {
     }
   }
 
+  only_name = "a report is added as it was uploaded, and only its name is corrected"
+  expect broken_rule(before, "lab", state => state.reports.put(("S", "2"), renamed)) == only_name
   edits = [
     report_on("A", 5),
     Report { ..renamed, uploaded_name: "bend.pdf" },
@@ -140,8 +142,7 @@ test "only the lab edits a report, and only to correct its name" {
     Report { ..renamed, verdict: :pass },
   ]
   for edited in edits {
-    expect broken_rule(before, "lab", state => state.reports.put(("S", "1"), edited))
-      == "only a report's name is corrected"
+    expect broken_rule(before, "lab", state => state.reports.put(("S", "1"), edited)) == only_name
   }
 }
 

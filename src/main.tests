@@ -997,6 +997,35 @@ test "when a rename races with an upload or a rename of a copy, only one gets th
   })
 }
 
+test "a rename that races with a withdrawal doesn't bring the file back" {
+  with_slab(mill => {
+    file = acme_pull.send(mill.lab).text_at("id")
+    statuses = simulate(only: [], () => tasks.map_index(2, i => {
+      if i == 0 { return mill.try_rename("S", file, "pull.txt").status() }
+      mill.lab.delete("/pieces/S/files/{file}").status()
+    }))
+
+    expect statuses == [200, 204] or statuses == [404, 204]
+    expect files_of(mill.lab, "S").is_empty()
+  })
+}
+
+test "once any of several renames is accepted, a customer never sees the old name" {
+  with_customers((mill, ann, _) => {
+    file = acme_pull.send(mill.lab).text_at("id")
+    mill.deliver("S", "ann")
+    _ = simulate(only: [], () => tasks.map_index(2, i => {
+      mill.rename("S", file, "{i}.txt")
+      for path in ["/pieces/S/files", "/pieces/S/files/{file}"] {
+        reply = ann.get(path)
+        expect reply.status() == 200 and not reply.contains("acme")
+      }
+    }))
+
+    expect files_of(ann, "S") == ["0.txt 0..10"] or files_of(ann, "S") == ["1.txt 0..10"]
+  })
+}
+
 fn upload_or_cut(mill: Mill, number: Int) -> Reply {
   keyed = Mill {
     ..mill,
@@ -1105,6 +1134,7 @@ type Secret =
   | file_that_touches_both_ends
   | spot_just_past_the_end
   | invalidated_file
+  | rename
   | withdrawal
   | delivery
   | cut_and_delivery
@@ -1117,6 +1147,7 @@ fn make_secret(mill: Mill, secret: Secret, bolts_file: Str, heat: Str) -> Reply 
     :file_that_touches_both_ends => mill.try_upload("S", "secret", "chemistry", "3", "6")
     :spot_just_past_the_end => mill.try_upload("T", "secret", "chemistry", "3.001", "3.001")
     :invalidated_file => mill.try_upload("S", "secret", "tensile", "0", "12")
+    :rename => mill.try_rename("B", bolts_file, "secret")
     :withdrawal => mill.lab.delete("/pieces/B/files/{bolts_file}")
     :delivery => mill.try_deliver("D", "bolt")
     :cut_and_delivery => {

@@ -26,6 +26,7 @@ pub data ModelUpload {
   verdict: Text?,
 }
 
+// The mark has the name that the file has now.
 pub data ModelFile { id: Text, upload: ModelUpload, mark: Mark }
 pub data Unfinished { upload: ModelUpload, has_lost_its_piece: Bool = false }
 pub type Outcome = stored | no_piece | piece_changed | duplicate_of(Text)
@@ -85,7 +86,7 @@ pub fn Model.failures(self, id: Str) -> List<Text> {
   for at, file in @applying(id) {
     if file.upload.verdict != "fail" { continue }
     release = @release_for(id, file.id).map(words => ", {words}") else ""
-    lines.push("{file.id} {file.upload.kind}{places[at].trim_prefix(file.upload.name)}{release}")
+    lines.push("{file.id} {file.upload.kind}{places[at].trim_prefix(file.mark.name)}{release}")
   }
 
   lines
@@ -109,11 +110,13 @@ pub fn Model.ids_where(self, is_wanted: fn(ModelPiece) -> Bool) -> List<Text> {
 pub fn Model.outcome(self, ending: Unfinished) -> Outcome {
   if not @pieces.has(ending.upload.piece) { return :no_piece }
   if ending.has_lost_its_piece { return :piece_changed }
-  same = @files.first_where(file => {
-    ModelUpload { ..file.upload, verdict: ending.upload.verdict } == ending.upload
-  }) else return :stored
-
+  same = @files.first_where(file => file.is_copy_of(ending.upload)) else return :stored
   :duplicate_of(same.id)
+}
+
+pub fn ModelFile.is_copy_of(self, upload: ModelUpload) -> Bool {
+  as_sent = ModelUpload { ..@upload, verdict: upload.verdict }
+  upload == as_sent or upload == ModelUpload { ..as_sent, name: @mark.name }
 }
 
 pub fn Model.store(edit self, id: Text, upload: ModelUpload) {

@@ -60,7 +60,7 @@ fn expect_outcome(reply: Reply, is_allowed: Bool, status: Int) {
 
 pub fn Shift.act(edit self) {
   if @model.pieces.is_empty() { return @add_slab() }
-  match @rng.below(44) {
+  match @rng.below(48) {
     0 | 1 => @add_slab()
     2..=5 => @roll()
     6..=8 => @keep_length("rewind", :rewound)
@@ -76,6 +76,7 @@ pub fn Shift.act(edit self) {
     38 => @declare_kind()
     39..=41 => @release()
     42 => @take_back_release()
+    43..=46 => @rename()
     else => @restart()
   }
 
@@ -85,7 +86,7 @@ pub fn Shift.act(edit self) {
 // This has pieces come and go while uploads are under way.
 pub fn Shift.act_during_uploads(edit self) {
   if @model.pieces.is_empty() { return @add_slab() }
-  match @rng.below(50) {
+  match @rng.below(56) {
     0..=2 => @add_slab()
     3 | 4 => @roll()
     5 | 6 => @keep_length("rewind", :rewound)
@@ -97,6 +98,7 @@ pub fn Shift.act_during_uploads(edit self) {
     18..=27 => @take_away_an_uploads_piece()
     28..=42 => @begin_or_finish_upload()
     43..=48 => @withdraw()
+    49..=54 => @rename()
     else => @restart()
   }
 }
@@ -104,7 +106,7 @@ pub fn Shift.act_during_uploads(edit self) {
 // This has tests fail often, on a few slabs that are much worked.
 pub fn Shift.act_on_failures(edit self) {
   if @model.pieces.is_empty() { return @add_slab() }
-  match @rng.below(50) {
+  match @rng.below(53) {
     0 => @add_slab()
     1 | 2 => @roll()
     3..=5 => @keep_length("rewind", :rewound)
@@ -118,6 +120,7 @@ pub fn Shift.act_on_failures(edit self) {
     36..=43 => @release()
     44 | 45 => @take_back_release()
     46..=48 => @declare_process()
+    49..=51 => @rename()
     else => @restart()
   }
 
@@ -316,6 +319,35 @@ fn Shift.withdraw(edit self) {
   if applies { @model.withdraw(at) }
 }
 
+// This often stores a file again under another name, and then asks for a name that one of them has.
+fn Shift.rename(edit self) {
+  if @model.files.is_empty() { return }
+  at = @rng.below(@model.files.size)
+  file = copy @model.files[at]
+  if @rng.below(3) == 0 {
+    @upload(ModelUpload { ..file.upload, name: @pick([copy file.mark.name, "twin"]) })
+  }
+
+  alike = @model.files.filter(other => other.upload.contents == file.upload.contents)
+  name = @pick(alike.flat_map(other => [other.upload.name, other.mark.name]) + ["x", "y"])
+  id = if @rng.below(2) == 0 { file.upload.piece } else { @some_piece(_ => true) }
+  reply = @mill.try_rename(id, file.id, name)
+  renamed = ModelUpload { ..file.upload, name }
+  twin = alike.first_where(other => other.id != file.id and other.is_copy_of(renamed))
+  if not @model.applying(id).has(file) {
+    expect reply.status() == 404
+  } else if twin is some(other) and name != file.mark.name {
+    expect refusal(reply) == "409 duplicate_file" and reply.text_at("message").contains(other.id)
+  } else {
+    expect reply.status() == 200 and reply.text_at("name") == name
+    expect @mill.lab.get("/pieces/{id}/files?limit=200").body.contains(reply.body)
+    @model.files[at].mark.name = name
+  }
+
+  @check_piece(id)
+  @check_customers(id)
+}
+
 // This is usually of a file that applies, but now and then of any that was ever stored.
 fn Shift.release(edit self) {
   id = @some_piece(_ => true)
@@ -439,6 +471,7 @@ fn Shift.check_downloads(self, customer: TestClient, id: Str) {
     reply = customer.get("/pieces/{id}/files/{file.id}")
     if applying.has(file) {
       expect reply.status() == 200 and reply.body == file.upload.contents
+      expect reply.header("content-disposition").contains("filename=\"{file.mark.name}\"")
     } else {
       expect reply.status() == 404
     }

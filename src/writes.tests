@@ -15,6 +15,7 @@ pub table Write | status: Int | result: Str {
   undo          | 204         | "S 10 in_stock 2..6, T 1 in_stock"
   remove_slab   | 204         | "C 10 in_stock 4..8, S 10 processed 2..6"
   upload        | 201         | "C 10 in_stock 4..8 0..1, S 10 processed 2..6, T 1 in_stock"
+  rename        | 200         | "C 10 in_stock 4..8 bend, S 10 processed 2..6 bend, T 1 in_stock"
   withdraw      | 204         | "C 10 in_stock, S 10 processed, T 1 in_stock"
   declare       | 200         | "C 10 in_stock, S 10 processed 2..6, T 1 in_stock"
   release       | 204         | "C 10 in_stock 4..8 released, S 10 processed 2..6, T 1 in_stock"
@@ -44,7 +45,8 @@ fn fail_and_release(mill: Mill) -> Text {
 }
 
 // Gives each piece's id, length and status, and where its files are. It downloads those too. It
-// also says if the piece is held, or has a release besides the one on S.
+// also gives a file's name if it isn't "pull", and says if the piece is held, or has a release
+// besides the one on S.
 pub fn ReadyMill.summary(self) -> Text {
   pieces = @mill.lab.get("/pieces")
   List
@@ -56,6 +58,8 @@ pub fn ReadyMill.summary(self) -> Text {
         file = listed.text_at("files.{at}.id")
         expect @mill.lab.get("/pieces/{id}/files/{file}").body == "results of pull"
         line.add(" {listed.text_at("files.{at}.from")}..{listed.text_at("files.{at}.to")}")
+        name = listed.text_at("files.{at}.name")
+        if name != "pull" { line.add(" {name}") }
       }
 
       failures = @mill.lab.get("/pieces/{id}/failures")
@@ -86,6 +90,7 @@ pub fn ReadyMill.send(self, write: Write) -> Reply {
     :undo => keyed.operator.post("/pieces/S/undo", "")
     :remove_slab => keyed.operator.delete("/slabs/T")
     :upload => keyed.try_upload("C", "pull", "tensile", "0", "1")
+    :rename => keyed.try_rename("C", @file, "bend")
     :withdraw => keyed.lab.delete("/pieces/S/files/{@file}")
     :declare => keyed.metallurgist.put("/processes/recoil", `{"invalidates":["tensile"]}`)
     :release => keyed.try_release("C", @file, "second choice")
@@ -103,6 +108,7 @@ pub fn ReadyMill.take_back(self, write: Write, reply: Reply) {
     :undo => @mill.rewind("S", "C")
     :remove_slab => @mill.add_slab("T", "1")
     :upload => expect @mill.lab.delete("/pieces/C/files/{reply.text_at("id")}").status() == 204
+    :rename => @mill.rename("S", @file, "pull")
     :withdraw => _ = fail_and_release(@mill)
     :declare =>
       expect @mill.metallurgist.put("/processes/recoil", `{"invalidates":[]}`).status() == 200

@@ -65,7 +65,7 @@ pub fn view_on(piece: Placement, id: Str, report: Report) -> FileView? {
 
 pub data FileList is Json { files: List<FileView>, next: Text? }
 
-spec fn is_file_of(state: State, piece_id: Text, file: FileView) -> Bool {
+pub spec fn is_file_of(state: State, piece_id: Text, file: FileView) -> Bool {
   state.pieces.row(piece_id) is some(piece)
     and file_of(state, piece_id, file.id) is some(report)
     and file.shows(report, piece.placement)

@@ -8,14 +8,19 @@ import server/saved_state { Tx }
 import server/verbs { Verbs }
 import ./access
 import ./catalog
+import ./evidence { file_of }
 import ./fraction { Fraction }
+import ./holds
 import ./listing { FileList, FileView }
 import ./paging { Paging }
 import ./placement { Placement }
 import ./processing
+import ./ratio { Ratio }
 import ./releases { ends_releases }
 import ./span { Span }
 import ./state { database, Label, Name, Piece, Report, Sample, Stamp, State, Verdict }
+
+part reports_proofs
 
 const max_file_bytes = 1 << 30
 pub const max_files_per_slab = 100_000
@@ -229,13 +234,28 @@ fn rename(
 }
 
 fn rename_report(edit state: State, tx: Tx, id: Str, file_id: Str, name: Label) -> FileView {
+  spec key = ((old state).pieces.row(id)?.slab else "", file_id)
+  spec file = file_of(old state, id, file_id)
+  claim (succeeds or fails Duplicate { .. })
+    == (access.is_staff_or_owner(old state, tx.user_id, id) and file is not none)
+
+  // The file gets that name and nothing else changes, and the reply is its entry in the list.
+  claim if succeeds {
+    is_renaming(old state, state, key)
+      and state.reports.row(key)?.name() == name
+      and result.id == file_id
+      and listing.is_file_of(state, id, result)
+  }
+
+  claim if fails or file?.name() == name { identical(state, old state) }
+
   var report = access.report(state, tx.user_id, id, file_id)
   Piece { slab, placement, .. } = state.piece(id)
   if report.name() != name {
     report.corrected_name = name
-    key = (copy slab, copy file_id)
-    check_is_new(state, report, key)
-    state.reports.put(key, report)
+    check_is_new(state, report, (slab, file_id))
+    state.reports.put((slab, file_id), report)
+    proof renaming_does_no_harm(old state, state, key, id)
   }
 
   listing.view_on(placement, file_id, report) else panic("a file that applies is on the piece")

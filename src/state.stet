@@ -237,8 +237,9 @@ pub State is saved_state.Stored {
     )
     proved require kept_same_evidence
 
-    on_its_piece = reports.all_changes(before.reports, ((slab, _), _, row) => {
+    on_its_piece = reports.all_changes(before.reports, ((slab, _), old_row, row) => {
       sample = row?.sample else return true
+      if old_row?.sample == sample { return true }  // It was tested when it was put there.
       pieces.get(sample.piece) is some(piece)
         and piece.slab == slab
         and sample.on_slab.clipped_to(piece.placement.on_slab()) == sample.on_slab

@@ -49,6 +49,11 @@ def main():
 
         assert refusal_of_scan(lab, "full", 100_000) == (507, "too_many_files")
         assert refusal_of_scan(lab, "full", 0) == (507, "too_many_files")
+
+        [file] = call(lab, "GET", "/pieces/full/files?limit=1")["files"]
+        began = time.monotonic()
+        call(lab, "PUT", f"/pieces/full/files/{file['id']}/name", name="x" * 255)
+        print(f"A rename on the full slab took {time.monotonic() - began:.4f} s.")
     finally:
         server.kill()
 

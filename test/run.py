@@ -121,6 +121,16 @@ def hold_and_release_a_thousand_sheets(operator, lab, metallurgist):
     call(operator, "POST", "/pieces/brittle/undo")
 
 
+def rename_while_a_customer_reads(lab, customer, sheet):
+    """Each request has a connection of its own, so it may be served by any core."""
+    [file] = call(lab, "GET", f"/pieces/{sheet}/files")["files"]
+    for number in range(100):
+        name = "\x01" * 252 + f"{number:03}"
+        call(lab, "PUT", f"/pieces/slab/files/{file['id']}/name", name=name)
+        assert call(customer, "GET", f"/pieces/{sheet}/files")["files"] == [dict(file, name=name)]
+    return name
+
+
 def main():
     server = start()
     try:
@@ -130,12 +140,13 @@ def main():
         hold_and_release_a_thousand_sheets(operator, lab, log_in("metallurgist"))
         picture = os.urandom(64 << 20)
         sheet = deliver_one_of_a_thousand_sheets(operator, lab, picture)
+        name = rename_while_a_customer_reads(lab, customer, sheet)
 
         server.kill()
         server.wait()
         server = start()
         [file] = call(customer, "GET", f"/pieces/{sheet}/files")["files"]
-        assert (file["from"], file["to"]) == ("2/3", "1")
+        assert (file["name"], file["from"], file["to"]) == (name, "2/3", "1")
         assert file["sha256"] == hashlib.sha256(picture).hexdigest()
         assert send(customer, "GET", f"/pieces/{sheet}/files/{file['id']}") == picture
         assert call(lab, "GET", "/pieces/finer/untested")["untested"] == []

@@ -80,6 +80,7 @@ of their passwords, so has to be trusted with everything.
 | operator | `POST /pieces/:id/undo` | | Puts it back in stock, if the pieces that it became have no files or later steps |
 | operator | `DELETE /slabs/:id` | | Removes a slab that has no files or steps |
 | lab | `POST /pieces/:id/files` | `?name&kind&from&to`, an optional `&verdict` of `pass` or `fail`, and the file as the body | Uploads a file, even if the piece is used up. If `from` is `to`, it's of a spot, and covers no length |
+| lab | `PUT /pieces/:id/files/:file_id/name` | `name` | Renames a file, through any piece that it applies to, and returns its entry in that piece's list |
 | lab | `DELETE /pieces/:id/files/:file_id` | | Withdraws a file |
 | staff | `GET /catalog` | | Lists the kinds and processes |
 | staff | `GET /pieces`, `GET /pieces/:id` | | Shows where pieces came from and went |
@@ -124,6 +125,11 @@ bytes, an upload stores nothing and gets 409 `duplicate_file`, whose message has
 Positions are compared as numbers. Who sent it, when, its `Content-Type` and its verdict don't
 matter. A withdrawn file may be uploaded again, which is how to change a verdict.
 
+A file's name has 1 to 255 bytes. A rename reaches every list and download at once, even for pieces
+that were delivered, and changes nothing else. The file is still known by the name that it was
+uploaded with, though that's never shown, so an upload under either name is a duplicate. A rename
+also gets 409 `duplicate_file` if an upload under the new name would duplicate another file.
+
 A file may be 1 GiB, a slab may have 100,000 files, and one cut may make 1,000 pieces. An id has up
 to 64 letters, digits, `-`, `_` and `.`. A request that would store a fraction of about 200 digits
 or more is refused, and never rounded.
@@ -137,9 +143,10 @@ libraries on trust, including the store.
 - Each length of each slab is in exactly one piece that's in stock, delivered or scrapped, and each
   processed piece's steel is shared among the pieces that it became, in order from its head (2).
 - Only a piece's status ever changes. A report lies on its piece, is filed under that piece's slab,
-  and is never edited, and its piece isn't removed (1).
-- No report is added that has the same piece, kind, place, name and SHA-256 as another (8). That
-  compares fractions as they're stored, and it's only tested that equal numbers are stored alike.
+  and its piece isn't removed (1). Only its name ever changes (12).
+- No report is added or renamed so that it has the same piece, kind, place and SHA-256 as another,
+  and the name that the other has or was uploaded with (8). That compares fractions as they're
+  stored, and it's only tested that equal numbers are stored alike.
 - Each new piece gets a higher serial number than any earlier one, even if it has the same id (7).
 - A piece goes to a customer only from stock, and only if it isn't held as that change begins (9).
 - A release is of a stored file that failed, is on a piece that exists, and ends when either goes.
@@ -184,6 +191,12 @@ tests rows that are already on disk against them, or looks for duplicates among 
 - **Releases (11).** A metallurgist's release is accepted exactly when the file applies to the piece
   and failed, and changes nothing else. Releases make no difference to a customer's lists of files,
   download lookups or refusals. It's only tested that they make none to `GET /me/pieces`.
+- **Renames (12, 13).** A rename that's accepted gives the file that name, and changes nothing else
+  in the mill. The same people get it, on the same steel, and the same pieces are held and untested.
+  The reply and the lists have the name that's stored. Giving a file the name that it has changes
+  nothing. The lab's rename of a file that applies is refused only as a duplicate, but it's only
+  tested that it then is one. So is that a download has the new name, and that no later request
+  sees the old one.
 
 ### Checked as it runs
 On every call: that reducing a fraction leaves no remainder, and that reports are in order before
@@ -208,9 +221,9 @@ roles, apart from those on duplicates and deliveries.
 
 The tests work random shifts on the running service and on a model that paints files on the steel,
 and compare what staff and customers see. Uploads are sent again, and pieces come and go during
-them. Failures are uploaded and released. They run the service with and without a release, or a
-secret on other steel, and compare all of a customer's replies. They try the routes as other
-customers and roles, and race requests, such as a delivery with each way of holding its piece. They
-crash the server and its disk during each kind of step, an upload, a withdrawal, a release, its
-taking back and a process's declaration, and retry each of those at once, at the same time and hours
-later.
+them. Files are renamed, and failures are uploaded and released. They run the service with and
+without a release, or a secret on other steel, and compare all of a customer's replies. They try the
+routes as other customers and roles, and race requests, such as a delivery with each way of holding
+its piece. They crash the server and its disk during each kind of step, an upload, a rename, a
+withdrawal, a release, its taking back and a process's declaration, and retry each of those at once,
+at the same time and hours later.

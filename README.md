@@ -136,38 +136,46 @@ or more is refused, and never rounded.
 
 ## What's proved, and what's only tested
 
-The numbers are those of the rules in NOTES.md. The proofs are about calls that return, and take the
-libraries on trust, including the store.
+The numbers are those of the rules in NOTES.md. The proofs take the libraries on trust, including
+the store. They say that an answer is right, and not that one comes: a request may still time out.
 
 ### Proved for every route, including any that's added later
-- Each length of each slab is in exactly one piece that's in stock, delivered or scrapped, and each
-  processed piece's steel is shared among the pieces that it became, in order from its head (2).
-- Only a piece's status ever changes. A report lies on its piece, is filed under that piece's slab,
-  and its piece isn't removed (1). Only its name ever changes (12).
-- No report is added or renamed so that it has the same piece, kind, place and SHA-256 as another,
-  and the name that the other has or was uploaded with (8). That compares fractions as they're
-  stored, and it's only tested that equal numbers are stored alike.
-- Each new piece gets a higher serial number than any earlier one, even if it has the same id (7).
-- A piece goes to a customer only from stock, and only if it isn't held as that change begins (9).
+- Each length of each slab is in exactly one piece that's in stock, delivered or scrapped. A
+  processed piece's steel is shared among the pieces that it became (2).
+- Nothing about a stored piece changes but its status, and nothing about a stored file but its
+  name (1, 12).
+- A file lies on the piece that it was uploaded against, and is filed under that piece's slab. That
+  piece can't be removed while the file is stored (1).
+- No upload or rename makes a file a duplicate (8). A duplicate has the same piece, kind, place and
+  SHA-256 as another file, and the name that the other has or was uploaded with. It's only tested
+  that `0.5` and `1/2` count as the same place.
+- A new piece gets a higher serial number than any earlier one. That's how an upload tells it from
+  an earlier piece with the same id (7).
+- A piece goes to a customer only from stock, and only if it isn't held at that moment (9).
 - A release is of a stored file that failed, is on a piece that exists, and ends when either goes.
   Apart from that, only a metallurgist makes, changes or ends one.
-- Roles, declarations, pieces and reports are each changed only by the role that may, and a kind or
-  a process is never removed.
+- Only an admin gives roles, only a metallurgist declares kinds and processes, only an operator
+  changes pieces, and only the lab changes files. A kind or a process is never removed.
 
-The first of those, and the filing under a slab, are proved from an empty store onward. Nothing
-tests rows that are already on disk against them, or looks for duplicates among those.
+These are proved of each change. Data that an older version stored isn't checked against them, and
+may have duplicates.
 
 ### Proved of the functions that the routes call
+It's only tested that each route gives these functions the right caller and inputs, and sends what
+they return. That includes signing in, reading and printing numbers, and a download's bytes and
+headers.
+
 - **Positions (1).** Arithmetic on fractions is exact. A position or a span on a piece is the same
   steel as the one that it's mapped to on the slab, in both directions.
 - **Steps (1, 2).** A step that's accepted uses up a piece in stock, changes no other, and saves
   pieces that have its steel, each length once. Rolling scales each position, and rewinding measures
   it from the other end. A cut's lengths add up, and each part keeps its positions, less what was
   cut off in front of it.
-- **Uploads (1, 7).** A file is saved with its verdict, on just the steel between `from` and `to`.
-  That place is accepted exactly when the piece has the serial number that the upload began with,
-  the place is on it, its kind is declared, and its fractions are short enough. How short that is,
-  is only tested. So is that the route notes the serial number before it reads the file.
+- **Uploads (1, 7).** A file is saved with its kind and verdict, on just the steel between `from`
+  and `to`. That place is accepted exactly when it's on the piece, the piece has the serial number
+  that the upload began with, the kind is declared, and the fractions aren't too long. The limit on
+  fractions is only tested, as are the file's name and media type, and that the serial number is
+  noted before the file is read.
 - **What applies (3).** A file applies exactly when it was uploaded against the piece or one that it
   came from, is on at least some of its steel, and no process since then invalidates its kind.
 - **Downloads (4).** The lookup finds a file exactly when it applies to the piece, and the caller is
@@ -175,49 +183,53 @@ tests rows that are already on disk against them, or looks for duplicates among 
 - **Lists of files (4).** The same callers get a piece's list. Its pages have each file that applies,
   once, and no other, at just the positions that have the tested steel. There's a `next` only if
   another such file follows.
-- **Other customers' steel (4).** Other pieces, and files that don't apply to a customer's own, make
-  no difference to that customer's lists of files, download lookups or refusals. That says nothing
-  of how long a reply takes, or how a file's id is chosen. It's only tested that a list hides where
-  their own piece lay on the slab, and which piece a file was uploaded against.
-- **Untested lengths (5).** A position on a piece is shown as needing a kind of test exactly when no
-  stored report of that kind both applies and covers it.
-- **Holds (10).** A piece counts as held, for a delivery and for `held`, exactly when a failed file
-  applies to it that's released neither on it nor on a piece that it came from. The release that's
-  found for a failure is the nearest one.
+- **Privacy (4, 11).** When a customer lists or looks up files, the answer or refusal depends only
+  on their own pieces and the files that apply to those. Other steel and releases make no difference
+  to it. That says nothing of how long a reply takes, or how a file's id is chosen. It's only tested
+  that a list hides where their piece lay on the slab, and which piece a file was uploaded against.
+- **Untested lengths (5).** For a kind that's required or asked for, a position is shown as needing
+  a test exactly when no report of that kind both applies and covers it. A failed report counts.
+- **Holds (10).** A piece is found to be held exactly when a failed file applies to it, and that
+  file is released neither on it nor on a piece that it came from. The release that's found for a
+  failure is the nearest one.
 - **Lists of held pieces (10).** The pages have every held piece of that status, once and in order,
-  with a `next` only if the page is full and another follows. They have no other piece, given that
-  no file is released on a piece from before the one that it was uploaded against. Releasing refuses
-  that, but it isn't proved of every route.
-- **Releases (11).** A metallurgist's release is accepted exactly when the file applies to the piece
-  and failed, and changes nothing else. Releases make no difference to a customer's lists of files,
-  download lookups or refusals. It's only tested that they make none to `GET /me/pieces`.
-- **Renames (12, 13).** A rename that's accepted gives the file that name, and changes nothing else
-  in the mill. The same people get it, on the same steel, and the same pieces are held and untested.
-  The reply and the lists have the name that's stored. Giving a file the name that it has changes
-  nothing. The lab's rename of a file that applies is refused only as a duplicate, but it's only
-  tested that it then is one. So is that a download has the new name, and that no later request
-  sees the old one.
+  with a `next` only if the page is full and another follows. They have no other piece, provided
+  that no file was released on an earlier piece than it was uploaded against. Today's route refuses
+  such a release, but nothing would stop a new route from making one.
+- **Releases.** A metallurgist's release is accepted exactly when the file applies to the piece and
+  failed. It changes nothing else.
+- **Renames (12, and 13 for lists).** A rename that's accepted gives the file that name, and changes
+  nothing else. The same people get it, on the same steel, and the same pieces are held and
+  untested. The reply and the lists have the name that's stored. Giving a file the name that it has
+  changes nothing. If the file applies and the name is valid, the lab can be refused only with
+  `duplicate_file`.
 
 ### Checked as it runs
-On every call: that reducing a fraction leaves no remainder, and that reports are in order before
-gaps are sought. On every change, before it's saved: that a processed piece lists just the pieces
-that came from it, and again the rules above on statuses, serial numbers, reports, releases and
-roles, apart from those on duplicates and deliveries.
+- On every call: that reducing a fraction leaves no remainder, and that reports are in order before
+  gaps are sought. The proofs of positions and untested lengths rest on those checks.
+- Before a change is saved: that a processed piece lists just the pieces that came from it. The
+  rules for every route are checked again then, apart from those on lengths, duplicates and
+  deliveries.
 
 ### Only tested
-- That each route passes the right caller and inputs to those functions, and sends what they return.
-  That includes signing in, reading and printing numbers, and sending the right bytes.
+- That customers are refused the routes for staff, such as `GET /pieces` and `GET /holds`, which
+  name other customers. That other steel and releases make no difference to `GET /me/pieces`.
+- That a download has a file's new name, and that no request after a rename sees the old one (13).
+  One case fails: a name that was in the upload's `Content-Type` is still sent (see REVIEWS.md).
 - That every valid step is accepted, that a piece is delivered to the customer who was named, and
   that undoing, withdrawing, declaring and taking back a release do what they were asked to.
 - That only a held piece is refused as one, after every other refusal, and that a release doesn't
-  stop an undo. Which files a piece's list of failures has, and where.
+  stop an undo. Which files a piece's list of failures has, and where. Which customer the recall
+  list names.
 - The lists of pieces, including `GET /me/pieces` and which pieces `GET /untested` picks, and that
   untested lengths are joined up and in order.
 - Crashes and retries (6).
-- That only a duplicate is refused as one, with the right id and after every other refusal, and that
-  an upload is as quick on a slab with 100,000 files. slow/full_slab.py times that.
+- That an upload or a rename gets `duplicate_file` only for a duplicate, with the right id and after
+  every other refusal.
+- That an upload is as quick on a slab with 100,000 files, and that `GET /holds` stays quick with
+  100,000 delivered pieces. The scripts in slow/ time those.
 - That a page of `GET /untested` reads a coil's reports once, and not once for each of its sheets.
-- That `GET /holds` stays quick with 100,000 delivered pieces. slow/recall_list.py times that.
+  REVIEWS.md has a case in which that list is slow, and one for `GET /holds`.
 
 The tests work random shifts on the running service and on a model that paints files on the steel,
 and compare what staff and customers see. Uploads are sent again, and pieces come and go during

@@ -7,7 +7,8 @@ import server/request_search
 import server/scenarios { Reply, TestClient, anonymous, power_loss, start, wait }
 import server/two_worlds
 import ./mill {
-  Mill, add_account, admin_settings, files_of, log_in, open_mill, pages_of, refusal, try_password,
+  Mill, add_account, admin_settings, files_of, log_in, open_mill, pages_of, refusal,
+  restart_with_admin, try_password,
 }
 import ./model { Mark, Strip }
 import ./shift { Shift }
@@ -53,6 +54,28 @@ test "a password can be changed by its owner, or reset by an admin" {
     expect admin.put("/accounts/ann/password", `{"password":"a third phrase"}`).status() == 204
     expect try_password("ann", "a second phrase").status() == 401
     expect try_password("ann", "a third phrase").status() == 200
+  })
+}
+
+test "an admin can shut out an earlier one, who can't do the same to them" {
+  with_server(() => {
+    first = log_in("admin")
+    restart_with_admin("admin2")
+    second = log_in("admin2")
+    for admin in [first, second] {
+      expect refusal(admin.post("/accounts/admin2/disable", "")) == "403 outranked"
+      expect refusal(admin.put("/accounts/admin2/password", `{"password":"a stolen phrase"}`))
+        == "403 outranked"
+    }
+
+    expect second.post("/accounts/admin/disable", "").status() == 204
+    expect first.post("/accounts/admin2/enable", "").status() == 401
+    expect try_password("admin", "admin pass phrase").status() == 403
+    restart_with_admin("admin")
+    expect try_password("admin", "admin pass phrase").status() == 403
+
+    expect second.post("/accounts/admin/enable", "").status() == 204
+    expect refusal(log_in("admin").post("/accounts/admin2/disable", "")) == "403 outranked"
   })
 }
 

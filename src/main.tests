@@ -79,6 +79,71 @@ test "an admin can shut out an earlier one, who can't do the same to them" {
   })
 }
 
+// Tries each way of managing an account, and leaves it enabled, with the password that it had.
+fn try_managing(admin: TestClient, name: Str) -> List<Text> {
+  password = json.object().put("password", "{name} pass phrase").finish()
+  replies = [
+    admin.post("/accounts/{name}/disable", ""),
+    admin.post("/accounts/{name}/enable", ""),
+    admin.put("/accounts/{name}/password", password),
+  ]
+  replies.map(reply => if reply.status() == 204 { "done" } else { refusal(reply) })
+}
+
+test "whatever names the mill is restarted with, an admin manages just the earlier ones" {
+  var rng = random.new(u64(each(0..10)))
+  names: List<Text> = ["admin", "ADMIN", "ann", "bo", "cy@example.com", "zed", "a"]
+  with_server(() => {
+    _ = add_account(log_in("admin"), "ann", "customer")
+    var admins: List<Text> = ["admin"]
+    for _ in 0..6 {
+      name = names[rng.below(names.size)]
+      restart_with_admin(name)
+      if name != "ann" { _ = admins.push_unique(name.lower_ascii()) }
+    }
+
+    for own_place, own_name in admins {
+      admin = log_in(own_name)
+      expect try_managing(admin, "ann") == ["done", "done", "done"]
+      for place, name in admins {
+        outcome = if place < own_place { "done" } else { "403 outranked" }
+        expect try_managing(admin, name) == [outcome, outcome, outcome]
+      }
+    }
+
+    expect log_in("ann").post("/accounts/admin/disable", "").status() == 403
+  })
+}
+
+// An earlier version gave every admin the lowest rank.
+fn add_two_old_admins() {
+  with saved_state.Store = database.open(store_options) {
+    members.add_admin_from_env("FIRST_NAME", "OLD_PASSWORD", database, role: admin_rank)
+    members.add_admin_from_env("SECOND_NAME", "OLD_PASSWORD", database, role: admin_rank)
+  }
+}
+
+fn main_after_old_admins() -> u8 {
+  add_two_old_admins() catch _ { return 1 }
+  main()
+}
+
+test "a new admin comes after all of those that an earlier version stored" {
+  old_admins = ["FIRST_NAME=admin", "SECOND_NAME=admin2", "OLD_PASSWORD=an old pass phrase"]
+  scenarios.run(main_after_old_admins, settings: old_admins, () => {
+    restart_with_admin("admin3")
+    newest = log_in("admin3")
+    expect newest.put("/accounts/admin/password", `{"password":"admin pass phrase"}`).status()
+      == 204
+    expect newest.post("/accounts/admin2/disable", "").status() == 204
+    expect try_password("admin", "an old pass phrase").status() == 401
+
+    oldest = log_in("admin")
+    _ = add_account(oldest, "operator", "operator")
+    expect refusal(oldest.post("/accounts/admin3/disable", "")) == "403 outranked"
+  })
+}
+
 test "a metallurgist declares what each process invalidates" {
   with_server(() => {
     mill = open_mill()

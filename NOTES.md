@@ -26,6 +26,8 @@
     same pieces are held and untested.
 13. Once a rename is accepted, no list or download that a customer then begins shows a name that the
     file no longer has.
+14. A new admin can shut out every earlier admin, and none of those can shut them out or reset their
+    password.
 
 ## Other rules
 - A changed declaration reaches back. Every step is judged by what its process is declared to

@@ -52,6 +52,17 @@ by $customer /pieces/B/files/$file   # C 0.08%
 by $metallurgist /pieces/B/untested  # chemistry from 0 to 800/3, and tensile from 0 to 600
 ```
 
+### Replacing an admin
+1. Restart the server with a new `ADMIN_NAME` and `ADMIN_PASSWORD`. The name has to be one that no
+   account has. Otherwise nothing changes, not even that account's password.
+2. Sign in as the new admin, and send `POST /accounts/OLD_NAME/disable`. That ends the old admin's
+   sessions, and no restart lets them back in.
+3. Reset any passwords that the old admin chose or knew, and disable any accounts of their own.
+
+An admin may disable, enable or reset any admin who was added before them. Their own account, or a
+later admin's, gets 403 `outranked`. Admins that were stored before the service kept their order
+refuse each other too, so add a new one to remove any of them.
+
 ## Routes
 
 "Staff" are operators, the lab and metallurgists. An admin only manages accounts, but can reset any

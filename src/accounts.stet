@@ -5,7 +5,7 @@ import server/account
 import server/http { Anyone, Created, NoLimit, Reply, Request, Response, SignedIn, Staff }
 import server/members
 import server/verbs { Verbs }
-import ./state { database, Role }
+import ./state { admin_rank, database, Role }
 
 pub fn add_routes(edit router: http.Router<Text>) {
   router.write("POST /logout", log_out)
@@ -24,6 +24,12 @@ pub fn add_routes(edit router: http.Router<Text>) {
 // Accounts are never removed, so a stored id always has a name.
 pub fn name_of(id: Str) -> Text {
   database.members().get(id)?.name else panic("an account is missing")
+}
+
+// The rank for a new admin. server/members lets an admin manage just the accounts of a lower rank,
+// so this is above everyone's, even those who are disabled.
+pub fn next_rank() -> Int {
+  database.members().list().items.map(member => member.role + 1).max() else admin_rank
 }
 
 // server/members limits guesses itself.

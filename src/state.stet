@@ -11,7 +11,7 @@ import ./stocktake
 pub type Role = operator | lab | metallurgist | customer
 pub Role is Json
 
-// The rank, in server/members, of those who manage accounts. They have no Role.
+// The lowest rank, in server/members, of those who manage accounts. They have no Role.
 pub const admin_rank = 1
 
 const name_bytes = ascii_set_where(c => c is 'a'..='z' | 'A'..='Z' | '0'..='9' | '-' | '_' | '.')

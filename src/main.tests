@@ -841,6 +841,45 @@ test "a failure that comes in after delivery puts its pieces on the recall list"
   })
 }
 
+fn expect_bad_name(reply: Reply, name: Str) {
+  expect refusal(reply) == "400 bad_request" and reply.text_at("message").contains(name)
+}
+
+test "an upload with a misspelled verdict is refused, and not stored without one" {
+  with_customers((mill, _, _) => {
+    for (extra, name) in [
+      ("Verdict=fail", "Verdict"),
+      ("verdit=fail", "verdit"),
+      ("verdict=fail&note=x", "note"),
+    ] {
+      path = "{acme_pull.path()}&{extra}"
+      expect_bad_name(mill.lab.post(path, "410 MPa", :text), name)
+      expect mill.operator.post(path, "410 MPa", :text).status() == 403
+    }
+
+    expect files_of(mill.lab, "S").is_empty()
+    expect Upload { ..acme_pull, verdict: "fail" }.send(mill.lab).status() == 201
+    expect refusal(mill.try_deliver("S", "ann")) == "409 on_hold"
+  })
+}
+
+test "a list with a misspelled query is refused, and not taken for another list" {
+  with_customers((mill, ann, bob) => {
+    mill.deliver("S", "ann")
+    _ = mill.fail_test("S", "F", "0", "10")
+    (misspelled, right) = ("/holds?stat=delivered", "/holds?status=delivered&limit=1")
+    expect_bad_name(mill.metallurgist.get(misspelled), "stat")
+    expect mill.metallurgist.get(right).text_at("pieces.0.id") == "S"
+    expect ann.get(misspelled).status() == 403 and ann.get(right).status() == 403
+
+    expect_bad_name(ann.get("/pieces/S/files?kind=tensile"), "kind")
+    expect ann.get("/pieces/S/files").status() == 200
+    hidden = bob.get("/pieces/S/files?kind=tensile")
+    missing = bob.get("/pieces/nothing/files?kind=tensile")
+    expect hidden.status() == missing.status() and hidden.body == missing.body
+  })
+}
+
 type NewHold = failed_upload | release_taken_back | declaration
 
 test "a delivery that races with a new hold is made before it, or not at all" {

@@ -42,6 +42,10 @@
   doesn't stop a delivery.
 - Files aren't read, so one has failed only if it was uploaded with `verdict=fail`. An empty
   `verdict=` gets 400. A failure holds steel once it's stored, and not while it's being uploaded.
+- `GET /catalog` and both routes for untested lengths are lists, and refuse an unknown name in their
+  query. A download, `GET /pieces/:id` and the writes other than an upload ignore their query.
+- An unknown name's 400 comes before a 404, but after a retry's first reply or 409 `key_reused`. A
+  query that lacks a name or has a bad value gets 400 even before a 403.
 - A release ends when its file is withdrawn or its piece is taken away. It never stops an undo, and
   never passes to a new piece with the same id.
 - A release outlasts a declaration that stops its file from applying. It can be taken back meanwhile,

@@ -111,6 +111,9 @@ Lists of pieces, files and failures take `?limit` (50, up to 200). If a reply ha
 `GET /holds` has it only if it's full and another held piece follows. To retry a write safely, send
 an `Idempotency-Key` header. A refusal has an `error` code and a `message`.
 
+An upload or a list whose query has a name that the route doesn't take, such as `Verdict` for
+`verdict`, gets 400 with that name in its message. A 401 or a 403 comes first.
+
 A piece is held while a failed file of any kind applies to it, even one of a spot, and isn't released
 on it or on a piece that it came from. A later pass doesn't lift the hold, but withdrawing the file
 does, and so does a process that invalidates its kind. Delivering a held piece gets 409 `on_hold`,

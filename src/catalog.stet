@@ -1,9 +1,10 @@
 // The routes by which metallurgists declare kinds of test, and the processes that invalidate them.
 import error
 import json { Json }
-import server/http { Request, Response, SignedIn }
+import server/http { Later, Request, Response, SignedIn }
 import server/verbs { Verbs }
 import ./access
+import ./query { Strict }
 import ./state { database, Kind, MillProcess, Name, State }
 
 pub fn add_routes(edit router: http.Router<Text>) {
@@ -23,9 +24,13 @@ data KindView is Json { name: Text, required: Bool }
 data ProcessView is Json { name: Text, invalidates: List<Name> }
 data Catalog is Json { kinds: List<KindView>, processes: List<ProcessView> }
 
-fn show(caller: SignedIn<Text>, request: Request) -> Catalog {
+data NoQuery is http.Query {}
+
+fn show(caller: SignedIn<Text>, request: Request, sent: Later<NoQuery>) -> Catalog {
+  query = Strict(request, sent)
   database.read(request, state => {
     access.permit(state, caller.id, :see_mill)
+    _ = query.checked()
     kinds = state.kinds.all().to_list()
     processes = state.processes.all().to_list()
     Catalog {

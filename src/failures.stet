@@ -1,7 +1,7 @@
 // The route that shows staff the failed files that apply to a piece.
 import error
 import json { Json }
-import server/http { Request, SignedIn }
+import server/http { Later, Request, SignedIn }
 import server/store { Page }
 import server/verbs { Verbs }
 import ./access
@@ -10,6 +10,7 @@ import ./evidence
 import ./fraction { Fraction }
 import ./holds
 import ./paging { Paging }
+import ./query { Strict }
 import ./span { Span }
 import ./state { database, Release, State }
 
@@ -28,9 +29,11 @@ data FailureView is Json {
 // `held` is about the whole piece, and not just this page.
 data Failures is Json { held: Bool, failures: List<FailureView>, next: Text? }
 
-fn list(caller: SignedIn<Text>, request: Request, id: Str, wanted: Paging) -> Failures {
+fn list(caller: SignedIn<Text>, request: Request, id: Str, sent: Later<Paging>) -> Failures {
+  query = Strict(request, sent)
   (held, page) = database.read(request, state => {
     access.permit(state, caller.id, :see_mill)
+    wanted = query.checked()
     if not state.pieces.has(id) { fail error.not_found() }
     (holds.is_on_hold(state, id), failures_of(state, id, wanted))
   })

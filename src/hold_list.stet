@@ -1,12 +1,14 @@
 // The route that lists held pieces. For those that were delivered, it's the recall list.
+import format { Flat }
 import json { Json }
-import server/http { Request, SignedIn }
+import server/http { Later, Request, SignedIn }
 import server/store { Page }
 import server/verbs { Verbs }
 import ./access
 import ./accounts
 import ./hold_search
-import ./paging { OfStatus, Paging }
+import ./paging { Paging, Whereabouts }
+import ./query { Strict }
 import ./state { database }
 
 pub fn add_routes(edit router: http.Router<Text>) { router.read("GET /holds", list) }
@@ -14,10 +16,14 @@ pub fn add_routes(edit router: http.Router<Text>) { router.read("GET /holds", li
 data HeldPiece is Json { id: Text, customer: Text? }
 data HeldPieces is Json { pieces: List<HeldPiece>, next: Text? }
 
-fn list(caller: SignedIn<Text>, request: Request, wanted: Paging, of: OfStatus) -> HeldPieces {
+data HoldsQuery is http.Query { paging: Flat<Paging>, status: Whereabouts = :in_stock }
+
+fn list(caller: SignedIn<Text>, request: Request, sent: Later<HoldsQuery>) -> HeldPieces {
+  query = Strict(request, sent)
   (found, next) = database.read(request, state => {
     access.permit(state, caller.id, :see_mill)
-    page = page_of(hold_search.held_pieces(state, of.status), wanted)
+    HoldsQuery { paging, status } = query.checked()
+    page = page_of(hold_search.held_pieces(state, status), paging.value)
     (page.items.map(id => (copy id, state.piece(id).customer())), page.next)
   })
 

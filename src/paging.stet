@@ -7,4 +7,3 @@ pub type PageSize = Int where 1 <= it <= 200
 pub data Paging is http.Query { cursor: Text = "", limit: PageSize = 50 }
 
 pub type Whereabouts = in_stock | delivered
-pub data OfStatus is http.Query { status: Whereabouts = :in_stock }

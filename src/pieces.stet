@@ -2,12 +2,13 @@
 // leads to other customers' pieces.
 import error
 import json { Json }
-import server/http { Request, Response, SignedIn }
+import server/http { Later, Request, Response, SignedIn }
 import server/verbs { Verbs }
 import ./access
 import ./accounts
 import ./fraction { Fraction }
 import ./paging { Paging }
+import ./query { Strict }
 import ./span { Span }
 import ./state { database, Name, Piece, Step }
 
@@ -20,7 +21,8 @@ pub fn add_routes(edit router: http.Router<Text>) {
 data OwnPiece is Json { id: Text, length: Fraction }
 data OwnPieces is Json { pieces: List<OwnPiece>, next: Text? }
 
-fn list_own(caller: SignedIn<Text>, request: Request, wanted: Paging) -> OwnPieces {
+fn list_own(caller: SignedIn<Text>, request: Request, sent: Later<Paging>) -> OwnPieces {
+  wanted = Strict(request, sent).checked()
   database.read(request, state => {
     rows = state.pieces.all_with_key(it => it.customer, caller.id)
     page = rows.page(wanted.cursor, wanted.limit, (id, piece) => {
@@ -63,9 +65,11 @@ fn view(id: Str, piece: Piece) -> PieceView {
 
 data Pieces is Json { pieces: List<PieceView>, next: Text? }
 
-fn list(caller: SignedIn<Text>, request: Request, wanted: Paging) -> Pieces {
+fn list(caller: SignedIn<Text>, request: Request, sent: Later<Paging>) -> Pieces {
+  query = Strict(request, sent)
   page = database.read(request, state => {
     access.permit(state, caller.id, :see_mill)
+    wanted = query.checked()
     state.pieces.all().page(wanted.cursor, wanted.limit, (id, piece) => (copy id, copy piece))
   })
 

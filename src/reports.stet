@@ -2,7 +2,7 @@
 import error
 import json { Json }
 import server/attachments
-import server/http { Request, Response, SignedIn }
+import server/http { Later, Request, Response, SignedIn }
 import server/rules
 import server/saved_state { Tx }
 import server/verbs { Verbs }
@@ -15,6 +15,7 @@ import ./listing { FileList, FileView }
 import ./paging { Paging }
 import ./placement { Placement }
 import ./processing
+import ./query { Strict }
 import ./ratio { Ratio }
 import ./releases { ends_releases }
 import ./span { Span }
@@ -91,9 +92,11 @@ fn upload(
   edit out: http.Stream,
   request: Request,
   id: Str,
-  new: NewFile,
+  sent: Later<NewFile>,
   headers: FileHeaders,
 ) {
+  query = Strict(request, sent)
+
   // A missing piece isn't refused here, since a retry gets its first reply even then.
   began_on = database.state().pieces.get(id)?.serial
   attachments.receive(
@@ -106,11 +109,12 @@ fn upload(
     // This refuses a bad request before and after its body is read. Files are counted by slab.
     (state, tx) => {
       access.permit(state, tx.user_id, :report)
-      _ = sample_for(state, id, began_on, new)
+      _ = sample_for(state, id, began_on, query.checked())
       state.piece(id).slab
     },
     (state, tx, file) => {
       access.permit(state, tx.user_id, :report)
+      new = query.checked()
       {
         added = add_report(edit state, edit tx, id, began_on, new, headers.content_type, file)
         http.json_of(201, added)
@@ -193,7 +197,8 @@ fn Duplicate.refusal(self) -> Response {
   http.json(409, json.object().put("error", "duplicate_file").put("message", message).finish())
 }
 
-fn list(caller: SignedIn<Text>, request: Request, id: Str, wanted: Paging) -> FileList {
+fn list(caller: SignedIn<Text>, request: Request, id: Str, sent: Later<Paging>) -> FileList {
+  wanted = Strict(request, sent).checked()
   database.read(request, state => listing.files(state, caller.id, id, wanted))
 }
 
@@ -222,7 +227,7 @@ fn rename(
   request: Request,
   id: Str,
   file_id: Str,
-  new: http.Later<NewName>,
+  new: Later<NewName>,
 ) -> Response {
   database.write(request, caller, (state, tx) => {
     access.permit(state, tx.user_id, :report)

@@ -1,15 +1,17 @@
 // The routes that show which lengths still need a test.
 import error
+import format { Flat }
 import json { Json }
-import server/http { Request, SignedIn }
+import server/http { Later, Request, SignedIn }
 import server/verbs { Verbs }
 import ./access
 import ./catalog
 import ./coverage { Coverage }
 import ./evidence { is_covered }
 import ./fraction { Fraction }
-import ./paging { OfStatus, Paging, Whereabouts }
+import ./paging { Paging, Whereabouts }
 import ./placement { Placement }
+import ./query { Strict }
 import ./ratio { Ratio }
 import ./span { Span }
 import ./state { database, Name, State }
@@ -99,9 +101,11 @@ fn required_kinds(state: State) -> List<Text> {
 
 data OfKind is http.Query { kind: Name? }
 
-fn show(caller: SignedIn<Text>, request: Request, id: Str, only: OfKind) -> PieceGaps {
+fn show(caller: SignedIn<Text>, request: Request, id: Str, sent: Later<OfKind>) -> PieceGaps {
+  query = Strict(request, sent)
   database.read(request, state => {
     access.permit(state, caller.id, :see_mill)
+    only = query.checked()
     if not state.pieces.has(id) { fail error.not_found() }
     var coverage = Coverage(state)
     PieceGaps { id, untested: gaps_in(edit coverage, id, only.kinds(state)) }
@@ -116,16 +120,18 @@ fn OfKind.kinds(self, state: State) -> List<Text> {
 
 data Worklist is Json { pieces: List<PieceGaps>, next: Text? }
 
-fn list(
-  caller: SignedIn<Text>,
-  request: Request,
-  wanted: Paging,
-  only: OfKind,
-  of: OfStatus,
-) -> Worklist {
+data WorklistQuery is http.Query {
+  paging: Flat<Paging>,
+  only: Flat<OfKind>,
+  status: Whereabouts = :in_stock,
+}
+
+fn list(caller: SignedIn<Text>, request: Request, sent: Later<WorklistQuery>) -> Worklist {
+  query = Strict(request, sent)
   database.read(request, state => {
     access.permit(state, caller.id, :see_mill)
-    worklist(state, of.status, only.kinds(state), wanted)
+    WorklistQuery { paging, only, status } = query.checked()
+    worklist(state, status, only.value.kinds(state), paging.value)
   })
 }
 

@@ -638,11 +638,11 @@ test "a verdict is pass or fail, and is shown to customers if it was given" {
   })
 }
 
-test "a verdict doesn't make an upload differ, so it's changed by withdrawing the file" {
+test "a verdict doesn't make an upload a new file, so it's changed by withdrawing the file" {
   verdict = each<Text?>(none, "pass")
   with_slab(mill => {
     first = Upload { verdict }.send(mill.lab)
-    expect refusal(Upload { verdict: "fail" }.send(mill.lab)) == "409 duplicate_file"
+    expect refusal(Upload { verdict: "fail" }.send(mill.lab)) == "409 verdict_differs"
     expect mill.lab.get("/pieces/S/files").json_at("files") == "[{first.body}]"
     expect not mill.is_held("S")
     expect refusal(mill.try_release("S", first.text_at("id"))) == "409 not_failed"
@@ -1125,10 +1125,37 @@ test "an upload under a renamed file's name is a duplicate, for as long as it ha
   })
 }
 
+test "a file that's sent again with another verdict isn't called a duplicate, under either name" {
+  with_slab(mill => {
+    first = acme_pull.send(mill.lab)
+    for verdict in ["fail", "pass"] {
+      reply = Upload { ..acme_pull, verdict }.send(mill.lab)
+      expect refusal(reply) == "409 verdict_differs"
+      for words in [first.text_at("id"), "none", "withdraw it first"] {
+        expect reply.text_at("message").contains(words)
+      }
+    }
+
+    expect refusal(acme_pull.send(mill.lab)) == "409 duplicate_file"
+    expect mill.lab.get("/pieces/S/files").json_at("files") == "[{first.body}]"
+    expect not mill.is_held("S")
+
+    mill.withdraw("S", first.text_at("id"))
+    file = Upload { ..acme_pull, verdict: "fail" }.send(mill.lab).text_at("id")
+    expect mill.is_held("S")
+    mill.rename("S", file, "pull.txt")
+    for name in ["acme-pull.txt", "pull.txt"] {
+      expect refusal(Upload { name, verdict: "fail" }.send(mill.lab)) == "409 duplicate_file"
+      expect refusal(Upload { name }.send(mill.lab)) == "409 verdict_differs"
+    }
+  })
+}
+
 test "a rename can't make a file a copy of another, which one withdrawal would leave behind" {
+  verdict = each<Text?>(none, "pass", "fail")
   with_slab(mill => {
     file = acme_pull.send(mill.lab).text_at("id")
-    twin = Upload { name: "one.txt" }.send(mill.lab).text_at("id")
+    twin = Upload { name: "one.txt", verdict }.send(mill.lab).text_at("id")
     mill.rename("S", twin, "two.txt")
     for name in ["one.txt", "two.txt"] {
       reply = mill.try_rename("S", file, name)

@@ -599,6 +599,16 @@ test "when the same upload is under way twice, only one is stored" {
   })
 }
 
+test "when a failure races with a copy that has no verdict, it's stored or the lab is told why not" {
+  with_slab(mill => {
+    twins = [Upload { verdict: "fail" }.begin(mill.lab, "one"), Upload {}.begin(mill.lab, "other")]
+    replies = simulate(only: [], () => tasks.map_index(2, i => twins[i].finish()))
+    in_order = replies.sorted_by(reply => reply.status())
+    expect in_order[0].status() == 201 and refusal(in_order[1]) == "409 verdict_differs"
+    expect mill.is_held("S") == (replies[0].status() == 201)
+  })
+}
+
 test "any other reason to refuse an upload comes before its being a duplicate" {
   with_slab(mill => {
     under_way = Upload {}.begin(mill.lab)

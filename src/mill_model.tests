@@ -29,7 +29,7 @@ pub data ModelUpload {
 // The mark has the name that the file has now.
 pub data ModelFile { id: Text, upload: ModelUpload, mark: Mark }
 pub data Unfinished { upload: ModelUpload, has_lost_its_piece: Bool = false }
-pub type Outcome = stored | no_piece | piece_changed | duplicate_of(Text)
+pub type Outcome = stored | no_piece | piece_changed | duplicate_of(Text) | differs_from(ModelFile)
 
 pub data Model {
   pieces: Map<Text, ModelPiece> = Map(),
@@ -111,7 +111,11 @@ pub fn Model.outcome(self, ending: Unfinished) -> Outcome {
   if not @pieces.has(ending.upload.piece) { return :no_piece }
   if ending.has_lost_its_piece { return :piece_changed }
   same = @files.first_where(file => file.is_copy_of(ending.upload)) else return :stored
-  :duplicate_of(same.id)
+  if same.upload.verdict == ending.upload.verdict {
+    :duplicate_of(same.id)
+  } else {
+    :differs_from(same)
+  }
 }
 
 pub fn ModelFile.is_copy_of(self, upload: ModelUpload) -> Bool {

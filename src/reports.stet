@@ -150,6 +150,16 @@ fn add_report(
     state.pieces.row(id) is some(piece) and piece.serial == began_on
   }
 
+  // It's called a duplicate only if the lab has nothing left to do: a file with these bytes and
+  // this verdict is stored on that piece.
+  claim if fails Duplicate { stored_as } {
+    any slab: Text {
+      state.reports.row((slab, stored_as)) is some(stored)
+        and (stored.sample.piece == id and stored.sample.kind == new.kind)
+        and (stored.file.sha256 == (old file).sha256 and stored.verdict == new.verdict)
+    }
+  }
+
   error.check(file.blob.size > 0, "the file is empty", code: "empty_file")
   sample = sample_for(state, id, began_on, new)
   report = Report {

@@ -302,6 +302,11 @@ fn Shift.end_upload(edit self, ending: Unfinished, reply: Reply) {
     :duplicate_of(id) => {
       expect refusal(reply) == "409 duplicate_file" and reply.text_at("message").contains(id)
     }
+    :differs_from(file) => {
+      expect refusal(reply) == "409 verdict_differs"
+      message = reply.text_at("message")
+      expect message.contains(file.id) and message.contains(file.upload.verdict else "none")
+    }
   }
 
   if @model.pieces.has(ending.upload.piece) { @check_piece(ending.upload.piece) }

@@ -1,9 +1,7 @@
 # Notes
 
 ## Open questions for the owner
-- May a rename make one file a copy of another? The ticket lists no refusal for it, but one
-  withdrawal would then leave the customer with the same report under the same name (rule 8). So for
-  now it gets 409 `duplicate_file`, and the lab can withdraw one of the two or choose another name.
+None.
 
 ## Rules that must always hold
 1. A file stays on the steel that was tested, however that's rolled, rewound or cut. No position is
@@ -28,6 +26,8 @@
     file no longer has.
 14. A new admin can shut out every earlier admin, and none of those can shut them out or reset their
     password.
+15. An upload that says that the steel failed either leaves a stored failure, or gets a refusal other
+    than `duplicate_file`.
 
 ## Other rules
 - A changed declaration reaches back. Every step is judged by what its process is declared to
@@ -61,7 +61,8 @@
 - A piece's id may be used again, once its step is undone or its slab is removed.
 - Withdrawing a file deletes it, from every piece that it applied to.
 - An empty file is refused.
-- Every other refusal of an upload comes before `duplicate_file`, even a full slab's 507.
+- Every other refusal of an upload comes before `duplicate_file` or `verdict_differs`, even a full
+  slab's 507.
 - Duplicates that an earlier version stored stay, and each has to be withdrawn. `duplicate_file`
   gives the id of the oldest.
 - To find duplicates, a renamed file counts under the name that it was uploaded with and the one

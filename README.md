@@ -136,13 +136,15 @@ file again, since an upload that begins later goes to the new one.
 
 If a stored file was uploaded against the same piece, with the same kind, name, `from`, `to` and
 bytes, an upload stores nothing and gets 409 `duplicate_file`, whose message has that file's id.
-Positions are compared as numbers. Who sent it, when, its `Content-Type` and its verdict don't
-matter. A withdrawn file may be uploaded again, which is how to change a verdict.
+Positions are compared as numbers. Who sent it, when and its `Content-Type` don't matter. If the
+verdicts differ (`pass`, `fail` or none), it gets 409 `verdict_differs` instead, with the stored
+file's id and verdict, and nothing is stored or held. To change a verdict, withdraw the file and
+upload it again.
 
 A file's name has 1 to 255 bytes. A rename reaches every list and download at once, even for pieces
 that were delivered, and changes nothing else. The file is still known by the name that it was
 uploaded with, though that's never shown, so an upload under either name is a duplicate. A rename
-also gets 409 `duplicate_file` if an upload under the new name would duplicate another file.
+gets 409 `duplicate_file` if it would make the file a copy of another, whatever their verdicts.
 
 A file may be 1 GiB, a slab may have 100,000 files, and one cut may make 1,000 pieces. An id has up
 to 64 letters, digits, `-`, `_` and `.`. A request that would store a fraction of about 200 digits

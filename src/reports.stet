@@ -118,8 +118,12 @@ fn upload(
       {
         added = add_report(edit state, edit tx, id, began_on, new, headers.content_type, file)
         http.json_of(201, added)
-      } catch Duplicate(duplicate) {
-        duplicate.refusal()
+      } catch problem {
+        match problem {
+          Duplicate(duplicate) => duplicate.refusal()
+          VerdictDiffers(differs) => differs.refusal()
+          error.Error(other) => fail other
+        }
       }
     },
   )
@@ -152,9 +156,10 @@ fn add_report(
 
   // It's called a duplicate only if the lab has nothing left to do: a file with these bytes and
   // this verdict is stored on that piece.
-  claim if fails Duplicate { stored_as } {
-    any slab: Text {
-      state.reports.row((slab, stored_as)) is some(stored)
+  claim if fails Duplicate { stored_as, .. } {
+    any key: (Text, Text) {
+      state.reports.row(key) is some(stored)
+        and key.1 == stored_as
         and (stored.sample.piece == id and stored.sample.kind == new.kind)
         and (stored.file.sha256 == (old file).sha256 and stored.verdict == new.verdict)
     }
@@ -178,13 +183,19 @@ fn add_report(
     fail error.new(507, code: "too_many_files")
   }
 
-  check_is_new(state, report)
+  check_is_new(state, report) catch Duplicate { stored_as, verdict } {
+    if verdict != new.verdict { fail VerdictDiffers { stored_as, verdict } }
+    fail Duplicate { stored_as, verdict }
+  }
+
   file_id = tx.new_id()
   state.reports.insert((slab, file_id), report)
   listing.view(file_id, report, Span { from: new.from, to: new.to })
 }
 
-data Duplicate { stored_as: Text }
+// Each has the stored file's id and verdict.
+data Duplicate { stored_as: Text, verdict: Verdict? }
+data VerdictDiffers { stored_as: Text, verdict: Verdict? }
 
 // `own_key` is the report's, if it's stored already.
 fn check_is_new(state: State, report: Report, own_key: (Text, Text)? = none) {
@@ -194,17 +205,39 @@ fn check_is_new(state: State, report: Report, own_key: (Text, Text)? = none) {
     }
   }
 
+  claim if fails Duplicate { stored_as, verdict } {
+    any key: (Text, Text) {
+      state.reports.row(key) is some(stored)
+        and (key.1 == stored_as and stored.verdict == verdict)
+        and (stored.sample.piece == report.sample.piece
+          and stored.sample.kind == report.sample.kind)
+        and stored.file.sha256 == report.file.sha256
+    }
+  }
+
   for row in state.reports.all_with_key(it => it.upload, report.upload_key(report.name())) {
     if row.key() == own_key { continue }
+    prove identical(state.reports.row(row.key()), some(row.value()))
     (_, stored_as) = row.key()
-    fail Duplicate { stored_as }
+    fail Duplicate { stored_as, verdict: row.value().verdict }
   }
 }
 
-// An error.Error's message can't hold an id, so this is written as `http.coded_errors` would.
 fn Duplicate.refusal(self) -> Response {
-  message = "that file is already stored, as {@stored_as}"
-  http.json(409, json.object().put("error", "duplicate_file").put("message", message).finish())
+  conflict("duplicate_file", "that file is already stored, as {@stored_as}")
+}
+
+fn VerdictDiffers.refusal(self) -> Response {
+  verdict = @verdict?.name else "none"
+  conflict(
+    "verdict_differs",
+    "that file is stored as {@stored_as}, whose verdict is {verdict}, so withdraw it first",
+  )
+}
+
+// An error.Error's message can't hold an id, so this is written as `http.coded_errors` would.
+fn conflict(code: Str, message: Str) -> Response {
+  http.json(409, json.object().put("error", code).put("message", message).finish())
 }
 
 fn list(caller: SignedIn<Text>, request: Request, id: Str, sent: Later<Paging>) -> FileList {

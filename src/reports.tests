@@ -35,7 +35,7 @@ test "duplicates that are already stored may stay, and each bars the upload unti
   for id in ["0", "1", "2"] {
     key = ("S", copy id)
     expect state.reports.get(key) is some(report) and not state.reports.has_conflict(key, report)
-    expect add_scan(edit state, 7) fails Duplicate { stored_as } and stored_as == id
+    expect add_scan(edit state, 7) fails Duplicate { stored_as, .. } and stored_as == id
     state.reports.remove(key)
   }
 
@@ -54,8 +54,8 @@ test "duplicates that are already stored may keep their name, or be renamed apar
   expect state.reports.get(("S", "1")) == before.reports.get(("S", "1"))
 
   rename_scan(edit state, "1", "copy")
-  expect rename_scan(edit state, "0", "copy") fails Duplicate { stored_as: "1" }
-  expect rename_scan(edit state, "1", "scan") fails Duplicate { stored_as: "0" }
+  expect rename_scan(edit state, "0", "copy") fails Duplicate { stored_as: "1", .. }
+  expect rename_scan(edit state, "1", "scan") fails Duplicate { stored_as: "0", .. }
 }
 
 test "a duplicate is found without a search, and refused only if its slab has room" {
@@ -65,11 +65,11 @@ test "a duplicate is found without a search, and refused only if its slab has ro
 
   // A test counts CPU time in steps, so this doesn't depend on the machine.
   tasks.isolated(limits: tasks.Limits { cpu: :total(1ms) }, () => {
-    expect check_is_new(state, last) fails Duplicate { stored_as: "99998" }
+    expect check_is_new(state, last) fails Duplicate { stored_as: "99998", .. }
     check_is_new(state, Report { ..last, uploaded_name: "another" })
   })
 
-  expect add_scan(edit state, 7) fails Duplicate { stored_as: "7" }
+  expect add_scan(edit state, 7) fails Duplicate { stored_as: "7", .. }
   add_scan(edit state, 99_999)
   expect add_scan(edit state, 7) fails error.Error { status: 507, .. }
 }

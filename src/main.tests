@@ -1010,6 +1010,32 @@ test "a renamed file has only its new name, through every piece that it applies 
   })
 }
 
+// Downloads a file whole, by HEAD, and from where an earlier download stopped.
+fn each_download(customer: TestClient, path: Str) -> List<Reply> {
+  whole = customer.get(path)
+  resuming = customer.with_header("range", "bytes=4-").with_header("if-range", whole.header("etag"))
+  (head, rest) = (customer.call("HEAD", path, ""), resuming.get(path))
+  expect whole.body == "410 MPa" and head.status() == 200
+  expect rest.status() == 206 and rest.body == "MPa"
+  [whole, head, rest]
+}
+
+test "a download doesn't show an old name that was in its upload's media type" {
+  (sent, shown) = each(
+    (`text/plain; charset=iso-8859-1; name="acme-pull.txt"`, "text/plain; charset=iso-8859-1"),
+    (`text/plain; filename="acme-pull.txt"`, "text/plain"),
+  )
+
+  with_customers((mill, _, bob) => {
+    file = acme_pull.send_as(mill.lab, sent).text_at("id")
+    mill.deliver("S", "bob")
+    mill.rename("S", file, "pull.txt")
+    for reply in each_download(bob, "/pieces/S/files/{file}") {
+      expect reply.header("content-type") == shown and not reply.contains("acme")
+    }
+  })
+}
+
 test "a renamed failure keeps its releases, and holds the same steel" {
   with_customers((mill, _, _) => {
     file = Upload { ..acme_pull, verdict: "fail" }.send(mill.lab).text_at("id")

@@ -18,6 +18,10 @@ pub fn Upload.path(self) -> Text {
 
 pub fn Upload.send(self, by: TestClient) -> Reply { by.post(@path(), @contents, :text) }
 
+pub fn Upload.send_as(self, by: TestClient, media_type: Str) -> Reply {
+  by.with_header("content-type", media_type).call_with_bytes("POST", @path(), @contents)
+}
+
 pub type UnderWay { connection: Text, rest: Text }
 
 // Sends all but the last byte, and waits until the server is reading the file. Uploads that are

@@ -1036,6 +1036,48 @@ test "a download doesn't show an old name that was in its upload's media type" {
   })
 }
 
+// Ways in which a client may put a name in a media type, some of which look like a charset.
+const naming_parameters: List<Text> = [
+  "name=acme.txt",
+  `FileName="acme pull.txt"`,
+  "name*=UTF-8''acme.txt",
+  "x-charset=acme",
+  "charset-of=acme",
+  `name="a; charset=acme"`,
+  `name="a\"; charset=acme; \\"`,
+  `name=5"-acme.txt`,
+  "acme.txt",
+  "",
+]
+
+test "whatever a file was uploaded as, it's downloaded with just its media type and charset" {
+  var rng = random.new(u64(each(0..5)))
+  with_customers((mill, ann, _) => {
+    mill.deliver("S", "ann")
+    for number in 0..30 {
+      media_type = ["text/plain", "application/pdf", "image/svg+xml"][rng.below(3)]
+      var parameters = List.filled_by(rng.below(4), _ => {
+        copy naming_parameters[rng.below(naming_parameters.size)]
+      })
+
+      var shown = copy media_type
+      if rng.below(3) > 0 {
+        charset = ["charset=utf-8", `charset="Shift_JIS"`, "CHARSET=ISO-8859-1"][rng.below(3)]
+        shown.add("; {charset}")
+        tail = ["", " ", " (acme.txt)", ", name=acme.txt", "; charset=acme"][rng.below(5)]
+        parameters.insert(rng.below(parameters.size + 1), "{charset}{tail}")
+      }
+
+      sent = ([copy media_type] + parameters).join([";", "; ", " ;\t"][rng.below(3)])
+      file = Upload { name: "acme-{number}.txt" }.send_as(mill.lab, sent).text_at("id")
+      mill.rename("S", file, "{number}.txt")
+      for reply in each_download(ann, "/pieces/S/files/{file}") {
+        expect reply.header("content-type") == shown and not reply.contains("acme")
+      }
+    }
+  })
+}
+
 test "a renamed failure keeps its releases, and holds the same steel" {
   with_customers((mill, _, _) => {
     file = Upload { ..acme_pull, verdict: "fail" }.send(mill.lab).text_at("id")

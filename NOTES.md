@@ -22,8 +22,8 @@ None.
 11. A release changes nothing that a customer is sent.
 12. A rename changes only that file's name. The same customers get it, on the same steel, and the
     same pieces are held and untested.
-13. Once a rename is accepted, no list or download that a customer then begins shows a name that the
-    file no longer has.
+13. Once a rename is accepted, no list or download that then begins shows a name that the file no
+    longer has, in an entry or in any header.
 14. A new admin can shut out every earlier admin, and none of those can shut them out or reset their
     password.
 15. An upload that says that the steel failed either leaves a stored failure, or gets a refusal other
@@ -61,6 +61,9 @@ None.
 - A piece's id may be used again, once its step is undone or its slab is removed.
 - Withdrawing a file deletes it, from every piece that it applied to.
 - An empty file is refused.
+- A media type and a charset are taken to be what they say, and a rename doesn't change them. If an
+  upload gave several charsets, a download has the first. The library leaves out one that has a `:`,
+  and sends HTML and scripts as `text/plain`.
 - Every other refusal of an upload comes before `duplicate_file` or `verdict_differs`, even a full
   slab's 507.
 - Duplicates that an earlier version stored stay, and each has to be withdrawn. `duplicate_file`

@@ -146,6 +146,9 @@ that were delivered, and changes nothing else. The file is still known by the na
 uploaded with, though that's never shown, so an upload under either name is a duplicate. A rename
 gets 409 `duplicate_file` if it would make the file a copy of another, whatever their verdicts.
 
+A download has the media type and any `charset` that the file was uploaded with, and no other
+parameter, since one might hold an old name.
+
 A file may be 1 GiB, a slab may have 100,000 files, and one cut may make 1,000 pieces. An id has up
 to 64 letters, digits, `-`, `_` and `.`. A request that would store a fraction of about 200 digits
 or more is refused, and never rounded.
@@ -231,7 +234,7 @@ headers.
 - That customers are refused the routes for staff, such as `GET /pieces` and `GET /holds`, which
   name other customers. That other steel and releases make no difference to `GET /me/pieces`.
 - That a download has a file's new name, and that no request after a rename sees the old one (13).
-  One case fails: a name that was in the upload's `Content-Type` is still sent (see REVIEWS.md).
+  That it has no parameter in its `Content-Type` but the charset.
 - That every valid step is accepted, that a piece is delivered to the customer who was named, and
   that undoing, withdrawing, declaring and taking back a release do what they were asked to.
 - That only a held piece is refused as one, after every other refusal, and that a release doesn't

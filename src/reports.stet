@@ -8,6 +8,7 @@ import server/saved_state { Tx }
 import server/verbs { Verbs }
 import ./access
 import ./catalog
+import ./content_type
 import ./evidence { file_of }
 import ./fraction { Fraction }
 import ./holds
@@ -257,7 +258,7 @@ pub fn download(
     request,
     database.upload_folder(),
     report.file,
-    report.media_type,
+    content_type.for_download(report.media_type),
     report.name(),
     edit out,
   )

@@ -5,6 +5,7 @@ import server/attachments
 import server/saved_state
 import ./fraction { Fraction }
 import ./holds
+import ./placement { Length }
 import ./processing { Work }
 import ./state { MillProcess, Release, Report, Sample, Stamp }
 
@@ -31,9 +32,27 @@ fn cut(edit state: State, id: Str, count: Int, length: Int) -> List<Name> {
   ids
 }
 
+// Cuts a sheet of length 1 off the head, and then off what's left, until there's only one.
+fn shear(edit state: State, id: Str, count: Int) -> List<Name> {
+  sheets = List.filled_by<Name>(count, number => "{id}-{number.zero_pad(3)}")
+  var rest: Name = copy id
+  for done in 1..count {
+    next: Name = if done == count - 1 { sheets[done] } else { "{id}-rest-{done}" }
+    lengths: List<Length> = [Fraction(1), Fraction(count - done)]
+    record(edit state, rest, "cold", :cut(lengths), [sheets[done - 1], next])
+    rest = next
+  }
+
+  sheets
+}
+
 // Returns the file's id.
 fn add_failure(edit state: State, piece: Str, kind: Name, one_end: Int, other_end: Int) -> Text {
-  sample = Sample { piece, kind, on_slab: Span.between(Fraction(one_end), Fraction(other_end)) }
+  add_failure_on(edit state, piece, kind, Span.between(Fraction(one_end), Fraction(other_end)))
+}
+
+fn add_failure_on(edit state: State, piece: Str, kind: Name, on_slab: Span) -> Text {
+  sample = Sample { piece, kind, on_slab }
   (id, file) = ("{state.reports.size()}", attachments.fake_file())
   report = Report {
     sample,
@@ -117,4 +136,17 @@ test "the search's work grows with the files and the pieces, and not with their 
   }
 
   expect held_within(100ms, state, :in_stock).is_empty()
+}
+
+test "ten failed spots on each of 1,000 sheets are found quickly, if those were cut one at a time" {
+  set_time_limit(2m)
+  var state = wound(1_000)
+  sheets = shear(edit state, "W", 1_000)
+  for number in 0..10_000 {
+    spot = Fraction(19_999 - 2 * number).divided_by(Fraction(20))
+    file = add_failure_on(edit state, "S", "tensile", Span { from: spot, to: spot })
+    if number < 10 { release(edit state, file, sheets[0]) }
+  }
+
+  expect held_within(200ms, state, :in_stock) == sheets[1..].map(id => "{id}")
 }

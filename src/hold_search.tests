@@ -15,6 +15,7 @@ const stamp = Stamp { by: "someone", at: Moment.epoch() }
 fn wound(length: Int) -> State {
   var state = State {}
   state.processes.put("cold", MillProcess { invalidates: [] })
+  state.processes.put("rewind", MillProcess { invalidates: ["surface"] })
   state.processes.put("anneal", MillProcess { invalidates: ["tensile"] })
   processing.add_slab(edit state, saved_state.fake_tx("operator", stamp.at), "S", Fraction(length))
   record(edit state, "S", "cold", :rewind, ["W"])
@@ -32,18 +33,38 @@ fn cut(edit state: State, id: Str, count: Int, length: Int) -> List<Name> {
   ids
 }
 
-// Cuts a sheet of length 1 off the head, and then off what's left, until there's only one.
-fn shear(edit state: State, id: Str, count: Int) -> List<Name> {
-  sheets = List.filled_by<Name>(count, number => "{id}-{number.zero_pad(3)}")
-  var rest: Name = copy id
-  for done in 1..count {
-    next: Name = if done == count - 1 { sheets[done] } else { "{id}-rest-{done}" }
-    lengths: List<Length> = [Fraction(1), Fraction(count - done)]
-    record(edit state, rest, "cold", :cut(lengths), [sheets[done - 1], next])
-    rest = next
+// The numbers of sheets that one stroke of a shear cuts off a coil's head and tail, and whether
+// the rest is then rewound.
+data Stroke { head: Int = 0, tail: Int = 0, rewinds: Bool = false }
+
+const strokes = [
+  Stroke { head: 1 },
+  Stroke { tail: 1 },
+  Stroke { head: 1, tail: 1 },
+  Stroke { head: 3 },
+  Stroke { head: 1, rewinds: true },
+  Stroke { tail: 2, rewinds: true },
+]
+
+// Cuts a coil into sheets of length 1, and returns them in the order that they came off.
+fn shear(edit state: State, id: Str, length: Int, next_stroke: fn() -> Stroke) -> List<Name> {
+  var sheets = List<Name>(), rest: Name = copy id
+  while sheets.size < length - 4 {
+    Stroke { head, tail, rewinds } = next_stroke()
+    var ids = List.filled_by<Name>(head + tail, i => "{id}-{(sheets.size + i).zero_pad(3)}")
+    var lengths = List.filled<Length>(ids.size, Fraction(1))
+    sheets.extend(ids)
+    ids.insert(head, "{id}-rest-{sheets.size}")
+    lengths.insert(head, Fraction(length - sheets.size))
+    record(edit state, rest, "cold", :cut(lengths), ids)
+    rest = ids[head]
+    if rewinds {
+      record(edit state, rest, "rewind", :rewind, ["{rest}-wound"])
+      rest = "{rest}-wound"
+    }
   }
 
-  sheets
+  sheets + cut(edit state, rest, length - sheets.size, 1)
 }
 
 // Returns the file's id.
@@ -141,7 +162,7 @@ test "the search's work grows with the files and the pieces, and not with their 
 test "ten failed spots on each of 1,000 sheets are found quickly, if those were cut one at a time" {
   set_time_limit(2m)
   var state = wound(1_000)
-  sheets = shear(edit state, "W", 1_000)
+  sheets = shear(edit state, "W", 1_000, () => Stroke { head: 1 })
   for number in 0..10_000 {
     spot = Fraction(19_999 - 2 * number).divided_by(Fraction(20))
     file = add_failure_on(edit state, "S", "tensile", Span { from: spot, to: spot })
@@ -149,4 +170,58 @@ test "ten failed spots on each of 1,000 sheets are found quickly, if those were 
   }
 
   expect held_within(200ms, state, :in_stock) == sheets[1..].map(id => "{id}")
+}
+
+test "the search's work doesn't grow with the product of files and steps, however a coil is sheared" {
+  set_time_limit(5m)
+  (stroke, length) = (each(strokes), each(0, 1, 300, 1_000))
+  var rng = random.new(1), state = wound(1_000)
+  for sheet in shear(edit state, "W", 1_000, () => stroke) {
+    record(edit state, sheet, "anneal", :treat, ["{sheet}-soft"])
+  }
+
+  for _ in 0..2_000 {
+    from = rng.below(1_001 - length)
+    _ = add_failure(edit state, "S", ["tensile", "surface"][rng.below(2)], from, from + length)
+  }
+
+  expect held_within(100ms, state, :delivered).is_empty()
+}
+
+test "a sheared coil is followed only as far as its failures, with little work for each step" {
+  set_time_limit(5m)
+  (failed, limit) = each((0, 12ms), (999, 40ms))
+  var state = wound(10_000), held = List<Text>()
+  for number, coil in cut(edit state, "W", 10, 1_000) {
+    held.push(shear(edit state, coil, 1_000, () => Stroke { head: 1 })[failed])
+    end = 10_000 - 1_000 * number - failed
+    for _ in 0..100 { _ = add_failure(edit state, "S", "tensile", end - 1, end) }
+  }
+
+  expect held_within(limit, state, :in_stock) == held
+}
+
+test "the search finds just the pieces that can't be delivered, on sheared coils" (seed: u64) {
+  set_time_limit(2m)
+  var rng = random.new(seed), state = wound(60)
+  for coil in cut(edit state, "W", 2, 30) {
+    for sheet in shear(edit state, coil, 30, () => strokes[rng.below(strokes.size)]) {
+      if rng.below(3) > 0 { continue }
+      record(edit state, sheet, ["cold", "anneal"][rng.below(2)], :rewind, ["{sheet}-wound"])
+    }
+  }
+
+  ids = state.pieces.all().keys()
+  for _ in 0..rng.below(12) {
+    (from, length) = (rng.below(61), [0, 1, rng.below(30), 60][rng.below(4)])
+    (piece, kind) = (["S", "W"][rng.below(2)], ["tensile", "surface", "micro"][rng.below(3)])
+    file = add_failure(edit state, piece, kind, max(from - length, 0), min(from + length, 60))
+    for _ in 0..[0, 1, 10][rng.below(3)] {
+      release(edit state, file, ids[1 + rng.below(ids.size - 1)])
+    }
+  }
+
+  stock = ids.filter(id => state.piece(id).status is :in_stock)
+  expect held_pieces(state, :in_stock).keys().sorted()
+    == stock.filter(id => holds.is_on_hold(state, id))
 }

@@ -94,6 +94,10 @@ pub fn Fraction.is_below(self, other: Fraction) -> Bool {
   @numerator.mul(other.denominator).compare(other.numerator.mul(@denominator)) < 0
 }
 
+pub fn Fraction.is_over_half_of(self, whole: Fraction) -> Bool {
+  @numerator.mul(whole.denominator).mul_int(2).compare(whole.numerator.mul(@denominator)) > 0
+}
+
 pub fn Fraction.is_storable(self) -> Bool {
   max(@numerator.magnitude.bit_length(), @denominator.magnitude.bit_length()) <= max_stored_bits
 }

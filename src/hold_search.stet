@@ -4,7 +4,7 @@ import ./evidence { History }
 import ./holds
 import ./paging { Whereabouts }
 import ./span { Span }
-import ./state { Name, Sample, State, status_name }
+import ./state { Name, Piece, Sample, State, status_name }
 import ./stocktake { adds_up, are_in_order, lists }
 
 part hold_search_proofs
@@ -202,6 +202,7 @@ fn follow(
   if failures.is_empty() { return }
   prove every failure in failures { not is_released_on(state, failure, lead.piece) }
   if piece.status is :processed(children) {
+    if skip_ahead(state, lead.piece, piece, failures, edit leads) { return }
     step = state.piece(children[0]).made_by else panic("a new piece has no step")
     process = state.processes.get(step.process) else panic("a step's process is missing")
     valid = failures.filter(failure => not process.invalidates.has(failure.kind))
@@ -234,6 +235,78 @@ fn follow(
   if status_name(piece.status) == status.name { held.add(lead.piece) }
 }
 
+// A shear cuts one sheet off a coil at each step, and sorting out the coil's failures again for
+// each would take too long. So this follows the bulk of a piece for as long as no step or release
+// could end a failure, and shares them out among the offcuts as if those came from one cut. It
+// returns false if it can't take the first step.
+fn skip_ahead(
+  state: State,
+  id: Str,
+  piece: Piece,
+  failures: [Frozen<Failure>],
+  edit leads: List<Lead>,
+) -> Bool {
+  var next = bulk_of(state, piece)
+  if next is none { return false }
+  (reach, kinds) = (reach_of(failures), Set.of(failures.map(failure => copy failure.kind)))
+  has_releases = failures.any(failure => failure.has_releases)
+
+  // The offcuts from the two ends, each in order from that end of the slab.
+  var low = List<Name>(), high = List<Name>(), rest = copy id
+  while next is some(bulk) {
+    step = bulk.piece.made_by else panic("a new piece has no step")
+    process = state.processes.get(step.process) else panic("a step's process is missing")
+    if process.invalidates.any(kind => kinds.has(kind)) { break }
+
+    (front, back) = (bulk.among[..bulk.at], bulk.among[bulk.at + 1..].reversed())
+    if bulk.piece.placement.is_reversed() {
+      low.extend(back)
+      high.extend(front)
+    } else {
+      low.extend(front)
+      high.extend(back)
+    }
+
+    rest = bulk.among[bulk.at]
+    if has_releases and state.releases.count_by(it => it.piece, rest) > 0 { break }
+    if reach.clipped_to(bulk.piece.placement.on_slab()) is none { break }
+    next = bulk_of(state, bulk.piece)
+  }
+
+  if rest == id { return false }
+  share_out(state, low, failures, edit leads)
+  share_out(state, high, failures, edit leads)
+  leads.push(Lead { piece: rest, failures: copy failures })
+  true
+}
+
+// A piece, and its place among those that its step made.
+data Bulk { piece: Piece, among: List<Name>, at: Int }
+
+// Finds the piece that has most of this one's steel after its step, if it's at an end or in the
+// middle. Looking any further could mean reading all of a wide cut.
+fn bulk_of(state: State, whole: Piece) -> Bulk? {
+  :processed(children) = whole.status else return none
+  for at in [children.size - 1, 0, children.size / 2] {
+    piece = state.piece(children[at])
+    if piece.placement.length.is_over_half_of(whole.placement.length) {
+      return Bulk { piece, among: children, at }
+    }
+  }
+
+  none
+}
+
+fn reach_of(failures: [Frozen<Failure>]) -> Span {
+  var first = 0, last = 0
+  for at, failure in failures {
+    if failure.on_slab.from.is_below(failures[first].on_slab.from) { first = at }
+    if failures[last].on_slab.to.is_below(failure.on_slab.to) { last = at }
+  }
+
+  failures[first].on_slab.joined(failures[last].on_slab)
+}
+
 // Adds a lead for each of these pieces that a failure may be on. They lie side by side, from head
 // to tail, so halving them finds the few that a short failure is on without reading the rest.
 // allow(deep-input): each call halves the pieces.
@@ -249,11 +322,11 @@ fn share_out(state: State, pieces: [Name], failures: [Frozen<Failure>], edit lea
     }
   }
 
-  if failures.is_empty() { return }
+  if pieces.is_empty() or failures.is_empty() { return }
   if pieces is [piece] { return leads.push(Lead { piece, failures: copy failures }) }
 
   (first, last) = (state.piece(pieces[0]), state.piece(pieces[pieces.size - 1]))
-  steel = Span.between(first.placement.head, last.placement.tail)
+  steel = first.placement.on_slab().joined(last.placement.on_slab())
   near = that_matter(failures, steel)
   proof same_leads_in_row(state, pieces, near, failures, steel)
   if near.is_empty() { return }

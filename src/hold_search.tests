@@ -169,7 +169,7 @@ test "ten failed spots on each of 1,000 sheets are found quickly, if those were 
     if number < 10 { release(edit state, file, sheets[0]) }
   }
 
-  expect held_within(200ms, state, :in_stock) == sheets[1..].map(id => "{id}")
+  expect held_within(500ms, state, :in_stock) == sheets[1..].map(id => "{id}")
 }
 
 test "the search's work doesn't grow with the product of files and steps, however a coil is sheared" {

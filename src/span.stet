@@ -39,6 +39,13 @@ pub fn Span.contains(self, inner: Span) -> Bool {
   not inner.from.is_below(@from) and not @to.is_below(inner.to)
 }
 
+// Returns the shortest span that contains both.
+pub fn Span.joined(self, other: Span) -> Span {
+  from = if other.from.is_below(@from) { other.from } else { @from }
+  to = if @to.is_below(other.to) { other.to } else { @to }
+  Span { from, to }
+}
+
 // A length has to share some length with `bounds`, but a spot may be right on their edge.
 pub spec fn Span.meets(self, bounds: Span) -> Bool {
   (from, to) = (@from.value(), @to.value())

@@ -208,6 +208,7 @@ fn follow(
     valid = failures.filter(failure => not process.invalidates.has(failure.kind))
     proof if adds_up(state.pieces) {
       stocktake.children_are_of_one_step(state.pieces, lead.piece, children)
+      children_are_in_line(state, children)
     }
 
     prove every history: History {
@@ -246,38 +247,62 @@ fn skip_ahead(
   failures: [Frozen<Failure>],
   edit leads: List<Lead>,
 ) -> Bool {
+  proved require state.pieces.row(id) == piece
+  proved require every failure in failures { not is_released_on(state, failure, id) }
+  claim every history: History {
+    if is_sought_unprocessed(state, history) {
+      is_awaited(state, history, leads)
+        == (is_awaited(state, history, old leads)
+          or (result and leads_to(state, history, id, failures)))
+    }
+  }
+
   var next = bulk_of(state, piece)
   if next is none { return false }
-  (reach, kinds) = (reach_of(failures), Set.of(failures.map(failure => copy failure.kind)))
-  has_releases = failures.any(failure => failure.has_releases)
-
-  // The offcuts from the two ends, each in order from that end of the slab.
-  var low = List<Name>(), high = List<Name>(), rest = copy id
+  (reach, kinds) = (reach_of(failures), kinds_of(failures))
+  var offcuts = Offcuts {}, rest = copy id
   while next is some(bulk) {
+    invariant offcuts.stand_in(state, id, rest, failures)
+    invariant if next is some(found) {
+      found.is_of(state, state.pieces.row(rest))
+        and every failure in failures { not is_released_on(state, failure, rest) }
+    }
+
     step = bulk.piece.made_by else panic("a new piece has no step")
     process = state.processes.get(step.process) else panic("a step's process is missing")
     if process.invalidates.any(kind => kinds.has(kind)) { break }
 
-    (front, back) = (bulk.among[..bulk.at], bulk.among[bulk.at + 1..].reversed())
-    if bulk.piece.placement.is_reversed() {
-      low.extend(back)
-      high.extend(front)
-    } else {
-      low.extend(front)
-      high.extend(back)
-    }
-
+    spec earlier = offcuts
+    offcuts.add(bulk)
+    proof one_more_step(state, id, rest, bulk, process.invalidates, earlier, offcuts, failures)
     rest = bulk.among[bulk.at]
-    if has_releases and state.releases.count_by(it => it.piece, rest) > 0 { break }
+    if has_any_release(state, rest) { break }
     if reach.clipped_to(bulk.piece.placement.on_slab()) is none { break }
     next = bulk_of(state, bulk.piece)
   }
 
   if rest == id { return false }
-  share_out(state, low, failures, edit leads)
-  share_out(state, high, failures, edit leads)
+  share_out(state, offcuts.low, failures, edit leads)
+  share_out(state, offcuts.high, failures, edit leads)
   leads.push(Lead { piece: rest, failures: copy failures })
   true
+}
+
+// What has been cut off a piece's two ends. Each list is in order from that end of the slab.
+data Offcuts { low: List<Name> = [], high: List<Name> = [] }
+
+fn Offcuts.add(edit self, bulk: Bulk) {
+  proved require 0 <= bulk.at < bulk.among.size
+  claim @has_added(old self, bulk)
+
+  (front, back) = (bulk.among[..bulk.at], bulk.among[bulk.at + 1..].reversed())
+  if bulk.piece.placement.is_reversed() {
+    @low.extend(back)
+    @high.extend(front)
+  } else {
+    @low.extend(front)
+    @high.extend(back)
+  }
 }
 
 // A piece, and its place among those that its step made.
@@ -286,6 +311,8 @@ data Bulk { piece: Piece, among: List<Name>, at: Int }
 // Finds the piece that has most of this one's steel after its step, if it's at an end or in the
 // middle. Looking any further could mean reading all of a wide cut.
 fn bulk_of(state: State, whole: Piece) -> Bulk? {
+  claim if result is some(bulk) { bulk.is_of(state, whole) }
+
   :processed(children) = whole.status else return none
   for at in [children.size - 1, 0, children.size / 2] {
     piece = state.piece(children[at])
@@ -295,6 +322,18 @@ fn bulk_of(state: State, whole: Piece) -> Bulk? {
   }
 
   none
+}
+
+fn has_any_release(state: State, id: Str) -> Bool {
+  claim result or every failure: Failure { not is_released_on(state, failure, id) }
+
+  state.releases.count_by(it => it.piece, id) > 0
+}
+
+fn kinds_of(failures: [Frozen<Failure>]) -> Set<Name> {
+  claim every failure in failures { result.has(failure.kind) }
+
+  Set.of(failures.map(failure => copy failure.kind))
 }
 
 fn reach_of(failures: [Frozen<Failure>]) -> Span {
@@ -307,12 +346,12 @@ fn reach_of(failures: [Frozen<Failure>]) -> Span {
   failures[first].on_slab.joined(failures[last].on_slab)
 }
 
-// Adds a lead for each of these pieces that a failure may be on. They lie side by side, from head
-// to tail, so halving them finds the few that a short failure is on without reading the rest.
+// Adds a lead for each of these pieces that a failure may be on. They lie in order along the slab,
+// so halving them finds the few that a short failure is on without reading the rest.
 // allow(deep-input): each call halves the pieces.
 fn share_out(state: State, pieces: [Name], failures: [Frozen<Failure>], edit leads: List<Lead>) {
   claim terminates
-  claim if are_in_order(state.pieces, pieces) {
+  claim if are_in_either_order(state, pieces) {
     every history: History {
       if is_sought(state, history) {
         is_awaited(state, history, leads)

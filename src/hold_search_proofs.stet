@@ -12,6 +12,11 @@ spec fn is_sought_as(state: State, history: History, status: Whereabouts) -> Boo
   is_sought(state, history) and has_status(state, history.stages[0].piece, status)
 }
 
+spec fn is_sought_unprocessed(state: State, history: History) -> Bool {
+  is_sought(state, history)
+    and state.pieces.row(history.stages[0].piece)?.status is not some(:processed(_))
+}
+
 // Says that if the failure has reached the stage `at`, it goes on to hold the piece.
 spec fn Failure.holds_from(self, state: State, history: History, at: Int) -> Bool {
   0 <= at < history.stages.size
@@ -150,6 +155,54 @@ proof fn same_holds(
   }
 }
 
+spec fn comes_before(state: State, id: Text, later: Text, going_back: Bool) -> Bool {
+  opaque
+  state.pieces.row(id) is some(one)
+    and state.pieces.row(later) is some(other)
+    and one.placement.lies_before(other.placement, going_back)
+}
+
+spec fn are_in_line(state: State, ids: [Name], going_back: Bool) -> Bool {
+  every j in 0..ids.size {
+    every i in 0..j { comes_before(state, ids[i], ids[j], going_back) }
+  }
+}
+
+spec fn are_in_either_order(state: State, ids: [Name]) -> Bool {
+  are_in_line(state, ids, false) or are_in_line(state, ids, true)
+}
+
+proof fn children_are_in_line(state: State, children: [Name]) {
+  require are_in_order(state.pieces, children)
+  claim are_in_either_order(state, children)
+  claim every child in children {
+    state.pieces.row(child) is some(piece)
+      and are_in_line(state, children, piece.placement.runs_back())
+  }
+
+  if children.size == 0 { return }
+  first = state.pieces.row(children[0]) else return
+  prove every child in children {
+    state.pieces.row(child) is some(piece)
+      and piece.placement.runs_back() == first.placement.runs_back()
+  }
+
+  prove are_in_line(state, children, first.placement.runs_back())
+}
+
+proof fn between_is_inside(
+  state: State,
+  first: Text,
+  id: Text,
+  last: Text,
+  going_back: Bool,
+  steel: Span,
+) {
+  require is_inside(state, first, steel), is_inside(state, last, steel)
+  require comes_before(state, first, id, going_back), comes_before(state, id, last, going_back)
+  claim is_inside(state, id, steel)
+}
+
 proof fn same_leads_in_row(
   state: State,
   pieces: [Name],
@@ -158,10 +211,8 @@ proof fn same_leads_in_row(
   steel: Span,
 ) {
   require stand_for(kept, failures, steel), pieces.size > 0
-  require state.pieces.row(pieces[0]) is some(first) and steel.reaches(first.placement.head.value())
-  require state.pieces.row(pieces[pieces.size - 1]) is some(last)
-    and steel.reaches(last.placement.tail.value())
-  claim if are_in_order(state.pieces, pieces) {
+  require is_inside(state, pieces[0], steel), is_inside(state, pieces[pieces.size - 1], steel)
+  claim if are_in_either_order(state, pieces) {
     every history: History {
       if is_sought(state, history) {
         any_leads_to(state, history, pieces, kept) == any_leads_to(state, history, pieces, failures)
@@ -169,8 +220,12 @@ proof fn same_leads_in_row(
     }
   }
 
-  if not are_in_order(state.pieces, pieces) { return }
-  prove every i in 0..pieces.size { is_inside(state, pieces[i], steel) }
+  if not are_in_either_order(state, pieces) { return }
+  going_back = are_in_line(state, pieces, true)
+  prove every i in 1..pieces.size - 1 { is_inside(state, pieces[i], steel) } by {
+    between_is_inside(state, pieces[0], pieces[i], pieces[pieces.size - 1], going_back, steel)
+  }
+
   prove every history: History, i: Int {
     if is_sought(state, history) and 0 <= i < pieces.size {
       leads_to(state, history, pieces[i], kept) == leads_to(state, history, pieces[i], failures)
@@ -269,6 +324,181 @@ proof fn one_stage_on(
   prove every failure in failures {
     failure.holds_from(state, history, at)
       == (kept.has(failure) and failure.holds_from(state, history, at - 1))
+  }
+}
+
+spec fn Bulk.is_of(self, state: State, whole: Piece?) -> Bool {
+  whole?.status is some(:processed(children))
+    and children == @among
+    and 0 <= @at < @among.size
+    and state.pieces.row(@among[@at]) == @piece
+}
+
+spec fn Offcuts.has_added(self, earlier: Offcuts, bulk: Bulk) -> Bool {
+  0 <= bulk.at < bulk.among.size and {
+    (front, back) = (bulk.among[..bulk.at], bulk.among[bulk.at + 1..].reversed())
+    if bulk.piece.placement.runs_back() {
+      @low == earlier.low + back and @high == earlier.high + front
+    } else {
+      @low == earlier.low + front and @high == earlier.high + back
+    }
+  }
+}
+
+spec fn line_up_to(state: State, ids: [Name], last: Text, going_back: Bool) -> Bool {
+  are_in_line(state, ids, going_back)
+    and every id in ids { comes_before(state, id, last, going_back) }
+}
+
+// Says that the offcuts lie in order on either side of `rest`, and that between them they lead the
+// failures to just the pieces that `whole` does.
+spec fn Offcuts.stand_in(
+  self,
+  state: State,
+  whole: Text,
+  rest: Text,
+  failures: [Frozen<Failure>],
+) -> Bool {
+  (if adds_up(state.pieces) {
+    line_up_to(state, @low, rest, false) and line_up_to(state, @high, rest, true)
+  })
+    and every history: History {
+      if is_sought_unprocessed(state, history) {
+        leads_to(state, history, whole, failures)
+          == (any_leads_to(state, history, @low, failures)
+            or any_leads_to(state, history, @high, failures)
+            or leads_to(state, history, rest, failures))
+      }
+    }
+}
+
+proof fn comes_before_its_part(state: State, id: Text, whole: Text, part: Text, going_back: Bool) {
+  require adds_up(state.pieces), state.pieces.row(part)?.made_by?.parent == whole
+  require comes_before(state, id, whole, going_back)
+  claim comes_before(state, id, part, going_back)
+
+  stocktake.is_part_of_parent(state.pieces, part, whole)
+}
+
+proof fn line_grows(
+  state: State,
+  line: [Name],
+  whole: Text,
+  more: [Name],
+  rest: Text,
+  going_back: Bool,
+) {
+  require adds_up(state.pieces), state.pieces.row(rest)?.made_by?.parent == whole
+  require every id in more { state.pieces.row(id)?.made_by?.parent == whole }
+  require line_up_to(state, line, whole, going_back), line_up_to(state, more, rest, going_back)
+  claim line_up_to(state, line + more, rest, going_back)
+
+  prove every i in 0..line.size { comes_before(state, line[i], rest, going_back) } by {
+    comes_before_its_part(state, line[i], whole, rest, going_back)
+  }
+
+  prove every i: Int, j: Int {
+    if 0 <= i < line.size and 0 <= j < more.size {
+      comes_before(state, line[i], more[j], going_back)
+    }
+  } by {
+    comes_before_its_part(state, line[i], whole, more[j], going_back)
+  }
+}
+
+proof fn both_ends_line_up(state: State, ids: [Name], at: Int, going_back: Bool) {
+  require are_in_line(state, ids, going_back), 0 <= at < ids.size
+  claim line_up_to(state, ids[..at], ids[at], going_back)
+  claim line_up_to(state, ids[at + 1..].reversed(), ids[at], not going_back)
+
+  prove every one: Text, other: Text {
+    comes_before(state, one, other, going_back) == comes_before(state, other, one, not going_back)
+  }
+}
+
+proof fn offcuts_stay_in_line(
+  state: State,
+  rest: Text,
+  bulk: Bulk,
+  earlier: Offcuts,
+  now: Offcuts,
+) {
+  require adds_up(state.pieces), bulk.is_of(state, state.pieces.row(rest))
+  require now.has_added(earlier, bulk)
+  require line_up_to(state, earlier.low, rest, false), line_up_to(state, earlier.high, rest, true)
+  claim line_up_to(state, now.low, bulk.among[bulk.at], false)
+  claim line_up_to(state, now.high, bulk.among[bulk.at], true)
+
+  stocktake.children_are_of_one_step(state.pieces, rest, bulk.among)
+  children_are_in_line(state, bulk.among)
+  (front, back) = (bulk.among[..bulk.at], bulk.among[bulk.at + 1..].reversed())
+  next = bulk.among[bulk.at]
+  both_ends_line_up(state, bulk.among, bulk.at, bulk.piece.placement.runs_back())
+  if bulk.piece.placement.runs_back() {
+    line_grows(state, earlier.low, rest, back, next, false)
+    line_grows(state, earlier.high, rest, front, next, true)
+  } else {
+    line_grows(state, earlier.low, rest, front, next, false)
+    line_grows(state, earlier.high, rest, back, next, true)
+  }
+}
+
+proof fn no_offcut_is_lost(
+  state: State,
+  history: History,
+  bulk: Bulk,
+  earlier: Offcuts,
+  now: Offcuts,
+  failures: [Frozen<Failure>],
+) {
+  require now.has_added(earlier, bulk)
+  claim (any_leads_to(state, history, now.low, failures)
+      or any_leads_to(state, history, now.high, failures)
+      or leads_to(state, history, bulk.among[bulk.at], failures))
+    == (any_leads_to(state, history, earlier.low, failures)
+      or any_leads_to(state, history, earlier.high, failures)
+      or any_leads_to(state, history, bulk.among, failures))
+
+  prove every id: Name {
+    (now.low.has(id) or now.high.has(id) or id == bulk.among[bulk.at])
+      == (earlier.low.has(id) or earlier.high.has(id) or bulk.among.has(id))
+  }
+}
+
+proof fn one_more_step(
+  state: State,
+  whole: Text,
+  rest: Text,
+  bulk: Bulk,
+  invalidated: [Name],
+  earlier: Offcuts,
+  now: Offcuts,
+  failures: [Frozen<Failure>],
+) {
+  require bulk.is_of(state, state.pieces.row(rest)), now.has_added(earlier, bulk)
+  require bulk.piece.made_by is some(step)
+    and state.processes.row(step.process) is some(process)
+    and process.invalidates == invalidated
+  require every failure in failures {
+    not invalidated.has(failure.kind) and not is_released_on(state, failure, rest)
+  }
+
+  require earlier.stand_in(state, whole, rest, failures)
+  claim now.stand_in(state, whole, bulk.among[bulk.at], failures)
+
+  if not adds_up(state.pieces) { return }
+  stocktake.children_are_of_one_step(state.pieces, rest, bulk.among)
+  offcuts_stay_in_line(state, rest, bulk, earlier, now)
+  prove every history: History {
+    if is_sought_unprocessed(state, history) {
+      leads_to(state, history, whole, failures)
+        == (any_leads_to(state, history, now.low, failures)
+          or any_leads_to(state, history, now.high, failures)
+          or leads_to(state, history, bulk.among[bulk.at], failures))
+    }
+  } by {
+    leads_through_a_child(state, history, rest, bulk.among, invalidated, failures, failures)
+    no_offcut_is_lost(state, history, bulk, earlier, now, failures)
   }
 }
 

@@ -241,6 +241,13 @@ pub spec fn Placement.precedes(self, later: Placement) -> Bool {
     and not if @runs_back() { tail.is_below(head) } else { head.is_below(tail) }
 }
 
+// Says that this piece ends before `later` begins, going along the slab or back along it. Either
+// piece may itself run either way.
+pub spec fn Placement.lies_before(self, later: Placement, going_back: Bool) -> Bool {
+  ((low, high), (later_low, later_high)) = (@ends(), later.ends())
+  not if going_back { low.is_below(later_high) } else { later_low.is_below(high) }
+}
+
 // Says that the parts are inside this piece, and in order from head to tail.
 pub spec fn Placement.is_laid_out_as(self, parts: [Placement]) -> Bool {
   every j in 0..parts.size {

@@ -41,6 +41,8 @@ pub fn Span.contains(self, inner: Span) -> Bool {
 
 // Returns the shortest span that contains both.
 pub fn Span.joined(self, other: Span) -> Span {
+  claim result.surrounds(self) and result.surrounds(other)
+
   from = if other.from.is_below(@from) { other.from } else { @from }
   to = if @to.is_below(other.to) { other.to } else { @to }
   Span { from, to }

@@ -262,6 +262,7 @@ fn skip_ahead(
   (reach, kinds) = (reach_of(failures), kinds_of(failures))
   var offcuts = Offcuts {}, rest = copy id
   while next is some(bulk) {
+    // The offcuts and the rest have just the held pieces that the whole had.
     invariant offcuts.stand_in(state, id, rest, failures)
     invariant if next is some(found) {
       found.is_of(state, state.pieces.row(rest))

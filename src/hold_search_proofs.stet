@@ -401,8 +401,6 @@ proof fn line_grows(
     if 0 <= i < line.size and 0 <= j < more.size {
       comes_before(state, line[i], more[j], going_back)
     }
-  } by {
-    comes_before_its_part(state, line[i], whole, more[j], going_back)
   }
 }
 
@@ -458,11 +456,6 @@ proof fn no_offcut_is_lost(
     == (any_leads_to(state, history, earlier.low, failures)
       or any_leads_to(state, history, earlier.high, failures)
       or any_leads_to(state, history, bulk.among, failures))
-
-  prove every id: Name {
-    (now.low.has(id) or now.high.has(id) or id == bulk.among[bulk.at])
-      == (earlier.low.has(id) or earlier.high.has(id) or bulk.among.has(id))
-  }
 }
 
 proof fn one_more_step(

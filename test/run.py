@@ -44,6 +44,10 @@ def upload(lab, piece, start_at, end_at, contents, verdict=None):
     return json.loads(send(lab, "POST", path, contents, "application/pdf"))
 
 
+def seconds_for(staff, path):
+    return min(timeit.repeat(lambda: call(staff, "GET", path), number=1, repeat=5))
+
+
 def open_mill():
     admin = log_in("admin")
     roles = ["operator", "lab", "metallurgist", "customer"]
@@ -95,10 +99,7 @@ def check_worklist_of_a_much_tested_coil(operator, lab):
         {"id": "scanned-000", "untested": [{"kind": "tensile", "from": "0", "to": "1"}]}
     ]
 
-    def seconds(path):
-        return min(timeit.repeat(lambda: call(lab, "GET", path), number=1, repeat=5))
-
-    coil, page = seconds("/pieces/scanned/untested"), seconds("/untested?limit=200")
+    coil, page = seconds_for(lab, "/pieces/scanned/untested"), seconds_for(lab, "/untested?limit=200")
     assert page < 10 * coil, f"the coil took {coil:.3f} s, and its sheets {page:.3f} s"
 
 
@@ -121,6 +122,46 @@ def hold_and_release_a_thousand_sheets(operator, lab, metallurgist):
     call(operator, "POST", "/pieces/brittle/undo")
 
 
+def shear(operator, piece, sheets):
+    """Cuts sheets of length 1 off a piece, one at a time."""
+    for done, sheet in enumerate(sheets[:-1], 1):
+        rest = sheets[-1] if done == len(sheets) - 1 else f"after-{sheet}"
+        into = [{"id": sheet, "length": 1}, {"id": rest, "length": len(sheets) - done}]
+        call(operator, "POST", f"/pieces/{piece}/cut", process="cold", into=into)
+        piece = rest
+
+
+def deliver_sheared_sheets(operator):
+    call(operator, "POST", "/slabs", id="sheared", length=1000)
+    sheets = [f"P{number:03}" for number in range(1000)]
+    shear(operator, "sheared", sheets)
+    with ThreadPoolExecutor(16) as pool:
+        list(pool.map(lambda id: call(operator, "POST", f"/pieces/{id}/deliver", customer="customer"), sheets))
+    return sheets
+
+
+def fail_spots(lab, count):
+    """Spreads failed spots evenly along the sheared slab, and returns their ids in order."""
+    spots = [Fraction(500 * (2 * number + 1), count) for number in range(count)]
+    with ThreadPoolExecutor(16) as pool:
+        return list(pool.map(lambda at: upload(lab, "sheared", at, at, b"crack", "fail")["id"], spots))
+
+
+def recall_a_sheared_coil(operator, lab, metallurgist):
+    sheets = deliver_sheared_sheets(operator)
+    files = fail_spots(lab, 10_000)
+    page = call(lab, "GET", "/holds?status=delivered")
+    assert [piece["id"] for piece in page["pieces"]] == sheets[:50] and "next" in page
+    assert call(lab, "GET", "/holds") == {"pieces": []}
+    for path in ["/holds?status=delivered", "/holds"]:
+        seconds = seconds_for(lab, path)
+        assert seconds < 0.5, f"{path} took {seconds:.3f} s"
+
+    for file in files[:10]:
+        call(metallurgist, "PUT", f"/pieces/P000/releases/{file}", reason="retested")
+    assert [piece["id"] for piece in call(lab, "GET", "/holds?status=delivered")["pieces"]] == sheets[1:51]
+
+
 def rename_while_a_customer_reads(lab, customer, sheet):
     """Each request has a connection of its own, so it may be served by any core."""
     [file] = call(lab, "GET", f"/pieces/{sheet}/files")["files"]
@@ -137,7 +178,9 @@ def main():
         operator, lab, customer = open_mill()
         check_longest_fractions(operator, lab)
         check_worklist_of_a_much_tested_coil(operator, lab)
-        hold_and_release_a_thousand_sheets(operator, lab, log_in("metallurgist"))
+        metallurgist = log_in("metallurgist")
+        recall_a_sheared_coil(operator, lab, metallurgist)
+        hold_and_release_a_thousand_sheets(operator, lab, metallurgist)
         picture = os.urandom(64 << 20)
         sheet = deliver_one_of_a_thousand_sheets(operator, lab, picture)
         name = rename_while_a_customer_reads(lab, customer, sheet)

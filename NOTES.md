@@ -27,7 +27,7 @@ None.
 14. A new admin can shut out every earlier admin, and none of those can shut them out or reset their
     password.
 15. An upload that says that the steel failed either leaves a stored failure, or gets a refusal other
-    than `duplicate_file`.
+    than `duplicate_file`. A retry of one that has since been withdrawn stores nothing (rule 6).
 
 ## Other rules
 - A changed declaration reaches back. Every step is judged by what its process is declared to
@@ -50,7 +50,9 @@ None.
   never passes to a new piece with the same id.
 - A release outlasts a declaration that stops its file from applying. It can be taken back meanwhile,
   and otherwise counts again if the declaration is changed back.
-- `GET /holds` has to stay quick with 100,000 delivered pieces, of which a hundred are held.
+- `GET /holds` has to stay quick with 100,000 delivered pieces, of which a hundred are held, even if
+  they were cut off one at a time. A page should take under half a second with 10,000 failed files,
+  and under two seconds with 100,000.
 - There's no welding, slitting or uneven stretching. A piece comes from one piece, a cut goes across
   it, and rolling stretches all of it by the same factor.
 - The time that a list takes needn't be hidden, though it tells a customer roughly how many files

@@ -124,9 +124,13 @@ A piece can be released whatever its status, with a reason of 1 to 1,000 bytes. 
 file doesn't apply to it, and 409 `not_failed` if the file didn't fail. Putting a release again
 replaces it. Customers never see one.
 
-Each page of `GET /holds` follows every failed file down to the pieces that it reaches, so its time
-grows with those files and pieces. With a hundred of 100,000 delivered pieces held, it takes about
-7 ms. With all of them held, or 100,000 failed files stored, it takes up to 0.4 s.
+Take care in two cases:
+- **A failure on a cut-off coupon doesn't hold its coil.** A file applies only to the piece that it
+  was uploaded against, and those that come from it. So upload the failure against the coil as it
+  was before the cut, over the length that it speaks for.
+- **Undoing a delivery takes a piece off the recall list,** and forgets its customer. It then shows
+  as held in stock, even if the customer still has the steel, and can't be delivered until it's
+  released.
 
 An upload belongs to the piece that had the id when it began, and never holds up an operator. It
 succeeds even if that piece is meanwhile processed, delivered, scrapped or put back in stock. If the
@@ -152,6 +156,30 @@ parameter, since one might hold an old name.
 A file may be 1 GiB, a slab may have 100,000 files, and one cut may make 1,000 pieces. An id has up
 to 64 letters, digits, `-`, `_` and `.`. A request that would store a fraction of about 200 digits
 or more is refused, and never rounded.
+
+## How long a list takes
+
+Each page of `GET /holds`, for either status, reads every failed file in the mill and follows it down
+to the pieces that it reaches. These times are from a machine with four cores, and vary by half from
+run to run. It makes little difference which end of a coil the sheets come off.
+
+| Steel and failures | From one cut | One at a time |
+|-|-|-|
+| 1,000 sheets, 10,000 failed spots | 0.1 s | 0.1 s |
+| 1,000 sheets, 100,000 failed spots | 1.1 s | 0.8 s |
+| 100 coils of 1,000 sheets, 100 failures under each coil's last sheet | 0.1 s | 0.25 s |
+| The same coils, all held by one failure | 0.1 s | 0.3 s |
+
+A list is still slow at these sizes, and gets 504 after 30 s:
+- `GET /holds` takes about a second for each 100,000 failed files that the mill has stored.
+- It's slow if many long failures each have a release further down. With 100,000 sheets under
+  failures that are each released on one sheet, it takes 2.5 s for 50 failures, 7 s for 200 and 21 s
+  for 500, and gets 504 for 2,500.
+- It goes over a sheared coil's failures again wherever what was left of the coil has a release. With
+  1,000 sheets and 10,000 failures, that takes 0.3 s for 100 such releases, and 3 s for 1,000. It
+  takes 1 s if a failure was uploaded against what was left after each of those 1,000 cuts.
+- `GET /untested` is slow if a page alternates between slabs that have over 300,000 separate tested
+  lengths in all. With 80,000 on each, it takes 0.4 s for three slabs, and 4.5 s for four.
 
 ## What's proved, and what's only tested
 
@@ -195,6 +223,9 @@ headers.
   that the upload began with, the kind is declared, and the fractions aren't too long. The limit on
   fractions is only tested, as are the file's name and media type, and that the serial number is
   noted before the file is read.
+- **Copies (15).** An upload is called a duplicate only if the file that it's told of is stored on
+  that piece, with the same kind, SHA-256 and verdict. It's only tested that the place and the name
+  are the same too, and that a copy with another verdict gets `verdict_differs`.
 - **What applies (3).** A file applies exactly when it was uploaded against the piece or one that it
   came from, is on at least some of its steel, and no process since then invalidates its kind.
 - **Downloads (4).** The lookup finds a file exactly when it applies to the piece, and the caller is
@@ -243,12 +274,14 @@ headers.
 - The lists of pieces, including `GET /me/pieces` and which pieces `GET /untested` picks, and that
   untested lengths are joined up and in order.
 - Crashes and retries (6).
+- That an admin can manage just the earlier admins (14).
+- That each upload and list refuses a name that it doesn't take, after a 401 or a 403.
 - That an upload or a rename gets `duplicate_file` only for a duplicate, with the right id and after
   every other refusal.
 - That an upload is as quick on a slab with 100,000 files, and that `GET /holds` stays quick with
-  100,000 delivered pieces. The scripts in slow/ time those.
-- That a page of `GET /untested` reads a coil's reports once, and not once for each of its sheets.
-  REVIEWS.md has a case in which that list is slow, and one for `GET /holds`.
+  100,000 delivered pieces, from wide cuts or a shear. The scripts in slow/ time those.
+- That a page of `GET /untested` reads a coil's reports once, and not once for each of its sheets,
+  up to the size that's given above.
 
 The tests work random shifts on the running service and on a model that paints files on the steel,
 and compare what staff and customers see. Uploads are sent again, and pieces come and go during

@@ -337,6 +337,7 @@ fn kinds_of(failures: [Frozen<Failure>]) -> Set<Name> {
   Set.of(failures.map(failure => copy failure.kind))
 }
 
+// Returns the shortest span that has all of them.
 fn reach_of(failures: [Frozen<Failure>]) -> Span {
   var first = 0, last = 0
   for at, failure in failures {

@@ -6,18 +6,21 @@ import server/access_test { Customer }
 import server/request_search
 import server/scenarios { Reply, TestClient, anonymous, power_loss, served_routes, start, wait }
 import server/two_worlds
-import ./mill {
-  Mill, add_account, admin_settings, files_of, log_in, open_mill, pages_of, refusal,
-  restart_with_admin, try_password,
+import ./testing/mill {
+  Mill, add_account, files_of, log_in, open_mill, pages_of, refusal, restart_with_admin,
+  try_password, with_customers, with_mill, with_slab,
 }
-import ./model { Mark, Strip }
-import ./shift { Shift }
-import ./uploads { Upload }
-import ./writes { ReadyMill, Write, summary_at_first }
+import ./testing/model { Mark, Strip }
+import ./testing/shift { Shift }
+import ./testing/upload { Upload, acme_pull }
+import ./testing/writes { ReadyMill, Write, summary_at_first }
 
 with scenarios
 
-fn with_server(scene: fn()) { scenarios.run(main, settings: admin_settings, scene) }
+// The server starts with no data, and with an admin called "admin".
+pub fn with_server(scene: fn()) {
+  scenarios.run(main, settings: ["ADMIN_NAME=admin", "ADMIN_PASSWORD=admin pass phrase"], scene)
+}
 
 test "only an admin makes accounts, and each name only once" {
   with_server(() => {
@@ -145,10 +148,9 @@ test "a new admin comes after all of those that an earlier version stored" {
 }
 
 test "a metallurgist declares what each process invalidates" {
-  with_server(() => {
-    mill = open_mill()
+  with_mill(mill => {
     expect mill.lab.get("/catalog").json_at("processes.0")
-      == `{"name":"anneal","invalidates":["tensile","micrograph"]}`
+      == `{"name":"anneal","invalidates":["tensile","impact"]}`
     expect refusal(mill.operator.put("/processes/anneal", `{"invalidates":[]}`))
       == "403 not_allowed"
     expect refusal(mill.metallurgist.put("/processes/anneal", `{"invalidates":["tensil"]}`))
@@ -159,8 +161,7 @@ test "a metallurgist declares what each process invalidates" {
 }
 
 test "a step that can't be right is refused, and changes nothing" {
-  with_server(() => {
-    mill = open_mill()
+  with_mill(mill => {
     mill.add_slab("S", "10")
     expect mill.operator.post("/slabs", `{"id":"T","length":0}`).status() == 400
     expect mill.operator.post("/slabs", `{"id":"T/1","length":1}`).status() == 400
@@ -184,8 +185,7 @@ test "a step that can't be right is refused, and changes nothing" {
 }
 
 test "when several requests cut the same piece at once, only one succeeds" {
-  with_server(() => {
-    mill = open_mill()
+  with_mill(mill => {
     mill.add_slab("S", "10")
     statuses = simulate(only: [], () => {
       tasks.map_index(3, i => mill.try_cut("S", [("A{i}", "4"), ("B{i}", "6")]).status())
@@ -196,8 +196,7 @@ test "when several requests cut the same piece at once, only one succeeds" {
 }
 
 test "a piece goes to one customer, who sees only its id and length" {
-  with_server(() => {
-    mill = open_mill()
+  with_mill(mill => {
     acme = add_account(mill.admin, "acme", "customer")
     bolt = add_account(mill.admin, "bolt", "customer")
     mill.add_slab("S", "10")
@@ -217,8 +216,7 @@ test "a piece goes to one customer, who sees only its id and length" {
 }
 
 test "staff can trace a piece to its slab, and page through all pieces" {
-  with_server(() => {
-    mill = open_mill()
+  with_mill(mill => {
     mill.add_slab("S", "10")
     mill.roll("S", "H", "300")
     mill.rewind("H", "C")
@@ -235,8 +233,7 @@ test "staff can trace a piece to its slab, and page through all pieces" {
 }
 
 test "files follow the steel to each customer, who can download no others" {
-  with_server(() => {
-    mill = open_mill()
+  with_mill(mill => {
     acme = add_account(mill.admin, "acme", "customer")
     bolt = add_account(mill.admin, "bolt", "customer")
     mill.add_slab("S", "9")
@@ -251,7 +248,7 @@ test "files follow the steel to each customer, who can download no others" {
     // These come in after the pieces that they were taken from are gone.
     head = mill.upload("S", "head", "chemistry", "0", "3")
     _ = mill.upload("H", "pull", "tensile", "550", "650")
-    _ = mill.upload("H", "grain", "micrograph", "990.5", "990.5")
+    _ = mill.upload("H", "grain", "micro", "990.5", "990.5")
 
     expect files_of(acme, "A") == ["heat 0..400", "pull 350..400", "grain 19/2..19/2"]
     expect files_of(bolt, "B") == ["heat 0..600", "head 800/3..600", "pull 0..50"]
@@ -277,8 +274,7 @@ test "files follow the steel to each customer, who can download no others" {
 }
 
 test "a file's entry doesn't tell a customer where it was uploaded, or by whom" {
-  with_server(() => {
-    mill = open_mill()
+  with_mill(mill => {
     acme = add_account(mill.admin, "acme", "customer")
     mill.add_slab("S", "9")
     upload = mill.try_upload("S", "heat", "chemistry", "1", "8")
@@ -298,8 +294,7 @@ test "a file's entry doesn't tell a customer where it was uploaded, or by whom" 
 }
 
 test "an upload has to name a kind of test and a place on the piece" {
-  with_server(() => {
-    mill = open_mill()
+  with_mill(mill => {
     mill.add_slab("S", "9")
     for (from, to) in [("-1", "2"), ("3", "2"), ("0", "9.0001")] {
       expect refusal(mill.try_upload("S", "a", "tensile", from, to)) == "422 off_piece"
@@ -318,8 +313,7 @@ test "an upload has to name a kind of test and a place on the piece" {
 }
 
 test "a corrected declaration reaches earlier steps, and a withdrawn file is gone everywhere" {
-  with_server(() => {
-    mill = open_mill()
+  with_mill(mill => {
     mill.add_slab("S", "9")
     file = mill.upload("S", "pull", "tensile", "0", "9")
     mill.roll("S", "H", "10")
@@ -336,12 +330,9 @@ test "a corrected declaration reaches earlier steps, and a withdrawn file is gon
 }
 
 test "a piece's files come in pages" {
-  with_server(() => {
-    mill = open_mill()
+  with_mill(mill => {
     mill.add_slab("S", "9")
-    for i, at in ["1", "8", "2", "8", "3", "8"] {
-      _ = mill.upload("S", "{i}", "micrograph", at, at)
-    }
+    for i, at in ["1", "8", "2", "8", "3", "8"] { _ = mill.upload("S", "{i}", "micro", at, at) }
 
     mill.cut("S", [("A", "5"), ("B", "4")])
     first = mill.lab.get("/pieces/A/files?limit=2")
@@ -352,8 +343,7 @@ test "a piece's files come in pages" {
 }
 
 test "a metallurgist sees which lengths still need a test" {
-  with_server(() => {
-    mill = open_mill()
+  with_mill(mill => {
     mill.add_slab("S", "9")
     _ = mill.upload("S", "heat", "chemistry", "0", "9")
     _ = mill.upload("S", "pull", "tensile", "1", "3")
@@ -366,15 +356,14 @@ test "a metallurgist sees which lengths still need a test" {
     expect mill.untested("D") == ["tensile 0..90"]
     _ = mill.upload("D", "again", "tensile", "0", "90")
     expect mill.untested("D").is_empty()
-    expect mill.metallurgist.get("/pieces/D/untested?kind=micrograph").json_at("untested")
-      == `[{"kind":"micrograph","from":"0","to":"90"}]`
+    expect mill.metallurgist.get("/pieces/D/untested?kind=micro").json_at("untested")
+      == `[{"kind":"micro","from":"0","to":"90"}]`
     expect refusal(mill.metallurgist.get("/pieces/D/untested?kind=x")) == "422 unknown_kind"
   })
 }
 
 test "the worklist leaves out pieces that are tested, used up or scrapped" {
-  with_server(() => {
-    mill = open_mill()
+  with_mill(mill => {
     acme = add_account(mill.admin, "acme", "customer")
     mill.add_slab("S", "10")
     _ = mill.upload("S", "heat", "chemistry", "0", "10")
@@ -393,8 +382,7 @@ test "the worklist leaves out pieces that are tested, used up or scrapped" {
 }
 
 test "mistakes are undone from the last step back, and never take a file with them" {
-  with_server(() => {
-    mill = open_mill()
+  with_mill(mill => {
     acme = add_account(mill.admin, "acme", "customer")
     mill.add_slab("S", "10")
     mill.cut("S", [("A", "4"), ("B", "6")])
@@ -418,8 +406,7 @@ test "mistakes are undone from the last step back, and never take a file with th
 }
 
 test "when an upload races with the undoing of its piece, just one of them happens" {
-  with_server(() => {
-    mill = open_mill()
+  with_mill(mill => {
     mill.add_slab("S", "10")
     mill.rewind("S", "C")
     statuses = simulate(only: [], () => tasks.map_index(2, i => {
@@ -431,16 +418,6 @@ test "when an upload races with the undoing of its piece, just one of them happe
     }))
 
     expect statuses == [201, 409] or statuses == [404, 204]
-  })
-}
-
-// The mill has a slab S of length 10, and only requires tensile tests.
-fn with_slab(scene: fn(Mill)) {
-  with_server(() => {
-    mill = open_mill()
-    expect mill.metallurgist.put("/kinds/chemistry", `{"required":false}`).status() == 200
-    mill.add_slab("S", "10")
-    scene(mill)
   })
 }
 
@@ -660,15 +637,6 @@ test "a verdict doesn't make an upload a new file, so it's changed by withdrawin
     expect mill.lab.delete("/pieces/S/files/{first.text_at("id")}").status() == 204
     expect Upload { verdict: "fail" }.send(mill.lab).text_at("verdict") == "fail"
     expect mill.untested("S").is_empty()
-  })
-}
-
-// The mill also has the customers ann and bob, and `micro` pictures, which survive annealing.
-fn with_customers(scene: fn(Mill, TestClient, TestClient)) {
-  with_slab(mill => {
-    expect mill.metallurgist.put("/kinds/micro", `{"required":false}`).status() == 200
-    ann = add_account(mill.admin, "ann", "customer")
-    scene(mill, ann, add_account(mill.admin, "bob", "customer"))
   })
 }
 
@@ -982,8 +950,6 @@ test "a release that races with an undo neither stops it nor passes to the next 
     expect mill.is_held("C")
   })
 }
-
-const acme_pull = Upload { name: "acme-pull.txt" }
 
 test "a renamed file has only its new name, through every piece that it applies to" {
   with_customers((mill, ann, bob) => {
@@ -1322,8 +1288,7 @@ fn upload_or_cut(mill: Mill, number: Int) -> Reply {
 // Each run has a different fault: a crash, a power loss, a full disk or a failed sync.
 test "whatever fails, what was accepted is kept and a retry doesn't record it twice" {
   set_time_limit(5m)
-  with_server(() => {
-    mill = open_mill()
+  with_mill(mill => {
     mill.add_slab("S", "10")
     replies = simulate(() => tasks.map_index(2, i => upload_or_cut(mill, i)))
     if replies[0].end is :status(201) { expect files_of(mill.lab, "S") == ["pull 2..6"] }
@@ -1389,8 +1354,7 @@ test "a retry that races with its first try doesn't repeat the write" {
 
 test "nobody but an operator records what happens to steel" {
   role = each("lab", "metallurgist", "customer")
-  with_server(() => {
-    mill = open_mill()
+  with_mill(mill => {
     other = add_account(mill.admin, "other", role)
     mill.add_slab("S", "10")
     steps = [
@@ -1480,12 +1444,7 @@ test "a customer's replies are the same whatever happens to other steel, or is r
   })
 }
 
-fn with_open_mill(scene: fn()) {
-  with_server(() => {
-    _ = open_mill()
-    scene()
-  })
-}
+fn with_open_mill(scene: fn()) { with_mill(_ => scene()) }
 
 // The next two tests find each route by themselves, and copy the requests that are sent here.
 fn set_up_customer(name: Str) -> Customer {
@@ -1584,8 +1543,7 @@ fn whole(cells: Int) -> Text { "{cells}" }
 test "files and untested lengths match a model that paints them on the steel" {
   var rng = random.new(u64(each(0..30)))
   rounds = 25
-  with_server(() => {
-    mill = open_mill()
+  with_mill(mill => {
     mill.add_slab("S", "7")
     var stock: List<Strip> = [Strip("S", 7)]
     for number in 0..rounds {

@@ -11,6 +11,9 @@ pub data Upload {
   verdict: Text? = none,
 }
 
+// Its name gives away a customer, so it's one to rename.
+pub const acme_pull = Upload { name: "acme-pull.txt" }
+
 pub fn Upload.path(self) -> Text {
   verdict = @verdict.map(word => "&verdict={word}") else ""
   "/pieces/{@piece}/files?name={@name}&kind={@kind}&from={@from}&to={@to}{verdict}"

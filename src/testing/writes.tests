@@ -1,7 +1,7 @@
 // One of each write that the mill's staff can make, for the tests of faults and retries.
 import server/scenarios { Reply }
 import ./mill { Mill, add_account, files_of, open_mill }
-import ./uploads { Upload }
+import ./upload { Upload }
 
 // `result` is the `summary` that the write leaves.
 pub table Write | status: Int | result: Str {

@@ -4,9 +4,9 @@ import random
 import server/scenarios { Reply, TestClient, close, power_loss, start }
 import ./mill { Mill, add_account, files_of, open_mill, pages_of, refusal, spans_in }
 import ./mill_model { Model, ModelPiece, ModelUpload, Origin, Shape, Unfinished, Unit }
-import ./uploads { UnderWay, Upload }
+import ./upload { UnderWay, Upload }
 
-const kinds: List<Text> = ["chemistry", "micrograph", "tensile"]
+const kinds: List<Text> = ["chemistry", "impact", "tensile"]
 const processes: List<Text> = ["anneal", "recoil", "shear", "skin-pass"]
 
 pub type Shift {
@@ -23,7 +23,7 @@ pub fn Shift.new(seed: u64) -> Shift {
   mill = open_mill()
   var model = Model { required: Set.of(["chemistry", "tensile"]) }
   for process in processes { model.invalidates[process] = [] }
-  model.invalidates["anneal"] = ["tensile", "micrograph"]
+  model.invalidates["anneal"] = ["tensile", "impact"]
   names: List<Text> = ["acme", "acme2"]
   customers = Map.of(names, name => (copy name, add_account(mill.admin, name, "customer")))
   Shift { mill, customers, model, rng: random.new(seed) }

@@ -1,9 +1,8 @@
 // Helpers for tests that run the real server on a simulated network, disk and clock.
 import json
 import server/scenarios { Reply, TestClient, anonymous, as_user, start }
-import ./uploads { Upload }
-
-pub const admin_settings: List<Text> = ["ADMIN_NAME=admin", "ADMIN_PASSWORD=admin pass phrase"]
+import ../main { with_server }
+import ./upload { Upload }
 
 pub fn restart_with_admin(name: Str) {
   start(["ADMIN_NAME={name}", "ADMIN_PASSWORD={name} pass phrase"])
@@ -25,15 +24,18 @@ pub fn add_account(admin: TestClient, name: Str, role: Str) -> TestClient {
 
 pub data Mill { admin: TestClient, operator: TestClient, lab: TestClient, metallurgist: TestClient }
 
-// Makes the staff's accounts, and declares the kinds of test and the processes.
+// Makes the staff's accounts, and declares the kinds of test and the processes. Annealing
+// invalidates the mechanical tests, `tensile` and `impact`, but not `chemistry` or a `micro`
+// picture.
 pub fn open_mill() -> Mill {
   admin = log_in("admin")
   metallurgist = add_account(admin, "metallurgist", "metallurgist")
   declarations = [
     ("/kinds/chemistry", `{"required":true}`),
     ("/kinds/tensile", `{"required":true}`),
-    ("/kinds/micrograph", `{"required":false}`),
-    ("/processes/anneal", `{"invalidates":["tensile","micrograph"]}`),
+    ("/kinds/impact", `{"required":false}`),
+    ("/kinds/micro", `{"required":false}`),
+    ("/processes/anneal", `{"invalidates":["tensile","impact"]}`),
     ("/processes/skin-pass", `{"invalidates":[]}`),
     ("/processes/recoil", `{"invalidates":[]}`),
     ("/processes/shear", `{"invalidates":[]}`),
@@ -43,6 +45,26 @@ pub fn open_mill() -> Mill {
   operator = add_account(admin, "operator", "operator")
   lab = add_account(admin, "lab", "lab")
   Mill { admin, operator, lab, metallurgist }
+}
+
+// Most scenes begin with one of these three.
+pub fn with_mill(scene: fn(Mill)) { with_server(() => scene(open_mill())) }
+
+// The mill has a slab S of length 10, and only requires tensile tests.
+pub fn with_slab(scene: fn(Mill)) {
+  with_mill(mill => {
+    expect mill.metallurgist.put("/kinds/chemistry", `{"required":false}`).status() == 200
+    mill.add_slab("S", "10")
+    scene(mill)
+  })
+}
+
+// It has that slab, and the customers ann and bob.
+pub fn with_customers(scene: fn(Mill, TestClient, TestClient)) {
+  with_slab(mill => {
+    ann = add_account(mill.admin, "ann", "customer")
+    scene(mill, ann, add_account(mill.admin, "bob", "customer"))
+  })
 }
 
 pub fn refusal(reply: Reply) -> Text { "{reply.status()} {reply.text_at("error")}" }

@@ -237,8 +237,8 @@ test "files follow the steel to each customer, who can download no others" {
     acme = add_account(mill.admin, "acme", "customer")
     bolt = add_account(mill.admin, "bolt", "customer")
     mill.add_slab("S", "9")
-    heat = mill.upload("S", "heat", "chemistry", "0", "9")
-    as_cast = mill.upload("S", "as-cast", "tensile", "0", "9")
+    heat = mill.upload(Upload { name: "heat", kind: "chemistry", to: "9", contents: "C 0.08%" })
+    as_cast = mill.upload(Upload { name: "as-cast", to: "9", contents: "350 MPa" })
     mill.roll("S", "H", "1000", process: "anneal")
     mill.rewind("H", "C")
     mill.cut("C", [("A", "400"), ("B", "600")])
@@ -246,17 +246,17 @@ test "files follow the steel to each customer, who can download no others" {
     mill.deliver("B", "bolt")
 
     // These come in after the pieces that they were taken from are gone.
-    head = mill.upload("S", "head", "chemistry", "0", "3")
-    _ = mill.upload("H", "pull", "tensile", "550", "650")
-    _ = mill.upload("H", "grain", "micro", "990.5", "990.5")
+    head = mill.upload(Upload { name: "head", kind: "chemistry", to: "3", contents: "C 0.11%" })
+    _ = mill.upload(Upload { piece: "H", name: "pull", from: "550", to: "650" })
+    _ = mill.upload(Upload { piece: "H", name: "grain", kind: "micro", from: "990.5", to: "990.5" })
 
     expect files_of(acme, "A") == ["heat 0..400", "pull 350..400", "grain 19/2..19/2"]
     expect files_of(bolt, "B") == ["heat 0..600", "head 800/3..600", "pull 0..50"]
-    expect bolt.get("/pieces/B/files/{head}").body == "results of head"
-    expect mill.metallurgist.get("/pieces/S/files/{as_cast}").body == "results of as-cast"
+    expect bolt.get("/pieces/B/files/{head}").body == "C 0.11%"
+    expect mill.metallurgist.get("/pieces/S/files/{as_cast}").body == "350 MPa"
 
     mill.add_slab("T", "9")
-    other_slab = mill.upload("T", "other", "chemistry", "0", "9")
+    other_slab = mill.upload(Upload { piece: "T", name: "other", kind: "chemistry", to: "9" })
     missing = acme.get("/pieces/nothing/files")
     hidden = [
       "A/files/{head}",
@@ -277,7 +277,7 @@ test "a file's entry doesn't tell a customer where it was uploaded, or by whom" 
   with_mill(mill => {
     acme = add_account(mill.admin, "acme", "customer")
     mill.add_slab("S", "9")
-    upload = mill.try_upload("S", "heat", "chemistry", "1", "8")
+    upload = Upload { name: "heat", kind: "chemistry", from: "1", to: "8" }.send(mill.lab)
     mill.cut("S", [("A", "3"), ("B", "4"), ("C", "2")])
     mill.deliver("B", "acme")
     entry = json.object()
@@ -286,7 +286,7 @@ test "a file's entry doesn't tell a customer where it was uploaded, or by whom" 
       .put("kind", "chemistry")
       .put("from", "0")
       .put("to", "4")
-      .put("size", "results of heat".size)
+      .put("size", "410 MPa".size)
       .put("sha256", upload.text_at("sha256"))
       .put("uploaded_at", upload.text_at("uploaded_at"))
     expect acme.get("/pieces/B/files").body == "\{\"files\":[{entry.finish()}]}"
@@ -297,17 +297,15 @@ test "an upload has to name a kind of test and a place on the piece" {
   with_mill(mill => {
     mill.add_slab("S", "9")
     for (from, to) in [("-1", "2"), ("3", "2"), ("0", "9.0001")] {
-      expect refusal(mill.try_upload("S", "a", "tensile", from, to)) == "422 off_piece"
+      expect refusal(Upload { from, to }.send(mill.lab)) == "422 off_piece"
     }
 
-    expect refusal(mill.try_upload("S", "a", "tensile", "0", "1/1{"0".repeat(200)}"))
-      == "422 too_precise"
-    expect refusal(mill.try_upload("S", "a", "Tensile", "0", "1")) == "422 unknown_kind"
-    expect mill.try_upload("S", "a", "tensile", "0", "1/0").status() == 400
-    expect mill.try_upload("T", "a", "tensile", "0", "1").status() == 404
-    path = "/pieces/S/files?name=a&kind=tensile&from=0&to=1"
-    expect refusal(mill.lab.post(path, "", :text)) == "400 empty_file"
-    expect refusal(mill.operator.post(path, "forged", :text)) == "403 not_allowed"
+    expect refusal(Upload { to: "1/1{"0".repeat(200)}" }.send(mill.lab)) == "422 too_precise"
+    expect refusal(Upload { kind: "Tensile", to: "1" }.send(mill.lab)) == "422 unknown_kind"
+    expect Upload { to: "1/0" }.send(mill.lab).status() == 400
+    expect Upload { piece: "T", to: "1" }.send(mill.lab).status() == 404
+    expect refusal(Upload { to: "1", contents: "" }.send(mill.lab)) == "400 empty_file"
+    expect refusal(Upload { to: "1" }.send(mill.operator)) == "403 not_allowed"
     expect files_of(mill.lab, "S").is_empty()
   })
 }
@@ -315,7 +313,7 @@ test "an upload has to name a kind of test and a place on the piece" {
 test "a corrected declaration reaches earlier steps, and a withdrawn file is gone everywhere" {
   with_mill(mill => {
     mill.add_slab("S", "9")
-    file = mill.upload("S", "pull", "tensile", "0", "9")
+    file = mill.upload(Upload { name: "pull", to: "9" })
     mill.roll("S", "H", "10")
     expect mill.metallurgist.put("/processes/skin-pass", `{"invalidates":["tensile"]}`).status()
       == 200
@@ -332,7 +330,9 @@ test "a corrected declaration reaches earlier steps, and a withdrawn file is gon
 test "a piece's files come in pages" {
   with_mill(mill => {
     mill.add_slab("S", "9")
-    for i, at in ["1", "8", "2", "8", "3", "8"] { _ = mill.upload("S", "{i}", "micro", at, at) }
+    for i, at in ["1", "8", "2", "8", "3", "8"] {
+      _ = mill.upload(Upload { name: "{i}", kind: "micro", from: at, to: at })
+    }
 
     mill.cut("S", [("A", "5"), ("B", "4")])
     first = mill.lab.get("/pieces/A/files?limit=2")
@@ -345,16 +345,16 @@ test "a piece's files come in pages" {
 test "a metallurgist sees which lengths still need a test" {
   with_mill(mill => {
     mill.add_slab("S", "9")
-    _ = mill.upload("S", "heat", "chemistry", "0", "9")
-    _ = mill.upload("S", "pull", "tensile", "1", "3")
-    _ = mill.upload("S", "spot", "tensile", "5", "5")
+    _ = mill.upload(Upload { name: "heat", kind: "chemistry", to: "9" })
+    _ = mill.upload(Upload { name: "pull", from: "1", to: "3" })
+    _ = mill.upload(Upload { name: "spot", from: "5", to: "5" })
     mill.roll("S", "H", "90")
     mill.rewind("H", "C")
     expect mill.untested("C") == ["tensile 0..60", "tensile 80..90"]
 
     mill.anneal("C", "D")
     expect mill.untested("D") == ["tensile 0..90"]
-    _ = mill.upload("D", "again", "tensile", "0", "90")
+    _ = mill.upload(Upload { piece: "D", name: "again", to: "90" })
     expect mill.untested("D").is_empty()
     expect mill.metallurgist.get("/pieces/D/untested?kind=micro").json_at("untested")
       == `[{"kind":"micro","from":"0","to":"90"}]`
@@ -366,8 +366,8 @@ test "the worklist leaves out pieces that are tested, used up or scrapped" {
   with_mill(mill => {
     acme = add_account(mill.admin, "acme", "customer")
     mill.add_slab("S", "10")
-    _ = mill.upload("S", "heat", "chemistry", "0", "10")
-    _ = mill.upload("S", "pull", "tensile", "0", "4")
+    _ = mill.upload(Upload { name: "heat", kind: "chemistry" })
+    _ = mill.upload(Upload { name: "pull", to: "4" })
     mill.cut("S", [("tested", "3"), ("partly", "3"), ("sent", "3"), ("crop", "1")])
     mill.deliver("sent", "acme")
     expect mill.operator.post("/pieces/crop/scrap", "").status() == 204
@@ -386,7 +386,7 @@ test "mistakes are undone from the last step back, and never take a file with th
     acme = add_account(mill.admin, "acme", "customer")
     mill.add_slab("S", "10")
     mill.cut("S", [("A", "4"), ("B", "6")])
-    file = mill.upload("B", "pull", "tensile", "0", "6")
+    file = mill.upload(Upload { piece: "B", name: "pull", to: "6" })
     mill.deliver("B", "acme")
     expect refusal(mill.operator.post("/pieces/S/undo", "")) == "409 has_later_steps"
     expect refusal(mill.operator.delete("/slabs/S")) == "409 has_later_steps"
@@ -411,7 +411,7 @@ test "when an upload races with the undoing of its piece, just one of them happe
     mill.rewind("S", "C")
     statuses = simulate(only: [], () => tasks.map_index(2, i => {
       if i == 0 {
-        return mill.try_upload("C", "pull", "tensile", "0", "6").status()
+        return Upload { piece: "C", name: "pull", to: "6" }.send(mill.lab).status()
       }
 
       mill.operator.post("/pieces/S/undo", "").status()
@@ -507,7 +507,7 @@ test "a report that's sent again isn't stored again, so one withdrawal takes it 
     ann = add_account(mill.admin, "ann", "customer")
     other_lab = add_account(mill.admin, "other-lab", "lab")
     report = Upload { to: "2.5" }
-    file = report.send(mill.lab).text_at("id")
+    file = mill.upload(report)
     power_loss()
     start([])
     again = other_lab.post(Upload { to: "5/2" }.path(), report.contents, :form)
@@ -558,7 +558,7 @@ test "only a retry with the same key, within a day, gets a stored file's first r
 
 test "a refusal isn't remembered under its key" {
   with_slab(mill => {
-    file = Upload {}.send(mill.lab).text_at("id")
+    file = mill.upload(Upload {})
     keyed = mill.lab.with_header("idempotency-key", "k1")
     expect refusal(Upload {}.send(keyed)) == "409 duplicate_file"
     expect mill.lab.delete("/pieces/S/files/{file}").status() == 204
@@ -953,7 +953,7 @@ test "a release that races with an undo neither stops it nor passes to the next 
 
 test "a renamed file has only its new name, through every piece that it applies to" {
   with_customers((mill, ann, bob) => {
-    file = Upload { ..acme_pull, from: "2", to: "6" }.send(mill.lab).text_at("id")
+    file = mill.upload(Upload { ..acme_pull, from: "2", to: "6" })
     mill.cut("S", [("A", "4"), ("B", "6")])
     mill.deliver("A", "ann")
     mill.deliver("B", "bob")
@@ -1046,7 +1046,7 @@ test "whatever a file was uploaded as, it's downloaded with just its media type 
 
 test "a renamed failure keeps its releases, and holds the same steel" {
   with_customers((mill, _, _) => {
-    file = Upload { ..acme_pull, verdict: "fail" }.send(mill.lab).text_at("id")
+    file = mill.upload(Upload { ..acme_pull, verdict: "fail" })
     mill.cut("S", [("A", "4"), ("B", "6")])
     mill.release("A", file)
     paths: List<Text> = ["/pieces/A/failures", "/pieces/B/failures"]
@@ -1062,8 +1062,8 @@ test "a renamed failure keeps its releases, and holds the same steel" {
 
 test "a file keeps its place and what it covers, however often it's renamed" {
   with_slab(mill => {
-    file = Upload { ..acme_pull, to: "4" }.send(mill.lab).text_at("id")
-    _ = mill.upload("S", "b.txt", "tensile", "4", "8")
+    file = mill.upload(Upload { ..acme_pull, to: "4" })
+    _ = mill.upload(Upload { name: "b.txt", from: "4", to: "8" })
     for _ in 0..2 { mill.rename("S", file, "z.txt") }
     expect files_of(mill.lab, "S") == ["z.txt 0..4", "b.txt 4..8"]
     expect mill.untested("S") == ["tensile 8..10"]
@@ -1083,7 +1083,7 @@ test "a file keeps its place and what it covers, however often it's renamed" {
 
 test "a file is renamed only through a piece that it applies to" {
   with_slab(mill => {
-    file = Upload { ..acme_pull, to: "4" }.send(mill.lab).text_at("id")
+    file = mill.upload(Upload { ..acme_pull, to: "4" })
     mill.cut("S", [("A", "4"), ("B", "6")])
     mill.anneal("A", "T")
     for id in ["B", "T", "nothing"] { expect mill.try_rename(id, file, "pull.txt").status() == 404 }
@@ -1097,7 +1097,7 @@ test "a file is renamed only through a piece that it applies to" {
 
 test "only the lab renames a file, and the name has 1 to 255 bytes" {
   with_customers((mill, ann, bob) => {
-    file = acme_pull.send(mill.lab).text_at("id")
+    file = mill.upload(acme_pull)
     mill.deliver("S", "ann")
     path = "/pieces/S/files/{file}/name"
     for other in [mill.operator, mill.metallurgist, mill.admin, ann, bob] {
@@ -1117,8 +1117,8 @@ test "only the lab renames a file, and the name has 1 to 255 bytes" {
 test "a name can be whatever an upload's can, and is downloaded alike" {
   name = each("a\r\nx-forged: 1", `"; filename="b`, "../a\\b", " ", "\u{0}", "%41.txt")
   with_slab(mill => {
-    uploaded = Upload { name: name.percent_encode(), to: "4" }.send(mill.lab).text_at("id")
-    renamed = acme_pull.send(mill.lab).text_at("id")
+    uploaded = mill.upload(Upload { name: name.percent_encode(), to: "4" })
+    renamed = mill.upload(acme_pull)
     mill.rename("S", renamed, name)
     expect mill.lab.get("/pieces/S/files/{renamed}").header("content-disposition")
       == mill.lab.get("/pieces/S/files/{uploaded}").header("content-disposition")
@@ -1127,7 +1127,7 @@ test "a name can be whatever an upload's can, and is downloaded alike" {
 
 test "a retry of a rename gets its first reply, and doesn't undo a later one" {
   with_slab(mill => {
-    file = acme_pull.send(mill.lab).text_at("id")
+    file = mill.upload(acme_pull)
     keyed = Mill { ..mill, lab: mill.lab.with_header("idempotency-key", "k1") }
     keyed.rename("S", file, "one.txt")
     mill.rename("S", file, "two.txt")
@@ -1141,7 +1141,7 @@ test "a retry of a rename gets its first reply, and doesn't undo a later one" {
 test "an upload that's sent again after its file was renamed doesn't bring the old name back" {
   with_customers((mill, ann, _) => {
     under_way = acme_pull.begin(mill.lab)
-    file = acme_pull.send(mill.lab).text_at("id")
+    file = mill.upload(acme_pull)
     mill.deliver("S", "ann")
     for name in ["one.txt", "two.txt"] { mill.rename("S", file, name) }
     expect refusal(under_way.finish()) == "409 duplicate_file"
@@ -1159,7 +1159,7 @@ test "an upload that's sent again after its file was renamed doesn't bring the o
 
 test "an upload under a renamed file's name is a duplicate, for as long as it has that name" {
   with_slab(mill => {
-    file = acme_pull.send(mill.lab).text_at("id")
+    file = mill.upload(acme_pull)
     mill.rename("S", file, "pull.txt")
     again = Upload { name: "pull.txt" }.send(mill.lab)
     expect refusal(again) == "409 duplicate_file" and again.text_at("message").contains(file)
@@ -1185,7 +1185,7 @@ test "a file that's sent again with another verdict isn't called a duplicate, un
     expect not mill.is_held("S")
 
     mill.withdraw("S", first.text_at("id"))
-    file = Upload { ..acme_pull, verdict: "fail" }.send(mill.lab).text_at("id")
+    file = mill.upload(Upload { ..acme_pull, verdict: "fail" })
     expect mill.is_held("S")
     mill.rename("S", file, "pull.txt")
     for name in ["acme-pull.txt", "pull.txt"] {
@@ -1198,8 +1198,8 @@ test "a file that's sent again with another verdict isn't called a duplicate, un
 test "a rename can't make a file a copy of another, which one withdrawal would leave behind" {
   verdict = each<Text?>(none, "pass", "fail")
   with_slab(mill => {
-    file = acme_pull.send(mill.lab).text_at("id")
-    twin = Upload { name: "one.txt", verdict }.send(mill.lab).text_at("id")
+    file = mill.upload(acme_pull)
+    twin = mill.upload(Upload { name: "one.txt", verdict })
     mill.rename("S", twin, "two.txt")
     for name in ["one.txt", "two.txt"] {
       reply = mill.try_rename("S", file, name)
@@ -1223,17 +1223,15 @@ test "files that differ in any other way may be given the same name" {
       Upload { ..acme_pull, to: "9" },
       Upload { ..acme_pull, piece: "T" },
     ]
-    for other in others {
-      mill.rename("T", other.send(mill.lab).text_at("id"), "pull.txt")
-    }
+    for other in others { mill.rename("T", mill.upload(other), "pull.txt") }
   })
 }
 
 test "when a rename races with an upload or a rename of a copy, only one gets the name" {
   is_upload = each(true, false)
   with_slab(mill => {
-    file = acme_pull.send(mill.lab).text_at("id")
-    twin = Upload { name: "twin.txt" }.send(mill.lab).text_at("id")
+    file = mill.upload(acme_pull)
+    twin = mill.upload(Upload { name: "twin.txt" })
     statuses = simulate(only: [], () => tasks.map_index(2, i => {
       if i == 0 { return mill.try_rename("S", file, "pull.txt").status() }
       if is_upload { return Upload { name: "pull.txt" }.send(mill.lab).status() }
@@ -1247,7 +1245,7 @@ test "when a rename races with an upload or a rename of a copy, only one gets th
 
 test "a rename that races with a withdrawal doesn't bring the file back" {
   with_slab(mill => {
-    file = acme_pull.send(mill.lab).text_at("id")
+    file = mill.upload(acme_pull)
     statuses = simulate(only: [], () => tasks.map_index(2, i => {
       if i == 0 { return mill.try_rename("S", file, "pull.txt").status() }
       mill.lab.delete("/pieces/S/files/{file}").status()
@@ -1260,7 +1258,7 @@ test "a rename that races with a withdrawal doesn't bring the file back" {
 
 test "once any of several renames is accepted, a customer never sees the old name" {
   with_customers((mill, ann, _) => {
-    file = acme_pull.send(mill.lab).text_at("id")
+    file = mill.upload(acme_pull)
     mill.deliver("S", "ann")
     _ = simulate(only: [], () => tasks.map_index(2, i => {
       mill.rename("S", file, "{i}.txt")
@@ -1281,7 +1279,10 @@ fn upload_or_cut(mill: Mill, number: Int) -> Reply {
     operator: mill.operator.with_header("idempotency-key", "cut"),
   }
 
-  if number == 0 { return keyed.try_upload("S", "pull", "tensile", "2", "6") }
+  if number == 0 {
+    return Upload { name: "pull", from: "2", to: "6" }.send(keyed.lab)
+  }
+
   keyed.try_cut("S", [("A", "4"), ("B", "6")])
 }
 
@@ -1297,7 +1298,7 @@ test "whatever fails, what was accepted is kept and a retry doesn't record it tw
     retries = tasks.map_index(2, i => upload_or_cut(mill, i))
     expect retries.all(reply => reply.status() == 201)
     expect files_of(mill.lab, "A") == ["pull 2..4"] and files_of(mill.lab, "B") == ["pull 0..2"]
-    expect mill.lab.get("/pieces/B/files/{retries[0].text_at("id")}").body == "results of pull"
+    expect mill.lab.get("/pieces/B/files/{retries[0].text_at("id")}").body == "410 MPa"
   })
 }
 
@@ -1387,12 +1388,14 @@ type Secret =
   | release
 
 fn make_secret(mill: Mill, secret: Secret, bolts_file: Str, heat: Str) -> Reply {
+  file = Upload { name: "secret", kind: "chemistry", contents: "results of secret" }
   match secret {
     :file_on_other_piece | :last_file_on_the_slab =>
-      mill.try_upload("B", "secret", "chemistry", "0", "3")
-    :file_that_touches_both_ends => mill.try_upload("S", "secret", "chemistry", "3", "6")
-    :spot_just_past_the_end => mill.try_upload("T", "secret", "chemistry", "3.001", "3.001")
-    :invalidated_file => mill.try_upload("S", "secret", "tensile", "0", "12")
+      Upload { ..file, piece: "B", to: "3" }.send(mill.lab)
+    :file_that_touches_both_ends => Upload { ..file, from: "3", to: "6" }.send(mill.lab)
+    :spot_just_past_the_end =>
+      Upload { ..file, piece: "T", from: "3.001", to: "3.001" }.send(mill.lab)
+    :invalidated_file => Upload { ..file, kind: "tensile", to: "12" }.send(mill.lab)
     :rename => mill.try_rename("B", bolts_file, "secret")
     :withdrawal => mill.lab.delete("/pieces/B/files/{bolts_file}")
     :delivery => mill.try_deliver("D", "bolt")
@@ -1422,10 +1425,10 @@ test "a customer's replies are the same whatever happens to other steel, or is r
       mill.deliver(id, customer)
     }
 
-    bolts_file = mill.upload("B", "pull", "tensile", "0", "3")
+    bolts_file = mill.upload(Upload { piece: "B", name: "pull", to: "3", contents: "395 MPa" })
     verdict = if secret is :release { "fail" } else { "pass" }
     heat = Upload { name: "heat", kind: "chemistry", to: "12", verdict }
-    first = heat.send(mill.lab).text_at("id")
+    first = mill.upload(heat)
     _ = worlds.secretly(
       owner: mill.lab,
       outsiders: [acme, anonymous()],
@@ -1433,7 +1436,10 @@ test "a customer's replies are the same whatever happens to other steel, or is r
     )
 
     // This puts a secret file between two of A's. Without it, only the secret follows a full page.
-    if secret is not :last_file_on_the_slab { _ = mill.upload("A", "bend", "tensile", "0", "1") }
+    if secret is not :last_file_on_the_slab {
+      _ = mill.upload(Upload { piece: "A", name: "bend", to: "1", contents: "no cracks" })
+    }
+
     for id in ["A", "C"] {
       pages = ["limit=1", "limit=2", "limit=1&cursor={first}", "limit=1&cursor={bolts_file}"]
       worlds.also_get(pages.map(page => "/pieces/{id}/files?{page}"))
@@ -1465,7 +1471,8 @@ fn set_up_customer(name: Str) -> Customer {
   mill.rewind("{name}-strip", "{name}-coil")
   mill.anneal("{name}-coil", "{name}-soft")
   mill.cut("{name}-soft", [("{name}-sent", "40"), ("{name}-kept", "60")])
-  file = mill.upload("{name}-sent", "{name}-heat", "chemistry", "0", "10")
+  heat = Upload { piece: "{name}-sent", name: "{name}-heat", kind: "chemistry" }
+  file = mill.upload(Upload { ..heat, contents: "results of {name}-heat" })
   mill.deliver("{name}-sent", name)
   mill.rename("{name}-sent", file, "{name}-analysis")
   expect customer.get("/pieces/{name}-sent/files/{file}").status() == 200
@@ -1551,7 +1558,14 @@ test "files and untested lengths match a model that paints them on the steel" {
       kind = ["chemistry", "tensile"][rng.below(2)]
       from = rng.below(strip.length() + 1)
       to = from + rng.below(strip.length() + 1 - from)
-      _ = mill.upload(strip.id, "{number}", kind, "{from}", "{to}")
+      _ = mill.upload(Upload {
+        piece: strip.id,
+        name: "{number}",
+        kind,
+        from: "{from}",
+        to: "{to}",
+      })
+
       strip.paint(Mark { number, name: "{number}", kind }, from, to)
 
       for made in random_step(mill, edit rng, strip, "P{number}") {

@@ -116,22 +116,12 @@ pub fn Mill.deliver(self, id: Str, customer: Str) {
   expect @try_deliver(id, customer).status() == 204
 }
 
-pub fn Mill.try_upload(self, id: Str, name: Str, kind: Str, from: Str, to: Str) -> Reply {
-  @lab.post(
-    "/pieces/{id}/files?name={name}&kind={kind}&from={from}&to={to}",
-    "results of {name}",
-    :text,
-  )
-}
-
-// Returns the file's id.
-pub fn Mill.upload(self, id: Str, name: Str, kind: Str, from: Str, to: Str) -> Text {
-  @try_upload(id, name, kind, from, to).text_at("id")
-}
+// Has the lab store a file, and returns its id. To see the whole reply, use `Upload.send`.
+pub fn Mill.upload(self, file: Upload) -> Text { file.send(@lab).text_at("id") }
 
 // Uploads a failed test, and returns the file's id.
 pub fn Mill.fail_test(self, id: Str, name: Str, from: Str, to: Str, kind: Str = "tensile") -> Text {
-  Upload { piece: id, name, kind, from, to, verdict: "fail" }.send(@lab).text_at("id")
+  @upload(Upload { piece: id, name, kind, from, to, verdict: "fail" })
 }
 
 pub fn Mill.try_rename(self, id: Str, file: Str, name: Str) -> Reply {

@@ -1,4 +1,5 @@
-// Uploads for the tests that stop one partway, or send it more than once.
+// Every test sends its files as an Upload, either at once or with a pause partway. A test names
+// just the fields that matter to it, and the defaults cover all of the slab that `with_slab` adds.
 import server/scenarios { Reply, TestClient, close, write }
 
 pub data Upload {

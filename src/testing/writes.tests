@@ -38,8 +38,8 @@ pub fn ReadyMill.new() -> ReadyMill {
 }
 
 fn fail_and_release(mill: Mill) -> Text {
-  pull = Upload { name: "pull", from: "2", to: "6", contents: "results of pull", verdict: "fail" }
-  file = pull.send(mill.lab).text_at("id")
+  pull = Upload { name: "pull", from: "2", to: "6", verdict: "fail" }
+  file = mill.upload(pull)
   mill.release("S", file)
   file
 }
@@ -56,7 +56,7 @@ pub fn ReadyMill.summary(self) -> Text {
       listed = @mill.lab.get("/pieces/{id}/files")
       for at in 0..listed.int_at("files.size") {
         file = listed.text_at("files.{at}.id")
-        expect @mill.lab.get("/pieces/{id}/files/{file}").body == "results of pull"
+        expect @mill.lab.get("/pieces/{id}/files/{file}").body == "410 MPa"
         line.add(" {listed.text_at("files.{at}.from")}..{listed.text_at("files.{at}.to")}")
         name = listed.text_at("files.{at}.name")
         if name != "pull" { line.add(" {name}") }
@@ -89,7 +89,7 @@ pub fn ReadyMill.send(self, write: Write) -> Reply {
     :scrap => keyed.operator.post("/pieces/C/scrap", "")
     :undo => keyed.operator.post("/pieces/S/undo", "")
     :remove_slab => keyed.operator.delete("/slabs/T")
-    :upload => keyed.try_upload("C", "pull", "tensile", "0", "1")
+    :upload => Upload { piece: "C", name: "pull", to: "1" }.send(keyed.lab)
     :rename => keyed.try_rename("C", @file, "bend")
     :withdraw => keyed.lab.delete("/pieces/S/files/{@file}")
     :declare => keyed.metallurgist.put("/processes/recoil", `{"invalidates":["tensile"]}`)

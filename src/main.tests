@@ -4,11 +4,11 @@ import random
 import tasks
 import server/access_test { Customer }
 import server/request_search
-import server/scenarios { Reply, TestClient, anonymous, power_loss, served_routes, start, wait }
+import server/scenarios { Reply, TestClient, anonymous, served_routes, wait }
 import server/two_worlds
 import ./testing/mill {
-  Mill, add_account, files_of, log_in, open_mill, pages_of, refusal, restart_with_admin,
-  try_password, with_customers, with_mill, with_slab,
+  Mill, add_account, files_of, log_in, open_mill, pages_of, refusal, restart_after_power_loss,
+  restart_with_admin, try_password, with_customers, with_mill, with_slab,
 }
 import ./testing/model { Mark, Strip }
 import ./testing/shift { Shift }
@@ -443,8 +443,7 @@ test "an upload doesn't land on a new slab that looks just like the one that was
     mill.add_slab("S", "10")
     expect refusal(upload.finish()) == "409 piece_changed"
     expect files_of(mill.lab, "S").is_empty()
-    power_loss()
-    start([])
+    restart_after_power_loss()
     expect files_of(mill.lab, "S").is_empty()
     expect Upload {}.send(mill.lab).status() == 201
   })
@@ -490,7 +489,7 @@ test "an upload succeeds whatever is meanwhile made from its piece" {
 
 test "a retry of an upload gets its first reply, even once its piece is gone or replaced" {
   with_slab(mill => {
-    keyed = mill.lab.with_header("idempotency-key", "k1")
+    keyed = mill.with_key("k1").lab
     first = Upload {}.send(keyed)
     expect mill.lab.delete("/pieces/S/files/{first.text_at("id")}").status() == 204
     slow_retry = Upload {}.begin(keyed)
@@ -508,8 +507,7 @@ test "a report that's sent again isn't stored again, so one withdrawal takes it 
     other_lab = add_account(mill.admin, "other-lab", "lab")
     report = Upload { to: "2.5" }
     file = mill.upload(report)
-    power_loss()
-    start([])
+    restart_after_power_loss()
     again = other_lab.post(Upload { to: "5/2" }.path(), report.contents, :form)
     expect refusal(again) == "409 duplicate_file" and again.text_at("message").contains(file)
 
@@ -542,24 +540,23 @@ test "an upload that differs from a stored file in any one way is a new file" {
 
 test "only a retry with the same key, within a day, gets a stored file's first reply" {
   with_slab(mill => {
-    keyed = mill.lab.with_header("idempotency-key", "k1")
+    keyed = mill.with_key("k1").lab
     (first, retry) = (Upload {}.send(keyed), Upload {}.send(keyed))
     expect first.status() == 201 and retry.status() == 201 and retry.body == first.body
-    expect refusal(Upload {}.send(mill.lab.with_header("idempotency-key", "k2")))
-      == "409 duplicate_file"
+    expect refusal(Upload {}.send(mill.with_key("k2").lab)) == "409 duplicate_file"
 
     wait(48h, jumps: 2)
-    lab = log_in("lab")
-    expect refusal(Upload {}.send(lab.with_header("idempotency-key", "k1"))) == "409 duplicate_file"
-    expect files_of(lab, "S").size == 1
-    expect lab.get("/pieces/S/files").text_at("files.0.id") == first.text_at("id")
+    later = Mill.signed_in()
+    expect refusal(Upload {}.send(later.with_key("k1").lab)) == "409 duplicate_file"
+    expect files_of(later.lab, "S").size == 1
+    expect later.lab.get("/pieces/S/files").text_at("files.0.id") == first.text_at("id")
   })
 }
 
 test "a refusal isn't remembered under its key" {
   with_slab(mill => {
     file = mill.upload(Upload {})
-    keyed = mill.lab.with_header("idempotency-key", "k1")
+    keyed = mill.with_key("k1").lab
     expect refusal(Upload {}.send(keyed)) == "409 duplicate_file"
     expect mill.lab.delete("/pieces/S/files/{file}").status() == 204
     expect Upload {}.send(keyed).status() == 201
@@ -595,7 +592,7 @@ test "any other reason to refuse an upload comes before its being a duplicate" {
     expect refusal(under_way.finish()) == "409 piece_changed"
     expect refusal(Upload {}.send(mill.operator)) == "403 not_allowed"
 
-    keyed = mill.lab.with_header("idempotency-key", "k1")
+    keyed = mill.with_key("k1").lab
     expect Upload { name: "pull2.txt" }.send(keyed).status() == 201
     expect refusal(Upload {}.send(keyed)) == "409 key_reused"
   })
@@ -616,8 +613,7 @@ test "a verdict is pass or fail, and is shown to customers if it was given" {
       expect Upload { name: verdict, verdict }.send(mill.lab).text_at("verdict") == verdict
     }
 
-    power_loss()
-    start([])
+    restart_after_power_loss()
     listed = ann.get("/pieces/S/files")
     expect listed.json_at("files.0") == plain.body
     expect listed.text_at("files.1.verdict") == "pass"
@@ -729,8 +725,7 @@ test "a release ends with its piece or its file, and the nearest one is shown" {
     expect mill.try_take_back("A", file).status() == 404
 
     mill.release("S", file)
-    power_loss()
-    start([])
+    restart_after_power_loss()
     expect not mill.is_held("A") and not mill.is_held("B")
     mill.release("A", file)
     expect mill.failures("A") == ["{file} tensile 0..4, retested on A"]
@@ -792,7 +787,7 @@ test "only a metallurgist releases a file that applies, and has to say why" {
 test "a failure that comes in after delivery puts its pieces on the recall list" {
   with_customers((mill, _, bob) => {
     mill.cut("S", [("A", "2"), ("B", "3"), ("D", "5")])
-    keyed = Mill { ..mill, operator: mill.operator.with_header("idempotency-key", "k1") }
+    keyed = mill.with_key("k1")
     keyed.deliver("A", "ann")
     mill.deliver("B", "bob")
     mill.deliver("D", "ann")
@@ -1069,8 +1064,7 @@ test "a file keeps its place and what it covers, however often it's renamed" {
     expect mill.untested("S") == ["tensile 8..10"]
 
     mill.rename("S", file, "Prüfung 1.txt")
-    power_loss()
-    start([])
+    restart_after_power_loss()
     expect files_of(mill.lab, "S") == ["Prüfung 1.txt 0..4", "b.txt 4..8"]
     download = mill.lab.get("/pieces/S/files/{file}")
     expect download.body == "410 MPa"
@@ -1128,11 +1122,10 @@ test "a name can be whatever an upload's can, and is downloaded alike" {
 test "a retry of a rename gets its first reply, and doesn't undo a later one" {
   with_slab(mill => {
     file = mill.upload(acme_pull)
-    keyed = Mill { ..mill, lab: mill.lab.with_header("idempotency-key", "k1") }
+    keyed = mill.with_key("k1")
     keyed.rename("S", file, "one.txt")
     mill.rename("S", file, "two.txt")
-    power_loss()
-    start([])
+    restart_after_power_loss()
     keyed.rename("S", file, "one.txt")
     expect files_of(mill.lab, "S") == ["two.txt 0..10"]
   })
@@ -1145,8 +1138,7 @@ test "an upload that's sent again after its file was renamed doesn't bring the o
     mill.deliver("S", "ann")
     for name in ["one.txt", "two.txt"] { mill.rename("S", file, name) }
     expect refusal(under_way.finish()) == "409 duplicate_file"
-    power_loss()
-    start([])
+    restart_after_power_loss()
     again = acme_pull.send(mill.lab)
     expect refusal(again) == "409 duplicate_file" and again.text_at("message").contains(file)
     expect files_of(ann, "S") == ["two.txt 0..10"]
@@ -1273,17 +1265,11 @@ test "once any of several renames is accepted, a customer never sees the old nam
 }
 
 fn upload_or_cut(mill: Mill, number: Int) -> Reply {
-  keyed = Mill {
-    ..mill,
-    lab: mill.lab.with_header("idempotency-key", "upload"),
-    operator: mill.operator.with_header("idempotency-key", "cut"),
-  }
-
   if number == 0 {
-    return Upload { name: "pull", from: "2", to: "6" }.send(keyed.lab)
+    Upload { name: "pull", from: "2", to: "6" }.send(mill.with_key("upload").lab)
+  } else {
+    mill.with_key("cut").try_cut("S", [("A", "4"), ("B", "6")])
   }
-
-  keyed.try_cut("S", [("A", "4"), ("B", "6")])
 }
 
 // Each run has a different fault: a crash, a power loss, a full disk or a failed sync.
@@ -1318,8 +1304,7 @@ test "whatever fails, each kind of write is made whole or not at all, and once a
     retry = ready.send(write)
     expect retry.status() == write.status
     if reply.end == :status(write.status) { expect retry.body == reply.body }
-    power_loss()
-    start([])
+    restart_after_power_loss()
     expect ready.summary() == write.result
   })
 }
@@ -1332,8 +1317,7 @@ test "a late retry doesn't repeat a write that has since been taken back" {
     reply = ready.send(write)
     expect ready.summary() == write.result
     ready.take_back(write, reply)
-    power_loss()
-    start([])
+    restart_after_power_loss()
     wait(23h, jumps: 2)
 
     retry = ready.send(write)
@@ -1454,13 +1438,7 @@ fn with_open_mill(scene: fn()) { with_mill(_ => scene()) }
 
 // The next two tests find each route by themselves, and copy the requests that are sent here.
 fn set_up_customer(name: Str) -> Customer {
-  mill = Mill {
-    admin: log_in("admin"),
-    operator: log_in("operator"),
-    lab: log_in("lab"),
-    metallurgist: log_in("metallurgist"),
-  }
-
+  mill = Mill.signed_in()
   (customer, spare) = (add_account(mill.admin, name, "customer"), log_in(name))
   mill.add_slab("{name}-slab", "10")
   failed = mill.fail_test("{name}-slab", "{name}-melt", "5", "7", kind: "chemistry")
@@ -1558,15 +1536,9 @@ test "files and untested lengths match a model that paints them on the steel" {
       kind = ["chemistry", "tensile"][rng.below(2)]
       from = rng.below(strip.length() + 1)
       to = from + rng.below(strip.length() + 1 - from)
-      _ = mill.upload(Upload {
-        piece: strip.id,
-        name: "{number}",
-        kind,
-        from: "{from}",
-        to: "{to}",
-      })
-
-      strip.paint(Mark { number, name: "{number}", kind }, from, to)
+      name = "{number}"
+      _ = mill.upload(Upload { piece: strip.id, name, kind, from: "{from}", to: "{to}" })
+      strip.paint(Mark { number, name, kind }, from, to)
 
       for made in random_step(mill, edit rng, strip, "P{number}") {
         expect files_of(mill.lab, made.id) == made.files(rounds, whole)

@@ -1,8 +1,14 @@
 // Helpers for tests that run the real server on a simulated network, disk and clock.
 import json
-import server/scenarios { Reply, TestClient, anonymous, as_user, start }
+import server/scenarios { Reply, TestClient, anonymous, as_user, power_loss, start }
 import ../main { with_server }
 import ./upload { Upload }
+
+// Whatever the server hadn't synced to its disk is lost.
+pub fn restart_after_power_loss() {
+  power_loss()
+  start([])
+}
 
 pub fn restart_with_admin(name: Str) {
   start(["ADMIN_NAME={name}", "ADMIN_PASSWORD={name} pass phrase"])
@@ -23,6 +29,27 @@ pub fn add_account(admin: TestClient, name: Str, role: Str) -> TestClient {
 }
 
 pub data Mill { admin: TestClient, operator: TestClient, lab: TestClient, metallurgist: TestClient }
+
+// Signs in again to a mill that's already open.
+pub fn Mill.signed_in() -> Mill {
+  Mill {
+    admin: log_in("admin"),
+    operator: log_in("operator"),
+    lab: log_in("lab"),
+    metallurgist: log_in("metallurgist"),
+  }
+}
+
+// Returns the same mill, whose staff send this idempotency key. So a request that's repeated is a
+// retry.
+pub fn Mill.with_key(self, key: Str) -> Mill {
+  Mill {
+    ..self,
+    operator: @operator.with_header("idempotency-key", key),
+    lab: @lab.with_header("idempotency-key", key),
+    metallurgist: @metallurgist.with_header("idempotency-key", key),
+  }
+}
 
 // Makes the staff's accounts, and declares the kinds of test and the processes. Annealing
 // invalidates the mechanical tests, `tensile` and `impact`, but not `chemistry` or a `micro`

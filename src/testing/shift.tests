@@ -1,8 +1,10 @@
 // Works a random shift at the mill, on the server and in the model, and compares the two.
 import json
 import random
-import server/scenarios { Reply, TestClient, close, power_loss, start }
-import ./mill { Mill, add_account, files_of, open_mill, pages_of, refusal, spans_in }
+import server/scenarios { Reply, TestClient, close }
+import ./mill {
+  Mill, add_account, files_of, open_mill, pages_of, refusal, restart_after_power_loss, spans_in,
+}
 import ./mill_model { Model, ModelPiece, ModelUpload, Origin, Shape, Unfinished, Unit }
 import ./upload { UnderWay, Upload }
 
@@ -136,11 +138,10 @@ fn Shift.take_away_an_uploads_piece(edit self) {
 }
 
 fn Shift.restart(edit self) {
-  power_loss()
+  restart_after_power_loss()
   for connection, _ in @under_way { close(connection) }
   @under_way.clear()
   @model.unfinished.clear()
-  start([])
 }
 
 fn Shift.add_slab(edit self) {

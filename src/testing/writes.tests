@@ -38,8 +38,7 @@ pub fn ReadyMill.new() -> ReadyMill {
 }
 
 fn fail_and_release(mill: Mill) -> Text {
-  pull = Upload { name: "pull", from: "2", to: "6", verdict: "fail" }
-  file = mill.upload(pull)
+  file = mill.fail_test("S", "pull", "2", "6")
   mill.release("S", file)
   file
 }
@@ -72,13 +71,7 @@ pub fn ReadyMill.summary(self) -> Text {
 
 // This always uses the same idempotency key, so a second call is a retry.
 pub fn ReadyMill.send(self, write: Write) -> Reply {
-  keyed = Mill {
-    ..@mill,
-    operator: @mill.operator.with_header("idempotency-key", "once"),
-    lab: @mill.lab.with_header("idempotency-key", "once"),
-    metallurgist: @mill.metallurgist.with_header("idempotency-key", "once"),
-  }
-
+  keyed = @mill.with_key("once")
   match write {
     :add_slab => keyed.operator.post("/slabs", `{"id":"U","length":2}`)
     :roll => keyed.operator.post("/pieces/C/roll", `{"process":"shear","into":"D","length":20}`)

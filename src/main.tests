@@ -8,7 +8,7 @@ import server/scenarios { Reply, TestClient, anonymous, served_routes, wait }
 import server/two_worlds
 import ./testing/mill {
   Mill, add_account, files_of, log_in, open_mill, pages_of, refusal, restart_after_power_loss,
-  restart_with_admin, try_password, with_customers, with_mill, with_slab,
+  with_customers, with_mill, with_slab,
 }
 import ./testing/model { Mark, Strip }
 import ./testing/shift { Shift }
@@ -20,102 +20,6 @@ with scenarios
 // The server starts with no data, and with an admin called "admin".
 pub fn with_server(scene: fn()) {
   scenarios.run(main, settings: ["ADMIN_NAME=admin", "ADMIN_PASSWORD=admin pass phrase"], scene)
-}
-
-test "only an admin makes accounts, and each name only once" {
-  with_server(() => {
-    admin = log_in("admin")
-    ann = add_account(admin, "ann", "metallurgist")
-    account = `{"name":"bo","password":"a long pass phrase","role":"lab"}`
-    expect anonymous().post("/accounts", account).status() == 401
-    expect ann.post("/accounts", account).status() == 403
-    expect admin.post("/accounts", account).status() == 201
-    expect admin.post("/accounts", account).status() == 409
-  })
-}
-
-test "a disabled account is shut out until it's enabled" {
-  name = each("ann", "ann@example.com")
-  with_server(() => {
-    admin = log_in("admin")
-    ann = add_account(admin, name, "customer")
-    expect admin.post("/accounts/{name}/disable", "").status() == 204
-    expect ann.post("/logout", "").status() == 401
-    expect try_password(name, "{name} pass phrase").status() == 403
-    expect admin.post("/accounts/{name}/enable", "").status() == 204
-    expect try_password(name, "{name} pass phrase").status() == 200
-  })
-}
-
-test "a password can be changed by its owner, or reset by an admin" {
-  with_server(() => {
-    admin = log_in("admin")
-    ann = add_account(admin, "ann", "customer")
-    change = `{"old_password":"ann pass phrase","password":"a second phrase"}`
-    expect not ann.put("/me/password", change).text_at("token").is_empty()
-    expect try_password("ann", "a second phrase").status() == 200
-    expect admin.put("/accounts/ann/password", `{"password":"a third phrase"}`).status() == 204
-    expect try_password("ann", "a second phrase").status() == 401
-    expect try_password("ann", "a third phrase").status() == 200
-  })
-}
-
-test "an admin can shut out an earlier one, who can't do the same to them" {
-  with_server(() => {
-    first = log_in("admin")
-    restart_with_admin("admin2")
-    second = log_in("admin2")
-    for admin in [first, second] {
-      expect refusal(admin.post("/accounts/admin2/disable", "")) == "403 outranked"
-      expect refusal(admin.put("/accounts/admin2/password", `{"password":"a stolen phrase"}`))
-        == "403 outranked"
-    }
-
-    expect second.post("/accounts/admin/disable", "").status() == 204
-    expect first.post("/accounts/admin2/enable", "").status() == 401
-    expect try_password("admin", "admin pass phrase").status() == 403
-    restart_with_admin("admin")
-    expect try_password("admin", "admin pass phrase").status() == 403
-
-    expect second.post("/accounts/admin/enable", "").status() == 204
-    expect refusal(log_in("admin").post("/accounts/admin2/disable", "")) == "403 outranked"
-  })
-}
-
-// Tries each way of managing an account, and leaves it enabled, with the password that it had.
-fn try_managing(admin: TestClient, name: Str) -> List<Text> {
-  password = json.object().put("password", "{name} pass phrase").finish()
-  replies = [
-    admin.post("/accounts/{name}/disable", ""),
-    admin.post("/accounts/{name}/enable", ""),
-    admin.put("/accounts/{name}/password", password),
-  ]
-  replies.map(reply => if reply.status() == 204 { "done" } else { refusal(reply) })
-}
-
-test "whatever names the mill is restarted with, an admin manages just the earlier ones" {
-  var rng = random.new(u64(each(0..10)))
-  names: List<Text> = ["admin", "ADMIN", "ann", "bo", "cy@example.com", "zed", "a"]
-  with_server(() => {
-    _ = add_account(log_in("admin"), "ann", "customer")
-    var admins: List<Text> = ["admin"]
-    for _ in 0..6 {
-      name = names[rng.below(names.size)]
-      restart_with_admin(name)
-      if name != "ann" { _ = admins.push_unique(name.lower_ascii()) }
-    }
-
-    for own_place, own_name in admins {
-      admin = log_in(own_name)
-      expect try_managing(admin, "ann") == ["done", "done", "done"]
-      for place, name in admins {
-        outcome = if place < own_place { "done" } else { "403 outranked" }
-        expect try_managing(admin, name) == [outcome, outcome, outcome]
-      }
-    }
-
-    expect log_in("ann").post("/accounts/admin/disable", "").status() == 403
-  })
 }
 
 // An earlier version gave every admin the lowest rank.
@@ -131,105 +35,10 @@ fn main_after_old_admins() -> u8 {
   main()
 }
 
-test "a new admin comes after all of those that an earlier version stored" {
+// The server starts with the admins "admin" and "admin2", as an earlier version stored them.
+pub fn with_old_admins(scene: fn()) {
   old_admins = ["FIRST_NAME=admin", "SECOND_NAME=admin2", "OLD_PASSWORD=an old pass phrase"]
-  scenarios.run(main_after_old_admins, settings: old_admins, () => {
-    restart_with_admin("admin3")
-    newest = log_in("admin3")
-    expect newest.put("/accounts/admin/password", `{"password":"admin pass phrase"}`).status()
-      == 204
-    expect newest.post("/accounts/admin2/disable", "").status() == 204
-    expect try_password("admin", "an old pass phrase").status() == 401
-
-    oldest = log_in("admin")
-    _ = add_account(oldest, "operator", "operator")
-    expect refusal(oldest.post("/accounts/admin3/disable", "")) == "403 outranked"
-  })
-}
-
-test "a metallurgist declares what each process invalidates" {
-  with_mill(mill => {
-    expect mill.lab.get("/catalog").json_at("processes.0")
-      == `{"name":"anneal","invalidates":["tensile","impact"]}`
-    expect refusal(mill.operator.put("/processes/anneal", `{"invalidates":[]}`))
-      == "403 not_allowed"
-    expect refusal(mill.metallurgist.put("/processes/anneal", `{"invalidates":["tensil"]}`))
-      == "422 unknown_kind"
-    expect mill.metallurgist.put("/processes/anneal", `{}`).status() == 400
-    expect add_account(mill.admin, "acme", "customer").get("/catalog").status() == 403
-  })
-}
-
-test "a step that can't be right is refused, and changes nothing" {
-  with_mill(mill => {
-    mill.add_slab("S", "10")
-    expect mill.operator.post("/slabs", `{"id":"T","length":0}`).status() == 400
-    expect mill.operator.post("/slabs", `{"id":"T/1","length":1}`).status() == 400
-    expect refusal(mill.operator.post("/slabs", `{"id":"S","length":1}`)) == "409 id_taken"
-    expect refusal(mill.lab.post("/slabs", `{"id":"T","length":1}`)) == "403 not_allowed"
-    expect refusal(mill.operator.post("/pieces/S/treat", `{"process":"aneal","into":"A"}`))
-      == "422 unknown_process"
-    expect refusal(
-      mill.operator.post("/pieces/S/roll", `{"process":"anneal","into":"A","length":10}`)
-    ) == "422 not_longer"
-    expect refusal(mill.try_cut("S", [("A", "4"), ("B", "5.999")])) == "422 wrong_total"
-    expect refusal(mill.try_cut("S", [("A", "4"), ("A", "6")])) == "409 id_taken"
-    expect refusal(mill.try_cut("S", [("A", "4"), ("S", "6")])) == "409 id_taken"
-    expect mill.try_cut("S", [("A", "-1"), ("B", "11")]).status() == 400
-    expect mill.try_cut("T", [("A", "4"), ("B", "6")]).status() == 404
-
-    expect mill.try_cut("S", [("A", "10/3"), ("B", "20/3")]).json_at("pieces")
-      == `[{"id":"A","length":"10/3"},{"id":"B","length":"20/3"}]`
-    expect refusal(mill.try_cut("S", [("C", "4"), ("D", "6")])) == "409 not_in_stock"
-  })
-}
-
-test "when several requests cut the same piece at once, only one succeeds" {
-  with_mill(mill => {
-    mill.add_slab("S", "10")
-    statuses = simulate(only: [], () => {
-      tasks.map_index(3, i => mill.try_cut("S", [("A{i}", "4"), ("B{i}", "6")]).status())
-    })
-
-    expect statuses.sorted() == [201, 409, 409]
-  })
-}
-
-test "a piece goes to one customer, who sees only its id and length" {
-  with_mill(mill => {
-    acme = add_account(mill.admin, "acme", "customer")
-    bolt = add_account(mill.admin, "bolt", "customer")
-    mill.add_slab("S", "10")
-    mill.cut("S", [("A", "9"), ("crop", "1")])
-    expect refusal(mill.try_deliver("A", each("nobody", "lab"))) == "422 unknown_customer"
-    mill.deliver("A", "acme")
-    expect mill.operator.post("/pieces/crop/scrap", "").status() == 204
-    for id in ["S", "A", "crop"] {
-      expect refusal(mill.try_deliver(id, "bolt")) == "409 not_in_stock"
-    }
-
-    expect acme.get("/me/pieces").body == `{"pieces":[{"id":"A","length":"9"}]}`
-    expect bolt.get("/me/pieces").body == `{"pieces":[]}`
-    expect acme.get("/pieces").status() == 403 and acme.get("/pieces/A").status() == 403
-    expect mill.lab.get("/pieces/A").text_at("customer") == "acme"
-  })
-}
-
-test "staff can trace a piece to its slab, and page through all pieces" {
-  with_mill(mill => {
-    mill.add_slab("S", "10")
-    mill.roll("S", "H", "300")
-    mill.rewind("H", "C")
-    mill.cut("C", [("A", "100"), ("B", "200")])
-    piece = mill.metallurgist.get("/pieces/A")
-    expect piece.text_at("slab") == "S" and piece.json_at("reversed") == "true"
-    expect piece.json_at("on_slab") == `{"from":"20/3","to":"10"}`
-    expect piece.json_at("made_by") == `{"parent":"C","process":"shear"}`
-    expect mill.metallurgist.get("/pieces/C").json_at("into") == `["A","B"]`
-
-    cursor = mill.operator.get("/pieces?limit=4").text_at("next")
-    expect mill.operator.get("/pieces?cursor={cursor}").text_at("pieces.0.id") == "S"
-  })
+  scenarios.run(main_after_old_admins, settings: old_admins, scene)
 }
 
 test "files follow the steel to each customer, who can download no others" {
@@ -310,23 +119,6 @@ test "an upload has to name a kind of test and a place on the piece" {
   })
 }
 
-test "a corrected declaration reaches earlier steps, and a withdrawn file is gone everywhere" {
-  with_mill(mill => {
-    mill.add_slab("S", "9")
-    file = mill.upload(Upload { name: "pull", to: "9" })
-    mill.roll("S", "H", "10")
-    expect mill.metallurgist.put("/processes/skin-pass", `{"invalidates":["tensile"]}`).status()
-      == 200
-    expect files_of(mill.lab, "H").is_empty()
-    expect mill.metallurgist.put("/processes/skin-pass", `{"invalidates":[]}`).status() == 200
-    expect files_of(mill.lab, "H") == ["pull 0..10"]
-
-    expect mill.operator.delete("/pieces/H/files/{file}").status() == 403
-    expect mill.lab.delete("/pieces/H/files/{file}").status() == 204
-    expect mill.lab.get("/pieces/S/files/{file}").status() == 404
-  })
-}
-
 test "a piece's files come in pages" {
   with_mill(mill => {
     mill.add_slab("S", "9")
@@ -339,69 +131,6 @@ test "a piece's files come in pages" {
     expect first.text_at("files.0.name") == "0" and first.text_at("files.1.name") == "2"
     second = mill.lab.get("/pieces/A/files?limit=1&cursor={first.text_at("next")}")
     expect second.text_at("files.0.name") == "4" and not second.contains("next")
-  })
-}
-
-test "a metallurgist sees which lengths still need a test" {
-  with_mill(mill => {
-    mill.add_slab("S", "9")
-    _ = mill.upload(Upload { name: "heat", kind: "chemistry", to: "9" })
-    _ = mill.upload(Upload { name: "pull", from: "1", to: "3" })
-    _ = mill.upload(Upload { name: "spot", from: "5", to: "5" })
-    mill.roll("S", "H", "90")
-    mill.rewind("H", "C")
-    expect mill.untested("C") == ["tensile 0..60", "tensile 80..90"]
-
-    mill.anneal("C", "D")
-    expect mill.untested("D") == ["tensile 0..90"]
-    _ = mill.upload(Upload { piece: "D", name: "again", to: "90" })
-    expect mill.untested("D").is_empty()
-    expect mill.metallurgist.get("/pieces/D/untested?kind=micro").json_at("untested")
-      == `[{"kind":"micro","from":"0","to":"90"}]`
-    expect refusal(mill.metallurgist.get("/pieces/D/untested?kind=x")) == "422 unknown_kind"
-  })
-}
-
-test "the worklist leaves out pieces that are tested, used up or scrapped" {
-  with_mill(mill => {
-    acme = add_account(mill.admin, "acme", "customer")
-    mill.add_slab("S", "10")
-    _ = mill.upload(Upload { name: "heat", kind: "chemistry" })
-    _ = mill.upload(Upload { name: "pull", to: "4" })
-    mill.cut("S", [("tested", "3"), ("partly", "3"), ("sent", "3"), ("crop", "1")])
-    mill.deliver("sent", "acme")
-    expect mill.operator.post("/pieces/crop/scrap", "").status() == 204
-
-    expect mill.metallurgist.get("/untested").json_at("pieces")
-      == `[{"id":"partly","untested":[{"kind":"tensile","from":"1","to":"3"}]}]`
-    expect mill.metallurgist.get("/untested?status=delivered").json_at("pieces")
-      == `[{"id":"sent","untested":[{"kind":"tensile","from":"0","to":"3"}]}]`
-    expect acme.get("/untested").status() == 403
-      and acme.get("/pieces/sent/untested").status() == 403
-  })
-}
-
-test "mistakes are undone from the last step back, and never take a file with them" {
-  with_mill(mill => {
-    acme = add_account(mill.admin, "acme", "customer")
-    mill.add_slab("S", "10")
-    mill.cut("S", [("A", "4"), ("B", "6")])
-    file = mill.upload(Upload { piece: "B", name: "pull", to: "6" })
-    mill.deliver("B", "acme")
-    expect refusal(mill.operator.post("/pieces/S/undo", "")) == "409 has_later_steps"
-    expect refusal(mill.operator.delete("/slabs/S")) == "409 has_later_steps"
-    expect mill.operator.delete("/slabs/A").status() == 404
-
-    expect acme.get("/pieces/B/files/{file}").status() == 200
-    expect mill.operator.post("/pieces/B/undo", "").status() == 204
-    expect acme.get("/pieces/B/files/{file}").status() == 404
-    expect refusal(mill.operator.post("/pieces/B/undo", "")) == "409 nothing_to_undo"
-
-    expect refusal(mill.operator.post("/pieces/S/undo", "")) == "409 has_files"
-    expect mill.lab.delete("/pieces/B/files/{file}").status() == 204
-    expect mill.operator.post("/pieces/S/undo", "").status() == 204
-    expect mill.operator.delete("/slabs/S").status() == 204
-    expect mill.operator.get("/pieces").int_at("pieces.size") == 0
   })
 }
 

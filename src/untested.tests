@@ -1,9 +1,54 @@
+// Which lengths still need a test.
 import random
 import tasks
 import server/attachments
 import server/saved_state
+import server/scenarios
 import ./processing { Work }
 import ./state { MillProcess, Report, Sample, Stamp }
+import ./testing/mill { add_account, refusal, with_mill }
+import ./testing/upload { Upload }
+
+with scenarios
+
+test "a metallurgist sees which lengths still need a test" {
+  with_mill(mill => {
+    mill.add_slab("S", "9")
+    _ = mill.upload(Upload { name: "heat", kind: "chemistry", to: "9" })
+    _ = mill.upload(Upload { name: "pull", from: "1", to: "3" })
+    _ = mill.upload(Upload { name: "spot", from: "5", to: "5" })
+    mill.roll("S", "H", "90")
+    mill.rewind("H", "C")
+    expect mill.untested("C") == ["tensile 0..60", "tensile 80..90"]
+
+    mill.anneal("C", "D")
+    expect mill.untested("D") == ["tensile 0..90"]
+    _ = mill.upload(Upload { piece: "D", name: "again", to: "90" })
+    expect mill.untested("D").is_empty()
+    expect mill.metallurgist.get("/pieces/D/untested?kind=micro").json_at("untested")
+      == `[{"kind":"micro","from":"0","to":"90"}]`
+    expect refusal(mill.metallurgist.get("/pieces/D/untested?kind=x")) == "422 unknown_kind"
+  })
+}
+
+test "the worklist leaves out pieces that are tested, used up or scrapped" {
+  with_mill(mill => {
+    acme = add_account(mill.admin, "acme", "customer")
+    mill.add_slab("S", "10")
+    _ = mill.upload(Upload { name: "heat", kind: "chemistry" })
+    _ = mill.upload(Upload { name: "pull", to: "4" })
+    mill.cut("S", [("tested", "3"), ("partly", "3"), ("sent", "3"), ("crop", "1")])
+    mill.deliver("sent", "acme")
+    expect mill.operator.post("/pieces/crop/scrap", "").status() == 204
+
+    expect mill.metallurgist.get("/untested").json_at("pieces")
+      == `[{"id":"partly","untested":[{"kind":"tensile","from":"1","to":"3"}]}]`
+    expect mill.metallurgist.get("/untested?status=delivered").json_at("pieces")
+      == `[{"id":"sent","untested":[{"kind":"tensile","from":"0","to":"3"}]}]`
+    expect acme.get("/untested").status() == 403
+      and acme.get("/pieces/sent/untested").status() == 403
+  })
+}
 
 const kinds: List<Text> = ["chemistry", "tensile"]
 const file_count = 2_000

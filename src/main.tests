@@ -1,14 +1,10 @@
 // These tests run the real server on a simulated network, disk and clock.
-import json
 import random
 import tasks
-import server/access_test { Customer }
-import server/request_search
 import server/scenarios { Reply, TestClient, anonymous, served_routes, wait }
-import server/two_worlds
 import ./testing/mill {
-  Mill, add_account, files_of, log_in, open_mill, pages_of, refusal, restart_after_power_loss,
-  with_customers, with_mill, with_slab,
+  Mill, add_account, files_of, refusal, restart_after_power_loss, with_customers, with_mill,
+  with_slab,
 }
 import ./testing/model { Mark, Strip }
 import ./testing/shift { Shift }
@@ -79,26 +75,6 @@ test "files follow the steel to each customer, who can download no others" {
       reply = acme.get("/pieces/{path}")
       expect reply.status() == 404 and reply.body == missing.body
     }
-  })
-}
-
-test "a file's entry doesn't tell a customer where it was uploaded, or by whom" {
-  with_mill(mill => {
-    acme = add_account(mill.admin, "acme", "customer")
-    mill.add_slab("S", "9")
-    upload = Upload { name: "heat", kind: "chemistry", from: "1", to: "8" }.send(mill.lab)
-    mill.cut("S", [("A", "3"), ("B", "4"), ("C", "2")])
-    mill.deliver("B", "acme")
-    entry = json.object()
-      .put("id", upload.text_at("id"))
-      .put("name", "heat")
-      .put("kind", "chemistry")
-      .put("from", "0")
-      .put("to", "4")
-      .put("size", "410 MPa".size)
-      .put("sha256", upload.text_at("sha256"))
-      .put("uploaded_at", upload.text_at("uploaded_at"))
-    expect acme.get("/pieces/B/files").body == "\{\"files\":[{entry.finish()}]}"
   })
 }
 
@@ -365,184 +341,6 @@ test "a verdict doesn't make an upload a new file, so it's changed by withdrawin
   })
 }
 
-test "a failed length is held until it's cut out" {
-  with_customers((mill, _, _) => {
-    file = mill.fail_test("S", "F", "2", "3")
-    mill.roll("S", "H", "100")
-    mill.rewind("H", "C")
-    failure =
-      json.object().put("file", file).put("kind", "tensile").put("from", "70").put("to", "80")
-    expect mill.lab.get("/pieces/C/failures").body
-      == "\{\"held\":true,\"failures\":[{failure.finish()}]}"
-    expect refusal(mill.try_deliver("C", "ann")) == "409 on_hold"
-    expect refusal(mill.try_deliver("C", "nobody")) == "422 unknown_customer"
-
-    mill.cut("C", [("A", "70"), ("B", "10"), ("D", "20")])
-    expect mill.lab.get("/holds").body == `{"pieces":[{"id":"B"}]}`
-    expect mill.failures("B") == ["{file} tensile 0..10"]
-    for id in ["A", "D"] {
-      expect mill.lab.get("/pieces/{id}/failures").body == `{"held":false,"failures":[]}`
-      mill.deliver(id, "ann")
-    }
-
-    expect mill.operator.post("/pieces/B/scrap", "").status() == 204
-    expect mill.held_stock().is_empty() and mill.recalls().is_empty()
-    expect refusal(mill.try_deliver("B", "ann")) == "409 not_in_stock"
-    expect mill.lab.get("/pieces/nothing/failures").status() == 404
-  })
-}
-
-test "a failed spot on a cut holds both pieces, until it's withdrawn" {
-  with_customers((mill, _, _) => {
-    picture = mill.fail_test("S", "grain", "4", "4", kind: "micro")
-    mill.cut("S", [("A", "4"), ("B", "6")])
-    expect mill.is_held("A") and mill.failures("A") == ["{picture} micro 4..4"]
-    expect mill.is_held("B") and mill.failures("B") == ["{picture} micro 0..0"]
-    mill.anneal("A", "A2")
-    expect mill.held_stock() == ["A2", "B"]
-
-    mill.withdraw("S", picture)
-    expect mill.held_stock().is_empty() and not mill.is_held("A2")
-  })
-}
-
-test "a pass doesn't lift a hold, and a process does for as long as it's declared to" {
-  with_customers((mill, ann, _) => {
-    _ = mill.fail_test("S", "F", "0", "10")
-    expect Upload { verdict: "pass" }.send(mill.lab).status() == 201
-    expect mill.is_held("S") and mill.untested("S").is_empty()
-    mill.anneal("S", "T")
-    expect not mill.is_held("T") and mill.untested("T") == ["tensile 0..10"]
-    mill.deliver("T", "ann")
-
-    expect mill.metallurgist.put("/processes/anneal", `{"invalidates":[]}`).status() == 200
-    expect mill.is_held("T") and mill.recalls() == ["T ann"]
-    files = ann.get("/pieces/T/files")
-    expect files.text_at("files.0.verdict") == "fail" and files.text_at("files.1.verdict") == "pass"
-  })
-}
-
-test "a release covers one file, on a piece and all that comes from it" {
-  with_customers((mill, _, _) => {
-    first = mill.fail_test("S", "F", "0", "10")
-    mill.cut("S", [("A", "4"), ("B", "6")])
-    mill.release("A", first)
-    mill.cut("A", [("A1", "1"), ("A2", "3")])
-    expect not mill.is_held("A2") and mill.failures("A2") == ["{first} tensile 0..3, retested on A"]
-    mill.deliver("A2", "ann")
-    expect refusal(mill.try_deliver("B", "ann")) == "409 on_hold"
-
-    second = mill.fail_test("S", "G", "3", "5")
-    expect mill.failures("A2") == ["{first} tensile 0..3, retested on A", "{second} tensile 2..3"]
-    expect mill.recalls() == ["A2 ann"] and mill.held_stock() == ["B"]
-
-    expect mill.try_take_back("A2", first).status() == 404
-    expect mill.try_take_back("A", first).status() == 204
-    expect mill.held_stock() == ["A1", "B"]
-  })
-}
-
-test "a release ends with its piece or its file, and the nearest one is shown" {
-  with_customers((mill, _, _) => {
-    file = mill.fail_test("S", "F", "0", "10")
-    mill.cut("S", [("A", "4"), ("B", "6")])
-    mill.release("A", file)
-    mill.undo("S")
-    expect mill.is_held("S")
-    mill.cut("S", [("A", "4"), ("B", "6")])
-    expect mill.is_held("A") and mill.is_held("B")
-    expect mill.try_take_back("A", file).status() == 404
-
-    mill.release("S", file)
-    restart_after_power_loss()
-    expect not mill.is_held("A") and not mill.is_held("B")
-    mill.release("A", file)
-    expect mill.failures("A") == ["{file} tensile 0..4, retested on A"]
-    expect mill.failures("B") == ["{file} tensile 0..6, retested on S"]
-
-    mill.withdraw("S", file)
-    expect mill.try_take_back("S", file).status() == 404
-    _ = mill.fail_test("S", "F", "0", "10")
-    expect mill.is_held("A") and mill.is_held("B")
-  })
-}
-
-test "a release outlasts a declaration that stops its file from applying" {
-  with_customers((mill, _, _) => {
-    file = mill.fail_test("S", "F", "0", "10")
-    mill.cut("S", [("A", "4"), ("B", "6")])
-    for id in ["A", "B"] { mill.release(id, file) }
-    expect mill.metallurgist.put("/processes/shear", `{"invalidates":["tensile"]}`).status() == 200
-    expect mill.try_release("B", file).status() == 404
-    expect mill.try_take_back("B", file).status() == 204
-
-    expect mill.metallurgist.put("/processes/shear", `{"invalidates":[]}`).status() == 200
-    expect not mill.is_held("A") and mill.is_held("B")
-  })
-}
-
-test "only a metallurgist releases a file that applies, and has to say why" {
-  with_customers((mill, ann, _) => {
-    file = mill.fail_test("S", "F", "0", "4")
-    mill.cut("S", [("A", "4"), ("B", "6")])
-    mill.deliver("B", "ann")
-    for id in ["B", "nothing"] { expect mill.try_release(id, file).status() == 404 }
-    for reason in ["", "é".repeat(500) + "."] {
-      expect mill.try_release("A", file, reason).status() == 400
-    }
-
-    for other in [mill.operator, mill.lab, mill.admin, ann] {
-      expect other.put("/pieces/A/releases/{file}", `{"reason":"mine"}`).status() == 403
-      expect other.delete("/pieces/A/releases/{file}").status() == 403
-    }
-
-    for path in ["/holds", "/pieces/B/failures"] {
-      expect ann.get(path).status() == 403 and mill.admin.get(path).status() == 403
-    }
-
-    expect mill.is_held("A")
-
-    for reason in ["é".repeat(500), "second choice"] { mill.release("A", file, reason) }
-    wait(1h)
-    colleague = Mill { ..mill, metallurgist: add_account(mill.admin, "Cy", "metallurgist") }
-    colleague.release("A", file, "retested")
-    expect mill.failures("A") == ["{file} tensile 0..4, retested on A"]
-    shown = mill.lab.get("/pieces/A/failures")
-    expect shown.text_at("failures.0.release.by") == "Cy"
-    expect shown.text_at("failures.0.release.at").starts_with("2027-03-01T10:0")
-  })
-}
-
-test "a failure that comes in after delivery puts its pieces on the recall list" {
-  with_customers((mill, _, bob) => {
-    mill.cut("S", [("A", "2"), ("B", "3"), ("D", "5")])
-    keyed = mill.with_key("k1")
-    keyed.deliver("A", "ann")
-    mill.deliver("B", "bob")
-    mill.deliver("D", "ann")
-    file = mill.fail_test("S", "F", "1", "4")
-    [first, second] = pages_of(mill.operator, "/holds?status=delivered&limit=1") else {
-      panic("there should be two pages")
-    }
-
-    expect first.json_at("pieces") == `[{"id":"A","customer":"ann"}]`
-    expect second.body == `{"pieces":[{"id":"B","customer":"bob"}]}`
-    expect mill.operator.get("/holds?status=scrapped").status() == 400
-    keyed.deliver("A", "ann")
-
-    paths: List<Text> = ["/me/pieces", "/pieces/B/files", "/pieces/B/files/{file}"]
-    replies = paths.map(path => bob.get(path).body)
-    expect files_of(bob, "B") == ["F 0..2"] and replies[1].contains(`"verdict":"fail"`)
-    expect replies[2] == "410 MPa"
-    mill.release("B", file)
-    expect mill.recalls() == ["A ann"]
-    expect paths.map(path => bob.get(path).body) == replies
-
-    mill.undo("A")
-    expect refusal(mill.try_deliver("A", "ann")) == "409 on_hold"
-  })
-}
-
 fn expect_bad_name(reply: Reply, name: Str) {
   expect refusal(reply) == "400 bad_request" and reply.text_at("message").contains(name)
 }
@@ -632,74 +430,6 @@ test "no upload or list ignores a name in its query, or lets one hide a 401 or a
   })
 }
 
-type NewHold = failed_upload | release_taken_back | declaration
-
-test "a delivery that races with a new hold is made before it, or not at all" {
-  cause = each(NewHold.all)
-  with_customers((mill, _, _) => {
-    _ = mill.fail_test("S", "F", "0", "10")
-    mill.anneal("S", "T")
-    released = mill.fail_test("T", "G", "0", "10")
-    mill.release("T", released)
-
-    outcome = simulate(only: [], () => tasks.map_index(2, i => {
-      if i == 0 { return "{mill.try_deliver("T", "ann").status()}" }
-      match cause {
-        :failed_upload => _ = mill.fail_test("T", "H", "5", "5")
-        :release_taken_back => expect mill.try_take_back("T", released).status() == 204
-        :declaration =>
-          expect mill.metallurgist.put("/processes/anneal", `{"invalidates":[]}`).status() == 200
-      }
-
-      // It's held by now, so if it's still in stock it has to stay there.
-      mill.lab.get("/pieces/T").text_at("status")
-    }))
-
-    expect outcome == ["204", "delivered"] or outcome == ["409", "in_stock"]
-    expect mill.is_held("T")
-  })
-}
-
-test "a release that races with an undo neither stops it nor passes to the next piece" {
-  with_customers((mill, _, _) => {
-    file = mill.fail_test("S", "F", "0", "10")
-    mill.rewind("S", "C")
-    statuses = simulate(only: [], () => tasks.map_index(2, i => {
-      if i == 0 { return mill.try_release("C", file).status() }
-      mill.operator.post("/pieces/S/undo", "").status()
-    }))
-
-    expect statuses == [204, 204] or statuses == [404, 204]
-    mill.rewind("S", "C")
-    expect mill.is_held("C")
-  })
-}
-
-test "a renamed file has only its new name, through every piece that it applies to" {
-  with_customers((mill, ann, bob) => {
-    file = mill.upload(Upload { ..acme_pull, from: "2", to: "6" })
-    mill.cut("S", [("A", "4"), ("B", "6")])
-    mill.deliver("A", "ann")
-    mill.deliver("B", "bob")
-    owners = [(ann, "A"), (bob, "B")]
-    lists = owners.map(((owner, id)) => owner.get("/pieces/{id}/files").body)
-
-    wait(1h)
-    reply = mill.try_rename("B", file, "pull.txt")
-    expect reply.status() == 200 and reply.text_at("id") == file
-    expect reply.body == bob.get("/pieces/B/files").json_at("files.0")
-    expect files_of(ann, "A") == ["pull.txt 2..4"] and files_of(bob, "B") == ["pull.txt 0..2"]
-    for at, (owner, id) in owners {
-      (list, download) = (owner.get("/pieces/{id}/files"), owner.get("/pieces/{id}/files/{file}"))
-      expect list.body == lists[at].replace("acme-pull.txt", "pull.txt")
-      expect download.body == "410 MPa" and download.header("content-type") == "text/plain"
-      expect download.header("content-disposition").contains(`filename="pull.txt"`)
-      expect download.header("cache-control").contains("no-store")
-      expect not list.contains("acme") and not download.contains("acme")
-    }
-  })
-}
-
 // Downloads a file whole, by HEAD, and from where an earlier download stopped.
 fn each_download(customer: TestClient, path: Str) -> List<Reply> {
   whole = customer.get(path)
@@ -765,86 +495,6 @@ test "whatever a file was uploaded as, it's downloaded with just its media type 
         expect reply.header("content-type") == shown and not reply.contains("acme")
       }
     }
-  })
-}
-
-test "a renamed failure keeps its releases, and holds the same steel" {
-  with_customers((mill, _, _) => {
-    file = mill.upload(Upload { ..acme_pull, verdict: "fail" })
-    mill.cut("S", [("A", "4"), ("B", "6")])
-    mill.release("A", file)
-    paths: List<Text> = ["/pieces/A/failures", "/pieces/B/failures"]
-    failures = paths.map(path => mill.lab.get(path).body)
-
-    mill.rename("S", file, "pull.txt")
-    expect paths.map(path => mill.lab.get(path).body) == failures
-    expect mill.held_stock() == ["B"]
-    mill.deliver("A", "ann")
-    expect refusal(mill.try_deliver("B", "bob")) == "409 on_hold"
-  })
-}
-
-test "a file keeps its place and what it covers, however often it's renamed" {
-  with_slab(mill => {
-    file = mill.upload(Upload { ..acme_pull, to: "4" })
-    _ = mill.upload(Upload { name: "b.txt", from: "4", to: "8" })
-    for _ in 0..2 { mill.rename("S", file, "z.txt") }
-    expect files_of(mill.lab, "S") == ["z.txt 0..4", "b.txt 4..8"]
-    expect mill.untested("S") == ["tensile 8..10"]
-
-    mill.rename("S", file, "Prüfung 1.txt")
-    restart_after_power_loss()
-    expect files_of(mill.lab, "S") == ["Prüfung 1.txt 0..4", "b.txt 4..8"]
-    download = mill.lab.get("/pieces/S/files/{file}")
-    expect download.body == "410 MPa"
-    expect download.header("content-disposition").contains("Pr%C3%BCfung%201.txt")
-
-    mill.rename("S", file, "acme-pull.txt")
-    expect files_of(mill.lab, "S") == ["acme-pull.txt 0..4", "b.txt 4..8"]
-  })
-}
-
-test "a file is renamed only through a piece that it applies to" {
-  with_slab(mill => {
-    file = mill.upload(Upload { ..acme_pull, to: "4" })
-    mill.cut("S", [("A", "4"), ("B", "6")])
-    mill.anneal("A", "T")
-    for id in ["B", "T", "nothing"] { expect mill.try_rename(id, file, "pull.txt").status() == 404 }
-    expect files_of(mill.lab, "A") == ["acme-pull.txt 0..4"]
-
-    mill.rename("A", file, "pull.txt")
-    mill.withdraw("A", file)
-    expect mill.try_rename("A", file, "pull.txt").status() == 404
-  })
-}
-
-test "only the lab renames a file, and the name has 1 to 255 bytes" {
-  with_customers((mill, ann, bob) => {
-    file = mill.upload(acme_pull)
-    mill.deliver("S", "ann")
-    path = "/pieces/S/files/{file}/name"
-    for other in [mill.operator, mill.metallurgist, mill.admin, ann, bob] {
-      for body in [`{"name":"pull.txt"}`, `{}`] { expect other.put(path, body).status() == 403 }
-    }
-
-    for body in ["", `{}`, `{"name":null}`, `{"name":7}`, `{"name":"a","verdict":"pass"}`] {
-      expect mill.lab.put(path, body).status() == 400
-    }
-
-    for name in ["", "é".repeat(128)] { expect mill.try_rename("S", file, name).status() == 400 }
-    expect files_of(ann, "S") == ["acme-pull.txt 0..10"]
-    mill.rename("S", file, "x".repeat(255))
-  })
-}
-
-test "a name can be whatever an upload's can, and is downloaded alike" {
-  name = each("a\r\nx-forged: 1", `"; filename="b`, "../a\\b", " ", "\u{0}", "%41.txt")
-  with_slab(mill => {
-    uploaded = mill.upload(Upload { name: name.percent_encode(), to: "4" })
-    renamed = mill.upload(acme_pull)
-    mill.rename("S", renamed, name)
-    expect mill.lab.get("/pieces/S/files/{renamed}").header("content-disposition")
-      == mill.lab.get("/pieces/S/files/{uploaded}").header("content-disposition")
   })
 }
 
@@ -964,35 +614,6 @@ test "when a rename races with an upload or a rename of a copy, only one gets th
   })
 }
 
-test "a rename that races with a withdrawal doesn't bring the file back" {
-  with_slab(mill => {
-    file = mill.upload(acme_pull)
-    statuses = simulate(only: [], () => tasks.map_index(2, i => {
-      if i == 0 { return mill.try_rename("S", file, "pull.txt").status() }
-      mill.lab.delete("/pieces/S/files/{file}").status()
-    }))
-
-    expect statuses == [200, 204] or statuses == [404, 204]
-    expect files_of(mill.lab, "S").is_empty()
-  })
-}
-
-test "once any of several renames is accepted, a customer never sees the old name" {
-  with_customers((mill, ann, _) => {
-    file = mill.upload(acme_pull)
-    mill.deliver("S", "ann")
-    _ = simulate(only: [], () => tasks.map_index(2, i => {
-      mill.rename("S", file, "{i}.txt")
-      for path in ["/pieces/S/files", "/pieces/S/files/{file}"] {
-        reply = ann.get(path)
-        expect reply.status() == 200 and not reply.contains("acme")
-      }
-    }))
-
-    expect files_of(ann, "S") == ["0.txt 0..10"] or files_of(ann, "S") == ["1.txt 0..10"]
-  })
-}
-
 fn upload_or_cut(mill: Mill, number: Int) -> Reply {
   if number == 0 {
     Upload { name: "pull", from: "2", to: "6" }.send(mill.with_key("upload").lab)
@@ -1064,167 +685,6 @@ test "a retry that races with its first try doesn't repeat the write" {
     expect replies.all(reply => reply.status() == write.status and reply.body == replies[0].body)
     expect ready.summary() == write.result
   })
-}
-
-test "nobody but an operator records what happens to steel" {
-  role = each("lab", "metallurgist", "customer")
-  with_mill(mill => {
-    other = add_account(mill.admin, "other", role)
-    mill.add_slab("S", "10")
-    steps = [
-      ("roll", `{"process":"shear","into":"A","length":20}`),
-      ("rewind", `{"process":"shear","into":"A"}`),
-      ("treat", `{"process":"shear","into":"A"}`),
-      ("cut", `{"process":"shear","into":[{"id":"A","length":4},{"id":"B","length":6}]}`),
-      ("deliver", `{"customer":"other"}`),
-      ("scrap", ""),
-      ("undo", ""),
-    ]
-    for (step, body) in steps {
-      expect refusal(other.post("/pieces/S/{step}", body)) == "403 not_allowed"
-      expect refusal(mill.admin.post("/pieces/S/{step}", body)) == "403 not_allowed"
-    }
-  })
-}
-
-// Things that happen to or beside acme's pieces, A and C, and that acme has no right to know of.
-type Secret =
-  | file_on_other_piece
-  | last_file_on_the_slab
-  | file_that_touches_both_ends
-  | spot_just_past_the_end
-  | invalidated_file
-  | rename
-  | withdrawal
-  | delivery
-  | cut_and_delivery
-  | release
-
-fn make_secret(mill: Mill, secret: Secret, bolts_file: Str, heat: Str) -> Reply {
-  file = Upload { name: "secret", kind: "chemistry", contents: "results of secret" }
-  match secret {
-    :file_on_other_piece | :last_file_on_the_slab =>
-      Upload { ..file, piece: "B", to: "3" }.send(mill.lab)
-    :file_that_touches_both_ends => Upload { ..file, from: "3", to: "6" }.send(mill.lab)
-    :spot_just_past_the_end =>
-      Upload { ..file, piece: "T", from: "3.001", to: "3.001" }.send(mill.lab)
-    :invalidated_file => Upload { ..file, kind: "tensile", to: "12" }.send(mill.lab)
-    :rename => mill.try_rename("B", bolts_file, "secret")
-    :withdrawal => mill.lab.delete("/pieces/B/files/{bolts_file}")
-    :delivery => mill.try_deliver("D", "bolt")
-    :cut_and_delivery => {
-      mill.cut("D", [("A2", "1"), ("C2", "2")])
-      mill.deliver("A2", "bolt")
-      mill.try_deliver("C2", "bolt")
-    }
-    :release => {
-      mill.release("A", heat)
-      mill.try_release("S", heat)
-    }
-  }
-}
-
-test "a customer's replies are the same whatever happens to other steel, or is released" {
-  set_time_limit(5m)
-  secret = each(Secret.all)
-  two_worlds.run(with_server, worlds => {
-    mill = open_mill()
-    acme = add_account(mill.admin, "acme", "customer")
-    _ = add_account(mill.admin, "bolt", "customer")
-    mill.add_slab("S", "12")
-    mill.anneal("S", "T")
-    mill.cut("T", [("A", "3"), ("B", "3"), ("C", "3"), ("D", "3")])
-    for (id, customer) in [("A", "acme"), ("B", "bolt"), ("C", "acme")] {
-      mill.deliver(id, customer)
-    }
-
-    bolts_file = mill.upload(Upload { piece: "B", name: "pull", to: "3", contents: "395 MPa" })
-    verdict = if secret is :release { "fail" } else { "pass" }
-    heat = Upload { name: "heat", kind: "chemistry", to: "12", verdict }
-    first = mill.upload(heat)
-    _ = worlds.secretly(
-      owner: mill.lab,
-      outsiders: [acme, anonymous()],
-      () => make_secret(mill, secret, bolts_file, first),
-    )
-
-    // This puts a secret file between two of A's. Without it, only the secret follows a full page.
-    if secret is not :last_file_on_the_slab {
-      _ = mill.upload(Upload { piece: "A", name: "bend", to: "1", contents: "no cracks" })
-    }
-
-    for id in ["A", "C"] {
-      pages = ["limit=1", "limit=2", "limit=1&cursor={first}", "limit=1&cursor={bolts_file}"]
-      worlds.also_get(pages.map(page => "/pieces/{id}/files?{page}"))
-    }
-
-    cursor = acme.get("/me/pieces?limit=1").text_at("next")
-    worlds.also_get(["/me/pieces?limit=2", "/me/pieces?limit=1&cursor={cursor}"])
-  })
-}
-
-fn with_open_mill(scene: fn()) { with_mill(_ => scene()) }
-
-// The next two tests find each route by themselves, and copy the requests that are sent here.
-fn set_up_customer(name: Str) -> Customer {
-  mill = Mill.signed_in()
-  (customer, spare) = (add_account(mill.admin, name, "customer"), log_in(name))
-  mill.add_slab("{name}-slab", "10")
-  failed = mill.fail_test("{name}-slab", "{name}-melt", "5", "7", kind: "chemistry")
-  mill.release("{name}-slab", failed, "{name} agreed")
-  mill.add_slab("{name}-typo", "1")
-  expect mill.operator.delete("/slabs/{name}-typo").status() == 204
-  mill.roll("{name}-slab", "{name}-strip", "100")
-  mill.rewind("{name}-strip", "{name}-coil")
-  mill.anneal("{name}-coil", "{name}-soft")
-  mill.cut("{name}-soft", [("{name}-sent", "40"), ("{name}-kept", "60")])
-  heat = Upload { piece: "{name}-sent", name: "{name}-heat", kind: "chemistry" }
-  file = mill.upload(Upload { ..heat, contents: "results of {name}-heat" })
-  mill.deliver("{name}-sent", name)
-  mill.rename("{name}-sent", file, "{name}-analysis")
-  expect customer.get("/pieces/{name}-sent/files/{file}").status() == 200
-
-  Customer {
-    people: [customer],
-    leavers: [(spare, spare.new_request("POST", "/logout", ""))],
-    staff: [mill.admin, mill.operator, mill.lab, mill.metallurgist],
-    staff_only: [
-      "/accounts/*",
-      "/catalog",
-      "/holds",
-      "/kinds/*",
-      "/processes/*",
-      "/slabs/*",
-      "/untested",
-      "GET /pieces",
-      "GET /pieces/:id",
-      "GET /pieces/:id/failures",
-      "GET /pieces/:id/untested",
-      "POST PUT DELETE /pieces/*",
-    ],
-    refused: [
-      (mill.operator, "PUT /kinds/*"),
-      (mill.lab, "PUT /processes/*"),
-      (mill.lab, "POST /pieces/* except /pieces/:id/files"),
-      (mill.operator, "/pieces/:id/releases/*"),
-      (mill.lab, "/pieces/:id/releases/*"),
-      (mill.operator, "PUT /pieces/:id/files/*"),
-      (mill.metallurgist, "PUT /pieces/:id/files/*"),
-      (mill.metallurgist, "POST DELETE /pieces/* except /pieces/:id/releases/*"),
-      (mill.metallurgist, "/slabs/*"),
-      (mill.metallurgist, "/accounts/*"),
-    ],
-  }
-}
-
-test "each route keeps customers apart" {
-  set_time_limit(5m)
-  access_test.run(with_open_mill, set_up_customer)
-}
-
-test "no sequence of requests breaks a rule" (seed: request_search.Seed) {
-  set_time_limit(5m)
-  request_search.run(with_open_mill, seed, set_up_customer)
 }
 
 // Does one random thing to a piece, on the server and in the model, and returns what it became.

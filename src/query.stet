@@ -19,7 +19,7 @@ pub fn Strict.new<T: http.Query + Owned + http.Input>(
 
   // A name that's missing has often been misspelled.
   value = sent.read() catch problem {
-    fail if unknown.is_empty() { problem } else { refusal(unknown) }
+    fail if unknown.is_empty() { problem } else { no_such_names(unknown) }
   }
 
   Strict { value, unknown }
@@ -27,10 +27,10 @@ pub fn Strict.new<T: http.Query + Owned + http.Input>(
 
 // Call this after testing the caller's role, since a 403 comes first.
 pub fn Strict.checked(self) -> read T {
-  if not @unknown.is_empty() { fail refusal(@unknown) }
+  if not @unknown.is_empty() { fail no_such_names(@unknown) }
   @value
 }
 
-fn refusal(unknown: [Text]) -> error.Error {
+fn no_such_names(unknown: [Text]) -> error.Error {
   error.with_field(error.bad_request("this route's query has no such name"), unknown.join(", "))
 }

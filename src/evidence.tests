@@ -1,24 +1,18 @@
-import server/saved_state
 import ./fraction { Fraction }
-import ./processing
-import ./state { MillProcess }
+import ./testing/fake_state { between, record }
 
 // S is cut into A and B. A is annealed into A2, which is rewound into A3.
 fn processed() -> State {
-  var state = State {}
-  state.processes.put("cold", MillProcess { invalidates: [] })
-  state.processes.put("anneal", MillProcess { invalidates: ["tensile"] })
-  tx = saved_state.fake_tx("operator", Moment.epoch())
-  processing.add_slab(edit state, tx, "S", Fraction(10))
-  processing.record_step(edit state, tx, "S", "cold", :cut([Fraction(4), Fraction(6)]), ["A", "B"])
-  processing.record_step(edit state, tx, "A", "anneal", :treat, ["A2"])
-  processing.record_step(edit state, tx, "A2", "cold", :rewind, ["A3"])
+  var state = fake_state.with_slab(10)
+  record(edit state, "S", "cold", :cut([Fraction(4), Fraction(6)]), ["A", "B"])
+  record(edit state, "A", "anneal", :treat, ["A2"])
+  record(edit state, "A2", "cold", :rewind, ["A3"])
   state
 }
 
 fn reached_by(piece: Str, kind: Name, from: Int, to: Int) -> List<Text> {
   state = processed()
-  sample = Sample { piece, kind, on_slab: Span { from: Fraction(from), to: Fraction(to) } }
+  sample = Sample { piece, kind, on_slab: between(from, to) }
   state.pieces.all().keys().filter(id => history_of(state, id).covered_by(sample) is not none)
 }
 

@@ -1,35 +1,22 @@
 // These tests start from mills that the routes would take too long to fill.
 import random
 import tasks
-import server/attachments
-import server/saved_state
 import ./fraction { Fraction }
 import ./holds
 import ./placement { Length }
-import ./processing { Work }
-import ./state { MillProcess, Release, Report, Sample, Stamp }
-
-const stamp = Stamp { by: "someone", at: Moment.epoch() }
+import ./state { Report }
+import ./testing/fake_state { between, cut_evenly, put_release, record, report_on }
 
 // The slab S has been wound, so the positions on W run the other way.
 fn wound(length: Int) -> State {
-  var state = State {}
-  state.processes.put("cold", MillProcess { invalidates: [] })
-  state.processes.put("rewind", MillProcess { invalidates: ["surface"] })
-  state.processes.put("anneal", MillProcess { invalidates: ["tensile"] })
-  processing.add_slab(edit state, saved_state.fake_tx("operator", stamp.at), "S", Fraction(length))
+  var state = fake_state.with_slab(length)
   record(edit state, "S", "cold", :rewind, ["W"])
   state
 }
 
-fn record(edit state: State, id: Str, process: Name, work: Work, into: [Name]) {
-  tx = saved_state.fake_tx("operator", stamp.at)
-  processing.record_step(edit state, tx, id, process, work, into)
-}
-
 fn cut(edit state: State, id: Str, count: Int, length: Int) -> List<Name> {
   ids = List.filled_by<Name>(count, number => "{id}-{number}")
-  record(edit state, id, "cold", :cut(List.filled(count, Fraction(length))), ids)
+  cut_evenly(edit state, id, ids, length)
   ids
 }
 
@@ -68,28 +55,10 @@ fn shear(edit state: State, id: Str, length: Int, next_stroke: fn() -> Stroke) -
 }
 
 // Returns the file's id.
-fn add_failure(edit state: State, piece: Str, kind: Name, one_end: Int, other_end: Int) -> Text {
-  add_failure_on(edit state, piece, kind, Span.between(Fraction(one_end), Fraction(other_end)))
-}
-
-fn add_failure_on(edit state: State, piece: Str, kind: Name, on_slab: Span) -> Text {
-  sample = Sample { piece, kind, on_slab }
-  (id, file) = ("{state.reports.size()}", attachments.fake_file())
-  report = Report {
-    sample,
-    uploaded_name: "scan",
-    media_type: "text/plain",
-    file,
-    uploaded: stamp,
-    verdict: :fail,
-  }
-
-  state.reports.insert(("S", id), report)
+fn add_failure(edit state: State, piece: Str, kind: Name, on_slab: Span) -> Text {
+  id = "{state.reports.size()}"
+  state.reports.insert(("S", id), Report { ..report_on(piece, on_slab, kind), verdict: :fail })
   id
-}
-
-fn release(edit state: State, file: Str, piece: Str) {
-  state.releases.put(("S", file, piece), Release { reason: "retested", made: stamp })
 }
 
 // A test counts CPU time in steps, so this doesn't depend on the machine.
@@ -99,29 +68,47 @@ fn held_within(limit: Duration, state: State, status: Whereabouts) -> List<Text>
   })
 }
 
-test "the search finds just the pieces that can't be delivered, on wide cuts" (seed: u64) {
-  set_time_limit(2m)
-  var rng = random.new(seed), state = wound(120)
-  for coil in cut(edit state, "W", 3, 40) {
-    for sheet in cut(edit state, coil, 20, 2) {
-      if rng.below(3) > 0 { continue }
-      record(edit state, sheet, ["cold", "anneal"][rng.below(2)], :rewind, ["{sheet}-wound"])
-    }
-  }
+// How the slab is cut into coils, and those into sheets.
+table Cutting | coils: Int | coil_length: Int | sheet_length: Int | many_releases: Int {
+  wide_cuts   | 3          | 40               | 2                 | 40
+  sheared     | 2          | 30               | 1                 | 10
+}
 
-  ids = state.pieces.all().keys()
-  for _ in 0..rng.below(12) {
-    (from, length) = (rng.below(121), [0, 2, rng.below(60), 120][rng.below(4)])
-    (piece, kind) = (["S", "W"][rng.below(2)], ["tensile", "micro"][rng.below(2)])
-    file = add_failure(edit state, piece, kind, max(from - length, 0), min(from + length, 120))
-    for _ in 0..[0, 1, 40][rng.below(3)] {
-      release(edit state, file, ids[1 + rng.below(ids.size - 1)])
-    }
+fn Cutting.sheets(self, edit state: State, edit rng: random.Rng, coil: Str) -> List<Name> {
+  match self {
+    :wide_cuts => cut(edit state, coil, @coil_length / @sheet_length, @sheet_length)
+    :sheared => shear(edit state, coil, @coil_length, () => strokes[rng.below(strokes.size)])
   }
+}
 
-  stock = ids.filter(id => state.piece(id).status is :in_stock)
-  expect held_pieces(state, :in_stock).keys().sorted()
-    == stock.filter(id => holds.is_on_hold(state, id))
+test "the search finds just the pieces that can't be delivered, however a coil is cut" (seed: u64) {
+  set_time_limit(4m)
+  for cutting in Cutting.all {
+    end = cutting.coils * cutting.coil_length
+    var rng = random.new(seed), state = wound(end)
+    for coil in cut(edit state, "W", cutting.coils, cutting.coil_length) {
+      for sheet in cutting.sheets(edit state, edit rng, coil) {
+        if rng.below(3) > 0 { continue }
+        record(edit state, sheet, ["cold", "anneal"][rng.below(2)], :rewind, ["{sheet}-wound"])
+      }
+    }
+
+    ids = state.pieces.all().keys()
+    for _ in 0..rng.below(12) {
+      middle = rng.below(end + 1)
+      reach = [0, cutting.sheet_length, rng.below(end / 2), end][rng.below(4)]
+      (piece, kind) = (["S", "W"][rng.below(2)], ["tensile", "surface", "micro"][rng.below(3)])
+      on_slab = between(max(middle - reach, 0), min(middle + reach, end))
+      file = add_failure(edit state, piece, kind, on_slab)
+      for _ in 0..[0, 1, cutting.many_releases][rng.below(3)] {
+        put_release(edit state, file, ids[1 + rng.below(ids.size - 1)])
+      }
+    }
+
+    stock = ids.filter(id => state.piece(id).status is :in_stock)
+    expect held_pieces(state, :in_stock).keys().sorted()
+      == stock.filter(id => holds.is_on_hold(state, id))
+  }
 }
 
 test "a hundred held pieces are found without reading the 100,000 that were delivered" {
@@ -134,12 +121,12 @@ test "a hundred held pieces are found without reading the 100,000 that were deli
     }
 
     end = 100_000 - 1_000 * number - 7 * number
-    _ = add_failure(edit state, "S", "tensile", end - 1, end)
+    _ = add_failure(edit state, "S", "tensile", between(end - 1, end))
     held.push(sheets[7 * number])
   }
 
-  whole = add_failure(edit state, "S", "tensile", 0, 100_000)
-  release(edit state, whole, "W")
+  whole = add_failure(edit state, "S", "tensile", between(0, 100_000))
+  put_release(edit state, whole, "W")
   expect held_within(10ms, state, :delivered) == held.sorted()
 }
 
@@ -153,7 +140,7 @@ test "the search's work grows with the files and the pieces, and not with their 
 
   for _ in 0..2_000 {
     from = rng.below(2_001 - length)
-    _ = add_failure(edit state, "S", "tensile", from, from + length)
+    _ = add_failure(edit state, "S", "tensile", between(from, from + length))
   }
 
   expect held_within(100ms, state, :in_stock).is_empty()
@@ -165,8 +152,8 @@ test "ten failed spots on each of 1,000 sheets are found quickly, if those were 
   sheets = shear(edit state, "W", 1_000, () => Stroke { head: 1 })
   for number in 0..10_000 {
     spot = Fraction(19_999 - 2 * number).divided_by(Fraction(20))
-    file = add_failure_on(edit state, "S", "tensile", Span { from: spot, to: spot })
-    if number < 10 { release(edit state, file, sheets[0]) }
+    file = add_failure(edit state, "S", "tensile", Span { from: spot, to: spot })
+    if number < 10 { put_release(edit state, file, sheets[0]) }
   }
 
   expect held_within(500ms, state, :in_stock) == sheets[1..].map(id => "{id}")
@@ -182,7 +169,12 @@ test "the search's work doesn't grow with the product of files and steps, howeve
 
   for _ in 0..2_000 {
     from = rng.below(1_001 - length)
-    _ = add_failure(edit state, "S", ["tensile", "surface"][rng.below(2)], from, from + length)
+    _ = add_failure(
+      edit state,
+      "S",
+      ["tensile", "surface"][rng.below(2)],
+      between(from, from + length),
+    )
   }
 
   expect held_within(100ms, state, :delivered).is_empty()
@@ -195,33 +187,10 @@ test "a sheared coil is followed only as far as its failures, with little work f
   for number, coil in cut(edit state, "W", 10, 1_000) {
     held.push(shear(edit state, coil, 1_000, () => Stroke { head: 1 })[failed])
     end = 10_000 - 1_000 * number - failed
-    for _ in 0..100 { _ = add_failure(edit state, "S", "tensile", end - 1, end) }
+    for _ in 0..100 {
+      _ = add_failure(edit state, "S", "tensile", between(end - 1, end))
+    }
   }
 
   expect held_within(limit, state, :in_stock) == held
-}
-
-test "the search finds just the pieces that can't be delivered, on sheared coils" (seed: u64) {
-  set_time_limit(2m)
-  var rng = random.new(seed), state = wound(60)
-  for coil in cut(edit state, "W", 2, 30) {
-    for sheet in shear(edit state, coil, 30, () => strokes[rng.below(strokes.size)]) {
-      if rng.below(3) > 0 { continue }
-      record(edit state, sheet, ["cold", "anneal"][rng.below(2)], :rewind, ["{sheet}-wound"])
-    }
-  }
-
-  ids = state.pieces.all().keys()
-  for _ in 0..rng.below(12) {
-    (from, length) = (rng.below(61), [0, 1, rng.below(30), 60][rng.below(4)])
-    (piece, kind) = (["S", "W"][rng.below(2)], ["tensile", "surface", "micro"][rng.below(3)])
-    file = add_failure(edit state, piece, kind, max(from - length, 0), min(from + length, 60))
-    for _ in 0..[0, 1, 10][rng.below(3)] {
-      release(edit state, file, ids[1 + rng.below(ids.size - 1)])
-    }
-  }
-
-  stock = ids.filter(id => state.piece(id).status is :in_stock)
-  expect held_pieces(state, :in_stock).keys().sorted()
-    == stock.filter(id => holds.is_on_hold(state, id))
 }

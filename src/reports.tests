@@ -2,7 +2,7 @@
 import random
 import tasks
 import server/scenarios { Reply, TestClient }
-import ./state { Kind }
+import ./testing/fake_state { between, report_on, tx_by }
 import ./testing/mill { add_account, files_of, with_customers, with_mill }
 import ./testing/upload { Upload, acme_pull }
 
@@ -140,24 +140,16 @@ fn scan_at(position: Int) -> NewFile {
 
 // The slab S has the same scan at each of these positions. Each file's id is its place in the list.
 fn scanned_at(positions: [Int]) -> State {
-  var state = State {}
-  state.roles.put("lab", :lab)
-  state.kinds.put("tensile", Kind { is_required: true })
-  tx = saved_state.fake_tx("operator", Moment.epoch())
-  processing.add_slab(edit state, tx, "S", Fraction(100_000))
-  (file, uploaded) = (attachments.fake_file("410 MPa"), Stamp(tx))
+  var state = fake_state.with_slab(100_000)
   for number, position in positions {
-    NewFile { name, kind, from, to, .. } = scan_at(position)
-    sample = Sample { piece: "S", kind, on_slab: Span { from, to } }
-    report = Report { sample, uploaded_name: name, media_type: "text/plain", file, uploaded }
-    state.reports.insert(("S", "{number}"), report)
+    state.reports.insert(("S", "{number}"), report_on("S", between(position, position + 1)))
   }
 
   state
 }
 
 fn add_scan(edit state: State, position: Int) {
-  var tx = saved_state.fake_tx("lab", Moment.epoch())
+  var tx = tx_by(:lab)
   (serial, file) = (state.piece("S").serial, attachments.fake_file("410 MPa"))
   _ = add_report(edit state, edit tx, "S", serial, scan_at(position), "text/plain", file)
 }
@@ -175,8 +167,7 @@ test "duplicates that are already stored may stay, and each bars the upload unti
 }
 
 fn rename_scan(edit state: State, id: Str, name: Label) {
-  tx = saved_state.fake_tx("lab", Moment.epoch())
-  _ = rename_report(edit state, tx, "S", id, name)
+  _ = rename_report(edit state, tx_by(:lab), "S", id, name)
 }
 
 test "duplicates that are already stored may keep their name, or be renamed apart" {

@@ -1,11 +1,11 @@
 // These tests break each rule in `State.rules` on purpose, which the routes never do.
-import ./fraction { Fraction }
 import ./processing
+import ./testing/fake_state { between, opened, put_release, report_on, stamp }
 
 // Returns the name of the rule that's broken when `user_id` makes this edit, if any is.
 fn broken_rule(before: State, user_id: Str, make_edit: fn(edit State)) -> Text? {
   rank = if user_id == "admin" { admin_rank } else { 0 }
-  var after = copy before, tx = saved_state.fake_tx(user_id, Moment.epoch(), rank)
+  var after = copy before, tx = saved_state.fake_tx(user_id, stamp.at, rank)
   make_edit(edit after)
   saved_state.run_rules(before, after, edit tx)
   tx.broken_rule.map(rule => "{rule.text()}")
@@ -17,31 +17,20 @@ test "only an admin gives roles" {
     == "only an admin gives roles"
 }
 
-// Each member's id is the name of their role.
-fn staffed() -> State {
-  var state = State {}
-  for role in Role.all { state.roles.put(role.name, role) }
-  state.kinds.put("tensile", Kind { is_required: true })
-  state.processes.put("anneal", MillProcess { invalidates: ["tensile"] })
-  state
-}
-
 test "only a metallurgist declares, and nothing declared is removed" {
   relaxed = MillProcess { invalidates: [] }
-  expect broken_rule(staffed(), "metallurgist", state => state.processes.put("anneal", relaxed))
+  expect broken_rule(opened(), "metallurgist", state => state.processes.put("anneal", relaxed))
     is none
-  expect broken_rule(staffed(), "operator", state => state.processes.put("anneal", relaxed))
+  expect broken_rule(opened(), "operator", state => state.processes.put("anneal", relaxed))
     == "only a metallurgist declares kinds and processes"
-  expect broken_rule(staffed(), "metallurgist", state => state.processes.remove("anneal"))
+  expect broken_rule(opened(), "metallurgist", state => state.processes.remove("anneal"))
     == "a kind or a process is never removed"
 }
 
 // The slab S has been annealed, and is now the piece A.
 fn with_steel() -> State {
-  var state = staffed()
-  tx = saved_state.fake_tx("operator", Moment.epoch())
-  processing.add_slab(edit state, tx, "S", Fraction(10))
-  processing.record_step(edit state, tx, "S", "anneal", :treat, ["A"])
+  var state = fake_state.with_slab(10)
+  fake_state.record(edit state, "S", "anneal", :treat, ["A"])
   state
 }
 
@@ -86,33 +75,19 @@ test "steel can't be used twice, or vanish" {
   expect broken_rule(before, "operator", state => state.pieces.remove("S")) == rule
 }
 
-fn report_on(piece: Str, to: Int) -> Report {
-  Report {
-    sample: Sample {
-      piece,
-      kind: "tensile",
-      on_slab: Span { from: Fraction(0), to: Fraction(to) },
-    },
-    uploaded_name: "pull.pdf",
-    media_type: "application/pdf",
-    file: attachments.fake_file(),
-    uploaded: Stamp { by: "lab", at: Moment.epoch() },
-  }
-}
-
 test "only the lab adds a report, which lies on its piece" {
   var before = with_steel()
-  before.reports.put(("S", "1"), report_on("A", 10))
-  expect broken_rule(before, "lab", state => state.reports.put(("S", "2"), report_on("A", 10)))
-    is none
+  stored = report_on("A", between(0, 10))
+  before.reports.put(("S", "1"), stored)
+  expect broken_rule(before, "lab", state => state.reports.put(("S", "2"), stored)) is none
 
   by_lab = "only the lab adds, renames or withdraws a report"
   expect broken_rule(before, "operator", state => state.reports.remove(("S", "1"))) == by_lab
 
   on_piece = "a report lies on the piece that it names"
   for (slab, piece, to) in [("S", "A", 11), ("S", "B", 10), ("T", "A", 10)] {
-    expect broken_rule(before, "lab", state => state.reports.put((slab, "2"), report_on(piece, to)))
-      == on_piece
+    report = report_on(piece, between(0, to))
+    expect broken_rule(before, "lab", state => state.reports.put((slab, "2"), report)) == on_piece
   }
 
   expect broken_rule(before, "operator", state => state.pieces.clear()) == on_piece
@@ -120,8 +95,9 @@ test "only the lab adds a report, which lies on its piece" {
 
 test "only the lab edits a report, and only to correct its name" {
   var before = with_steel()
-  before.reports.put(("S", "1"), report_on("A", 10))
-  renamed = Report { ..report_on("A", 10), corrected_name: "bend.pdf" }
+  stored = report_on("A", between(0, 10))
+  before.reports.put(("S", "1"), stored)
+  renamed = Report { ..stored, corrected_name: "bend.pdf" }
   for role in Role.all {
     rule = broken_rule(before, role.name, state => state.reports.put(("S", "1"), renamed))
     expect if role == :lab {
@@ -134,11 +110,11 @@ test "only the lab edits a report, and only to correct its name" {
   only_name = "a report is added as it was uploaded, and only its name is corrected"
   expect broken_rule(before, "lab", state => state.reports.put(("S", "2"), renamed)) == only_name
   edits = [
-    report_on("A", 5),
+    report_on("A", between(0, 5)),
     Report { ..renamed, uploaded_name: "bend.pdf" },
-    Report { ..renamed, media_type: "text/plain" },
+    Report { ..renamed, media_type: "application/pdf" },
     Report { ..renamed, file: attachments.fake_file("411 MPa") },
-    Report { ..renamed, uploaded: Stamp { by: "lab", at: Moment.epoch() + 1s } },
+    Report { ..renamed, uploaded: Stamp { ..stamp, at: stamp.at + 1s } },
     Report { ..renamed, verdict: :pass },
   ]
   for edited in edits {
@@ -150,14 +126,9 @@ test "only the lab edits a report, and only to correct its name" {
 fn with_failure() -> State {
   var state = with_steel()
   state.processes.put("anneal", MillProcess { invalidates: [] })
-  state.reports.put(("S", "1"), Report { ..report_on("S", 10), verdict: :fail })
-  state.reports.put(("S", "2"), Report { ..report_on("S", 5), verdict: :pass })
+  state.reports.put(("S", "1"), Report { ..report_on("S", between(0, 10)), verdict: :fail })
+  state.reports.put(("S", "2"), Report { ..report_on("S", between(0, 5)), verdict: :pass })
   state
-}
-
-fn put_release(edit state: State, file: Str, piece: Str) {
-  made = Stamp { by: "metallurgist", at: Moment.epoch() }
-  state.releases.put(("S", file, piece), Release { reason: "retested", made })
 }
 
 test "only a metallurgist makes a release or takes it back" {

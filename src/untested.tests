@@ -1,11 +1,8 @@
 // Which lengths still need a test.
 import random
 import tasks
-import server/attachments
-import server/saved_state
 import server/scenarios
-import ./processing { Work }
-import ./state { MillProcess, Report, Sample, Stamp }
+import ./testing/fake_state { between, cut_evenly, record, report_on }
 import ./testing/mill { add_account, refusal, with_mill }
 import ./testing/upload { Upload }
 
@@ -50,6 +47,8 @@ test "the worklist leaves out pieces that are tested, used up or scrapped" {
   })
 }
 
+// The last test starts from steel that the routes would take too long to store.
+
 const kinds: List<Text> = ["chemistry", "tensile"]
 const file_count = 2_000
 const sheet_count = 200
@@ -66,45 +65,30 @@ fn Layout.span(self, number: Int, count: Int, edit rng: random.Rng) -> Span {
     :spots => (2 * number, 2 * number)
   }
 
-  Span.between(Fraction(from), Fraction(to))
-}
-
-fn record(edit state: State, id: Str, work: Work, into: [Name]) {
-  tx = saved_state.fake_tx("operator", Moment.epoch())
-  processing.record_step(edit state, tx, id, "cold", work, into)
+  between(from, to)
 }
 
 // The slab is wound, cut into coils and then into sheets, some of which are wound again. Its files
 // are against any of the pieces that were as long as it.
 fn add_steel(edit state: State, edit rng: random.Rng, slab: Name, layout: Layout, share: Int) {
   (files, sheets, coils) = (file_count / share, sheet_count / share, [1, 2, 5][rng.below(3)])
-  tx = saved_state.fake_tx("operator", Moment.epoch())
-  processing.add_slab(edit state, tx, slab, Fraction(2 * files))
-  record(edit state, slab, :rewind, ["{slab}-wound"])
+  fake_state.add_slab(edit state, slab, 2 * files)
+  record(edit state, slab, "cold", :rewind, ["{slab}-wound"])
   tested: List<Text> = [slab, "{slab}-wound"]
   for number in 0..files {
     on_slab = layout.span(number, files, edit rng)
-    sample = Sample { piece: tested[rng.below(2)], kind: kinds[rng.below(2)], on_slab }
-    file = attachments.fake_file()
-    report = Report {
-      sample,
-      uploaded_name: "scan",
-      media_type: "text/plain",
-      file,
-      uploaded: Stamp(tx),
-    }
-
+    report = report_on(tested[rng.below(2)], on_slab, kinds[rng.below(2)])
     state.reports.insert((slab, "{rng.below(1_000)}-{number}"), report)
   }
 
   coil_ids = List.filled_by<Name>(coils, coil => "{slab}-coil-{coil}")
-  record(edit state, tested[1], :cut(List.filled(coils, Fraction(2 * files / coils))), coil_ids)
+  cut_evenly(edit state, tested[1], coil_ids, 2 * files / coils)
   for coil in coil_ids {
     // These ids mix the slabs together on a page.
     ids = List.filled_by<Name>(sheets / coils, sheet => "{sheet}-{coil}")
-    record(edit state, coil, :cut(List.filled(ids.size, Fraction(2 * files / sheets))), ids)
+    cut_evenly(edit state, coil, ids, 2 * files / sheets)
     for id in ids {
-      if rng.below(2) == 0 { record(edit state, id, :rewind, ["{id}-wound"]) }
+      if rng.below(2) == 0 { record(edit state, id, "cold", :rewind, ["{id}-wound"]) }
     }
   }
 }
@@ -112,8 +96,7 @@ fn add_steel(edit state: State, edit rng: random.Rng, slab: Name, layout: Layout
 test "a page's work grows with its files and its pieces, and not with their product" (seed: u64) {
   set_time_limit(2m)
   layout = each(Layout.all)
-  var rng = random.new(seed), state = State {}
-  state.processes.put("cold", MillProcess { invalidates: [] })
+  var rng = random.new(seed), state = fake_state.opened()
   slabs = [1, 2, 4][rng.below(3)]
   for slab in 0..slabs { add_steel(edit state, edit rng, "S{slab}", layout, slabs) }
 

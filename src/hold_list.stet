@@ -7,9 +7,9 @@ import server/verbs { Verbs }
 import ./access
 import ./accounts
 import ./hold_search
-import ./paging { Paging, Whereabouts }
+import ./paging { Paging }
 import ./query { Strict }
-import ./state { database }
+import ./state { database, Whereabouts }
 
 pub fn add_routes(edit router: http.Router<Text>) { router.read("GET /holds", list) }
 

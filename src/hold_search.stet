@@ -2,9 +2,8 @@
 // that no failure reaches is never looked at, however much of it the mill has delivered.
 import ./evidence { History }
 import ./holds
-import ./paging { Whereabouts }
 import ./span { Span }
-import ./state { Name, Piece, Sample, State, status_name }
+import ./state { Name, Piece, Sample, State, Whereabouts, whereabouts_of }
 import ./stocktake { adds_up, are_in_order, lists }
 
 part hold_search_proofs
@@ -233,7 +232,7 @@ fn follow(
     leads_end(state, history, lead.piece, failures)
   }
 
-  if status_name(piece.status) == status.name { held.add(lead.piece) }
+  if whereabouts_of(piece.status) == status { held.add(lead.piece) }
 }
 
 // A shear cuts one sheet off a coil at each step, and sorting out the coil's failures again for

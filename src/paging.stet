@@ -5,5 +5,3 @@ pub type PageSize = Int where 1 <= it <= 200
 
 // `cursor` is the previous page's `next`.
 pub data Paging is http.Query { cursor: Text = "", limit: PageSize = 50 }
-
-pub type Whereabouts = in_stock | delivered

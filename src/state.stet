@@ -44,6 +44,17 @@ pub table status_name(status: Status) -> Text {
   :scrapped     => "scrapped"
 }
 
+// The lists of held and untested pieces show either those in stock or those that were delivered.
+pub type Whereabouts = in_stock | delivered
+
+// A piece that was used up or scrapped is on neither list.
+pub table whereabouts_of(status: Status) -> Whereabouts? {
+  :in_stock     => :in_stock
+  :delivered(_) => :delivered
+  :processed(_) => none
+  :scrapped     => none
+}
+
 // A slab wasn't made by any step, and is its own `slab`.
 pub data Piece {
   slab: Text,
@@ -60,11 +71,14 @@ pub fn Piece.customer(self) -> Text? {
   if @status is :delivered(customer) { customer } else { none }
 }
 
-pub data PieceIndexes { status: store.Index<Text>, customer: store.Index<Text> }
+pub data PieceIndexes {
+  status: store.Index<Text>,  // by the name of a Whereabouts
+  customer: store.Index<Text>,
+}
 
 pub PieceIndexes is store.Indexes<Text, Piece> {
   fn add_keys(edit self, _id: Text, piece: Piece) {
-    @status.add(status_name(piece.status))
+    if whereabouts_of(piece.status) is some(listed) { @status.add(listed.name) }
     if piece.status is :delivered(customer) { @customer.add(customer) }
   }
 }

@@ -9,12 +9,12 @@ import ./catalog
 import ./coverage { Coverage }
 import ./evidence { is_covered }
 import ./fraction { Fraction }
-import ./paging { Paging, Whereabouts }
+import ./paging { Paging }
 import ./placement { Placement }
 import ./query { Strict }
 import ./ratio { Ratio }
 import ./span { Span }
-import ./state { database, Name, State }
+import ./state { database, Name, State, Whereabouts }
 
 pub fn add_routes(edit router: http.Router<Text>) {
   router.read("GET /pieces/:id/untested", show)

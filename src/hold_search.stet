@@ -1,17 +1,21 @@
 // Finds all the held pieces, by following failed files down from where they were uploaded. So steel
 // that no failure reaches is never looked at, however much of it the mill has delivered.
+//
+// The search keeps a list of leads, and `follow` takes each one further. The part hold_search_shear
+// is a shortcut for coils that are cut a sheet at a time, which only makes the search faster.
 import ./evidence { History }
 import ./holds
 import ./span { Span }
 import ./state { Name, Piece, Sample, State, Whereabouts, whereabouts_of }
 import ./stocktake { adds_up, are_in_order, lists }
 
-part hold_search_proofs
+part hold_search_proofs, hold_search_shear
 
-data Failure { slab: Text, file: Text, kind: Name, on_slab: Span, has_releases: Bool }
+// What the search needs to know of a failed file. Below, one is called a failure for short.
+data FailedFile { slab: Text, file: Text, kind: Name, on_slab: Span, has_releases: Bool }
 
 // A piece, and the failures that may have reached it.
-data Lead { piece: Text, failures: List<Frozen<Failure>> }
+data Lead { piece: Text, failures: List<Frozen<FailedFile>> }
 
 pub spec fn has_status(state: State, id: Text, status: Whereabouts) -> Bool {
   match status {
@@ -134,10 +138,10 @@ fn search_from(state: State, status: Whereabouts, slab: Str, piece: Str, edit he
   }
 }
 
-fn uploaded_against(state: State, slab: Str, piece: Str) -> List<Frozen<Failure>> {
+fn uploaded_against(state: State, slab: Str, piece: Str) -> List<Frozen<FailedFile>> {
   claim are_uploads(result, state, slab, piece)
 
-  var failures = List<Frozen<Failure>>()
+  var failures = List<Frozen<FailedFile>>()
   for row in state.reports.all_with_key(it => it.failed_on_piece, (slab, piece)) {
     invariant every file: Text {
       if state.reports.row((slab, file)) is some(report)
@@ -155,7 +159,7 @@ fn uploaded_against(state: State, slab: Str, piece: Str) -> List<Frozen<Failure>
       has_releases or state.releases.row((key.0, key.1, id)) is none
     }
 
-    failure = Failure { slab, file: key.1, kind, on_slab, has_releases }
+    failure = FailedFile { slab, file: key.1, kind, on_slab, has_releases }
     failures.push(Frozen.of(failure))
   }
 
@@ -180,177 +184,85 @@ fn follow(
     }
   }
 
+  unreleased = without_released(state, lead)
+  if unreleased.is_empty() { return }
+  piece = state.piece(lead.piece)
+  failures = on_piece(state, lead.piece, piece, unreleased)
+  if failures.is_empty() { return }
+
+  if piece.status is :processed(children) {
+    if skip_ahead(state, lead.piece, piece, failures) is some(shearing) {
+      shearing.add_leads(state, failures, edit leads)
+    } else {
+      take_one_step(state, lead.piece, children, failures, edit leads)
+    }
+  } else {
+    proof leads_end(state, lead.piece, failures)
+    if whereabouts_of(piece.status) == status { held.add(lead.piece) }
+  }
+}
+
+fn without_released(state: State, lead: Lead) -> List<Frozen<FailedFile>> {
+  claim none_is_released_on(state, result, lead.piece)
+  claim lead_alike(state, lead.piece, result, lead.failures)
+
   unreleased = lead.failures.filter(failure => {
     not (failure.has_releases and state.releases.has((failure.slab, failure.file, lead.piece)))
   })
 
   proof released_lead_nowhere(state, lead.piece, unreleased, lead.failures)
-  if unreleased.is_empty() { return }
-  piece = state.piece(lead.piece)
-  steel = piece.placement.on_slab()
-  failures = that_matter(unreleased, steel)
-  prove every history: History {
-    if is_sought(state, history) {
-      leads_to(state, history, lead.piece, failures)
-        == leads_to(state, history, lead.piece, unreleased)
-    }
-  } by {
-    same_leads(state, history, lead.piece, failures, unreleased, steel)
-  }
-
-  if failures.is_empty() { return }
-  prove every failure in failures { not is_released_on(state, failure, lead.piece) }
-  if piece.status is :processed(children) {
-    if skip_ahead(state, lead.piece, piece, failures, edit leads) { return }
-    step = state.piece(children[0]).made_by else panic("a new piece has no step")
-    process = state.processes.get(step.process) else panic("a step's process is missing")
-    valid = failures.filter(failure => not process.invalidates.has(failure.kind))
-    proof if adds_up(state.pieces) {
-      stocktake.children_are_of_one_step(state.pieces, lead.piece, children)
-      children_are_in_line(state, children)
-    }
-
-    prove every history: History {
-      if is_sought_as(state, history, status) {
-        leads_to(state, history, lead.piece, failures)
-          == any_leads_to(state, history, children, valid)
-      }
-    } by {
-      leads_through_a_child(
-        state, history, lead.piece, children, process.invalidates, valid, failures,
-      )
-    }
-
-    return share_out(state, children, valid, edit leads)
-  }
-
-  prove every history: History {
-    if is_sought(state, history) {
-      leads_to(state, history, lead.piece, failures) == (history.stages[0].piece == lead.piece)
-    }
-  } by {
-    leads_end(state, history, lead.piece, failures)
-  }
-
-  if whereabouts_of(piece.status) == status { held.add(lead.piece) }
+  unreleased
 }
 
-// A shear cuts one sheet off a coil at each step, and sorting out the coil's failures again for
-// each would take too long. So this follows the bulk of a piece for as long as no step or release
-// could end a failure, and shares them out among the offcuts as if those came from one cut. It
-// returns false if it can't take the first step.
-fn skip_ahead(
+// Keeps the failures that matter to this piece's steel.
+fn on_piece(
   state: State,
   id: Str,
   piece: Piece,
-  failures: [Frozen<Failure>],
+  failures: [Frozen<FailedFile>],
+) -> List<Frozen<FailedFile>> {
+  proved require state.pieces.row(id) == piece, none_is_released_on(state, failures, id)
+  claim have_reached(state, result, id)
+  claim lead_alike(state, id, result, failures)
+
+  steel = piece.placement.on_slab()
+  kept = that_matter(failures, steel)
+  proof same_leads(state, id, kept, failures, steel)
+  kept
+}
+
+// Adds leads for the pieces that this one became, with the failures that its step didn't
+// invalidate.
+fn take_one_step(
+  state: State,
+  id: Str,
+  children: [Name],
+  failures: [Frozen<FailedFile>],
   edit leads: List<Lead>,
-) -> Bool {
-  proved require state.pieces.row(id) == piece
-  proved require every failure in failures { not is_released_on(state, failure, id) }
-  claim every history: History {
-    if is_sought_unprocessed(state, history) {
-      is_awaited(state, history, leads)
-        == (is_awaited(state, history, old leads)
-          or (result and leads_to(state, history, id, failures)))
-    }
-  }
+) {
+  proved require state.pieces.row(id)?.status is some(:processed(listed)) and listed == children
+  proved require none_is_released_on(state, failures, id)
+  claim has_passed_on(state, id, failures, old leads, leads)
 
-  var next = bulk_of(state, piece)
-  if next is none { return false }
-  (reach, kinds) = (reach_of(failures), kinds_of(failures))
-  var offcuts = Offcuts {}, rest = copy id
-  while next is some(bulk) {
-    // The offcuts and the rest have just the held pieces that the whole had.
-    invariant offcuts.stand_in(state, id, rest, failures)
-    invariant if next is some(found) {
-      found.is_of(state, state.pieces.row(rest))
-        and every failure in failures { not is_released_on(state, failure, rest) }
-    }
-
-    step = bulk.piece.made_by else panic("a new piece has no step")
-    process = state.processes.get(step.process) else panic("a step's process is missing")
-    if process.invalidates.any(kind => kinds.has(kind)) { break }
-
-    spec earlier = offcuts
-    offcuts.add(bulk)
-    proof one_more_step(state, id, rest, bulk, process.invalidates, earlier, offcuts, failures)
-    rest = bulk.among[bulk.at]
-    if has_any_release(state, rest) { break }
-    if reach.clipped_to(bulk.piece.placement.on_slab()) is none { break }
-    next = bulk_of(state, bulk.piece)
-  }
-
-  if rest == id { return false }
-  share_out(state, offcuts.low, failures, edit leads)
-  share_out(state, offcuts.high, failures, edit leads)
-  leads.push(Lead { piece: rest, failures: copy failures })
-  true
+  invalidated = invalidated_in_making(state, state.piece(children[0]))
+  valid = failures.filter(failure => not invalidated.has(failure.kind))
+  proof children_take_over(state, id, children, invalidated, valid, failures)
+  share_out(state, children, valid, edit leads)
 }
 
-// What has been cut off a piece's two ends. Each list is in order from that end of the slab.
-data Offcuts { low: List<Name> = [], high: List<Name> = [] }
+// Returns the kinds of test that were invalidated by the step that made this piece.
+fn invalidated_in_making(state: State, piece: Piece) -> List<Name> {
+  claim is_made_invalidating(state, piece, result)
 
-fn Offcuts.add(edit self, bulk: Bulk) {
-  proved require 0 <= bulk.at < bulk.among.size
-  claim @has_added(old self, bulk)
-
-  (front, back) = (bulk.among[..bulk.at], bulk.among[bulk.at + 1..].reversed())
-  if bulk.piece.placement.is_reversed() {
-    @low.extend(back)
-    @high.extend(front)
-  } else {
-    @low.extend(front)
-    @high.extend(back)
-  }
-}
-
-// A piece, and its place among those that its step made.
-data Bulk { piece: Piece, among: List<Name>, at: Int }
-
-// Finds the piece that has most of this one's steel after its step, if it's at an end or in the
-// middle. Looking any further could mean reading all of a wide cut.
-fn bulk_of(state: State, whole: Piece) -> Bulk? {
-  claim if result is some(bulk) { bulk.is_of(state, whole) }
-
-  :processed(children) = whole.status else return none
-  for at in [children.size - 1, 0, children.size / 2] {
-    piece = state.piece(children[at])
-    if piece.placement.length.is_over_half_of(whole.placement.length) {
-      return Bulk { piece, among: children, at }
-    }
-  }
-
-  none
-}
-
-fn has_any_release(state: State, id: Str) -> Bool {
-  claim result or every failure: Failure { not is_released_on(state, failure, id) }
-
-  state.releases.count_by(it => it.piece, id) > 0
-}
-
-fn kinds_of(failures: [Frozen<Failure>]) -> Set<Name> {
-  claim every failure in failures { result.has(failure.kind) }
-
-  Set.of(failures.map(failure => copy failure.kind))
-}
-
-// Returns the shortest span that has all of them.
-fn reach_of(failures: [Frozen<Failure>]) -> Span {
-  var first = 0, last = 0
-  for at, failure in failures {
-    if failure.on_slab.from.is_below(failures[first].on_slab.from) { first = at }
-    if failures[last].on_slab.to.is_below(failure.on_slab.to) { last = at }
-  }
-
-  failures[first].on_slab.joined(failures[last].on_slab)
+  step = piece.made_by else panic("a new piece has no step")
+  process = state.processes.get(step.process) else panic("a step's process is missing")
+  process.invalidates
 }
 
 // Adds a lead for each of these pieces that a failure may be on. They lie in order along the slab,
 // so halving them finds the few that a short failure is on without reading the rest.
 // allow(deep-input): each call halves the pieces.
-fn share_out(state: State, pieces: [Name], failures: [Frozen<Failure>], edit leads: List<Lead>) {
+fn share_out(state: State, pieces: [Name], failures: [Frozen<FailedFile>], edit leads: List<Lead>) {
   claim terminates
   claim if are_in_either_order(state, pieces) {
     every history: History {
@@ -380,13 +292,13 @@ fn share_out(state: State, pieces: [Name], failures: [Frozen<Failure>], edit lea
 
 // Keeps the failures that are on this steel. One that's on all of it and has no release stands for
 // the others of its kind, or each of a coil's sheets would be given all of the coil's failures.
-fn that_matter(failures: [Frozen<Failure>], steel: Span) -> List<Frozen<Failure>> {
+fn that_matter(failures: [Frozen<FailedFile>], steel: Span) -> List<Frozen<FailedFile>> {
   claim stand_for(result, failures, steel)
   claim every failure in result {
     failure.on_slab.meets(steel) or failure.on_slab.surrounds(steel)
   }
 
-  var covering = List<Frozen<Failure>>(), settled = Set<Text>()
+  var covering = List<Frozen<FailedFile>>(), settled = Set<Text>()
   for failure in failures {
     invariant every one in covering {
       failures.has(one) and one.on_slab.surrounds(steel) and not one.has_releases

@@ -18,7 +18,7 @@ spec fn is_sought_unprocessed(state: State, history: History) -> Bool {
 }
 
 // Says that if the failure has reached the stage `at`, it goes on to hold the piece.
-spec fn Failure.holds_from(self, state: State, history: History, at: Int) -> Bool {
+spec fn FailedFile.holds_from(self, state: State, history: History, at: Int) -> Bool {
   0 <= at < history.stages.size
     and history.placement.meets(@on_slab)
     and (every later in 0..at { not history.stages[later].invalidated.has(@kind) })
@@ -33,13 +33,18 @@ spec fn any_holds_from(
   state: State,
   history: History,
   at: Int,
-  failures: [Frozen<Failure>],
+  failures: [Frozen<FailedFile>],
 ) -> Bool {
   opaque
   any failure in failures { failure.holds_from(state, history, at) }
 }
 
-spec fn leads_to(state: State, history: History, piece: Text, failures: [Frozen<Failure>]) -> Bool {
+spec fn leads_to(
+  state: State,
+  history: History,
+  piece: Text,
+  failures: [Frozen<FailedFile>],
+) -> Bool {
   opaque
   any at in 0..history.stages.size {
     history.stages[at].piece == piece and any_holds_from(state, history, at, failures)
@@ -50,7 +55,7 @@ spec fn any_leads_to(
   state: State,
   history: History,
   pieces: [Name],
-  failures: [Frozen<Failure>],
+  failures: [Frozen<FailedFile>],
 ) -> Bool {
   any piece in pieces { leads_to(state, history, piece, failures) }
 }
@@ -59,8 +64,38 @@ spec fn is_awaited(state: State, history: History, leads: [Lead]) -> Bool {
   any lead in leads { leads_to(state, history, lead.piece, lead.failures) }
 }
 
+// Says that from this piece, both lists of failures go on to hold the same pieces.
+spec fn lead_alike(
+  state: State,
+  piece: Text,
+  one: [Frozen<FailedFile>],
+  other: [Frozen<FailedFile>],
+) -> Bool {
+  every history: History {
+    if is_sought(state, history) {
+      leads_to(state, history, piece, one) == leads_to(state, history, piece, other)
+    }
+  }
+}
+
+// Says that the leads that were added find just the pieces that these failures hold from `piece`.
+spec fn has_passed_on(
+  state: State,
+  piece: Text,
+  failures: [Frozen<FailedFile>],
+  earlier: [Lead],
+  leads: [Lead],
+) -> Bool {
+  every history: History {
+    if is_sought_unprocessed(state, history) {
+      is_awaited(state, history, leads)
+        == (is_awaited(state, history, earlier) or leads_to(state, history, piece, failures))
+    }
+  }
+}
+
 // Says that `kept` holds as much of this steel as `failures` does, and has no others.
-spec fn stand_for(kept: [Frozen<Failure>], failures: [Frozen<Failure>], steel: Span) -> Bool {
+spec fn stand_for(kept: [Frozen<FailedFile>], failures: [Frozen<FailedFile>], steel: Span) -> Bool {
   (every failure in kept { failures.has(failure) }) and every failure in failures {
     if failure.on_slab.meets(steel) and not kept.has(failure) {
       any other in kept {
@@ -71,10 +106,10 @@ spec fn stand_for(kept: [Frozen<Failure>], failures: [Frozen<Failure>], steel: S
 }
 
 proof fn covering_stand_in(
-  covering: [Frozen<Failure>],
-  others: [Frozen<Failure>],
+  covering: [Frozen<FailedFile>],
+  others: [Frozen<FailedFile>],
   settled: Set<Text>,
-  failures: [Frozen<Failure>],
+  failures: [Frozen<FailedFile>],
   steel: Span,
 ) {
   require every one in covering {
@@ -115,18 +150,18 @@ spec fn is_inside(state: State, piece: Text, steel: Span) -> Bool {
 
 proof fn same_leads(
   state: State,
-  history: History,
   piece: Text,
-  kept: [Frozen<Failure>],
-  failures: [Frozen<Failure>],
+  kept: [Frozen<FailedFile>],
+  failures: [Frozen<FailedFile>],
   steel: Span,
 ) {
-  require is_sought(state, history)
   require stand_for(kept, failures, steel), is_inside(state, piece, steel)
-  claim leads_to(state, history, piece, kept) == leads_to(state, history, piece, failures)
+  claim lead_alike(state, piece, kept, failures)
 
-  prove every at in 0..history.stages.size {
-    if history.stages[at].piece == piece {
+  prove every history: History, at: Int {
+    if is_sought(state, history)
+        and 0 <= at < history.stages.size
+        and history.stages[at].piece == piece {
       any_holds_from(state, history, at, kept) == any_holds_from(state, history, at, failures)
     }
   } by {
@@ -139,8 +174,8 @@ proof fn same_holds(
   state: State,
   history: History,
   at: Int,
-  kept: [Frozen<Failure>],
-  failures: [Frozen<Failure>],
+  kept: [Frozen<FailedFile>],
+  failures: [Frozen<FailedFile>],
   steel: Span,
 ) {
   require stand_for(kept, failures, steel), history.placement.lies_within(steel)
@@ -206,8 +241,8 @@ proof fn between_is_inside(
 proof fn same_leads_in_row(
   state: State,
   pieces: [Name],
-  kept: [Frozen<Failure>],
-  failures: [Frozen<Failure>],
+  kept: [Frozen<FailedFile>],
+  failures: [Frozen<FailedFile>],
   steel: Span,
 ) {
   require stand_for(kept, failures, steel), pieces.size > 0
@@ -231,28 +266,49 @@ proof fn same_leads_in_row(
       leads_to(state, history, pieces[i], kept) == leads_to(state, history, pieces[i], failures)
     }
   } by {
-    same_leads(state, history, pieces[i], kept, failures, steel)
+    same_leads(state, pieces[i], kept, failures, steel)
   }
 }
 
 // Says that `kept` has those of the failures that go on from a piece to the ones that it became.
-spec fn survive(kept: [Frozen<Failure>], failures: [Frozen<Failure>], invalidated: [Name]) -> Bool {
-  every failure: Frozen<Failure> {
+spec fn survive(
+  kept: [Frozen<FailedFile>],
+  failures: [Frozen<FailedFile>],
+  invalidated: [Name],
+) -> Bool {
+  every failure: Frozen<FailedFile> {
     kept.has(failure) == (failures.has(failure) and not invalidated.has(failure.kind))
   }
 }
 
-spec fn is_released_on(state: State, failure: Failure, piece: Text) -> Bool {
+spec fn is_released_on(state: State, failure: FailedFile, piece: Text) -> Bool {
   failure.has_releases and state.releases.row((failure.slab, failure.file, piece)) is not none
+}
+
+spec fn none_is_released_on(state: State, failures: [Frozen<FailedFile>], piece: Text) -> Bool {
+  every failure in failures { not is_released_on(state, failure, piece) }
+}
+
+// Says that each failure is on the piece's steel, and isn't released on it.
+spec fn have_reached(state: State, failures: [Frozen<FailedFile>], id: Text) -> Bool {
+  none_is_released_on(state, failures, id)
+    and state.pieces.row(id) is some(piece)
+    and every failure in failures { piece.placement.meets(failure.on_slab) }
+}
+
+spec fn is_made_invalidating(state: State, piece: Piece?, kinds: [Name]) -> Bool {
+  piece?.made_by is some(step)
+    and state.processes.row(step.process) is some(process)
+    and process.invalidates == kinds
 }
 
 proof fn released_lead_nowhere(
   state: State,
   piece: Text,
-  kept: [Frozen<Failure>],
-  failures: [Frozen<Failure>],
+  kept: [Frozen<FailedFile>],
+  failures: [Frozen<FailedFile>],
 ) {
-  require every failure: Frozen<Failure> {
+  require every failure: Frozen<FailedFile> {
     kept.has(failure) == (failures.has(failure) and not is_released_on(state, failure, piece))
   }
 
@@ -274,17 +330,13 @@ proof fn leads_through_a_child(
   id: Text,
   children: [Name],
   invalidated: [Name],
-  kept: [Frozen<Failure>],
-  failures: [Frozen<Failure>],
+  kept: [Frozen<FailedFile>],
+  failures: [Frozen<FailedFile>],
 ) {
   require is_sought(state, history), history.stages[0].piece != id
   require state.pieces.row(id)?.status is some(:processed(listed)) and listed == children
-  require children.size > 0
-    and state.pieces.row(children[0])?.made_by is some(step)
-    and state.processes.row(step.process) is some(process)
-    and process.invalidates == invalidated
-  require survive(kept, failures, invalidated)
-  require every failure in failures { not is_released_on(state, failure, id) }
+  require children.size > 0, is_made_invalidating(state, state.pieces.row(children[0]), invalidated)
+  require survive(kept, failures, invalidated), none_is_released_on(state, failures, id)
   claim leads_to(state, history, id, failures) == any_leads_to(state, history, children, kept)
 
   stages = history.stages
@@ -310,15 +362,41 @@ proof fn leads_through_a_child(
   }
 }
 
+// The same for every piece that's sought, along with what `share_out` needs of the children.
+proof fn children_take_over(
+  state: State,
+  id: Text,
+  children: [Name],
+  invalidated: [Name],
+  kept: [Frozen<FailedFile>],
+  failures: [Frozen<FailedFile>],
+) {
+  require state.pieces.row(id)?.status is some(:processed(listed)) and listed == children
+  require children.size > 0, is_made_invalidating(state, state.pieces.row(children[0]), invalidated)
+  require survive(kept, failures, invalidated), none_is_released_on(state, failures, id)
+  claim if adds_up(state.pieces) { are_in_either_order(state, children) }
+  claim every history: History {
+    if is_sought_unprocessed(state, history) {
+      leads_to(state, history, id, failures) == any_leads_to(state, history, children, kept)
+    }
+  } by {
+    leads_through_a_child(state, history, id, children, invalidated, kept, failures)
+  }
+
+  if not adds_up(state.pieces) { return }
+  stocktake.children_are_of_one_step(state.pieces, id, children)
+  children_are_in_line(state, children)
+}
+
 proof fn one_stage_on(
   state: State,
   history: History,
   at: Int,
-  kept: [Frozen<Failure>],
-  failures: [Frozen<Failure>],
+  kept: [Frozen<FailedFile>],
+  failures: [Frozen<FailedFile>],
 ) {
   require 0 < at < history.stages.size, survive(kept, failures, history.stages[at - 1].invalidated)
-  require every failure in failures { not is_released_on(state, failure, history.stages[at].piece) }
+  require none_is_released_on(state, failures, history.stages[at].piece)
   claim any_holds_from(state, history, at, failures) == any_holds_from(state, history, at - 1, kept)
 
   prove every failure in failures {
@@ -334,8 +412,8 @@ spec fn Bulk.is_of(self, state: State, whole: Piece?) -> Bool {
     and state.pieces.row(@among[@at]) == @piece
 }
 
-spec fn Offcuts.has_added(self, earlier: Offcuts, bulk: Bulk) -> Bool {
-  0 <= bulk.at < bulk.among.size and {
+spec fn Shearing.has_added(self, earlier: Shearing, bulk: Bulk) -> Bool {
+  0 <= bulk.at < bulk.among.size and @rest == bulk.among[bulk.at] and {
     (front, back) = (bulk.among[..bulk.at], bulk.among[bulk.at + 1..].reversed())
     if bulk.piece.placement.runs_back() {
       @low == earlier.low + back and @high == earlier.high + front
@@ -350,26 +428,34 @@ spec fn line_up_to(state: State, ids: [Name], last: Text, going_back: Bool) -> B
     and every id in ids { comes_before(state, id, last, going_back) }
 }
 
-// Says that the offcuts lie in order on either side of `rest`, and that between them they lead the
-// failures to just the pieces that `whole` does.
-spec fn Offcuts.stand_in(
+// Says that the offcuts lie in order on either side of the rest.
+spec fn Shearing.lines_up(self, state: State) -> Bool {
+  line_up_to(state, @low, @rest, false) and line_up_to(state, @high, @rest, true)
+}
+
+spec fn Shearing.leads_to(
+  self,
+  state: State,
+  history: History,
+  failures: [Frozen<FailedFile>],
+) -> Bool {
+  any_leads_to(state, history, @low, failures)
+    or any_leads_to(state, history, @high, failures)
+    or leads_to(state, history, @rest, failures)
+}
+
+// Says that the offcuts and the rest lead the failures to just the pieces that `whole` does.
+spec fn Shearing.stands_in(
   self,
   state: State,
   whole: Text,
-  rest: Text,
-  failures: [Frozen<Failure>],
+  failures: [Frozen<FailedFile>],
 ) -> Bool {
-  (if adds_up(state.pieces) {
-    line_up_to(state, @low, rest, false) and line_up_to(state, @high, rest, true)
-  })
-    and every history: History {
-      if is_sought_unprocessed(state, history) {
-        leads_to(state, history, whole, failures)
-          == (any_leads_to(state, history, @low, failures)
-            or any_leads_to(state, history, @high, failures)
-            or leads_to(state, history, rest, failures))
-      }
+  (if adds_up(state.pieces) { @lines_up(state) }) and every history: History {
+    if is_sought_unprocessed(state, history) {
+      leads_to(state, history, whole, failures) == @leads_to(state, history, failures)
     }
+  }
 }
 
 proof fn comes_before_its_part(state: State, id: Text, whole: Text, part: Text, going_back: Bool) {
@@ -414,19 +500,12 @@ proof fn both_ends_line_up(state: State, ids: [Name], at: Int, going_back: Bool)
   }
 }
 
-proof fn offcuts_stay_in_line(
-  state: State,
-  rest: Text,
-  bulk: Bulk,
-  earlier: Offcuts,
-  now: Offcuts,
-) {
-  require adds_up(state.pieces), bulk.is_of(state, state.pieces.row(rest))
-  require now.has_added(earlier, bulk)
-  require line_up_to(state, earlier.low, rest, false), line_up_to(state, earlier.high, rest, true)
-  claim line_up_to(state, now.low, bulk.among[bulk.at], false)
-  claim line_up_to(state, now.high, bulk.among[bulk.at], true)
+proof fn offcuts_stay_in_line(state: State, bulk: Bulk, earlier: Shearing, now: Shearing) {
+  require adds_up(state.pieces), bulk.is_of(state, state.pieces.row(earlier.rest))
+  require now.has_added(earlier, bulk), earlier.lines_up(state)
+  claim now.lines_up(state)
 
+  rest = earlier.rest
   stocktake.children_are_of_one_step(state.pieces, rest, bulk.among)
   children_are_in_line(state, bulk.among)
   (front, back) = (bulk.among[..bulk.at], bulk.among[bulk.at + 1..].reversed())
@@ -445,14 +524,12 @@ proof fn no_offcut_is_lost(
   state: State,
   history: History,
   bulk: Bulk,
-  earlier: Offcuts,
-  now: Offcuts,
-  failures: [Frozen<Failure>],
+  earlier: Shearing,
+  now: Shearing,
+  failures: [Frozen<FailedFile>],
 ) {
   require now.has_added(earlier, bulk)
-  claim (any_leads_to(state, history, now.low, failures)
-      or any_leads_to(state, history, now.high, failures)
-      or leads_to(state, history, bulk.among[bulk.at], failures))
+  claim now.leads_to(state, history, failures)
     == (any_leads_to(state, history, earlier.low, failures)
       or any_leads_to(state, history, earlier.high, failures)
       or any_leads_to(state, history, bulk.among, failures))
@@ -461,59 +538,50 @@ proof fn no_offcut_is_lost(
 proof fn one_more_step(
   state: State,
   whole: Text,
-  rest: Text,
   bulk: Bulk,
   invalidated: [Name],
-  earlier: Offcuts,
-  now: Offcuts,
-  failures: [Frozen<Failure>],
+  earlier: Shearing,
+  now: Shearing,
+  failures: [Frozen<FailedFile>],
 ) {
-  require bulk.is_of(state, state.pieces.row(rest)), now.has_added(earlier, bulk)
-  require bulk.piece.made_by is some(step)
-    and state.processes.row(step.process) is some(process)
-    and process.invalidates == invalidated
-  require every failure in failures {
-    not invalidated.has(failure.kind) and not is_released_on(state, failure, rest)
-  }
-
-  require earlier.stand_in(state, whole, rest, failures)
-  claim now.stand_in(state, whole, bulk.among[bulk.at], failures)
+  require bulk.is_of(state, state.pieces.row(earlier.rest)), now.has_added(earlier, bulk)
+  require is_made_invalidating(state, bulk.piece, invalidated)
+  require every failure in failures { not invalidated.has(failure.kind) }
+  require none_is_released_on(state, failures, earlier.rest)
+  require earlier.stands_in(state, whole, failures)
+  claim now.stands_in(state, whole, failures)
 
   if not adds_up(state.pieces) { return }
-  stocktake.children_are_of_one_step(state.pieces, rest, bulk.among)
-  offcuts_stay_in_line(state, rest, bulk, earlier, now)
+  stocktake.children_are_of_one_step(state.pieces, earlier.rest, bulk.among)
+  offcuts_stay_in_line(state, bulk, earlier, now)
   prove every history: History {
     if is_sought_unprocessed(state, history) {
-      leads_to(state, history, whole, failures)
-        == (any_leads_to(state, history, now.low, failures)
-          or any_leads_to(state, history, now.high, failures)
-          or leads_to(state, history, bulk.among[bulk.at], failures))
+      leads_to(state, history, whole, failures) == now.leads_to(state, history, failures)
     }
   } by {
-    leads_through_a_child(state, history, rest, bulk.among, invalidated, failures, failures)
+    leads_through_a_child(state, history, earlier.rest, bulk.among, invalidated, failures, failures)
     no_offcut_is_lost(state, history, bulk, earlier, now, failures)
   }
 }
 
 // Nothing comes from a piece that wasn't processed, so its failures hold only itself.
-proof fn leads_end(state: State, history: History, id: Text, failures: [Frozen<Failure>]) {
-  require is_sought(state, history), failures.size > 0
-  require state.pieces.row(id) is some(piece)
-    and piece.status is not :processed(_)
-    and every failure in failures {
-      piece.placement.meets(failure.on_slab) and not is_released_on(state, failure, id)
+proof fn leads_end(state: State, id: Text, failures: [Frozen<FailedFile>]) {
+  require failures.size > 0, have_reached(state, failures, id)
+  require state.pieces.row(id)?.status is not some(:processed(_))
+  claim every history: History {
+    if is_sought(state, history) {
+      leads_to(state, history, id, failures) == (history.stages[0].piece == id)
+    }
+  } by {
+    prove every at in 1..history.stages.size { history.stages[at].piece != id } by {
+      if history.stages[at].piece == id {
+        stocktake.is_part_of_parent(state.pieces, history.stages[at - 1].piece, id)
+      }
     }
 
-  claim leads_to(state, history, id, failures) == (history.stages[0].piece == id)
-
-  prove every at in 1..history.stages.size { history.stages[at].piece != id } by {
-    if history.stages[at].piece == id {
-      stocktake.is_part_of_parent(state.pieces, history.stages[at - 1].piece, id)
+    prove if history.stages[0].piece == id {
+      failures[0].holds_from(state, history, 0) and any_holds_from(state, history, 0, failures)
     }
-  }
-
-  prove if history.stages[0].piece == id {
-    failures[0].holds_from(state, history, 0) and any_holds_from(state, history, 0, failures)
   }
 }
 
@@ -539,14 +607,14 @@ spec fn is_traced_to(state: State, history: History, slab: Text, piece: Text) ->
   }
 }
 
-spec fn Failure.is_true_to(self, state: State, piece: Text) -> Bool {
+spec fn FailedFile.is_true_to(self, state: State, piece: Text) -> Bool {
   state.reports.row((@slab, @file)) is some(report)
     and report.verdict == :fail
     and report.sample == Sample { piece, kind: @kind, on_slab: @on_slab }
     and (@has_releases or every id: Text { state.releases.row((@slab, @file, id)) is none })
 }
 
-spec fn are_uploads(failures: [Frozen<Failure>], state: State, slab: Text, piece: Text) -> Bool {
+spec fn are_uploads(failures: [Frozen<FailedFile>], state: State, slab: Text, piece: Text) -> Bool {
   (every failure in failures { failure.slab == slab and failure.is_true_to(state, piece) })
     and every file: Text {
       if state.reports.row((slab, file)) is some(report)
@@ -557,7 +625,12 @@ spec fn are_uploads(failures: [Frozen<Failure>], state: State, slab: Text, piece
     }
 }
 
-proof fn uploads_lead_the_way(state: State, slab: Text, piece: Text, failures: [Frozen<Failure>]) {
+proof fn uploads_lead_the_way(
+  state: State,
+  slab: Text,
+  piece: Text,
+  failures: [Frozen<FailedFile>],
+) {
   require are_uploads(failures, state, slab, piece)
   claim every history: History {
     leads_to(state, history, piece, failures) == is_traced_to(state, history, slab, piece)

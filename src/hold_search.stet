@@ -7,7 +7,7 @@ import ./evidence { History }
 import ./holds
 import ./span { Span }
 import ./state { Name, Piece, Sample, State, Whereabouts, whereabouts_of }
-import ./stocktake { adds_up, are_in_order, lists }
+import ./stocktake { adds_up, are_in_either_order, are_in_order, lists, precedes }
 
 part hold_search_proofs, hold_search_shear
 
@@ -264,7 +264,7 @@ fn invalidated_in_making(state: State, piece: Piece) -> List<Name> {
 // allow(deep-input): each call halves the pieces.
 fn share_out(state: State, pieces: [Name], failures: [Frozen<FailedFile>], edit leads: List<Lead>) {
   claim terminates
-  claim if are_in_either_order(state, pieces) {
+  claim if are_in_either_order(state.pieces, pieces) {
     every history: History {
       if is_sought(state, history) {
         is_awaited(state, history, leads)

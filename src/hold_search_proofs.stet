@@ -190,41 +190,6 @@ proof fn same_holds(
   }
 }
 
-spec fn comes_before(state: State, id: Text, later: Text, going_back: Bool) -> Bool {
-  opaque
-  state.pieces.row(id) is some(one)
-    and state.pieces.row(later) is some(other)
-    and one.placement.lies_before(other.placement, going_back)
-}
-
-spec fn are_in_line(state: State, ids: [Name], going_back: Bool) -> Bool {
-  every j in 0..ids.size {
-    every i in 0..j { comes_before(state, ids[i], ids[j], going_back) }
-  }
-}
-
-spec fn are_in_either_order(state: State, ids: [Name]) -> Bool {
-  are_in_line(state, ids, false) or are_in_line(state, ids, true)
-}
-
-proof fn children_are_in_line(state: State, children: [Name]) {
-  require are_in_order(state.pieces, children)
-  claim are_in_either_order(state, children)
-  claim every child in children {
-    state.pieces.row(child) is some(piece)
-      and are_in_line(state, children, piece.placement.runs_back())
-  }
-
-  if children.size == 0 { return }
-  first = state.pieces.row(children[0]) else return
-  prove every child in children {
-    state.pieces.row(child) is some(piece)
-      and piece.placement.runs_back() == first.placement.runs_back()
-  }
-
-  prove are_in_line(state, children, first.placement.runs_back())
-}
-
 proof fn between_is_inside(
   state: State,
   first: Text,
@@ -234,7 +199,8 @@ proof fn between_is_inside(
   steel: Span,
 ) {
   require is_inside(state, first, steel), is_inside(state, last, steel)
-  require comes_before(state, first, id, going_back), comes_before(state, id, last, going_back)
+  require precedes(state.pieces, first, id, going_back),
+    precedes(state.pieces, id, last, going_back)
   claim is_inside(state, id, steel)
 }
 
@@ -247,7 +213,7 @@ proof fn same_leads_in_row(
 ) {
   require stand_for(kept, failures, steel), pieces.size > 0
   require is_inside(state, pieces[0], steel), is_inside(state, pieces[pieces.size - 1], steel)
-  claim if are_in_either_order(state, pieces) {
+  claim if are_in_either_order(state.pieces, pieces) {
     every history: History {
       if is_sought(state, history) {
         any_leads_to(state, history, pieces, kept) == any_leads_to(state, history, pieces, failures)
@@ -255,18 +221,14 @@ proof fn same_leads_in_row(
     }
   }
 
-  if not are_in_either_order(state, pieces) { return }
-  going_back = are_in_line(state, pieces, true)
+  if not are_in_either_order(state.pieces, pieces) { return }
+  going_back = are_in_order(state.pieces, pieces, true)
   prove every i in 1..pieces.size - 1 { is_inside(state, pieces[i], steel) } by {
     between_is_inside(state, pieces[0], pieces[i], pieces[pieces.size - 1], going_back, steel)
   }
 
-  prove every history: History, i: Int {
-    if is_sought(state, history) and 0 <= i < pieces.size {
-      leads_to(state, history, pieces[i], kept) == leads_to(state, history, pieces[i], failures)
-    }
-  } by {
-    same_leads(state, pieces[i], kept, failures, steel)
+  prove every piece in pieces { lead_alike(state, piece, kept, failures) } by {
+    same_leads(state, piece, kept, failures, steel)
   }
 }
 
@@ -374,7 +336,7 @@ proof fn children_take_over(
   require state.pieces.row(id)?.status is some(:processed(listed)) and listed == children
   require children.size > 0, is_made_invalidating(state, state.pieces.row(children[0]), invalidated)
   require survive(kept, failures, invalidated), none_is_released_on(state, failures, id)
-  claim if adds_up(state.pieces) { are_in_either_order(state, children) }
+  claim if adds_up(state.pieces) { are_in_either_order(state.pieces, children) }
   claim every history: History {
     if is_sought_unprocessed(state, history) {
       leads_to(state, history, id, failures) == any_leads_to(state, history, children, kept)
@@ -385,7 +347,6 @@ proof fn children_take_over(
 
   if not adds_up(state.pieces) { return }
   stocktake.children_are_of_one_step(state.pieces, id, children)
-  children_are_in_line(state, children)
 }
 
 proof fn one_stage_on(
@@ -423,14 +384,14 @@ spec fn Shearing.has_added(self, earlier: Shearing, bulk: Bulk) -> Bool {
   }
 }
 
-spec fn line_up_to(state: State, ids: [Name], last: Text, going_back: Bool) -> Bool {
-  are_in_line(state, ids, going_back)
-    and every id in ids { comes_before(state, id, last, going_back) }
+spec fn are_in_order_up_to(state: State, ids: [Name], last: Text, going_back: Bool) -> Bool {
+  are_in_order(state.pieces, ids, going_back)
+    and every id in ids { precedes(state.pieces, id, last, going_back) }
 }
 
 // Says that the offcuts lie in order on either side of the rest.
-spec fn Shearing.lines_up(self, state: State) -> Bool {
-  line_up_to(state, @low, @rest, false) and line_up_to(state, @high, @rest, true)
+spec fn Shearing.is_in_order(self, state: State) -> Bool {
+  are_in_order_up_to(state, @low, @rest, false) and are_in_order_up_to(state, @high, @rest, true)
 }
 
 spec fn Shearing.leads_to(
@@ -451,24 +412,24 @@ spec fn Shearing.stands_in(
   whole: Text,
   failures: [Frozen<FailedFile>],
 ) -> Bool {
-  (if adds_up(state.pieces) { @lines_up(state) }) and every history: History {
+  (if adds_up(state.pieces) { @is_in_order(state) }) and every history: History {
     if is_sought_unprocessed(state, history) {
       leads_to(state, history, whole, failures) == @leads_to(state, history, failures)
     }
   }
 }
 
-proof fn comes_before_its_part(state: State, id: Text, whole: Text, part: Text, going_back: Bool) {
+proof fn precedes_its_part(state: State, id: Text, whole: Text, part: Text, going_back: Bool) {
   require adds_up(state.pieces), state.pieces.row(part)?.made_by?.parent == whole
-  require comes_before(state, id, whole, going_back)
-  claim comes_before(state, id, part, going_back)
+  require precedes(state.pieces, id, whole, going_back)
+  claim precedes(state.pieces, id, part, going_back)
 
   stocktake.is_part_of_parent(state.pieces, part, whole)
 }
 
-proof fn line_grows(
+proof fn order_is_extended(
   state: State,
-  line: [Name],
+  offcuts: [Name],
   whole: Text,
   more: [Name],
   rest: Text,
@@ -476,47 +437,50 @@ proof fn line_grows(
 ) {
   require adds_up(state.pieces), state.pieces.row(rest)?.made_by?.parent == whole
   require every id in more { state.pieces.row(id)?.made_by?.parent == whole }
-  require line_up_to(state, line, whole, going_back), line_up_to(state, more, rest, going_back)
-  claim line_up_to(state, line + more, rest, going_back)
+  require are_in_order_up_to(state, offcuts, whole, going_back),
+    are_in_order_up_to(state, more, rest, going_back)
+  claim are_in_order_up_to(state, offcuts + more, rest, going_back)
 
-  prove every i in 0..line.size { comes_before(state, line[i], rest, going_back) } by {
-    comes_before_its_part(state, line[i], whole, rest, going_back)
+  prove every i in 0..offcuts.size { precedes(state.pieces, offcuts[i], rest, going_back) } by {
+    precedes_its_part(state, offcuts[i], whole, rest, going_back)
   }
 
   prove every i: Int, j: Int {
-    if 0 <= i < line.size and 0 <= j < more.size {
-      comes_before(state, line[i], more[j], going_back)
+    if 0 <= i < offcuts.size and 0 <= j < more.size {
+      precedes(state.pieces, offcuts[i], more[j], going_back)
     }
+  } by {
+    precedes_its_part(state, offcuts[i], whole, more[j], going_back)
   }
 }
 
-proof fn both_ends_line_up(state: State, ids: [Name], at: Int, going_back: Bool) {
-  require are_in_line(state, ids, going_back), 0 <= at < ids.size
-  claim line_up_to(state, ids[..at], ids[at], going_back)
-  claim line_up_to(state, ids[at + 1..].reversed(), ids[at], not going_back)
+proof fn both_ends_are_in_order(state: State, ids: [Name], at: Int, going_back: Bool) {
+  require are_in_order(state.pieces, ids, going_back), 0 <= at < ids.size
+  claim are_in_order_up_to(state, ids[..at], ids[at], going_back)
+  claim are_in_order_up_to(state, ids[at + 1..].reversed(), ids[at], not going_back)
 
   prove every one: Text, other: Text {
-    comes_before(state, one, other, going_back) == comes_before(state, other, one, not going_back)
+    precedes(state.pieces, one, other, going_back)
+      == precedes(state.pieces, other, one, not going_back)
   }
 }
 
-proof fn offcuts_stay_in_line(state: State, bulk: Bulk, earlier: Shearing, now: Shearing) {
+proof fn offcuts_stay_in_order(state: State, bulk: Bulk, earlier: Shearing, now: Shearing) {
   require adds_up(state.pieces), bulk.is_of(state, state.pieces.row(earlier.rest))
-  require now.has_added(earlier, bulk), earlier.lines_up(state)
-  claim now.lines_up(state)
+  require now.has_added(earlier, bulk), earlier.is_in_order(state)
+  claim now.is_in_order(state)
 
   rest = earlier.rest
   stocktake.children_are_of_one_step(state.pieces, rest, bulk.among)
-  children_are_in_line(state, bulk.among)
   (front, back) = (bulk.among[..bulk.at], bulk.among[bulk.at + 1..].reversed())
   next = bulk.among[bulk.at]
-  both_ends_line_up(state, bulk.among, bulk.at, bulk.piece.placement.runs_back())
+  both_ends_are_in_order(state, bulk.among, bulk.at, bulk.piece.placement.runs_back())
   if bulk.piece.placement.runs_back() {
-    line_grows(state, earlier.low, rest, back, next, false)
-    line_grows(state, earlier.high, rest, front, next, true)
+    order_is_extended(state, earlier.low, rest, back, next, false)
+    order_is_extended(state, earlier.high, rest, front, next, true)
   } else {
-    line_grows(state, earlier.low, rest, front, next, false)
-    line_grows(state, earlier.high, rest, back, next, true)
+    order_is_extended(state, earlier.low, rest, front, next, false)
+    order_is_extended(state, earlier.high, rest, back, next, true)
   }
 }
 
@@ -553,7 +517,7 @@ proof fn one_more_step(
 
   if not adds_up(state.pieces) { return }
   stocktake.children_are_of_one_step(state.pieces, earlier.rest, bulk.among)
-  offcuts_stay_in_line(state, bulk, earlier, now)
+  offcuts_stay_in_order(state, bulk, earlier, now)
   prove every history: History {
     if is_sought_unprocessed(state, history) {
       leads_to(state, history, whole, failures) == now.leads_to(state, history, failures)

@@ -234,24 +234,19 @@ pub spec fn Placement.contains(self, part: Placement) -> Bool {
   @reaches(part.head.value()) and @reaches(part.tail.value())
 }
 
-// Says that both pieces run the same way, and that `later` begins at this one's tail or beyond it.
-pub spec fn Placement.precedes(self, later: Placement) -> Bool {
-  (tail, head) = (@tail.value(), later.head.value())
-  @runs_back() == later.runs_back()
-    and not if @runs_back() { tail.is_below(head) } else { head.is_below(tail) }
-}
-
 // Says that this piece ends before `later` begins, going along the slab or back along it. Either
 // piece may itself run either way.
-pub spec fn Placement.lies_before(self, later: Placement, going_back: Bool) -> Bool {
+pub spec fn Placement.precedes(self, later: Placement, going_back: Bool) -> Bool {
   ((low, high), (later_low, later_high)) = (@ends(), later.ends())
   not if going_back { low.is_below(later_high) } else { later_low.is_below(high) }
 }
 
-// Says that the parts are inside this piece, and in order from head to tail.
+// Says that the parts are inside this piece, all run the same way, and are in order that way.
 pub spec fn Placement.is_laid_out_as(self, parts: [Placement]) -> Bool {
   every j in 0..parts.size {
-    @contains(parts[j]) and every i in 0..j { parts[i].precedes(parts[j]) }
+    @contains(parts[j])
+      and parts[j].runs_back() == parts[0].runs_back()
+      and every i in 0..j { parts[i].precedes(parts[j], parts[0].runs_back()) }
   }
 }
 
@@ -280,8 +275,11 @@ pub fn Placement.cut(self, lengths: [Length]) -> List<Placement> {
       parts[i].length == lengths[i] and keeps_positions(self, parts[i], lengths[..i])
     }
 
-    invariant @is_laid_out_as(parts) and @contains(rest)
-    invariant every part in parts { part.precedes(rest) }
+    invariant @is_laid_out_as(parts) and @contains(rest) and rest.runs_back() == @runs_back()
+    invariant every part in parts {
+      part.runs_back() == @runs_back() and part.precedes(rest, @runs_back())
+    }
+
     invariant every steel: Ratio {
       copies(parts, steel) + (if rest.holds(steel) { 1 } else { 0 })
         == if @holds(steel) { 1 } else { 0 }
@@ -319,8 +317,8 @@ fn Placement.split(self, at: Length) -> (Placement, Placement) {
     }
   }
 
-  claim @contains(result.0) and @contains(result.1) and result.0.precedes(result.1)
-  claim result.0.runs_back() == @runs_back()
+  claim @contains(result.0) and @contains(result.1) and result.0.precedes(result.1, @runs_back())
+  claim result.0.runs_back() == @runs_back() and result.1.runs_back() == @runs_back()
 
   middle = @to_slab(at)
   proof cut_is_between_the_ends(self, at.value(), middle.value())

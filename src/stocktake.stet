@@ -63,22 +63,36 @@ pub spec fn is_divided(pieces: Pieces, id: Text, piece: Piece, children: [Name])
     and is_laid_out(pieces, piece, children)
 }
 
-// Says that one step made all the children, and that they lie inside the piece from head to tail.
+// Says that one step made all the children, and that they lie inside the piece. They all run the
+// same way, and are in order from head to tail.
 pub spec fn is_laid_out(pieces: Pieces, piece: Piece, children: [Name]) -> Bool {
   opaque
-  are_in_order(pieces, children) and every child in children {
+  first = children.first() else return true
+  going_back = pieces.row(first) is some(made_first) and made_first.placement.runs_back()
+  are_in_order(pieces, children, going_back) and every child in children {
     pieces.row(child) is some(made)
-      and made.made_by == pieces.row(children[0])?.made_by
+      and made.made_by == pieces.row(first)?.made_by
+      and made.placement.runs_back() == going_back
       and piece.placement.contains(made.placement)
   }
 }
 
-pub spec fn are_in_order(pieces: Pieces, ids: [Name]) -> Bool {
+// `Placement.precedes`, for the pieces that have these ids.
+pub spec fn precedes(pieces: Pieces, id: Text, later: Text, going_back: Bool) -> Bool {
+  opaque
+  pieces.row(id) is some(one)
+    and pieces.row(later) is some(other)
+    and one.placement.precedes(other.placement, going_back)
+}
+
+pub spec fn are_in_order(pieces: Pieces, ids: [Name], going_back: Bool) -> Bool {
   every j in 0..ids.size {
-    pieces.row(ids[j]) is some(later) and every i in 0..j {
-      pieces.row(ids[i]) is some(earlier) and earlier.placement.precedes(later.placement)
-    }
+    every i in 0..j { precedes(pieces, ids[i], ids[j], going_back) }
   }
+}
+
+pub spec fn are_in_either_order(pieces: Pieces, ids: [Name]) -> Bool {
+  are_in_order(pieces, ids, false) or are_in_order(pieces, ids, true)
 }
 
 // How many of the pieces with these ids have the steel.

@@ -19,6 +19,20 @@ proof fn division_stays(one: Pieces, other: Pieces, id: Text, piece: Piece, chil
   prove every steel: Ratio {
     holders(one, children, steel) == holders(other, children, steel)
   }
+
+  layout_stays(one, other, piece, children)
+}
+
+proof fn layout_stays(one: Pieces, other: Pieces, piece: Piece, children: [Name]) {
+  require is_laid_out(one, piece, children)
+  require every child in children { is_same_but_status(one.row(child), other.row(child)) }
+  claim is_laid_out(other, piece, children)
+
+  prove every i: Int, j: Int, going_back: Bool {
+    if 0 <= i < j < children.size and precedes(one, children[i], children[j], going_back) {
+      precedes(other, children[i], children[j], going_back)
+    }
+  }
 }
 
 // A piece stays linked if its own row, its parent's and its children's steel are left alone.
@@ -248,7 +262,11 @@ pub proof fn is_part_of_parent(pieces: Pieces, id: Text, parent: Text) {
 
 pub proof fn children_are_of_one_step(pieces: Pieces, id: Text, children: [Name]) {
   require adds_up(pieces), pieces.row(id)?.status is some(:processed(listed)) and listed == children
-  claim are_in_order(pieces, children)
+  claim are_in_either_order(pieces, children)
+  claim every child in children {
+    pieces.row(child) is some(made) and are_in_order(pieces, children, made.placement.runs_back())
+  }
+
   claim every child in children {
     pieces.row(child)?.made_by is some(step)
       and step.parent == id

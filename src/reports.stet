@@ -9,6 +9,7 @@ import server/verbs { Verbs }
 import ./access
 import ./catalog
 import ./content_type
+import ./duplicates { CopyRefusal }
 import ./evidence { file_of }
 import ./fraction { Fraction }
 import ./holds
@@ -116,16 +117,19 @@ fn upload(
     (state, tx, file) => {
       access.permit(state, tx.user_id, :report)
       new = query.checked()
-      {
-        added = add_report(edit state, edit tx, id, began_on, new, headers.content_type, file)
-        http.json_of(201, added)
-      } catch problem {
-        match problem {
-          Duplicate(duplicate) => duplicate.refusal()
-          VerdictDiffers(differs) => differs.refusal()
-          error.Error(other) => fail other
-        }
+      added = add_report(
+        edit state,
+        edit tx,
+        id,
+        began_on,
+        new,
+        headers.content_type,
+        file,
+      ) catch CopyRefusal(refusal) {
+        return refusal.response()
       }
+
+      http.json_of(201, added)
     },
   )
 }
@@ -157,10 +161,10 @@ fn add_report(
 
   // It's called a duplicate only if the lab has nothing left to do: a file with these bytes and
   // this verdict is stored on that piece.
-  claim if fails Duplicate { stored_as, .. } {
+  claim if fails CopyRefusal.duplicate_file(named) {
     any key: (Text, Text) {
       state.reports.row(key) is some(stored)
-        and key.1 == stored_as
+        and key.1 == named.id
         and (stored.sample.piece == id and stored.sample.kind == new.kind)
         and (stored.file.sha256 == (old file).sha256 and stored.verdict == new.verdict)
     }
@@ -184,61 +188,14 @@ fn add_report(
     fail error.new(507, code: "too_many_files")
   }
 
-  check_is_new(state, report) catch Duplicate { stored_as, verdict } {
-    if verdict != new.verdict { fail VerdictDiffers { stored_as, verdict } }
-    fail Duplicate { stored_as, verdict }
+  if duplicates.find(state, report) is some(stored) {
+    if stored.verdict != new.verdict { fail CopyRefusal.verdict_differs(stored) }
+    fail CopyRefusal.duplicate_file(stored)
   }
 
   file_id = tx.new_id()
   state.reports.insert((slab, file_id), report)
   listing.view(file_id, report, Span { from: new.from, to: new.to })
-}
-
-// Each has the stored file's id and verdict.
-data Duplicate { stored_as: Text, verdict: Verdict? }
-data VerdictDiffers { stored_as: Text, verdict: Verdict? }
-
-// `own_key` is the report's, if it's stored already.
-fn check_is_new(state: State, report: Report, own_key: (Text, Text)? = none) {
-  claim if succeeds {
-    every key: (Text, Text) {
-      if state.reports.row(key) is some(stored) and report.duplicates(stored) { key == own_key }
-    }
-  }
-
-  claim if fails Duplicate { stored_as, verdict } {
-    any key: (Text, Text) {
-      state.reports.row(key) is some(stored)
-        and (key.1 == stored_as and stored.verdict == verdict)
-        and (stored.sample.piece == report.sample.piece
-          and stored.sample.kind == report.sample.kind)
-        and stored.file.sha256 == report.file.sha256
-    }
-  }
-
-  for row in state.reports.all_with_key(it => it.upload, report.upload_key(report.name())) {
-    if row.key() == own_key { continue }
-    prove identical(state.reports.row(row.key()), some(row.value()))
-    (_, stored_as) = row.key()
-    fail Duplicate { stored_as, verdict: row.value().verdict }
-  }
-}
-
-fn Duplicate.refusal(self) -> Response {
-  conflict("duplicate_file", "that file is already stored, as {@stored_as}")
-}
-
-fn VerdictDiffers.refusal(self) -> Response {
-  verdict = @verdict?.name else "none"
-  conflict(
-    "verdict_differs",
-    "that file is stored as {@stored_as}, whose verdict is {verdict}, so withdraw it first",
-  )
-}
-
-// An error.Error's message can't hold an id, so this is written as `http.coded_errors` would.
-fn conflict(code: Str, message: Str) -> Response {
-  http.json(409, json.object().put("error", code).put("message", message).finish())
 }
 
 fn list(caller: SignedIn<Text>, request: Request, id: Str, sent: Later<Paging>) -> FileList {
@@ -276,16 +233,18 @@ fn rename(
   database.write(request, caller, (state, tx) => {
     access.permit(state, tx.user_id, :report)
     name = new.read().name
-    http.json_of(200, rename_report(edit state, tx, id, file_id, name)) catch Duplicate(duplicate) {
-      duplicate.refusal()
+    renamed = rename_report(edit state, tx, id, file_id, name) catch CopyRefusal(refusal) {
+      return refusal.response()
     }
+
+    http.json_of(200, renamed)
   })
 }
 
 fn rename_report(edit state: State, tx: Tx, id: Str, file_id: Str, name: Label) -> FileView {
   spec key = ((old state).pieces.row(id)?.slab else "", file_id)
   spec file = file_of(old state, id, file_id)
-  claim (succeeds or fails Duplicate { .. })
+  claim (succeeds or fails CopyRefusal.duplicate_file(_))
     == (access.is_staff_or_owner(old state, tx.user_id, id) and file is not none)
 
   // The file gets that name and nothing else changes, and the reply is its entry in the list.
@@ -302,7 +261,10 @@ fn rename_report(edit state: State, tx: Tx, id: Str, file_id: Str, name: Label) 
   Piece { slab, placement, .. } = state.piece(id)
   if report.name() != name {
     report.corrected_name = name
-    check_is_new(state, report, (slab, file_id))
+    if duplicates.find(state, report, (slab, file_id)) is some(stored) {
+      fail CopyRefusal.duplicate_file(stored)
+    }
+
     state.reports.put((slab, file_id), report)
     proof renaming_does_no_harm(old state, state, key, id)
   }

@@ -2,6 +2,7 @@
 import random
 import tasks
 import server/scenarios { Reply, TestClient }
+import ./duplicates { StoredCopy }
 import ./testing/fake_state { between, report_on, tx_by }
 import ./testing/mill { add_account, files_of, with_customers, with_mill }
 import ./testing/upload { Upload, acme_pull }
@@ -159,7 +160,7 @@ test "duplicates that are already stored may stay, and each bars the upload unti
   for id in ["0", "1", "2"] {
     key = ("S", copy id)
     expect state.reports.get(key) is some(report) and not state.reports.has_conflict(key, report)
-    expect add_scan(edit state, 7) fails Duplicate { stored_as, .. } and stored_as == id
+    expect add_scan(edit state, 7) fails CopyRefusal.duplicate_file(stored) and stored.id == id
     state.reports.remove(key)
   }
 
@@ -177,8 +178,15 @@ test "duplicates that are already stored may keep their name, or be renamed apar
   expect state.reports.get(("S", "1")) == before.reports.get(("S", "1"))
 
   rename_scan(edit state, "1", "copy")
-  expect rename_scan(edit state, "0", "copy") fails Duplicate { stored_as: "1", .. }
-  expect rename_scan(edit state, "1", "scan") fails Duplicate { stored_as: "0", .. }
+  expect rename_scan(edit state, "0", "copy") fails CopyRefusal.duplicate_file(StoredCopy {
+    id: "1",
+    ..,
+  })
+
+  expect rename_scan(edit state, "1", "scan") fails CopyRefusal.duplicate_file(StoredCopy {
+    id: "0",
+    ..,
+  })
 }
 
 test "a duplicate is found without a search, and refused only if its slab has room" {
@@ -188,11 +196,11 @@ test "a duplicate is found without a search, and refused only if its slab has ro
 
   // A test counts CPU time in steps, so this doesn't depend on the machine.
   tasks.isolated(limits: tasks.Limits { cpu: :total(1ms) }, () => {
-    expect check_is_new(state, last) fails Duplicate { stored_as: "99998", .. }
-    check_is_new(state, Report { ..last, uploaded_name: "another" })
+    expect duplicates.find(state, last)?.id == "99998"
+    expect duplicates.find(state, Report { ..last, uploaded_name: "another" }) is none
   })
 
-  expect add_scan(edit state, 7) fails Duplicate { stored_as: "7", .. }
+  expect add_scan(edit state, 7) fails CopyRefusal.duplicate_file(StoredCopy { id: "7", .. })
   add_scan(edit state, 99_999)
   expect add_scan(edit state, 7) fails error.Error { status: 507, .. }
 }

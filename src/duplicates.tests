@@ -1,10 +1,17 @@
 // Uploads and renames that would make a copy of a stored file.
+import error
 import tasks
+import server/attachments
 import server/scenarios
+import ./fraction { Fraction }
+import ./renames
+import ./state { Label }
+import ./testing/fake_state { between, report_on, tx_by }
 import ./testing/mill {
   add_account, files_of, refusal, restart_after_power_loss, with_customers, with_slab,
 }
 import ./testing/upload { Upload, acme_pull }
+import ./uploads { NewFile }
 
 with scenarios
 
@@ -192,4 +199,76 @@ test "when a rename races with an upload or a rename of a copy, only one gets th
     expect statuses == [200, 409] or statuses == [409, if is_upload { 201 } else { 200 }]
     expect files_of(mill.lab, "S").count(line => line == "pull.txt 0..10") == 1
   })
+}
+
+// The rest start from reports that the routes would take too long to store, or now refuse to.
+
+fn scan_at(position: Int) -> NewFile {
+  NewFile { name: "scan", kind: "tensile", from: Fraction(position), to: Fraction(position + 1) }
+}
+
+// The slab S has the same scan at each of these positions. Each file's id is its place in the list.
+fn scanned_at(positions: [Int]) -> State {
+  var state = fake_state.with_slab(100_000)
+  for number, position in positions {
+    state.reports.insert(("S", "{number}"), report_on("S", between(position, position + 1)))
+  }
+
+  state
+}
+
+fn add_scan(edit state: State, position: Int) {
+  var tx = tx_by(:lab)
+  (serial, file) = (state.piece("S").serial, attachments.fake_file("410 MPa"))
+  _ = uploads.add_report(edit state, edit tx, "S", serial, scan_at(position), "text/plain", file)
+}
+
+test "duplicates that are already stored may stay, and each bars the upload until it's withdrawn" {
+  var state = scanned_at([7, 7, 7])
+  for id in ["0", "1", "2"] {
+    key = ("S", copy id)
+    expect state.reports.get(key) is some(report) and not state.reports.has_conflict(key, report)
+    expect add_scan(edit state, 7) fails CopyRefusal.duplicate_file(stored) and stored.id == id
+    state.reports.remove(key)
+  }
+
+  add_scan(edit state, 7)
+}
+
+fn rename_scan(edit state: State, id: Str, name: Label) {
+  _ = renames.rename_report(edit state, tx_by(:lab), "S", id, name)
+}
+
+test "duplicates that are already stored may keep their name, or be renamed apart" {
+  var state = scanned_at([7, 7])
+  before = copy state
+  rename_scan(edit state, "1", "scan")
+  expect state.reports.get(("S", "1")) == before.reports.get(("S", "1"))
+
+  rename_scan(edit state, "1", "copy")
+  expect rename_scan(edit state, "0", "copy") fails CopyRefusal.duplicate_file(StoredCopy {
+    id: "1",
+    ..,
+  })
+
+  expect rename_scan(edit state, "1", "scan") fails CopyRefusal.duplicate_file(StoredCopy {
+    id: "0",
+    ..,
+  })
+}
+
+test "a duplicate is found without a search, and refused only if its slab has room" {
+  set_time_limit(2m)
+  var state = scanned_at(List.filled_by(99_999, position => position))
+  last = state.reports.get(("S", "99998")) else panic("it was just stored")
+
+  // A test counts CPU time in steps, so this doesn't depend on the machine.
+  tasks.isolated(limits: tasks.Limits { cpu: :total(1ms) }, () => {
+    expect find(state, last)?.id == "99998"
+    expect find(state, Report { ..last, uploaded_name: "another" }) is none
+  })
+
+  expect add_scan(edit state, 7) fails CopyRefusal.duplicate_file(StoredCopy { id: "7", .. })
+  add_scan(edit state, 99_999)
+  expect add_scan(edit state, 7) fails error.Error { status: 507, .. }
 }

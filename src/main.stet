@@ -17,16 +17,18 @@ import ./hold_list
 import ./pieces
 import ./privacy
 import ./releases
+import ./renames
 import ./reports
 import ./state { admin_rank, database }
 import ./steps
 import ./untested
+import ./uploads
 
 // Only the lab uploads, so only the disk limits how much it may keep.
 const store_options = saved_state.Options {
   files: attachments.Options {
     max_bytes_per_owner: system.no_limit,
-    max_files_per_owner: reports.max_files_per_slab,
+    max_files_per_owner: uploads.max_files_per_slab,
   },
 }
 
@@ -39,9 +41,11 @@ fn add_routes(edit router: http.Router<Text>) {
   hold_list.add_routes(edit router)
   pieces.add_routes(edit router)
   releases.add_routes(edit router)
+  renames.add_routes(edit router)
   reports.add_routes(edit router)
   steps.add_routes(edit router)
   untested.add_routes(edit router)
+  uploads.add_routes(edit router)
   router.health("/healthz", () => true)
 }
 

@@ -22,7 +22,7 @@ data OwnPiece is Json { id: Text, length: Fraction }
 data OwnPieces is Json { pieces: List<OwnPiece>, next: Text? }
 
 fn list_own(caller: SignedIn<Text>, request: Request, sent: Later<Paging>) -> OwnPieces {
-  wanted = Strict(request, sent).checked()
+  wanted = Strict(request, sent).checked()  // No role gets 403 here.
   database.read(request, state => {
     rows = state.pieces.all_with_key(it => it.customer, caller.id)
     page = rows.page(wanted.cursor, wanted.limit, (id, piece) => {

@@ -25,7 +25,7 @@ pub fn Strict.new<T: http.Query + Owned + http.Input>(
   Strict { value, unknown }
 }
 
-// Call this after testing the caller's role, since a 403 comes first.
+// Call this after any test of the caller's role, since a 403 comes first, but before any 404.
 pub fn Strict.checked(self) -> read T {
   if not @unknown.is_empty() { fail no_such_names(@unknown) }
   @value

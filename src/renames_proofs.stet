@@ -1,5 +1,5 @@
 // Proves that a rename changes nothing that depends on a file.
-part of reports
+part of renames
 
 // Says that the mills differ in nothing but the corrected name of one stored file.
 spec fn is_renaming(before: State, after: State, key: (Text, Text)) -> Bool {

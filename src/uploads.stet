@@ -46,10 +46,13 @@ spec fn NewFile.describes(self, sample: Sample, state: State, id: Text) -> Bool 
     and (piece.reaches(sample.on_slab.from.value()) and piece.reaches(sample.on_slab.to.value()))
 }
 
+// Where an upload lies, on the slab and on the piece that it names.
+data Place { sample: Sample, on_piece: Span }
+
 // `began_on` is the serial of the piece that had the id when the upload began, if any did. Results
 // often come in after the steel has moved on, so that piece needn't be in stock.
-fn sample_for(state: State, id: Str, began_on: Int?, new: NewFile) -> Sample {
-  claim if succeeds { new.describes(result, state, id) }
+fn place_for(state: State, id: Str, began_on: Int?, new: NewFile) -> Place {
+  claim if succeeds { new.describes(result.sample, state, id) }
   claim succeeds
     == (state.pieces.row(id)?.placement is some(piece)
       and state.pieces.row(id)?.serial == began_on
@@ -71,9 +74,10 @@ fn sample_for(state: State, id: Str, began_on: Int?, new: NewFile) -> Sample {
     fail error.new(422, "from and to have to be on the piece, in that order", code: "off_piece")
   }
 
-  on_slab = placement.span_to_slab(Span { from: new.from, to: new.to })
+  on_piece = Span { from: new.from, to: new.to }
+  on_slab = placement.span_to_slab(on_piece)
   if not (on_slab.from.is_storable() and on_slab.to.is_storable()) { fail processing.too_precise() }
-  Sample { piece: id, kind: new.kind, on_slab }
+  Place { sample: Sample { piece: id, kind: new.kind, on_slab }, on_piece }
 }
 
 fn upload(
@@ -98,7 +102,7 @@ fn upload(
     // This refuses a bad request before and after its body is read. Files are counted by slab.
     (state, tx) => {
       access.permit(state, tx.user_id, :report)
-      _ = sample_for(state, id, began_on, query.checked())
+      _ = place_for(state, id, began_on, query.checked())
       state.piece(id).slab
     },
     (state, tx, file) => {
@@ -158,7 +162,7 @@ pub fn add_report(
   }
 
   error.check(file.blob.size > 0, "the file is empty", code: "empty_file")
-  sample = sample_for(state, id, began_on, new)
+  Place { sample, on_piece } = place_for(state, id, began_on, new)
   report = Report {
     sample,
     uploaded_name: new.name,
@@ -182,5 +186,5 @@ pub fn add_report(
 
   file_id = tx.new_id()
   state.reports.insert((slab, file_id), report)
-  listing.view(file_id, report, Span { from: new.from, to: new.to })
+  listing.view(file_id, report, on_piece)
 }

@@ -116,12 +116,20 @@ pub spec fn Report.duplicates(self, other: Report) -> Bool {
     and (@name() == other.uploaded_name or @name() == other.name())
 }
 
-pub type UploadKey = (Text, Text, Text, Text, Text, Text)
-
 // Two uploads share this just if they're the same, since a fraction prints in lowest terms.
+pub data UploadKey is Ordered {
+  piece: Text,
+  kind: Text,
+  from: Text,
+  to: Text,
+  name: Text,
+  sha256: Text,
+}
+
 pub fn Report.upload_key(self, name: Str) -> UploadKey {
   Sample { piece, kind, on_slab } = @sample
-  (piece, kind, "{on_slab.from}", "{on_slab.to}", name, @file.sha256)
+  (from, to) = ("{on_slab.from}", "{on_slab.to}")
+  UploadKey { piece, kind, from, to, name, sha256: @file.sha256 }
 }
 
 pub data ReportIndexes {
@@ -137,7 +145,7 @@ pub ReportIndexes is store.Indexes<(Text, Text), Report> {
     @piece.add(report.sample.piece)
     @piece_and_kind.add((report.sample.piece, report.sample.kind))
 
-    // This isn't unique, or the store wouldn't open with duplicates that an older release saved.
+    // This isn't unique, or the store wouldn't open with duplicates that an older version saved.
     @upload.add(report.upload_key(report.uploaded_name))
     if report.name() != report.uploaded_name { @upload.add(report.upload_key(report.name())) }
 

@@ -2,7 +2,7 @@
 import random
 import server/scenarios { TestClient, anonymous }
 import ./main { with_old_admins, with_server }
-import ./testing/mill { add_account, refusal, restart_with_admin, try_password }
+import ./testing/mill { add_account, refusal, restart_with_admin, try_password, with_customers }
 
 with scenarios
 
@@ -15,6 +15,19 @@ test "only an admin makes accounts, and each name only once" {
     expect ann.post("/accounts", account).status() == 403
     expect admin.post("/accounts", account).status() == 201
     expect admin.post("/accounts", account).status() == 409
+  })
+}
+
+test "an account's name is the same in any case, and its role can't be admin" {
+  with_customers((mill, ann, _) => {
+    mill.deliver("S", "ANN")
+    expect mill.lab.get("/pieces/S").text_at("customer") == "ann"
+    expect ann.get("/me/pieces").json_at("pieces") == `[{"id":"S","length":"10"}]`
+
+    same_name = `{"name":"Ann","password":"a long pass phrase","role":"customer"}`
+    expect mill.admin.post("/accounts", same_name).status() == 409
+    as_admin = `{"name":"cy","password":"a long pass phrase","role":"admin"}`
+    expect mill.admin.post("/accounts", as_admin).status() == 400
   })
 }
 

@@ -95,6 +95,41 @@ test "a failure that comes in after delivery puts its pieces on the recall list"
   })
 }
 
+test "a failed coupon doesn't hold its coil, and an undone delivery leaves the recall list" {
+  with_customers((mill, ann, _) => {
+    mill.cut("S", [("Coupon", "1"), ("Coil", "9")])
+    _ = mill.fail_test("Coupon", "F", "0", "1")
+    expect mill.held_stock() == ["Coupon"]
+    mill.deliver("Coil", "ann")
+    expect files_of(ann, "Coil").is_empty()
+
+    _ = mill.fail_test("S", "F", "0", "10")
+    expect mill.recalls() == ["Coil ann"]
+    mill.undo("Coil")
+    expect mill.recalls().is_empty() and mill.held_stock() == ["Coil", "Coupon"]
+    coil = mill.lab.get("/pieces/Coil")
+    expect coil.text_at("status") == "in_stock" and not coil.body.contains("customer")
+  })
+}
+
+test "a failure follows a sheared coil as far as a release, or a process that invalidates it" {
+  with_customers((mill, _, _) => {
+    mill.cut("S", [("A", "1"), ("R1", "9")])
+    mill.cut("R1", [("B", "1"), ("R2", "8")])
+    mill.cut("R2", [("C", "1"), ("R3", "7")])
+    mill.cut("R3", [("D", "1"), ("E", "6")], process: "anneal")
+    file = mill.fail_test("S", "F", "0", "10")
+    expect mill.held_stock() == ["A", "B", "C"]
+    mill.release("R2", file)
+    expect mill.held_stock() == ["A", "B"]
+
+    _ = mill.fail_test("R1", "grain", "1", "1", kind: "micro")
+    expect mill.held_stock() == ["A", "B", "C"]
+    _ = mill.fail_test("R3", "grain", "0", "0", kind: "micro")
+    expect mill.held_stock() == ["A", "B", "C", "D"]
+  })
+}
+
 type NewHold = failed_upload | release_taken_back | declaration
 
 test "a delivery that races with a new hold is made before it, or not at all" {

@@ -1,6 +1,6 @@
 // The routes that show pieces.
 import server/scenarios
-import ./testing/mill { with_mill }
+import ./testing/mill { with_mill, with_slab }
 
 with scenarios
 
@@ -18,5 +18,12 @@ test "staff can trace a piece to its slab, and page through all pieces" {
 
     cursor = mill.operator.get("/pieces?limit=4").text_at("next")
     expect mill.operator.get("/pieces?cursor={cursor}").text_at("pieces.0.id") == "S"
+  })
+}
+
+test "a page may have 1 to 200 pieces" {
+  with_slab(mill => {
+    expect mill.lab.get("/pieces?limit=200").status() == 200
+    for limit in [0, 201] { expect mill.lab.get("/pieces?limit={limit}").status() == 400 }
   })
 }

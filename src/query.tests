@@ -44,6 +44,22 @@ test "a list with a misspelled query is refused, and not taken for another list"
   })
 }
 
+test "other routes ignore their query, and a list's 400 comes before a 404" {
+  with_customers((mill, ann, _) => {
+    file = mill.upload(acme_pull)
+    for path in ["/pieces/S/files/{file}", "/pieces/S"] {
+      expect mill.lab.get("{path}?note=x").status() == 200
+    }
+
+    expect mill.operator.post("/pieces/S/scrap?note=x", "").status() == 204
+    expect mill.lab.get("/pieces/none/failures").status() == 404
+    expect mill.lab.get("/pieces/none/failures?note=x").status() == 400
+
+    // A 403 comes before an unknown name's 400, but after a bad value's.
+    expect ann.get("/holds?note=x").status() == 403 and ann.get("/holds?limit=0").status() == 400
+  })
+}
+
 // A query with every name that the route takes, or none if it's neither an upload nor a list. A GET
 // counts as a list unless it's named here, so a new one can't be forgotten.
 table full_query(method: Str, pattern: Str) -> Str? {

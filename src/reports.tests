@@ -1,7 +1,7 @@
 // Listing and downloading a piece's files.
 import random
 import server/scenarios { Reply, TestClient }
-import ./testing/mill { add_account, files_of, with_customers, with_mill }
+import ./testing/mill { add_account, files_of, with_customers, with_mill, with_slab }
 import ./testing/upload { Upload, acme_pull }
 
 with scenarios
@@ -59,6 +59,20 @@ test "a piece's files come in pages" {
     expect first.text_at("files.0.name") == "0" and first.text_at("files.1.name") == "2"
     second = mill.lab.get("/pieces/A/files?limit=1&cursor={first.text_at("next")}")
     expect second.text_at("files.0.name") == "4" and not second.contains("next")
+  })
+}
+
+test "a file with no media type is downloaded as bytes, and HTML as plain text" {
+  with_slab(mill => {
+    untyped = Upload {}.begin(mill.lab).finish().text_at("id")
+    expect mill.lab.get("/pieces/S/files/{untyped}").header("content-type")
+      == "application/octet-stream"
+
+    page = Upload { name: "pull.html", contents: "<p>410 MPa</p>" }
+    file = page.send_as(mill.lab, "text/html; charset=utf-8").text_at("id")
+    download = mill.lab.get("/pieces/S/files/{file}")
+    expect download.header("content-type") == "text/plain; charset=utf-8"
+    expect download.body == page.contents
   })
 }
 

@@ -1,7 +1,7 @@
 // Adding slabs, processing and delivering them, and undoing that.
 import tasks
 import server/scenarios
-import ./testing/mill { add_account, refusal, with_mill }
+import ./testing/mill { add_account, refusal, with_mill, with_slab }
 import ./testing/upload { Upload }
 
 with scenarios
@@ -27,6 +27,18 @@ test "a step that can't be right is refused, and changes nothing" {
     expect mill.try_cut("S", [("A", "10/3"), ("B", "20/3")]).json_at("pieces")
       == `[{"id":"A","length":"10/3"},{"id":"B","length":"20/3"}]`
     expect refusal(mill.try_cut("S", [("C", "4"), ("D", "6")])) == "409 not_in_stock"
+  })
+}
+
+test "an id has up to 64 characters and keeps its case, and a cut makes at least two pieces" {
+  with_slab(mill => {
+    for id in ["s", "a".repeat(64)] { mill.add_slab(id, "10") }
+    for id in ["a".repeat(65), ".a"] {
+      slab = json.object().put("id", id).put("length", 10)
+      expect mill.operator.post("/slabs", slab.finish()).status() == 400
+    }
+
+    expect mill.try_cut("S", [("A", "10")]).status() == 400
   })
 }
 

@@ -3,7 +3,7 @@ import random
 import tasks
 import server/scenarios
 import ./testing/fake_state { between, cut_evenly, record, report_on }
-import ./testing/mill { add_account, refusal, with_mill }
+import ./testing/mill { add_account, refusal, with_mill, with_slab }
 import ./testing/upload { Upload }
 
 with scenarios
@@ -44,6 +44,17 @@ test "the worklist leaves out pieces that are tested, used up or scrapped" {
       == `[{"id":"sent","untested":[{"kind":"tensile","from":"0","to":"3"}]}]`
     expect acme.get("/untested").status() == 403
       and acme.get("/pieces/sent/untested").status() == 403
+  })
+}
+
+test "a page of the worklist may be empty and still have a next" {
+  with_slab(mill => {
+    _ = mill.upload(Upload { to: "4" })
+    mill.cut("S", [("A", "4"), ("B", "6")])
+    first = mill.metallurgist.get("/untested?limit=1")
+    expect first.int_at("pieces.size") == 0
+    expect mill.metallurgist.get("/untested?limit=1&cursor={first.text_at("next")}").body
+      == `{"pieces":[{"id":"B","untested":[{"kind":"tensile","from":"0","to":"6"}]}]}`
   })
 }
 

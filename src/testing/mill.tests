@@ -125,15 +125,17 @@ pub fn Mill.undo(self, id: Str) {
 data Part is json.Json { id: Text, length: Text }
 
 // Each part is an id and a length.
-pub fn Mill.try_cut(self, id: Str, parts: [(Str, Str)]) -> Reply {
+pub fn Mill.try_cut(self, id: Str, parts: [(Str, Str)], process: Str = "shear") -> Reply {
   into = parts.map(part => Part { id: part.0, length: part.1 })
   @operator.post(
     "/pieces/{id}/cut",
-    json.object().put("process", "shear").put("into", into).finish(),
+    json.object().put("process", process).put("into", into).finish(),
   )
 }
 
-pub fn Mill.cut(self, id: Str, parts: [(Str, Str)]) { expect @try_cut(id, parts).status() == 201 }
+pub fn Mill.cut(self, id: Str, parts: [(Str, Str)], process: Str = "shear") {
+  expect @try_cut(id, parts, process).status() == 201
+}
 
 pub fn Mill.try_deliver(self, id: Str, customer: Str) -> Reply {
   @operator.post("/pieces/{id}/deliver", json.object().put("customer", customer).finish())

@@ -28,8 +28,8 @@ pub fn Upload.send_as(self, by: TestClient, media_type: Str) -> Reply {
 
 pub type UnderWay { connection: Text, rest: Text }
 
-// Sends all but the last byte, and waits until the server is reading the file. Uploads that are
-// under way together each need a connection of their own.
+// Sends all but the last byte, with no media type, and waits until the server is reading the file.
+// Uploads that are under way together each need a connection of their own.
 pub fn Upload.begin(self, by: TestClient, connection: Str = "upload") -> UnderWay {
   var head = "POST {@path()} HTTP/1.1\r\nhost: 127.0.0.1\r\ncontent-length: {@contents.size}\r\n"
   for (name, value) in by.headers { head.add("{name}: {value}\r\n") }

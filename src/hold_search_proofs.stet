@@ -344,9 +344,6 @@ proof fn children_take_over(
   } by {
     leads_through_a_child(state, history, id, children, invalidated, kept, failures)
   }
-
-  if not adds_up(state.pieces) { return }
-  stocktake.children_are_of_one_step(state.pieces, id, children)
 }
 
 proof fn one_stage_on(
@@ -449,8 +446,6 @@ proof fn order_is_extended(
     if 0 <= i < offcuts.size and 0 <= j < more.size {
       precedes(state.pieces, offcuts[i], more[j], going_back)
     }
-  } by {
-    precedes_its_part(state, offcuts[i], whole, more[j], going_back)
   }
 }
 

@@ -18,6 +18,7 @@ fn skip_ahead(state: State, id: Str, piece: Piece, failures: [Frozen<FailedFile>
   (reach, kinds) = (reach_of(failures), kinds_of(failures))
   var shearing = Shearing { rest: id }
   while next is some(bulk) {
+    // The offcuts and the rest have just the held pieces that the whole had.
     invariant shearing.stands_in(state, id, failures)
     invariant if next is some(found) {
       found.is_of(state, state.pieces.row(shearing.rest))

@@ -76,7 +76,6 @@ pub fn record_step(edit state: State, tx: Tx, id: Str, process: Name, work: Work
   add_parts(edit state, tx, new_ids, parts, piece.slab, Step { parent: id, process })
   proof stocktake.holders_are_copies(state.pieces, new_ids, parts)
   prove stocktake.is_laid_out(state.pieces, parent, new_ids)
-  prove stocktake.is_divided(state.pieces, id, parent, new_ids)
   prove stocktake.has_same_steel((old state).pieces, state.pieces)
   proof stocktake.stepping_adds_up((old state).pieces, state.pieces, id, new_ids)
 }

@@ -27,12 +27,6 @@ proof fn layout_stays(one: Pieces, other: Pieces, piece: Piece, children: [Name]
   require is_laid_out(one, piece, children)
   require every child in children { is_same_but_status(one.row(child), other.row(child)) }
   claim is_laid_out(other, piece, children)
-
-  prove every i: Int, j: Int, going_back: Bool {
-    if 0 <= i < j < children.size and precedes(one, children[i], children[j], going_back) {
-      precedes(other, children[i], children[j], going_back)
-    }
-  }
 }
 
 // A piece stays linked if its own row, its parent's and its children's steel are left alone.

@@ -246,15 +246,10 @@ test "duplicates that are already stored may keep their name, or be renamed apar
   expect state.reports.get(("S", "1")) == before.reports.get(("S", "1"))
 
   rename_scan(edit state, "1", "copy")
-  expect rename_scan(edit state, "0", "copy") fails CopyRefusal.duplicate_file(StoredCopy {
-    id: "1",
-    ..,
-  })
-
-  expect rename_scan(edit state, "1", "scan") fails CopyRefusal.duplicate_file(StoredCopy {
-    id: "0",
-    ..,
-  })
+  for (id, name, twin) in [("0", "copy", "1"), ("1", "scan", "0")] {
+    expect rename_scan(edit state, id, name) fails CopyRefusal.duplicate_file(stored)
+      and stored.id == twin
+  }
 }
 
 test "a duplicate is found without a search, and refused only if its slab has room" {
@@ -268,7 +263,7 @@ test "a duplicate is found without a search, and refused only if its slab has ro
     expect find(state, Report { ..last, uploaded_name: "another" }) is none
   })
 
-  expect add_scan(edit state, 7) fails CopyRefusal.duplicate_file(StoredCopy { id: "7", .. })
+  expect add_scan(edit state, 7) fails CopyRefusal.duplicate_file(stored) and stored.id == "7"
   add_scan(edit state, 99_999)
   expect add_scan(edit state, 7) fails error.Error { status: 507, .. }
 }
